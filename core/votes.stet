@@ -1,0 +1,15 @@
+// The words that the rest of the package shares.
+
+// There's no case for an unseen statement, which is the absence of a vote.
+pub type Vote = agree | disagree | pass
+
+// How one group voted on one statement. Members who haven't seen it aren't counted.
+pub data Tally { agree: u32 = 0, disagree: u32 = 0, pass: u32 = 0 }
+
+pub type VoteCount = Int where 0 <= it < 3 << 32
+
+pub fn Tally.votes(self) -> VoteCount {
+  claim result == @agree + @disagree + @pass
+
+  Int(@agree) + @disagree + @pass
+}
