@@ -1,5 +1,9 @@
 // The words that the rest of the package shares.
 
+// Each kind is numbered from 0, in the order that they were added.
+pub type ParticipantId = distinct Int
+pub type StatementId = distinct Int
+
 // There's no case for an unseen statement, which is the absence of a vote.
 pub type Vote = agree | disagree | pass
 

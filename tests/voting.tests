@@ -1,0 +1,86 @@
+import common_ground { Consultation, ParticipantId, StatementId, Tally, Vote }
+import ./model { Model }
+
+test "a changed vote replaces the earlier one" {
+  var consultation = Consultation.new(2)
+  statement = consultation.add_statement()
+  mei = consultation.add_participant(1)
+  consultation.vote(mei, statement, :disagree)
+  consultation.vote(mei, statement, :agree)
+  expect consultation.vote_of(mei, statement) is some(:agree)
+  expect consultation.tallies() == [[Tally {}, Tally { agree: 1 }]]
+}
+
+test "an unseen statement isn't a vote of any kind" {
+  var consultation = Consultation.new(1)
+  seen = consultation.add_statement()
+  mei = consultation.add_participant(0)
+  consultation.vote(mei, seen, :disagree)
+  unseen = consultation.add_statement()
+  _ = consultation.add_participant(0)
+  expect consultation.vote_of(mei, unseen) is none
+  expect consultation.tallies() == [[Tally { disagree: 1 }], [Tally {}]]
+}
+
+test "unknown ids are refused, and change nothing" {
+  var consultation = Consultation.new(1)
+  statement = consultation.add_statement()
+  mei = consultation.add_participant(0)
+  bad = each(-1, 1, Int.min_value(), Int.max_value())
+  expect consultation.add_participant(bad) fails :unknown_group(_)
+  expect consultation.vote(ParticipantId(bad), statement, :agree) fails :unknown_participant(_)
+  expect consultation.vote(mei, StatementId(bad), :agree) fails :unknown_statement(_)
+  expect consultation.vote_of(ParticipantId(bad), statement) fails :unknown_participant(_)
+  expect consultation.vote_of(mei, StatementId(bad)) fails :unknown_statement(_)
+  expect consultation.participant_count() == 1 and consultation.tallies() == [[Tally {}]]
+}
+
+test "a refusal names what was wrong" {
+  expect "{common_ground.Problem.unknown_participant(7)}" == "there's no participant 7"
+  expect "{common_ground.Problem.unknown_statement(7)}" == "there's no statement 7"
+  expect "{common_ground.Problem.unknown_group(7)}" == "there's no group 7"
+}
+
+type Group = Int where 0 <= it < 3
+
+// A u8 picks one of the participants or statements that exist by then.
+type Step = add_statement | join(Group?) | vote(u8, u8, Vote)
+
+fn take_step(edit consultation: Consultation, edit model: Model, step: Step) {
+  match step {
+    :add_statement => {
+      expect consultation.add_statement() == StatementId(model.statement_count)
+      model.statement_count += 1
+    }
+    :join(group) => {
+      expect consultation.add_participant(group) == ParticipantId(model.groups.size)
+      model.groups.push(group)
+    }
+    :vote(who, which, vote) => {
+      participant = ParticipantId(who % model.groups.size)
+      statement = StatementId(which % model.statement_count)
+      consultation.vote(participant, statement, vote)
+      model.log.push((participant, statement, vote))
+    }
+  }
+}
+
+fn expect_same(consultation: Consultation, model: Model) {
+  expect consultation.tallies() == model.tallies()
+  for who in 0..model.groups.size {
+    for which in 0..model.statement_count {
+      (participant, statement) = (ParticipantId(who), StatementId(which))
+      expect consultation.vote_of(participant, statement) == model.vote_of(participant, statement)
+    }
+  }
+}
+
+test "votes and tallies match a plain count after every step" (steps: List<Step>) {
+  var consultation = Consultation.new(3), model = Model { group_count: 3 }
+  take_step(edit consultation, edit model, :add_statement)
+  take_step(edit consultation, edit model, :join(0))
+  for step in steps {
+    take_step(edit consultation, edit model, step)
+    expect_same(consultation, model)
+  }
+}
