@@ -20,6 +20,7 @@ pub type Problem =
   | unknown_participant(ParticipantId)
   | unknown_statement(StatementId)
   | unknown_group(Int)
+  | not_one_group_each
 
 Problem is Shown {
   fn text(self) -> Text {
@@ -27,6 +28,7 @@ Problem is Shown {
       :unknown_participant(id) => "there's no participant {id}"
       :unknown_statement(id) => "there's no statement {id}"
       :unknown_group(group) => "there's no group {group}"
+      :not_one_group_each => "the list of groups needs exactly one entry for each participant"
     }
   }
 }
@@ -34,6 +36,12 @@ Problem is Shown {
 // Each group's votes are stored together, so counting reads each vote once, however many groups
 // there are.
 type Roster { matrix: Matrix, members: List<ParticipantId> = [] }
+
+// Returns the new member's row.
+fn Roster.add(edit self, participant: ParticipantId) -> Size {
+  @members.push(participant)
+  @matrix.add_row()
+}
 
 // Where a participant's votes are.
 data Seat { group: Int?, row: Size }
@@ -60,9 +68,7 @@ pub fn Consultation.add_statement(edit self) -> StatementId {
 pub fn Consultation.add_participant(edit self, group: Int?) -> ParticipantId fails Problem {
   check_group(group, @groups.size)
   participant = ParticipantId(@seats.size)
-  edit roster = @roster(group)
-  roster.members.push(participant)
-  row = roster.matrix.add_row()
+  row = @roster(group).add(participant)
   @seats.push(Seat { group, row })
   participant
 }
@@ -80,6 +86,43 @@ pub fn Consultation.vote_of(self, participant: ParticipantId, statement: Stateme
     fails Problem {
   seat = @seat(participant)
   @roster(seat.group).matrix.get(seat.row, @column(statement))
+}
+
+pub fn Consultation.group_of(self, participant: ParticipantId) -> Int? fails Problem {
+  @seat(participant).group
+}
+
+// Puts a participant in another group, or in none. Their votes go with them.
+pub fn Consultation.move_to(edit self, participant: ParticipantId, group: Int?) fails Problem {
+  seat = @seat(participant)
+  check_group(group, @groups.size)
+  @move(participant, seat, group)
+}
+
+// Takes the result of a new clustering, which has an entry for each participant, in order.
+pub fn Consultation.regroup(edit self, group_count: GroupCount, groups: [Int?]) fails Problem {
+  if groups.size != @seats.size { fail :not_one_group_each }
+  for group in groups { check_group(group, group_count) }
+
+  empty = Roster { matrix: Matrix.new(@statement_count()) }
+  @groups.grow_to(group_count, empty)
+  for index, group in groups { @move(ParticipantId(index), @seats[index], group) }
+  @groups.truncate(group_count)
+}
+
+fn Consultation.move(edit self, participant: ParticipantId, seat: Seat, group: Int?) {
+  if group == seat.group { return }
+
+  edit from = @roster(seat.group)
+  ballot = from.matrix.row(seat.row)
+  from.matrix.swap_remove(seat.row)
+  _ = from.members.swap_remove(seat.row)
+  if from.members.get(seat.row) is some(displaced) { @seats[Int(displaced)].row = seat.row }
+
+  edit to = @roster(group)
+  row = to.add(participant)
+  to.matrix.set_row(row, ballot)
+  @seats[Int(participant)] = Seat { group, row }
 }
 
 // Counts every vote. The result is indexed by statement, and then by group.

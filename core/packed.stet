@@ -47,6 +47,29 @@ inline fn with_bit(word: u64, bit: Bit, is_set: Bool) -> u64 {
   (word & ~(u64(1) << bit)) | (u64(is_set) << bit)
 }
 
+// One member's votes on their way between blocks. They're in bit 0 of each word.
+pub type Row { block: Block }
+
+fn Block.row(self, bit: Bit) -> Row {
+  var block = Block.new(@yes.size)
+  copy_bits(@yes, bit, edit block.yes[..], 0)
+  copy_bits(@no, bit, edit block.no[..], 0)
+  Row { block }
+}
+
+fn Block.set_row(edit self, bit: Bit, row: Row) {
+  copy_bits(row.block.yes, 0, edit @yes[..], bit)
+  copy_bits(row.block.no, 0, edit @no[..], bit)
+}
+
+simd fn copy_bits(from: [u64], from_bit: Bit, edit to: [u64], to_bit: Bit) {
+  require from.size == to.size
+
+  for column in 0..from.size {
+    to[column] = with_bit(to[column], to_bit, (from[column] >> from_bit) & 1 == 1)
+  }
+}
+
 // The bits past the last row are clear, so whole blocks can be counted.
 pub type Matrix { pub readonly rows: Size, pub readonly columns: Size, blocks: List<Block> }
 
@@ -75,6 +98,30 @@ pub fn Matrix.set(edit self, row: Size, column: Size, vote: Vote) {
   require row < @rows, column < @columns
 
   @blocks[row / block_rows].set(row % block_rows, column, vote)
+}
+
+pub fn Matrix.row(self, row: Size) -> Row {
+  require row < @rows
+
+  @blocks[row / block_rows].row(row % block_rows)
+}
+
+// The votes have to come from a matrix with as many columns as this one.
+pub fn Matrix.set_row(edit self, row: Size, votes: Row) {
+  require row < @rows
+
+  @blocks[row / block_rows].set_row(row % block_rows, votes)
+}
+
+// Removes a row, and moves the last one into its place.
+pub fn Matrix.swap_remove(edit self, row: Size) {
+  require row < @rows
+
+  last = @rows - 1
+  @set_row(row, @row(last))
+  @set_row(last, Row { block: Block.new(@columns) })
+  @rows = last
+  @blocks.truncate(@rows.ceil_div(block_rows))
 }
 
 // Returns a tally for each column.

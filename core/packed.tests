@@ -64,3 +64,15 @@ test "a unanimous count doesn't overflow a narrow lane" {
   for _ in 0..70_000 { matrix.set(matrix.add_row(), 0, :pass) }
   expect matrix.count() == [Tally { pass: 70_000 }]
 }
+
+test "a removed row leaves no votes behind" {
+  var (matrix, grid) = random_votes(each(64, 65, 66), 9)
+  row = each(0, grid.size - 1)
+  matrix.swap_remove(row)
+  _ = grid.swap_remove(row)
+  expect_same(matrix, grid, 9)
+
+  _ = matrix.add_row()
+  grid.push(List<Vote?>.filled(9, none))
+  expect_same(matrix, grid, 9)
+}

@@ -1,4 +1,5 @@
 import common_ground { Consultation, ParticipantId, StatementId, Tally, Vote }
+import random
 import ./model { Model }
 
 test "a changed vote replaces the earlier one" {
@@ -32,6 +33,10 @@ test "unknown ids are refused, and change nothing" {
   expect consultation.vote(mei, StatementId(bad), :agree) fails :unknown_statement(_)
   expect consultation.vote_of(ParticipantId(bad), statement) fails :unknown_participant(_)
   expect consultation.vote_of(mei, StatementId(bad)) fails :unknown_statement(_)
+  expect consultation.move_to(mei, bad) fails :unknown_group(_)
+  expect consultation.move_to(ParticipantId(bad), 0) fails :unknown_participant(_)
+  expect consultation.group_of(ParticipantId(bad)) fails :unknown_participant(_)
+  expect consultation.group_of(mei) == 0
   expect consultation.participant_count() == 1 and consultation.tallies() == [[Tally {}]]
 }
 
@@ -44,7 +49,7 @@ test "a refusal names what was wrong" {
 type Group = Int where 0 <= it < 3
 
 // A u8 picks one of the participants or statements that exist by then.
-type Step = add_statement | join(Group?) | vote(u8, u8, Vote)
+type Step = add_statement | join(Group?) | vote(u8, u8, Vote) | move(u8, Group?)
 
 fn take_step(edit consultation: Consultation, edit model: Model, step: Step) {
   match step {
@@ -62,12 +67,18 @@ fn take_step(edit consultation: Consultation, edit model: Model, step: Step) {
       consultation.vote(participant, statement, vote)
       model.log.push((participant, statement, vote))
     }
+    :move(who, group) => {
+      index = who % model.groups.size
+      consultation.move_to(ParticipantId(index), group)
+      model.groups[index] = group
+    }
   }
 }
 
 fn expect_same(consultation: Consultation, model: Model) {
   expect consultation.tallies() == model.tallies()
-  for who in 0..model.groups.size {
+  for who, group in model.groups {
+    expect consultation.group_of(ParticipantId(who)) == group
     for which in 0..model.statement_count {
       (participant, statement) = (ParticipantId(who), StatementId(which))
       expect consultation.vote_of(participant, statement) == model.vote_of(participant, statement)
@@ -83,4 +94,35 @@ test "votes and tallies match a plain count after every step" (steps: List<Step>
     take_step(edit consultation, edit model, step)
     expect_same(consultation, model)
   }
+}
+
+test "votes follow their owners through new clusterings" {
+  var rng = random.new(1), consultation = Consultation.new(3), model = Model { group_count: 3 }
+  for _ in 0..3 { take_step(edit consultation, edit model, :add_statement) }
+  for _ in 0..200 { take_step(edit consultation, edit model, :join(0)) }
+  for _ in 0..500 {
+    step = Step.vote(u8(rng.below(256)), u8(rng.below(256)), Vote.all[rng.below(3)])
+    take_step(edit consultation, edit model, step)
+  }
+
+  for group_count in [5, 2, 1, 3] {
+    model.group_count = group_count
+    for edit group in model.groups {
+      group = if rng.chance(0.1) { none } else { rng.below(group_count) }
+    }
+
+    consultation.regroup(group_count, model.groups)
+    expect consultation.group_count() == group_count
+    expect_same(consultation, model)
+  }
+}
+
+test "a bad clustering moves nobody" {
+  var consultation = Consultation.new(2)
+  mei = consultation.add_participant(0)
+  _ = consultation.add_participant(1)
+  expect consultation.regroup(3, [2]) fails :not_one_group_each
+  expect consultation.regroup(3, [2, 2, 2]) fails :not_one_group_each
+  expect consultation.regroup(3, [2, 3]) fails :unknown_group(3)
+  expect consultation.group_of(mei) == 0 and consultation.group_count() == 2
 }
