@@ -3,6 +3,8 @@
 pub module
 
 import ./core/packed { Matrix }
+import ./core/ranking
+import ./core/share
 import ./core/votes
 
 pub type VoteCount = votes.VoteCount
@@ -11,6 +13,10 @@ pub type ParticipantId = votes.ParticipantId
 pub type StatementId = votes.StatementId
 pub type Vote = votes.Vote
 pub type Tally = votes.Tally
+pub type Percent = share.Percent
+pub type Rules = ranking.Rules
+pub type Standing = ranking.Standing
+pub type Verdict = ranking.Verdict
 
 // With no groups at all, "every group supports it" would be true of anything.
 pub type GroupCount = Size where it >= 1
@@ -127,8 +133,30 @@ fn Consultation.move(edit self, participant: ParticipantId, seat: Seat, group: I
 
 // Counts every vote. The result is indexed by statement, and then by group.
 pub fn Consultation.tallies(self) -> List<List<Tally>> {
+  claim result.size == @statement_count()
+  claim every groups in result { groups.size == @group_count() }
+
   by_group = @groups.map(roster => roster.matrix.count())
   List.filled_by(@statement_count(), column => by_group.map(tallies => tallies[column]))
+}
+
+// Both lists have the best supported statement first.
+pub data Findings { ranking: List<Standing>, common_ground: List<Standing> }
+
+// Counts the votes as they are now, and says what they show.
+pub fn Consultation.findings(self, rules: Rules = Rules {}) -> Findings {
+  // No group is ever said to back a statement that too few of its voters agreed with.
+  claim every entry in result.common_ground {
+    @tallies().get(Int(entry.statement)) == entry.tallies
+      and entry.tallies.size == @group_count()
+      and every tally in entry.tallies { ranking.really_backs(tally, rules) }
+  }
+
+  claim result.ranking == ranking.rank(@tallies(), rules)
+  claim result.common_ground == result.ranking.filter(entry => entry.verdict is :common_ground)
+
+  standings = ranking.rank(@tallies(), rules)
+  Findings { ranking: standings, common_ground: ranking.common_ground(standings) }
 }
 
 fn Consultation.roster(self, group: Int?) -> edit Roster {

@@ -1,0 +1,25 @@
+import common_ground { Consultation, ParticipantId, Tally, Vote }
+
+pub fn tally(agree: u32, disagree: u32, pass: u32 = 0) -> Tally { Tally { agree, disagree, pass } }
+
+// Builds a consultation that has these tallies, by statement and then by group. Every vote has its
+// own voter.
+pub fn consultation_with(group_count: Size, tallies: [List<Tally>]) -> Consultation {
+  var consultation = Consultation.new(group_count)
+  for groups in tallies {
+    statement = consultation.add_statement()
+    for group, counts in groups {
+      for (vote, count) in [
+        (Vote.agree, counts.agree),
+        (Vote.disagree, counts.disagree),
+        (Vote.pass, counts.pass),
+      ] {
+        for _ in 0..count {
+          consultation.vote(consultation.add_participant(group), statement, vote)
+        }
+      }
+    }
+  }
+
+  consultation
+}
