@@ -2,6 +2,7 @@
 
 pub module
 
+import ./core/divisions
 import ./core/packed { Matrix }
 import ./core/ranking
 import ./core/share
@@ -17,6 +18,7 @@ pub type Percent = share.Percent
 pub type Rules = ranking.Rules
 pub type Standing = ranking.Standing
 pub type Verdict = ranking.Verdict
+pub type Division = divisions.Division
 
 // With no groups at all, "every group supports it" would be true of anything.
 pub type GroupCount = Size where it >= 1
@@ -140,8 +142,12 @@ pub fn Consultation.tallies(self) -> List<List<Tally>> {
   List.filled_by(@statement_count(), column => by_group.map(tallies => tallies[column]))
 }
 
-// Both lists have the best supported statement first.
-pub data Findings { ranking: List<Standing>, common_ground: List<Standing> }
+// The first two lists start with the best supported statement, and the last with the sharpest.
+pub data Findings {
+  ranking: List<Standing>,
+  common_ground: List<Standing>,
+  divisions: List<Division>,
+}
 
 // Counts the votes as they are now, and says what they show.
 pub fn Consultation.findings(self, rules: Rules = Rules {}) -> Findings {
@@ -154,9 +160,15 @@ pub fn Consultation.findings(self, rules: Rules = Rules {}) -> Findings {
 
   claim result.ranking == ranking.rank(@tallies(), rules)
   claim result.common_ground == result.ranking.filter(entry => entry.verdict is :common_ground)
+  claim result.divisions == divisions.sharpest(@tallies(), rules)
 
-  standings = ranking.rank(@tallies(), rules)
-  Findings { ranking: standings, common_ground: ranking.common_ground(standings) }
+  tallies = @tallies()
+  standings = ranking.rank(tallies, rules)
+  Findings {
+    ranking: standings,
+    common_ground: ranking.common_ground(standings),
+    divisions: divisions.sharpest(tallies, rules),
+  }
 }
 
 fn Consultation.roster(self, group: Int?) -> edit Roster {

@@ -27,6 +27,7 @@ pub fn cautious_share(count: VoteCount, votes: VoteCount) -> Percent {
 
   // Allowing for a small sample never makes a share look larger than it was.
   claim result.units * votes <= 10_000 * count
+  claim if result > 50 { 2 * count > votes }
 
   if count == 0 { return 0 }
 
