@@ -5,6 +5,7 @@ pub module
 import ./core/divisions
 import ./core/packed { Matrix }
 import ./core/ranking
+import ./core/routing
 import ./core/share
 import ./core/votes
 
@@ -122,14 +123,14 @@ fn Consultation.move(edit self, participant: ParticipantId, seat: Seat, group: I
   if group == seat.group { return }
 
   edit from = @roster(seat.group)
-  ballot = from.matrix.row(seat.row)
+  cast = from.matrix.row(seat.row)
   from.matrix.swap_remove(seat.row)
   _ = from.members.swap_remove(seat.row)
   if from.members.get(seat.row) is some(displaced) { @seats[Int(displaced)].row = seat.row }
 
   edit to = @roster(group)
   row = to.add(participant)
-  to.matrix.set_row(row, ballot)
+  to.matrix.set_row(row, cast)
   @seats[Int(participant)] = Seat { group, row }
 }
 
@@ -169,6 +170,34 @@ pub fn Consultation.findings(self, rules: Rules = Rules {}) -> Findings {
     common_ground: ranking.common_ground(standings),
     divisions: divisions.sharpest(tallies, rules),
   }
+}
+
+// Returns the statement where this participant's vote would help most, or none if they've voted on
+// them all.
+pub fn Consultation.next_statement(
+  self,
+  participant: ParticipantId,
+  rules: Rules = Rules {},
+) -> StatementId? fails Problem {
+  claim fails == not 0 <= Int(participant) < @participant_count()
+  claim if succeeds {
+    ballot = @ballot(@seats[Int(participant)])
+    if result is some(statement) {
+      0 <= Int(statement) < ballot.size and ballot[Int(statement)] is none
+    } else {
+      every vote in ballot { vote is not none }
+    }
+  }
+
+  seat = @seat(participant)
+  priorities = routing.priorities(@tallies(), seat.group, rules)
+  StatementId(try routing.most_useful(priorities, @ballot(seat)))
+}
+
+// One participant's vote on each statement.
+fn Consultation.ballot(self, seat: Seat) -> List<Vote?> {
+  matrix = @roster(seat.group).matrix
+  List.filled_by(@statement_count(), column => matrix.get(seat.row, column))
 }
 
 fn Consultation.roster(self, group: Int?) -> edit Roster {

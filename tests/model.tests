@@ -33,3 +33,10 @@ pub fn Model.tallies(self) -> List<List<Tally>> {
     List.filled_by(@group_count, group => @tally(StatementId(statement), group))
   })
 }
+
+// A suggestion has to be unseen, and there has to be one while any statement is unseen.
+pub fn Model.may_show(self, participant: ParticipantId, suggestion: StatementId?) -> Bool {
+  statements = List.filled_by(@statement_count, index => StatementId(index))
+  unseen = statements.filter(statement => @vote_of(participant, statement) is none)
+  if suggestion is some(statement) { unseen.has(statement) } else { unseen.is_empty() }
+}

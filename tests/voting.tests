@@ -79,6 +79,7 @@ fn expect_same(consultation: Consultation, model: Model) {
   expect consultation.tallies() == model.tallies()
   for who, group in model.groups {
     expect consultation.group_of(ParticipantId(who)) == group
+    expect model.may_show(ParticipantId(who), consultation.next_statement(ParticipantId(who)))
     for which in 0..model.statement_count {
       (participant, statement) = (ParticipantId(who), StatementId(which))
       expect consultation.vote_of(participant, statement) == model.vote_of(participant, statement)

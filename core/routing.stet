@@ -1,0 +1,68 @@
+// Decides which statement a participant could most usefully be shown next.
+
+import ./divisions
+import ./ranking { Rules, support }
+import ./share { cautious_share }
+import ./votes { Tally, Vote }
+
+// A vote is most useful in the lowest tier, and there on the statement that has the fewest votes.
+pub data Priority { tier: Int, votes: Int }
+
+pub Priority is Ordered
+
+// Returns each statement's priority for a member of this group, or for someone with no group.
+pub fn priorities(tallies: [List<Tally>], group: Int?, rules: Rules) -> List<Priority> {
+  claim result.size == tallies.size
+
+  own = group else return newcomer_priorities(tallies, rules)
+  tallies.map(groups => {
+    Priority { tier: if is_open(groups, own, rules) { 0 } else { 1 }, votes: groups[own].votes() }
+  })
+}
+
+// A vote on a sharp division says the most about which group a newcomer belongs in.
+fn newcomer_priorities(tallies: [List<Tally>], rules: Rules) -> List<Priority> {
+  claim result.size == tallies.size
+
+  sharpest = divisions.sharpest(tallies, rules)
+  var ranked = tallies.map(groups => {
+    Priority { tier: sharpest.size, votes: groups.sum(tally => tally.votes()) }
+  })
+
+  for place, division in sharpest { ranked[Int(division.statement)].tier = place }
+  ranked
+}
+
+// Whether the findings are waiting on this group. Either it's short of votes, or it hasn't shown
+// enough support for a statement that could still become common ground.
+fn is_open(tallies: [Tally], group: Int, rules: Rules) -> Bool {
+  own = tallies[group]
+  if own.votes() < rules.min_votes { return true }
+  support(own) < rules.min_support and not tallies.any(tally => rules_out(tally, rules))
+}
+
+// Whether even the high end of a group's interval falls short of the required support.
+fn rules_out(tally: Tally, rules: Rules) -> Bool {
+  votes = tally.votes()
+  votes >= rules.min_votes and 100 - cautious_share(votes - tally.agree, votes) < rules.min_support
+}
+
+// Returns the position of the most useful statement that has no vote on the ballot. A tie goes to
+// the oldest.
+pub fn most_useful(ranked: [Priority], ballot: [Vote?]) -> Size? {
+  require ballot.size == ranked.size
+
+  claim if result is some(index) { index < ballot.size and ballot[index] is none }
+  claim if result is none {
+    every vote in ballot { vote is not none }
+  }
+
+  var best: Size? = none
+  for index, priority in ranked {
+    if ballot[index] is not none { continue }
+    if best is some(leader) and ranked[leader] <= priority { continue }
+    best = index
+  }
+
+  best
+}

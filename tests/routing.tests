@@ -1,0 +1,52 @@
+import common_ground { Consultation, ParticipantId, Tally }
+import ./samples { consultation_with, tally }
+
+// The statements that a new participant is shown, if they pass on each one.
+fn order_shown(tallies: List<List<Tally>>, group: Int?) -> List<Int> {
+  var consultation = consultation_with(2, tallies), shown = List<Int>()
+  participant = consultation.add_participant(group)
+  while consultation.next_statement(participant) is some(statement) {
+    shown.push(Int(statement))
+    consultation.vote(participant, statement, :pass)
+  }
+
+  shown
+}
+
+test "each group is shown what it's short of votes on" {
+  tallies: List<List<Tally>> = [[tally(20, 0), tally(2, 0)], [tally(3, 0), tally(20, 0)]]
+  expect order_shown(tallies, 0) == [1, 0]
+  expect order_shown(tallies, 1) == [0, 1]
+}
+
+test "open questions come before settled ones, and then the fewest votes come first" {
+  tallies: List<List<Tally>> = [
+    [tally(11, 0), tally(30, 0)],   // This is common ground already.
+    [tally(8, 4), tally(0, 30)],    // The other group has ruled this out.
+    [tally(1, 12), tally(30, 0)],   // This group has.
+    [tally(14, 0), tally(1, 0)],    // This only waits on the other group.
+    [tally(60, 40), tally(30, 0)],  // This group could go either way.
+    [tally(20, 10), tally(0, 9)],   // So it could here, and 9 votes are too few to rule it out.
+    [tally(0, 9), tally(0, 30)],    // This group is short of votes.
+  ]
+  expect order_shown(tallies, 0) == [6, 5, 4, 0, 1, 2, 3]
+}
+
+test "a tie goes to the oldest statement" {
+  expect order_shown(List.filled(3, [tally(1, 1), tally(1, 1)]), each(0, none)) == [0, 1, 2]
+}
+
+test "someone with no group is shown the sharpest divisions, and then the least seen" {
+  tallies: List<List<Tally>> = [
+    [tally(1, 0), tally(30, 0)],
+    [tally(20, 0), tally(0, 20)],
+    [tally(3, 0), tally(0, 0)],
+    [tally(0, 90), tally(90, 0)],
+  ]
+  expect order_shown(tallies, none) == [3, 1, 2, 0]
+}
+
+test "nothing is shown if there are no statements, or to a stranger" {
+  expect order_shown([], each(0, none)) == []
+  expect Consultation.new(2).next_statement(0) fails :unknown_participant(_)
+}
