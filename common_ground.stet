@@ -194,6 +194,28 @@ pub fn Consultation.next_statement(
   StatementId(try routing.most_useful(priorities, @ballot(seat)))
 }
 
+// Returns a statement for each participant, in order, as for a round of reminders. It counts once,
+// and spreads a group's members over the statements that need them.
+pub fn Consultation.next_statements(self, rules: Rules = Rules {}) -> List<StatementId?> {
+  tallies = @tallies()
+  var next = List<StatementId?>.filled(@seats.size, none)
+  for group, roster in @groups {
+    roster.suggest(routing.priorities(tallies, group, rules), edit next)
+  }
+
+  @ungrouped.suggest(routing.priorities(tallies, none, rules), edit next)
+  next
+}
+
+// Fills in the entries of `next` that belong to this roster's members.
+fn Roster.suggest(self, priorities: [routing.Priority], edit next: [StatementId?]) {
+  var queue = routing.Queue.new(priorities)
+  for row, member in @members {
+    choice = queue.suggest(column => @matrix.get(row, column) is none)
+    next[Int(member)] = choice.map(column => StatementId(column))
+  }
+}
+
 // One participant's vote on each statement.
 fn Consultation.ballot(self, seat: Seat) -> List<Vote?> {
   matrix = @roster(seat.group).matrix

@@ -66,3 +66,27 @@ pub fn most_useful(ranked: [Priority], ballot: [Vote?]) -> Size? {
 
   best
 }
+
+type Entry { priority: Priority, index: Size }
+
+// Serves a whole group from one count. Each suggestion counts as a vote to come, or else every
+// member would be sent to the same statement. The entries stay sorted, most useful first.
+pub type Queue { entries: List<Entry> }
+
+pub fn Queue.new(ranked: [Priority]) -> Queue {
+  var entries = List.filled_by(ranked.size, index => Entry { priority: ranked[index], index })
+  entries.sort_by(entry => entry.priority)
+  Queue { entries }
+}
+
+// Returns the position of a statement that's unseen, and as useful as any other that is.
+pub fn Queue.suggest(edit self, is_unseen: fn(Size) -> Bool) -> Size? {
+  at = try @entries.find_where(entry => is_unseen(entry.index))
+  chosen = @entries[at]
+
+  // Behind all that it ties with, the entry can gain a vote and still be in order.
+  last_tie = @entries.partition_point(entry => entry.priority <= chosen.priority) - 1
+  @entries.swap(at, last_tie)
+  @entries[last_tie].priority.votes += 1
+  chosen.index
+}

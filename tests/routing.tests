@@ -50,3 +50,25 @@ test "nothing is shown if there are no statements, or to a stranger" {
   expect order_shown([], each(0, none)) == []
   expect Consultation.new(2).next_statement(0) fails :unknown_participant(_)
 }
+
+test "a round of suggestions evens out a group's votes" {
+  var consultation = Consultation.new(2)
+  statements = List.filled_by(3, _ => consultation.add_statement())
+  members = List.filled_by(30, _ => consultation.add_participant(1))
+  for member in members[..6] { consultation.vote(member, statements[0], :agree) }
+
+  next = consultation.next_statements()
+  expect statements.map(statement => next.count(each => each == statement)) == [6, 12, 12]
+}
+
+test "a round of suggestions serves each group by its own needs" {
+  var consultation = consultation_with(2, [
+    [tally(90, 0), tally(0, 90)],
+    [tally(95, 0), tally(2, 0)],
+    [tally(2, 0), tally(95, 0)],
+  ])
+  groups: List<Int?> = [0, 1, none]
+  joined = groups.map(group => consultation.add_participant(group))
+  next = consultation.next_statements()
+  expect joined.map(participant => next[Int(participant)]) == [2, 1, 0]
+}

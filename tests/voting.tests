@@ -77,7 +77,10 @@ fn take_step(edit consultation: Consultation, edit model: Model, step: Step) {
 
 fn expect_same(consultation: Consultation, model: Model) {
   expect consultation.tallies() == model.tallies()
+  suggestions = consultation.next_statements()
+  expect suggestions.size == model.groups.size
   for who, group in model.groups {
+    expect model.may_show(ParticipantId(who), suggestions[who])
     expect consultation.group_of(ParticipantId(who)) == group
     expect model.may_show(ParticipantId(who), consultation.next_statement(ParticipantId(who)))
     for which in 0..model.statement_count {
@@ -87,7 +90,7 @@ fn expect_same(consultation: Consultation, model: Model) {
   }
 }
 
-test "votes and tallies match a plain count after every step" (steps: List<Step>) {
+test "votes, tallies and suggestions fit a plain model after every step" (steps: List<Step>) {
   var consultation = Consultation.new(3), model = Model { group_count: 3 }
   take_step(edit consultation, edit model, :add_statement)
   take_step(edit consultation, edit model, :join(0))
