@@ -47,8 +47,6 @@ table decide(has_enough_votes: Bool, has_enough_support: Bool) -> Verdict {
 
 // Returns every statement, best supported first. Of two that tie, the older comes first.
 pub fn rank(tallies: [List<Tally>], rules: Rules) -> List<Standing> {
-  require every groups in tallies { groups.size >= 1 }
-
   claim result.size == tallies.size
   claim every entry in result {
     is_sound(entry, rules) and tallies.get(Int(entry.statement)) == entry.tallies
