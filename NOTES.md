@@ -17,3 +17,15 @@ SPEC.md leaves these open. Each has the answer that the package gives today.
    support, however small my group is.
 5. Statements are ranked by the group that supports them least, and none is left out.
 6. I'm never shown a statement that I've voted on, and I'm shown one as long as any is left.
+
+## Other rules
+- Ties in the ranking, among divisions and in `next_statement` go to the older statement, and ties
+  between groups go to the lower number. `next_statements` breaks ties in no promised order, but
+  the same calls always give the same answers.
+- A statement that's short of both votes and support has the verdict `:too_few_votes`.
+- A group has ruled a statement out when it has enough votes, and even the high end of its interval
+  is below the required support.
+- After the divisions, someone with no group is shown the statement with the fewest tallied votes.
+- A pass counts as having seen a statement, so it isn't shown again. A vote can be changed, but not
+  withdrawn.
+- If the required support is under 50%, a statement can be both common ground and a division.
