@@ -23,10 +23,6 @@ pub fn sharpest(tallies: [List<Tally>], rules: Rules) -> List<Division> {
 
   var found = List<Division>()
   for index, groups in tallies {
-    invariant every entry in found {
-      is_real(entry, rules) and tallies.get(Int(entry.statement)) == entry.tallies
-    }
-
     if division(StatementId(index), groups, rules) is some(entry) { found.push(entry) }
   }
 

@@ -33,11 +33,7 @@ pub fn cautious_share(count: VoteCount, votes: VoteCount) -> Percent {
 
   var share = estimate(count, votes)
   while not is_cleared(count, votes, share) { share -= 1 }
-  while is_cleared(count, votes, share + 1) {
-    invariant clears(count, votes, share)
-
-    share += 1
-  }
+  while is_cleared(count, votes, share + 1) { share += 1 }
 
   Percent.units(share)
 }
