@@ -1,0 +1,178 @@
+// The package's first way of reaching each answer, kept to check the fast one. It counts every vote
+// for each question, remembers nothing, and only borrows the package's types.
+
+import common_ground { Division, Findings, Percent, Rules, Standing, StatementId, Tally, Vote }
+
+// `rosters` has each group's members, in the order that a round of suggestions serves them.
+pub data PlainConsultation {
+  group_count: Size,
+  statement_count: Size = 0,
+  groups: List<Int?> = [],
+  ballots: List<List<Vote?>> = [],
+  rosters: Map<Int?, List<Int>> = Map(),
+}
+
+pub fn PlainConsultation.add_statement(edit self) {
+  @statement_count += 1
+  for edit ballot in @ballots { ballot.push(none) }
+}
+
+pub fn PlainConsultation.add_participant(edit self, group: Int?) {
+  @rosters.get_or_insert(group, []).push(@groups.size)
+  @groups.push(group)
+  @ballots.push(List<Vote?>.filled(@statement_count, none))
+}
+
+pub fn PlainConsultation.move_to(edit self, participant: Int, group: Int?) {
+  if group == @groups[participant] { return }
+  edit from = @rosters.get_or_insert(@groups[participant], [])
+  _ = from.swap_remove(from.find(participant) else panic("everyone is on their group's roster"))
+  @rosters.get_or_insert(group, []).push(participant)
+  @groups[participant] = group
+}
+
+pub fn PlainConsultation.regroup(edit self, group_count: Size, groups: [Int?]) {
+  @group_count = group_count
+  for participant, group in groups { @move_to(participant, group) }
+}
+
+pub fn PlainConsultation.tallies(self) -> List<List<Tally>> {
+  var tallies = List.filled(@statement_count, List.filled(@group_count, Tally {}))
+  for participant, ballot in @ballots {
+    group = @groups[participant] else continue
+    for index, vote in ballot {
+      match vote else continue {
+        :agree => tallies[index][group].agree += 1
+        :disagree => tallies[index][group].disagree += 1
+        :pass => tallies[index][group].pass += 1
+      }
+    }
+  }
+
+  tallies
+}
+
+pub fn PlainConsultation.findings(self, rules: Rules) -> Findings {
+  tallies = @tallies()
+  ranking = List
+    .filled_by(tallies.size, index => standing(index, tallies[index], rules))
+    .sorted_by(entry => -entry.support)
+  common_ground = ranking.filter(entry => entry.verdict is :common_ground)
+  Findings { ranking, common_ground, divisions: divisions(tallies, rules) }
+}
+
+pub fn PlainConsultation.next_statement(self, participant: Int, rules: Rules) -> StatementId? {
+  queue = queue_for(@tallies(), @groups[participant], rules)
+  StatementId((try queue.first_where(entry => @ballots[participant][entry.index] is none)).index)
+}
+
+pub fn PlainConsultation.next_statements(self, rules: Rules) -> List<StatementId?> {
+  tallies = @tallies()
+  var next = List<StatementId?>.filled(@groups.size, none)
+  for group, members in @rosters {
+    if members.is_empty() { continue }
+    var queue = queue_for(tallies, group, rules)
+    for member in members {
+      at = queue.find_where(entry => @ballots[member][entry.index] is none) else continue
+      chosen = queue[at]
+      last_tie = queue.count(entry => entry.priority <= chosen.priority) - 1
+      queue.swap(at, last_tie)
+      queue[last_tie].priority.1 += 1
+      next[member] = StatementId(chosen.index)
+    }
+  }
+
+  next
+}
+
+fn standing(index: Int, tallies: [Tally], rules: Rules) -> Standing {
+  weakest_group = tallies.find_min_by(tally => support(tally)) else panic("there's always a group")
+  least = support(tallies[weakest_group])
+  Standing {
+    statement: StatementId(index),
+    verdict: if tallies.any(tally => tally.votes() < rules.min_votes) {
+      :too_few_votes
+    } else if least < rules.min_support {
+      :too_little_support
+    } else {
+      :common_ground
+    },
+    support: least,
+    weakest_group,
+    tallies,
+  }
+}
+
+fn divisions(tallies: [List<Tally>], rules: Rules) -> List<Division> {
+  var found = List<Division>()
+  for index, groups in tallies {
+    (agreeing_group, ayes) = majority(groups, rules, tally => tally.agree) else continue
+    (disagreeing_group, noes) = majority(groups, rules, tally => tally.disagree) else continue
+    (statement, sharpness) = (StatementId(index), min(ayes, noes))
+    found.push(Division {
+      statement,
+      sharpness,
+      agreeing_group,
+      disagreeing_group,
+      tallies: groups,
+    })
+  }
+
+  found.sorted_by(entry => -entry.sharpness)
+}
+
+fn majority(tallies: [Tally], rules: Rules, side: fn(Tally) -> Int) -> (Size, Percent)? {
+  var best: (Size, Percent)? = none
+  for group, tally in tallies {
+    own = share(side(tally), tally.votes())
+    if tally.votes() >= rules.min_votes and own > (best?.1 else 50) { best = (group, own) }
+  }
+
+  best
+}
+
+// A priority is a tier, and then a number of votes.
+pub data Entry { priority: (Int, Int), index: Int }
+
+// Every statement, most useful first.
+pub fn queue_for(tallies: [List<Tally>], group: Int?, rules: Rules) -> List<Entry> {
+  divided = divisions(tallies, rules).map(entry => Int(entry.statement))
+  List
+    .filled_by(tallies.size, index => {
+      groups = tallies[index]
+      priority = if group is some(own) {
+        (Int(not is_open(groups, own, rules)), Int(groups[own].votes()))
+      } else {
+        (divided.find(index) else divided.size, groups.sum(tally => Int(tally.votes())))
+      }
+
+      Entry { priority, index }
+    })
+    .sorted_by(entry => entry.priority)
+}
+
+fn is_open(tallies: [Tally], group: Int, rules: Rules) -> Bool {
+  if tallies[group].votes() < rules.min_votes { return true }
+  support(tallies[group]) < rules.min_support and not tallies.any(tally => {
+    votes = tally.votes()
+    votes >= rules.min_votes and 100 - share(votes - tally.agree, votes) < rules.min_support
+  })
+}
+
+fn support(tally: Tally) -> Percent { share(tally.agree, tally.votes()) }
+
+// Searches for the largest share that passes the Wilson test, with no floats.
+fn share(count: Int, votes: Int) -> Percent {
+  var passes = 0, too_high = 10_000
+  while too_high - passes > 1 {
+    middle = (passes + too_high) / 2
+    lead = 10_000 * count - middle * votes
+    if lead > 0 and i128(lead) * lead >= 4 * votes * middle * (10_000 - middle) {
+      passes = middle
+    } else {
+      too_high = middle
+    }
+  }
+
+  Percent.units(passes)
+}

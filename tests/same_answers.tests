@@ -1,0 +1,131 @@
+// Runs the package beside its plain version, and expects the very same answers.
+
+import common_ground { Consultation, ParticipantId, Percent, Rules, StatementId, Vote }
+import random
+import ./plain { PlainConsultation }
+
+type Pair { fast: Consultation, slow: PlainConsultation, rng: random.Rng }
+
+fn Pair.new(seed: Int, group_count: Size, statements: Size) -> Pair {
+  var pair = Pair {
+    fast: Consultation.new(group_count),
+    slow: PlainConsultation { group_count },
+    rng: random.new(seed),
+  }
+
+  for _ in 0..statements { pair.add_statement() }
+  pair
+}
+
+fn Pair.add_statement(edit self) {
+  _ = @fast.add_statement()
+  @slow.add_statement()
+}
+
+fn Pair.add_participant(edit self, group: Int?) -> Int {
+  @slow.add_participant(group)
+  Int(@fast.add_participant(group))
+}
+
+// Each group leans hard one way on each statement, so that small samples settle some of them.
+fn Pair.vote(edit self, who: Int, which: Int) {
+  leaning = (which >> ((@slow.groups[who] else who) % 3)) & 1
+  vote = Vote.all[if @rng.chance(0.85) { leaning } else { @rng.below(3) }]
+  @fast.vote(ParticipantId(who), StatementId(which), vote)
+  @slow.ballots[who][which] = vote
+}
+
+fn Pair.vote_on_next(edit self, who: Int, rules: Rules) {
+  next = @fast.next_statement(ParticipantId(who), rules)
+  expect next == @slow.next_statement(who, rules)
+  if next is some(statement) { @vote(who, Int(statement)) }
+}
+
+fn Pair.move_to(edit self, who: Int, group: Int?) {
+  @fast.move_to(ParticipantId(who), group)
+  @slow.move_to(who, group)
+}
+
+fn Pair.regroup(edit self, group_count: Size, moving: F64) {
+  var groups = copy @slow.groups
+  for edit group in groups {
+    if (group else 0) >= group_count or @rng.chance(moving) { group = @any_group(group_count) }
+  }
+
+  @fast.regroup(group_count, groups)
+  @slow.regroup(group_count, groups)
+}
+
+fn Pair.any_group(edit self, group_count: Size) -> Int? {
+  if @rng.chance(0.15) { none } else { @rng.below(group_count) }
+}
+
+fn Pair.any_rules(edit self) -> Rules {
+  if @rng.chance(0.3) { return Rules {} }
+  min_votes = [1, 1, 2, 3, 5, Int.max_value()][@rng.below(6)]
+  min_support = [1, 2000, 4285, 5000, 6000, 8000, 8001, 9999][@rng.below(8)]
+  Rules { min_votes, min_support: Percent.units(min_support) }
+}
+
+fn Pair.expect_same(self, rules: Rules) {
+  expect @fast.tallies() == @slow.tallies()
+  expect @fast.findings(rules) == @slow.findings(rules)
+  expect @fast.next_statements(rules) == @slow.next_statements(rules)
+}
+
+fn Pair.expect_same_ballots(self) {
+  for who, ballot in @slow.ballots {
+    expect @fast.group_of(ParticipantId(who)) == @slow.groups[who]
+    for which, vote in ballot {
+      expect @fast.vote_of(ParticipantId(who), StatementId(which)) == vote
+    }
+  }
+}
+
+test "a live consultation gets the plain version's answers" {
+  set_time_limit(120s)
+
+  rules = each(Rules {}, Rules { min_votes: 4, min_support: 45 })
+  var pair = Pair.new(1, 3, 6)
+  for arrival in 1..=150 {
+    who = pair.add_participant(none)
+    for cast in 1..=if arrival % 50 == 7 { 30 } else { 6 } {
+      pair.vote_on_next(who, rules)
+      if cast == 2 { pair.move_to(who, who % pair.slow.group_count) }
+    }
+
+    pair.vote(pair.rng.below(arrival), pair.rng.below(pair.slow.statement_count))
+    if arrival % 10 == 0 { pair.add_statement() }
+    if arrival % 40 == 0 { pair.regroup(2 + arrival / 40 % 3, 0.2) }
+    if arrival % 20 == 0 { pair.expect_same(rules) }
+  }
+
+  pair.expect_same_ballots()
+}
+
+test "calls in any order get the plain version's answers" (seed: u32, statements: u8, people: u8) {
+  var pair = Pair.new(seed, 1 + seed % 3, 1 + statements % 40)
+  rules = pair.any_rules()
+  for _ in 0..=people % 80 {
+    who = pair.add_participant(pair.any_group(pair.slow.group_count))
+    for _ in 0..6 {
+      pair.vote(who, pair.rng.below(min(6, pair.slow.statement_count)))
+    }
+  }
+
+  for _ in 0..40 {
+    (who, group) = (pair.rng.below(pair.slow.groups.size), pair.any_group(pair.slow.group_count))
+    match pair.rng.below(12) {
+      0 => pair.add_statement()
+      1 => _ = pair.add_participant(group)
+      2 => pair.move_to(who, group)
+      3 => pair.regroup(1 + pair.rng.below(4), pair.rng.float().powi(3))
+      4 => pair.expect_same(pair.any_rules())
+      5..=7 => pair.vote(who, pair.rng.below(pair.slow.statement_count))
+      else => pair.vote_on_next(who, rules)
+    }
+  }
+
+  pair.expect_same(rules)
+  pair.expect_same_ballots()
+}
