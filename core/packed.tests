@@ -11,9 +11,30 @@ fn plain_count(grid: Grid, column: Int) -> Tally {
   }
 }
 
+// Rows are dealt to the groups in turn, and then one is left with no group.
+fn dealt(row: Size, group_count: Size) -> Int? {
+  group = row % (group_count + 1)
+  if group == group_count { none } else { group }
+}
+
+fn plain_tallies(grid: Grid, columns: Size, group_count: Size) -> List<Tally> {
+  var by_group = List.filled(group_count, Grid())
+  for row, votes in grid { by_group[dealt(row, group_count) else continue].push(votes) }
+  List.filled_by(
+    columns * group_count,
+    at => plain_count(by_group[at % group_count], at / group_count),
+  )
+}
+
 fn expect_same(matrix: Matrix, grid: Grid, columns: Size) {
-  expect matrix.rows == grid.size and matrix.columns == columns
-  expect matrix.count() == List.filled_by(columns, column => plain_count(grid, column))
+  expect matrix.rows == grid.size
+  expect matrix.count(columns, 1, _ => 0)
+    == List.filled_by(columns, column => plain_count(grid, column))
+  for groups in [5, 6, 11] {
+    expect matrix.count(columns, groups, row => dealt(row, groups))
+      == plain_tallies(grid, columns, groups)
+  }
+
   for row, votes in grid {
     expect List.filled_by(columns, column => matrix.get(row, column)) == votes
   }
@@ -22,7 +43,7 @@ fn expect_same(matrix: Matrix, grid: Grid, columns: Size) {
 // Votes land at random, so that some are changed and some statements stay unseen.
 fn random_votes(rows: Size, columns: Size) -> (Matrix, Grid) {
   var rng = random.new(rows * 100 + columns)
-  var matrix = Matrix.new(columns), grid = Grid()
+  var matrix = Matrix.new(), grid = Grid()
   for row in 0..rows {
     expect matrix.add_row() == row
     grid.push(List<Vote?>.filled(columns, none))
@@ -38,13 +59,13 @@ fn random_votes(rows: Size, columns: Size) -> (Matrix, Grid) {
 }
 
 test "counts are exact on each side of a word's and a vector's edge" {
-  columns = each(0, 1, 7, 8, 9, 33)
-  (matrix, grid) = random_votes(each(0, 1, 63, 64, 65, 128, 200), columns)
+  columns = each(0, 1, 7, 8, 9, 15, 16, 17, 33)
+  (matrix, grid) = random_votes(each(0, 1, 15, 16, 17, 63, 64, 65, 128, 200), columns)
   expect_same(matrix, grid, columns)
 }
 
 test "any vote replaces any other" {
-  var matrix = Matrix.new(1)
+  var matrix = Matrix.new()
   row = matrix.add_row()
   vote = each(Vote.all)
   matrix.set(row, 0, each(Vote.all))
@@ -54,25 +75,20 @@ test "any vote replaces any other" {
 
 test "a new column starts unseen, and leaves the others alone" {
   var (matrix, grid) = random_votes(70, 3)
-  matrix.add_column()
   for edit votes in grid { votes.push(none) }
   expect_same(matrix, grid, 4)
 }
 
 test "a unanimous count doesn't overflow a narrow lane" {
-  var matrix = Matrix.new(1)
+  var matrix = Matrix.new()
   for _ in 0..70_000 { matrix.set(matrix.add_row(), 0, :pass) }
-  expect matrix.count() == [Tally { pass: 70_000 }]
+  expect matrix.count(1, 1, _ => 0) == [Tally { pass: 70_000 }]
 }
 
-test "a removed row leaves no votes behind" {
+test "a row that leaves its group leaves no votes behind" {
   var (matrix, grid) = random_votes(each(64, 65, 66), 9)
-  row = each(0, grid.size - 1)
-  matrix.swap_remove(row)
-  _ = grid.swap_remove(row)
-  expect_same(matrix, grid, 9)
-
-  _ = matrix.add_row()
-  grid.push(List<Vote?>.filled(9, none))
-  expect_same(matrix, grid, 9)
+  leaver = each(0, grid.size - 1)
+  _ = grid.swap_remove(leaver)
+  expect matrix.count(9, 1, row => if row == leaver { none } else { 0 })
+    == List.filled_by(9, column => plain_count(grid, column))
 }

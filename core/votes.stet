@@ -17,3 +17,13 @@ pub fn Tally.votes(self) -> VoteCount {
 
   Int(@agree) + @disagree + @pass
 }
+
+// The tally with one vote taken out, and another put in. It has no branch, since votes are hard to
+// predict.
+pub fn Tally.replacing(self, before: Vote?, after: Vote?) -> Tally {
+  Tally {
+    agree: @agree - u32(before == :agree) + u32(after == :agree),
+    disagree: @disagree - u32(before == :disagree) + u32(after == :disagree),
+    pass: @pass - u32(before == :pass) + u32(after == :pass),
+  }
+}
