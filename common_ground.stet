@@ -4,6 +4,7 @@ pub module
 
 import ./core/board { Board }
 import ./core/divisions
+import ./core/opinion { tallies_of }
 import ./core/packed { Matrix }
 import ./core/ranking
 import ./core/rosters { Rosters }
@@ -136,22 +137,22 @@ pub data Findings {
 pub fn Consultation.findings(self, rules: Rules = Rules {}) -> Findings {
   // No group is ever said to back a statement that too few of its voters agreed with.
   tested claim every entry in result.common_ground {
-    @board.tallies().get(Int(entry.statement)) == entry.tallies
+    0 <= Int(entry.statement) < @statement_count()
+      and entry.tallies == tallies_of(@board.on(Int(entry.statement)))
       and entry.tallies.size == @group_count()
       and every tally in entry.tallies { ranking.really_backs(tally, rules) }
   }
 
-  tested claim result.ranking == ranking.rank(@board.tallies(), rules)
+  tested claim result.ranking == ranking.rank(@board, rules)
   tested claim result.common_ground
     == result.ranking.filter(entry => entry.verdict is :common_ground)
-  tested claim result.divisions == divisions.sharpest(@board.tallies(), rules)
+  tested claim result.divisions == divisions.sharpest(@board, rules)
 
-  tallies = @board.tallies()
-  standings = ranking.rank(tallies, rules)
+  standings = ranking.rank(@board, rules)
   Findings {
     ranking: standings,
     common_ground: ranking.common_ground(standings),
-    divisions: divisions.sharpest(tallies, rules),
+    divisions: divisions.sharpest(@board, rules),
   }
 }
 
@@ -173,20 +174,19 @@ pub fn Consultation.next_statement(
   }
 
   row = @row(participant)
-  priorities = routing.priorities(@board.tallies(), @rosters.group_of(row), rules)
+  priorities = routing.priorities(@board, @rosters.group_of(row), rules)
   StatementId(try routing.most_useful(priorities, @ballot(row)))
 }
 
 // Returns a statement for each participant, in order, as for a round of reminders. It spreads
 // a group's members over the statements that need them.
 pub fn Consultation.next_statements(self, rules: Rules = Rules {}) -> List<StatementId?> {
-  tallies = @board.tallies()
   var next = List<StatementId?>.filled(@participant_count(), none)
   for group in 0..@group_count() {
-    @suggest(group, routing.priorities(tallies, group, rules), edit next)
+    @suggest(group, routing.priorities(@board, group, rules), edit next)
   }
 
-  @suggest(none, routing.priorities(tallies, none, rules), edit next)
+  @suggest(none, routing.priorities(@board, none, rules), edit next)
   next
 }
 

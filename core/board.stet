@@ -1,29 +1,32 @@
 // Keeps the latest count up to date, so that a question doesn't have to wait for a new one.
 
+import ./opinion { Opinion }
 import ./votes { Tally, Vote }
 
-// It has each statement's tallies in turn, one for each group.
+// It has each statement's opinions in turn, one for each group.
 pub type Board {
   pub readonly group_count: Size,
   pub readonly statement_count: Size,
-  tallies: List<Tally>,
-}
+  opinions: List<Opinion>,
+} where group_count >= 1
 
-pub fn Board.new(group_count: Size, take tallies: List<Tally>) -> Board {
-  Board { group_count, statement_count: tallies.size / group_count, tallies }
+pub fn Board.new(group_count: Size, tallies: [Tally]) -> Board {
+  opinions = tallies.map(tally => Opinion.new(tally))
+  Board { group_count, statement_count: tallies.size / group_count, opinions }
 }
 
 pub fn Board.add_statement(edit self) {
-  @tallies.grow_by(@group_count, Tally {})
+  @opinions.grow_by(@group_count, Opinion.new(Tally {}))
   @statement_count += 1
 }
 
-pub fn Board.tallies(self) -> List<List<Tally>> {
-  List.filled_by(@statement_count, at => copy @tallies[at * @group_count..(at + 1) * @group_count])
+// Each group's opinion of a statement.
+pub fn Board.on(self, statement: Size) -> [Opinion] {
+  @opinions[statement * @group_count..][..@group_count]
 }
 
 // Takes one vote out of a tally, and puts another in.
 pub fn Board.replace(edit self, statement: Size, group: Size, before: Vote?, after: Vote?) {
-  edit tally = @tallies[statement * @group_count + group]
-  tally = tally.replacing(before, after)
+  edit own = @opinions[statement * @group_count + group]
+  own = Opinion.new(own.tally.replacing(before, after))
 }

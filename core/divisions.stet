@@ -1,8 +1,10 @@
 // Finds the statements that most of one group agrees with, and most of another disagrees with.
 
+import ./board { Board }
+import ./opinion { Opinion, tallies_of }
 import ./ranking { Rules }
-import ./share { Percent, cautious_share }
-import ./votes { StatementId, Tally, VoteCount }
+import ./share { Percent }
+import ./votes { StatementId, Tally }
 
 // At least `sharpness` of one group agrees and of the other disagrees, allowing for their samples.
 pub data Division {
@@ -14,55 +16,59 @@ pub data Division {
 }
 
 // Returns the sharpest first. Of two that tie, the older statement comes first.
-pub fn sharpest(tallies: [List<Tally>], rules: Rules) -> List<Division> {
-  claim every entry in result {
-    is_real(entry, rules) and tallies.get(Int(entry.statement)) == entry.tallies
+pub fn sharpest(board: Board, rules: Rules) -> List<Division> {
+  tested claim every entry in result {
+    is_real(entry, rules)
+      and 0 <= Int(entry.statement) < board.statement_count
+      and entry.tallies == tallies_of(board.on(Int(entry.statement)))
   }
 
-  claim every at in 1..result.size { result[at - 1].sharpness >= result[at].sharpness }
+  tested claim every at in 1..result.size { result[at - 1].sharpness >= result[at].sharpness }
 
   var found = List<Division>()
-  for index, groups in tallies {
-    if division(StatementId(index), groups, rules) is some(entry) { found.push(entry) }
+  for index in 0..board.statement_count {
+    if division(StatementId(index), board.on(index), rules) is some(entry) { found.push(entry) }
   }
 
-  found.sort_by(entry => -entry.sharpness)
+  found.sort_by_int(entry => -entry.sharpness.units)
   found
 }
 
-fn division(statement: StatementId, tallies: [Tally], rules: Rules) -> Division? {
-  claim if result is some(entry) {
-    is_real(entry, rules) and entry.statement == statement and entry.tallies == tallies
+fn division(statement: StatementId, opinions: [Opinion], rules: Rules) -> Division? {
+  tested claim if result is some(entry) {
+    is_real(entry, rules) and entry.statement == statement and entry.tallies == tallies_of(opinions)
   }
 
-  (disagreeing_group, opposed) = try strongest_majority(tallies, rules, tally => tally.disagree)
-  (agreeing_group, in_favor) = try strongest_majority(tallies, rules, tally => tally.agree)
-  sharpness = min(in_favor, opposed)
+  sides = firmest_sides(opinions, rules)
+  if not sides.are_divided() { return none }
+
+  var agreeing_group = 0, disagreeing_group = 0
+  for group, own in reverse opinions {
+    if own.votes() < rules.min_votes { continue }
+    agreeing_group = if own.support() == sides.in_favor { group } else { agreeing_group }
+    disagreeing_group = if own.opposition() == sides.opposed { group } else { disagreeing_group }
+  }
+
+  (sharpness, tallies) = (sides.sharpness(), tallies_of(opinions))
   Division { statement, sharpness, agreeing_group, disagreeing_group, tallies }
 }
 
-// Of the groups with enough votes, the one where this side has the largest share, if that's over
-// half.
-inline fn strongest_majority(
-  tallies: [Tally],
-  rules: Rules,
-  side: fn(Tally) -> VoteCount,
-) -> (Size, Percent)? {
-  var best: (Size, Percent)? = none
-  for group, tally in tallies {
-    invariant if best is some((leader, _)) {
-      leader < group
-        and tallies[leader].votes() >= rules.min_votes
-        and 2 * side(tallies[leader]) > tallies[leader].votes()
-    }
+// The largest shares that agree and that disagree, among the groups that have enough votes.
+pub data Sides { in_favor: Percent = 0, opposed: Percent = 0 }
 
-    if tally.votes() < rules.min_votes { continue }
-    share = cautious_share(side(tally), tally.votes())
-    if share > (best?.1 else 50) { best = (group, share) }
+pub fn firmest_sides(opinions: [Opinion], rules: Rules) -> Sides {
+  var sides = Sides {}
+  for own in opinions {
+    if own.votes() < rules.min_votes { continue }
+    sides.in_favor = max(sides.in_favor, own.support())
+    sides.opposed = max(sides.opposed, own.opposition())
   }
 
-  best
+  sides
 }
+
+pub fn Sides.sharpness(self) -> Percent { min(@in_favor, @opposed) }
+pub fn Sides.are_divided(self) -> Bool { @sharpness() > 50 }
 
 // In plain counts, two groups with enough votes have opposite majorities. Only votes to disagree
 // make a group an opponent, so passes and unseen statements can't.

@@ -1,3 +1,5 @@
+import ./share { cautious_share }
+
 // Tries every pair of groups.
 fn plain_sharpness(tallies: [Tally], rules: Rules) -> Percent? {
   var candidates = List<Percent>()
@@ -25,6 +27,6 @@ test "no division is missed, and each has the sharpness of its sharpest pair of 
     Tally { agree: 45, disagree: 55 },
   ]
   tallies: List<Tally> = [kinds[each(0..9)], kinds[each(0..9)], kinds[each(0..9)]]
-  found = sharpest([tallies], Rules {})
+  found = sharpest(Board.new(3, tallies), Rules {})
   expect found.first()?.sharpness == plain_sharpness(tallies, Rules {})
 }

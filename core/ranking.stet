@@ -1,5 +1,7 @@
 // Ranks statements by their weakest group support, and decides which are common ground.
 
+import ./board { Board }
+import ./opinion { Opinion, tallies_of }
 import ./share { Percent, cautious_share }
 import ./votes { StatementId, Tally }
 
@@ -22,21 +24,27 @@ pub data Standing {
 // The share of a group that can be said to agree, allowing for the size of its sample.
 pub fn support(tally: Tally) -> Percent { cautious_share(tally.agree, tally.votes()) }
 
-pub fn standing(statement: StatementId, tallies: [Tally], rules: Rules) -> Standing {
-  require tallies.size >= 1
+pub fn standing(statement: StatementId, opinions: [Opinion], rules: Rules) -> Standing {
+  require opinions.size >= 1
 
-  claim result.statement == statement and result.tallies == tallies
-  claim is_sound(result, rules)
+  tested claim result.statement == statement and result.tallies == tallies_of(opinions)
+  tested claim is_sound(result, rules)
 
-  var weakest_group = 0, least = support(tallies[0])
-  for group in 1..tallies.size {
-    own = support(tallies[group])
-    if own < least { (weakest_group, least) = (group, own) }
+  least = least_support(opinions)
+  var weakest_group = 0, fewest_votes = Int.max_value()
+  for group, own in reverse opinions {
+    weakest_group = if own.support() == least { group } else { weakest_group }
+    fewest_votes = min(fewest_votes, own.votes())
   }
 
-  has_enough_votes = tallies.all(tally => tally.votes() >= rules.min_votes)
-  verdict = decide(has_enough_votes, least >= rules.min_support)
-  Standing { statement, verdict, support: least, weakest_group, tallies }
+  verdict = decide(fewest_votes >= rules.min_votes, least >= rules.min_support)
+  Standing { statement, verdict, support: least, weakest_group, tallies: tallies_of(opinions) }
+}
+
+fn least_support(opinions: [Opinion]) -> Percent {
+  var least: Percent = 100
+  for own in opinions { least = min(least, own.support()) }
+  least
 }
 
 table decide(has_enough_votes: Bool, has_enough_support: Bool) -> Verdict {
@@ -46,22 +54,24 @@ table decide(has_enough_votes: Bool, has_enough_support: Bool) -> Verdict {
 }
 
 // Returns every statement, best supported first. Of two that tie, the older comes first.
-pub fn rank(tallies: [List<Tally>], rules: Rules) -> List<Standing> {
-  claim result.size == tallies.size
-  claim every entry in result {
-    is_sound(entry, rules) and tallies.get(Int(entry.statement)) == entry.tallies
+pub fn rank(board: Board, rules: Rules) -> List<Standing> {
+  tested claim result.size == board.statement_count
+  tested claim every entry in result {
+    is_sound(entry, rules)
+      and 0 <= Int(entry.statement) < board.statement_count
+      and entry.tallies == tallies_of(board.on(Int(entry.statement)))
   }
 
-  claim every index in 0..tallies.size {
+  tested claim every index in 0..board.statement_count {
     any entry in result { Int(entry.statement) == index }
   }
 
-  claim every at in 1..result.size { result[at - 1].support >= result[at].support }
+  tested claim every at in 1..result.size { result[at - 1].support >= result[at].support }
 
-  var standings =
-    List.filled_by(tallies.size, index => standing(StatementId(index), tallies[index], rules))
-  standings.sort_by_int(entry => -entry.support.units)
-  standings
+  var order =
+    List.filled_by(board.statement_count, index => (least_support(board.on(index)), index))
+  order.sort_by_int(entry => -entry.0.units)
+  order.map(((_, index)) => standing(StatementId(index), board.on(index), rules))
 }
 
 // Keeps the part of a ranking that's common ground.

@@ -1,7 +1,9 @@
 // Decides which statement a participant could most usefully be shown next.
 
+import ./board { Board }
 import ./divisions
-import ./ranking { Rules, support }
+import ./opinion { Opinion }
+import ./ranking { Rules }
 import ./share { cautious_share }
 import ./votes { Tally, Vote }
 
@@ -11,22 +13,24 @@ pub data Priority { tier: Int, votes: Int }
 pub Priority is Ordered
 
 // Returns each statement's priority for a member of this group, or for someone with no group.
-pub fn priorities(tallies: [List<Tally>], group: Int?, rules: Rules) -> List<Priority> {
-  claim result.size == tallies.size
+pub fn priorities(board: Board, group: Int?, rules: Rules) -> List<Priority> {
+  tested claim result.size == board.statement_count
 
-  own = group else return newcomer_priorities(tallies, rules)
-  tallies.map(groups => {
+  own = group else return newcomer_priorities(board, rules)
+  List.filled_by(board.statement_count, index => {
+    groups = board.on(index)
     Priority { tier: if is_open(groups, own, rules) { 0 } else { 1 }, votes: groups[own].votes() }
   })
 }
 
 // A vote on a sharp division says the most about which group a newcomer belongs in.
-fn newcomer_priorities(tallies: [List<Tally>], rules: Rules) -> List<Priority> {
-  claim result.size == tallies.size
+fn newcomer_priorities(board: Board, rules: Rules) -> List<Priority> {
+  tested claim result.size == board.statement_count
 
-  sharpest = divisions.sharpest(tallies, rules)
-  var ranked = tallies.map(groups => {
-    Priority { tier: sharpest.size, votes: groups.sum(tally => tally.votes()) }
+  sharpest = divisions.sharpest(board, rules)
+  var ranked = List.filled_by(board.statement_count, index => {
+    groups = board.on(index)
+    Priority { tier: sharpest.size, votes: groups.sum(own => own.votes()) }
   })
 
   for place, division in sharpest { ranked[Int(division.statement)].tier = place }
@@ -35,10 +39,10 @@ fn newcomer_priorities(tallies: [List<Tally>], rules: Rules) -> List<Priority> {
 
 // Whether the findings are waiting on this group. Either it's short of votes, or it hasn't shown
 // enough support for a statement that could still become common ground.
-fn is_open(tallies: [Tally], group: Int, rules: Rules) -> Bool {
-  own = tallies[group]
+fn is_open(opinions: [Opinion], group: Int, rules: Rules) -> Bool {
+  own = opinions[group]
   if own.votes() < rules.min_votes { return true }
-  support(own) < rules.min_support and not tallies.any(tally => rules_out(tally, rules))
+  own.support() < rules.min_support and not opinions.any(each => rules_out(each.tally, rules))
 }
 
 // Whether even the high end of a group's interval falls short of the required support.
