@@ -2,6 +2,7 @@
 
 pub module
 
+import ./core/agenda { Agenda }
 import ./core/board { Board }
 import ./core/divisions
 import ./core/opinion { tallies_of }
@@ -46,23 +47,26 @@ Problem is Shown {
 }
 
 // The votes in one consultation. Its opinion groups are numbered from 0.
-pub type Consultation { matrix: Matrix, rosters: Rosters, board: Board }
+pub type Consultation { matrix: Matrix, rosters: Rosters, board: Board, agenda: Agenda }
 
 pub fn Consultation.new(group_count: GroupCount) -> Consultation {
-  Consultation {
-    matrix: Matrix.new(),
-    rosters: Rosters.new(group_count),
-    board: Board.new(group_count, []),
-  }
+  board = Board.new(group_count, [])
+  agenda = Agenda.new(board, Rules {})
+  Consultation { matrix: Matrix.new(), rosters: Rosters.new(group_count), board, agenda }
 }
+
+// Makes `next_statement` fastest for these rules, in place of the defaults. It changes no answer.
+pub fn Consultation.prepare_for(edit self, rules: Rules) { @agenda = Agenda.new(@board, rules) }
 
 pub fn Consultation.group_count(self) -> Size { @board.group_count }
 pub fn Consultation.participant_count(self) -> Size { @matrix.rows }
 pub fn Consultation.statement_count(self) -> Size { @board.statement_count }
 
 pub fn Consultation.add_statement(edit self) -> StatementId {
+  column = @statement_count()
   @board.add_statement()
-  StatementId(@statement_count() - 1)
+  @agenda.add_statement(@board.on(column))
+  StatementId(column)
 }
 
 // Pass none for someone who has no group yet. Their votes are kept, but aren't in any tally.
@@ -77,7 +81,7 @@ pub fn Consultation.vote(edit self, participant: ParticipantId, statement: State
     fails Problem {
   (row, column) = (@row(participant), @column(statement))
   before = @matrix.set(row, column, vote)
-  if @rosters.group_of(row) is some(group) { @board.replace(column, group, before, vote) }
+  if @rosters.group_of(row) is some(group) { @adjust(column, group, before, vote) }
 }
 
 // Returns none if the participant hasn't voted on the statement.
@@ -98,10 +102,10 @@ pub fn Consultation.move_to(edit self, participant: ParticipantId, group: Int?) 
   if group == former { return }
 
   @rosters.move(row, group)
-  @matrix.each_vote(row, (column, vote) => {
-    if former is some(from) { @board.replace(column, from, vote, none) }
-    if group is some(to) { @board.replace(column, to, none, vote) }
-  })
+  for (column, vote) in @matrix.votes_of(row) {
+    if former is some(from) { @adjust(column, from, vote, none) }
+    if group is some(to) { @adjust(column, to, none, vote) }
+  }
 }
 
 // Takes the result of a new clustering, which has an entry for each participant, in order.
@@ -111,6 +115,12 @@ pub fn Consultation.regroup(edit self, group_count: GroupCount, groups: [Int?]) 
 
   @rosters.regroup(group_count, groups)
   @board = Board.new(group_count, @count())
+  @prepare_for(@agenda.rules)
+}
+
+fn Consultation.adjust(edit self, column: Size, group: Size, before: Vote?, after: Vote?) {
+  @board.replace(column, group, before, after)
+  @agenda.update(column, group, @board.on(column))
 }
 
 // Counts every vote. The result is indexed by statement, and then by group.
@@ -174,32 +184,39 @@ pub fn Consultation.next_statement(
   }
 
   row = @row(participant)
-  priorities = routing.priorities(@board, @rosters.group_of(row), rules)
-  StatementId(try routing.most_useful(priorities, @ballot(row)))
+  group = @rosters.group_of(row)
+  if @proposal(row, group, rules) is some(column)
+      and column < @statement_count()
+      and @matrix.is_unseen(row, column) {
+    return StatementId(column)
+  }
+
+  StatementId(
+    try routing.most_useful(@board, group, rules, column => @matrix.is_unseen(row, column))
+  )
+}
+
+// The agenda's choice, if it can make one.
+fn Consultation.proposal(self, row: Size, group: Int?, rules: Rules) -> Size? {
+  if rules != @agenda.rules { return none }
+  @matrix.with_words(row, words => @agenda.most_useful(group, words, packed.row_mask(row)))
 }
 
 // Returns a statement for each participant, in order, as for a round of reminders. It spreads
 // a group's members over the statements that need them.
 pub fn Consultation.next_statements(self, rules: Rules = Rules {}) -> List<StatementId?> {
   var next = List<StatementId?>.filled(@participant_count(), none)
-  for group in 0..@group_count() {
-    @suggest(group, routing.priorities(@board, group, rules), edit next)
-  }
+  for group in 0..@group_count() { @suggest(group, rules, edit next) }
 
-  @suggest(none, routing.priorities(@board, none, rules), edit next)
+  @suggest(none, rules, edit next)
   next
 }
 
 // Fills in the entries of `next` that belong to this group's members.
-fn Consultation.suggest(
-  self,
-  group: Int?,
-  priorities: [routing.Priority],
-  edit next: [StatementId?],
-) {
-  var queue = routing.Queue.new(priorities)
+fn Consultation.suggest(self, group: Int?, rules: Rules, edit next: [StatementId?]) {
+  var queue = routing.Queue.for_group(@board, group, rules)
   @rosters.each_member(group, row => {
-    choice = queue.suggest(column => @matrix.get(row, column) is none)
+    choice = queue.suggest(column => @matrix.is_unseen(row, column))
     next[row] = choice.map(column => StatementId(column))
   })
 }

@@ -5,6 +5,7 @@
 // both to pass. With neither, the statement is unseen. Votes stay where they are when their owner
 // changes group, since a count picks out each group's rows with a mask.
 
+import masks
 import ./votes { Tally, Vote }
 
 const block_rows = 16
@@ -30,9 +31,15 @@ pub fn Matrix.add_row(edit self) -> Size {
   @rows - 1
 }
 
-pub fn Matrix.get(self, row: Size, column: Size) -> Vote? {
-  tile = try @blocks[row / block_rows].get(column / lanes)
-  decode(tile[column % lanes], row)
+pub fn Matrix.get(self, row: Size, column: Size) -> Vote? { decode(@word(row, column), row) }
+
+pub fn Matrix.is_unseen(self, row: Size, column: Size) -> Bool {
+  @word(row, column) & row_mask(row) == 0
+}
+
+fn Matrix.word(self, row: Size, column: Size) -> u32 {
+  tile = @blocks[row / block_rows].get(column / lanes) else return 0
+  tile[column % lanes]
 }
 
 // Records a vote, and returns the one that it replaces.
@@ -45,14 +52,35 @@ pub fn Matrix.set(edit self, row: Size, column: Size, vote: Vote) -> ignorable V
   before
 }
 
-// Visits each of a row's votes, with its column.
-pub fn Matrix.each_vote(self, row: Size, visit: fn(Size, Vote)) {
-  for at, tile in @blocks[row / block_rows] {
-    for lane, word in tile { visit(at * lanes + lane, decode(word, row) else continue) }
-  }
+// Returns each of a row's votes, with its column.
+pub fn Matrix.votes_of(self, row: Size) -> List<(Size, Vote)> {
+  @with_words(row, words => find_votes(words, row))
 }
 
-fn row_mask(row: Size) -> u32 { both_halves << (row % block_rows) }
+simd fn find_votes(tiles: [Tile], row: Size) -> List<(Size, Vote)> {
+  var found = List<(Size, Vote)>()
+  mask = row_mask(row)
+  for at in 0..tiles.size {
+    var words = blank
+    for k in 0..lanes { words[k] = tiles[at][k] }
+
+    var voted = u64(masks.bitmask_x16(k => words[k] & mask != 0))
+    while voted != 0 {
+      lane = masks.first_set_bit(voted)
+      if decode(tiles[at][lane], row) is some(vote) { found.push((at * lanes + lane, vote)) }
+      voted = masks.clear_first_set_bit(voted)
+    }
+  }
+
+  found
+}
+
+// The words of a row's block. The row's own bits are those in its `row_mask`.
+pub fn Matrix.with_words<R: Owned>(self, row: Size, use: fn([Tile]) -> R) -> R {
+  use(@blocks[row / block_rows])
+}
+
+pub fn row_mask(row: Size) -> u32 { both_halves << (row % block_rows) }
 
 table encode(vote: Vote) -> u32 {
   :agree    => low_half

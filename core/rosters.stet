@@ -53,4 +53,4 @@ pub fn Rosters.regroup(edit self, group_count: Size, groups: [Int?]) {
   @members.truncate(group_count + 1)
 }
 
-fn roster_for(group: Int?) -> Size { (group else -1) + 1 }
+pub fn roster_for(group: Int?) -> Size { (group else -1) + 1 }

@@ -1,96 +1,99 @@
 // Decides which statement a participant could most usefully be shown next.
 
 import ./board { Board }
-import ./divisions
+import ./divisions { firmest_sides }
 import ./opinion { Opinion }
 import ./ranking { Rules }
-import ./share { cautious_share }
-import ./votes { Tally, Vote }
+import ./share { is_surely_over }
+import ./votes { Tally }
 
-// A vote is most useful in the lowest tier, and there on the statement that has the fewest votes.
-pub data Priority { tier: Int, votes: Int }
+type Tier = Int where 0 <= it <= 1
+
+// A vote is most useful in the lowest tier, and there at the lowest rank. A division's rank is how
+// far its sharpness is from 100%, and any other statement's is its number of votes.
+pub data Priority { tier: Tier, rank: Size }
 
 pub Priority is Ordered
 
-// Returns each statement's priority for a member of this group, or for someone with no group.
-pub fn priorities(board: Board, group: Int?, rules: Rules) -> List<Priority> {
-  tested claim result.size == board.statement_count
-
-  own = group else return newcomer_priorities(board, rules)
-  List.filled_by(board.statement_count, index => {
-    groups = board.on(index)
-    Priority { tier: if is_open(groups, own, rules) { 0 } else { 1 }, votes: groups[own].votes() }
-  })
+// A statement's priority for a member of this group, or for someone with no group.
+pub fn priority(opinions: [Opinion], group: Int?, rules: Rules) -> Priority {
+  own = group else return newcomer_priority(opinions, rules)
+  member_priority(opinions[own], opinions.any(each => rules_out(each.tally, rules)), rules)
 }
 
 // A vote on a sharp division says the most about which group a newcomer belongs in.
-fn newcomer_priorities(board: Board, rules: Rules) -> List<Priority> {
-  tested claim result.size == board.statement_count
+pub fn newcomer_priority(opinions: [Opinion], rules: Rules) -> Priority {
+  sides = firmest_sides(opinions, rules)
+  if sides.are_divided() {
+    return Priority { tier: 0, rank: (100 - sides.sharpness()).units }
+  }
 
-  sharpest = divisions.sharpest(board, rules)
-  var ranked = List.filled_by(board.statement_count, index => {
-    groups = board.on(index)
-    Priority { tier: sharpest.size, votes: groups.sum(own => own.votes()) }
-  })
-
-  for place, division in sharpest { ranked[Int(division.statement)].tier = place }
-  ranked
+  Priority { tier: 1, rank: opinions.sum(own => own.votes()) }
 }
 
-// Whether the findings are waiting on this group. Either it's short of votes, or it hasn't shown
-// enough support for a statement that could still become common ground.
-fn is_open(opinions: [Opinion], group: Int, rules: Rules) -> Bool {
-  own = opinions[group]
-  if own.votes() < rules.min_votes { return true }
-  own.support() < rules.min_support and not opinions.any(each => rules_out(each.tally, rules))
+// A statement comes first if the findings are waiting on this group. Either it's short of votes, or
+// it hasn't shown enough support for a statement that could still become common ground.
+pub fn member_priority(own: Opinion, is_ruled_out: Bool, rules: Rules) -> Priority {
+  is_open =
+    (own.votes() < rules.min_votes) | ((own.support() < rules.min_support) & (not is_ruled_out))
+  Priority { tier: Int(not is_open), rank: own.votes() }
 }
 
 // Whether even the high end of a group's interval falls short of the required support.
-fn rules_out(tally: Tally, rules: Rules) -> Bool {
+pub fn rules_out(tally: Tally, rules: Rules) -> Bool {
   votes = tally.votes()
-  votes >= rules.min_votes and 100 - cautious_share(votes - tally.agree, votes) < rules.min_support
+  (votes >= rules.min_votes) & is_surely_over(votes - tally.agree, votes, 100 - rules.min_support)
 }
 
-// Returns the position of the most useful statement that has no vote on the ballot. A tie goes to
-// the oldest.
-pub fn most_useful(ranked: [Priority], ballot: [Vote?]) -> Size? {
-  require ballot.size == ranked.size
+// Returns the most useful statement that's unseen, for any rules. A tie goes to the oldest.
+pub fn most_useful(board: Board, group: Int?, rules: Rules, is_unseen: fn(Size) -> Bool) -> Size? {
+  var best: Entry? = none
 
-  claim if result is some(index) { index < ballot.size and ballot[index] is none }
-  claim if result is none {
-    every vote in ballot { vote is not none }
+  // The newest statements tend to have the fewest votes, so most others can then be passed over.
+  for index in reverse 0..board.statement_count {
+    opinions = board.on(index)
+    if group is some(own)
+        and best is some(leader)
+        and leader.priority.tier == 0
+        and leader.priority.rank < opinions[own].votes() {
+      continue
+    }
+
+    candidate = priority(opinions, group, rules)
+    if best is some(leader) and leader.priority < candidate { continue }
+    if is_unseen(index) { best = Entry { priority: candidate, index } }
   }
 
-  var best: Size? = none
-  for index, priority in ranked {
-    if ballot[index] is not none { continue }
-    if best is some(leader) and ranked[leader] <= priority { continue }
-    best = index
-  }
-
-  best
+  best?.index
 }
 
 type Entry { priority: Priority, index: Size }
 
 // Serves a whole group from one count. Each suggestion counts as a vote to come, or else every
-// member would be sent to the same statement. The entries stay sorted, most useful first.
-pub type Queue { entries: List<Entry> }
+// member would be sent to the same statement. The entries stay sorted, most useful first. They may
+// start with some divisions, which keep their order however many votes they get.
+pub type Queue { entries: List<Entry>, divisions: Size }
 
-pub fn Queue.new(ranked: [Priority]) -> Queue {
+pub fn Queue.for_group(board: Board, group: Int?, rules: Rules) -> Queue {
+  ranked = List.filled_by(board.statement_count, index => priority(board.on(index), group, rules))
+  Queue.new(ranked, if group is none { ranked.count(each => each.tier == 0) } else { 0 })
+}
+
+fn Queue.new(ranked: [Priority], divisions: Size) -> Queue {
   var entries = List.filled_by(ranked.size, index => Entry { priority: ranked[index], index })
   entries.sort_by(entry => entry.priority)
-  Queue { entries }
+  Queue { entries, divisions }
 }
 
 // Returns the position of a statement that's unseen, and as useful as any other that is.
 pub fn Queue.suggest(edit self, is_unseen: fn(Size) -> Bool) -> Size? {
   at = try @entries.find_where(entry => is_unseen(entry.index))
   chosen = @entries[at]
+  if at < @divisions { return chosen.index }
 
   // Behind all that it ties with, the entry can gain a vote and still be in order.
   last_tie = @entries.partition_point(entry => entry.priority <= chosen.priority) - 1
   @entries.swap(at, last_tie)
-  @entries[last_tie].priority.votes += 1
+  @entries[last_tie].priority.rank += 1
   chosen.index
 }

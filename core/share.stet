@@ -38,6 +38,13 @@ pub fn cautious_share(count: VoteCount, votes: VoteCount) -> Percent {
   Percent.units(share)
 }
 
+// Whether the cautious share is over this one, which is quicker to say than what it is.
+pub fn is_surely_over(count: VoteCount, votes: VoteCount, share: Percent) -> Bool {
+  require 0 <= share < 100
+
+  is_cleared(count, votes, share.units + 1)
+}
+
 // The Wilson score test: count / votes - p >= 2 * sqrt(p * (1 - p) / votes), where p is
 // share / 10,000, with the root and the fractions multiplied out. Even a unanimous sample doesn't
 // clear 100%, and no sample is needed for 0%.

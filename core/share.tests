@@ -33,3 +33,11 @@ test "one more vote in favor never lowers the share, and one against never raise
     }
   }
 }
+
+test "a share is surely over just those that are below it" (count: u32, others: u32, points: u16) {
+  votes = Int(count) + others
+  share = cautious_share(count, votes)
+  for bar in [Percent.units(points % 10_000), share, max(share - 0.01, 0)] {
+    expect is_surely_over(count, votes, bar) == (share > bar)
+  }
+}

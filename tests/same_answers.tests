@@ -87,6 +87,7 @@ test "a live consultation gets the plain version's answers" {
 
   rules = each(Rules {}, Rules { min_votes: 4, min_support: 45 })
   var pair = Pair.new(1, 3, 6)
+  pair.fast.prepare_for(each(rules, Rules { min_votes: 1 }))
   for arrival in 1..=150 {
     who = pair.add_participant(none)
     for cast in 1..=if arrival % 50 == 7 { 30 } else { 6 } {
@@ -106,6 +107,7 @@ test "a live consultation gets the plain version's answers" {
 test "calls in any order get the plain version's answers" (seed: u32, statements: u8, people: u8) {
   var pair = Pair.new(seed, 1 + seed % 3, 1 + statements % 40)
   rules = pair.any_rules()
+  pair.fast.prepare_for(rules)
   for _ in 0..=people % 80 {
     who = pair.add_participant(pair.any_group(pair.slow.group_count))
     for _ in 0..6 {
@@ -115,13 +117,14 @@ test "calls in any order get the plain version's answers" (seed: u32, statements
 
   for _ in 0..40 {
     (who, group) = (pair.rng.below(pair.slow.groups.size), pair.any_group(pair.slow.group_count))
-    match pair.rng.below(12) {
+    match pair.rng.below(14) {
       0 => pair.add_statement()
       1 => _ = pair.add_participant(group)
       2 => pair.move_to(who, group)
       3 => pair.regroup(1 + pair.rng.below(4), pair.rng.float().powi(3))
       4 => pair.expect_same(pair.any_rules())
       5..=7 => pair.vote(who, pair.rng.below(pair.slow.statement_count))
+      8 => pair.fast.prepare_for(if pair.rng.chance(0.6) { rules } else { Rules {} })
       else => pair.vote_on_next(who, rules)
     }
   }

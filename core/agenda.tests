@@ -1,0 +1,39 @@
+import ./routing
+import ./votes { Tally }
+
+// One group, which has passed on each statement this many times.
+fn board_with(passes: [u32]) -> Board { Board.new(1, passes.map(pass => Tally { pass })) }
+
+fn words_with(seen: [Int]) -> List<Tile> {
+  var words = List<Tile>()
+  for statement in seen {
+    words.grow_to(statement / lanes + 1, [0; lanes])
+    words[statement / lanes][statement % lanes] = 1
+  }
+
+  words
+}
+
+test "the fewest votes come first, and then the oldest, on each side of a span's edge" {
+  var passes = List.filled(2 * span + 1, u32(30))
+  for statement in [3, span - 1, span, 2 * span] { passes[statement] = 20 }
+  passes[span + 1] = 19
+
+  (agenda, group) = (Agenda.new(board_with(passes), Rules {}), each(0, none))
+  order = [span + 1, 3, span - 1, span, 2 * span, 0]
+  for shown, statement in order {
+    expect agenda.most_useful(group, words_with(order[..shown]), 1) == statement
+  }
+}
+
+test "a rank that's too large for a key is left to the full search" {
+  board = board_with([u32.max_value(), large_rank + 1, large_rank, large_rank - 1])
+  (agenda, group) = (Agenda.new(board, Rules {}), each(0, none))
+  expect agenda.most_useful(group, [], 1) == 3
+  expect agenda.most_useful(group, words_with([3]), 1) is none
+  expect routing.most_useful(board, group, Rules {}, statement => statement != 3) == 2
+}
+
+test "the spare lanes of a tile are never chosen" {
+  expect Agenda.new(board_with([5, 5]), Rules {}).most_useful(0, words_with([0, 1]), 1) is none
+}
