@@ -4,6 +4,7 @@ pub module
 
 import ./core/agenda { Agenda }
 import ./core/board { Board }
+import ./core/counter { Counter }
 import ./core/divisions
 import ./core/opinion { tallies_of }
 import ./core/packed { Matrix }
@@ -50,7 +51,7 @@ Problem is Shown {
 pub type Consultation { matrix: Matrix, rosters: Rosters, board: Board, agenda: Agenda }
 
 pub fn Consultation.new(group_count: GroupCount) -> Consultation {
-  board = Board.new(group_count, [])
+  board = Board.new(0, group_count, (_, _) => Tally {})
   agenda = Agenda.new(board, Rules {})
   Consultation { matrix: Matrix.new(), rosters: Rosters.new(group_count), board, agenda }
 }
@@ -114,7 +115,9 @@ pub fn Consultation.regroup(edit self, group_count: GroupCount, groups: [Int?]) 
   for group in groups { check_group(group, group_count) }
 
   @rosters.regroup(group_count, groups)
-  @board = Board.new(group_count, @count())
+  counter = @count()
+  @board =
+    Board.new(@statement_count(), group_count, (column, group) => counter.tally(column, group))
   @prepare_for(@agenda.rules)
 }
 
@@ -128,11 +131,13 @@ pub fn Consultation.tallies(self) -> List<List<Tally>> {
   tested claim result.size == @statement_count()
   tested claim every groups in result { groups.size == @group_count() }
 
-  (counted, width) = (@count(), @group_count())
-  List.filled_by(@statement_count(), column => copy counted[column * width..(column + 1) * width])
+  counter = @count()
+  List.filled_by(@statement_count(), column => {
+    List.filled_by(@group_count(), group => counter.tally(column, group))
+  })
 }
 
-fn Consultation.count(self) -> List<Tally> {
+fn Consultation.count(self) -> Counter {
   @matrix.count(@statement_count(), @rosters.group_count(), row => @rosters.group_of(row))
 }
 
@@ -199,7 +204,7 @@ pub fn Consultation.next_statement(
 // The agenda's choice, if it can make one.
 fn Consultation.proposal(self, row: Size, group: Int?, rules: Rules) -> Size? {
   if rules != @agenda.rules { return none }
-  @matrix.with_words(row, words => @agenda.most_useful(group, words, packed.row_mask(row)))
+  @matrix.with_row(row, (words, mask) => @agenda.most_useful(group, words, mask))
 }
 
 // Returns a statement for each participant, in order, as for a round of reminders. It spreads

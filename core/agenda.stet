@@ -3,9 +3,9 @@
 // From the top, a key has a bit for the tier, 21 for the rank and 10 for the statement's place in
 // its span. So the least of a span's keys names its most useful statement, and the oldest in a tie.
 
+import ./block { Tile, lanes }
 import ./board { Board }
 import ./opinion { Opinion }
-import ./packed { Tile, lanes }
 import ./ranking { Rules }
 import ./rosters { roster_for }
 import ./routing { Priority, member_priority, newcomer_priority, rules_out }

@@ -2,7 +2,9 @@ import ./routing
 import ./votes { Tally }
 
 // One group, which has passed on each statement this many times.
-fn board_with(passes: [u32]) -> Board { Board.new(1, passes.map(pass => Tally { pass })) }
+fn board_with(passes: [u32]) -> Board {
+  Board.new(passes.size, 1, (statement, _) => Tally { pass: passes[statement] })
+}
 
 fn words_with(seen: [Int]) -> List<Tile> {
   var words = List<Tile>()

@@ -10,9 +10,19 @@ pub type Board {
   opinions: List<Opinion>,
 } where group_count >= 1
 
-pub fn Board.new(group_count: Size, tallies: [Tally]) -> Board {
-  opinions = tallies.map(tally => Opinion.new(tally))
-  Board { group_count, statement_count: tallies.size / group_count, opinions }
+// `tally_of` takes a statement and a group.
+pub fn Board.new(
+  statement_count: Size,
+  group_count: Size,
+  tally_of: fn(Size, Size) -> Tally,
+) -> Board {
+  var opinions = List<Opinion>()
+  opinions.reserve(statement_count * group_count)
+  for statement in 0..statement_count {
+    for group in 0..group_count { opinions.push(Opinion.new(tally_of(statement, group))) }
+  }
+
+  Board { group_count, statement_count, opinions }
 }
 
 pub fn Board.add_statement(edit self) {

@@ -27,6 +27,6 @@ test "no division is missed, and each has the sharpness of its sharpest pair of 
     Tally { agree: 45, disagree: 55 },
   ]
   tallies: List<Tally> = [kinds[each(0..9)], kinds[each(0..9)], kinds[each(0..9)]]
-  found = sharpest(Board.new(3, tallies), Rules {})
+  found = sharpest(Board.new(1, 3, (_, group) => tallies[group]), Rules {})
   expect found.first()?.sharpness == plain_sharpness(tallies, Rules {})
 }

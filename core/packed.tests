@@ -1,4 +1,5 @@
 import random
+import ./votes { Tally }
 
 // The plain version, with a list of votes for each row.
 type Grid = List<List<Vote?>>
@@ -12,7 +13,7 @@ fn plain_count(grid: Grid, column: Int) -> Tally {
 }
 
 // Rows are dealt to the groups in turn, and then one is left with no group.
-fn dealt(row: Size, group_count: Size) -> Int? {
+fn dealt(row: Size, group_count: Size) -> Size? {
   group = row % (group_count + 1)
   if group == group_count { none } else { group }
 }
@@ -26,17 +27,26 @@ fn plain_tallies(grid: Grid, columns: Size, group_count: Size) -> List<Tally> {
   )
 }
 
+fn Matrix.tallies(self, columns: Size, groups: Size, group_of: fn(Size) -> Size?) -> List<Tally> {
+  counter = @count(columns, groups, group_of)
+  List.filled_by(columns * groups, at => counter.tally(at / groups, at % groups))
+}
+
 fn expect_same(matrix: Matrix, grid: Grid, columns: Size) {
   expect matrix.rows == grid.size
-  expect matrix.count(columns, 1, _ => 0)
+  expect matrix.tallies(columns, 1, _ => 0)
     == List.filled_by(columns, column => plain_count(grid, column))
   for groups in [5, 6, 11] {
-    expect matrix.count(columns, groups, row => dealt(row, groups))
+    expect matrix.tallies(columns, groups, row => dealt(row, groups))
       == plain_tallies(grid, columns, groups)
   }
 
   for row, votes in grid {
     expect List.filled_by(columns, column => matrix.get(row, column)) == votes
+
+    var listed = List<Vote?>.filled(columns, none)
+    for (column, vote) in matrix.votes_of(row) { listed[column] = vote }
+    expect listed == votes
   }
 }
 
@@ -82,13 +92,42 @@ test "a new column starts unseen, and leaves the others alone" {
 test "a unanimous count doesn't overflow a narrow lane" {
   var matrix = Matrix.new()
   for _ in 0..70_000 { matrix.set(matrix.add_row(), 0, :pass) }
-  expect matrix.count(1, 1, _ => 0) == [Tally { pass: 70_000 }]
+  expect matrix.tallies(1, 1, _ => 0) == [Tally { pass: 70_000 }]
 }
 
 test "a row that leaves its group leaves no votes behind" {
   var (matrix, grid) = random_votes(each(64, 65, 66), 9)
   leaver = each(0, grid.size - 1)
   _ = grid.swap_remove(leaver)
-  expect matrix.count(9, 1, row => if row == leaver { none } else { 0 })
+  expect matrix.tallies(9, 1, row => if row == leaver { none } else { 0 })
     == List.filled_by(9, column => plain_count(grid, column))
+}
+
+test "a sparse block keeps its votes, takes changed ones, and is dense again after a new one" {
+  columns = each(63, 64, 65, 200)
+  var matrix = Matrix.new(), grid = List.filled(block_rows, List<Vote?>.filled(columns, none))
+  for row in 0..block_rows {
+    _ = matrix.add_row()
+    for column in [0, 2 + row / 2, 62, columns - 1] {
+      grid[row][column] = Vote.all[(row + column) % 3]
+      matrix.set(row, column, Vote.all[(row + column) % 3])
+    }
+  }
+
+  matrix.blocks[0].compact()
+  expect_same(matrix, grid, columns)
+
+  expect matrix.set(3, 62, :agree) == replace(edit grid[3][62], :agree)
+  expect matrix.blocks[0] is :sparse(_)
+  expect_same(matrix, grid, columns)
+
+  expect matrix.set(3, 1, :pass) == replace(edit grid[3][1], :pass)
+  expect matrix.blocks[0] is :dense(_)
+  expect_same(matrix, grid, columns)
+}
+
+test "only the latest blocks stay dense" {
+  var matrix = Matrix.new()
+  for _ in 0..(busy_blocks + 3) * block_rows { matrix.set(matrix.add_row(), 99, :agree) }
+  expect matrix.blocks.count(each => each is :sparse(_)) == 3
 }

@@ -13,7 +13,7 @@ pub fn Rosters.new(group_count: Size) -> Rosters {
 
 pub fn Rosters.group_count(self) -> Size { @members.size - 1 }
 
-pub fn Rosters.group_of(self, participant: Size) -> Int? {
+pub fn Rosters.group_of(self, participant: Size) -> Size? {
   roster = @roster_of[participant]
   if roster == 0 { none } else { roster - 1 }
 }

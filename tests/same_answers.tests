@@ -115,6 +115,9 @@ test "calls in any order get the plain version's answers" (seed: u32, statements
     }
   }
 
+  // Enough later arrivals have the earlier votes compacted.
+  for _ in 0..if pair.rng.chance(0.3) { 150 } else { 0 } { _ = pair.add_participant(none) }
+
   for _ in 0..40 {
     (who, group) = (pair.rng.below(pair.slow.groups.size), pair.any_group(pair.slow.group_count))
     match pair.rng.below(14) {
