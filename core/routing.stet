@@ -71,8 +71,9 @@ type Entry { priority: Priority, index: Size }
 
 // Serves a whole group from one count. Each suggestion counts as a vote to come, or else every
 // member would be sent to the same statement. The entries stay sorted, most useful first. They may
-// start with some divisions, which keep their order however many votes they get.
-pub type Queue { entries: List<Entry>, divisions: Size }
+// start with some divisions, which keep their order however many votes they get. After those,
+// the entries before `front_end` are tied for the lead. Most members are given one of them.
+pub type Queue { entries: List<Entry>, divisions: Size, front_end: Size }
 
 pub fn Queue.for_group(board: Board, group: Int?, rules: Rules) -> Queue {
   ranked = List.filled_by(board.statement_count, index => priority(board.on(index), group, rules))
@@ -81,19 +82,36 @@ pub fn Queue.for_group(board: Board, group: Int?, rules: Rules) -> Queue {
 
 fn Queue.new(ranked: [Priority], divisions: Size) -> Queue {
   var entries = List.filled_by(ranked.size, index => Entry { priority: ranked[index], index })
-  entries.sort_by(entry => entry.priority)
-  Queue { entries, divisions }
+  tier_size = (ranked.max_by(each => each.rank)?.rank else 0) + 1
+  entries.sort_by_int(entry => entry.priority.tier * tier_size + entry.priority.rank)
+  Queue { entries, divisions, front_end: divisions }
 }
 
 // Returns the position of a statement that's unseen, and as useful as any other that is.
 pub fn Queue.suggest(edit self, is_unseen: fn(Size) -> Bool) -> Size? {
   at = try @entries.find_where(entry => is_unseen(entry.index))
-  chosen = @entries[at]
-  if at < @divisions { return chosen.index }
+  chosen = @entries[at].index
+  if at < @divisions { return chosen }
+
+  if @front_end == @divisions { @front_end = @end_of_tie(@divisions) }
 
   // Behind all that it ties with, the entry can gain a vote and still be in order.
-  last_tie = @entries.partition_point(entry => entry.priority <= chosen.priority) - 1
-  @entries.swap(at, last_tie)
+  last_tie = if at < @front_end {
+    @front_end -= 1
+    @front_end
+  } else {
+    @end_of_tie(at) - 1
+  }
+
+  @entries[at].index = replace(edit @entries[last_tie].index, chosen)
   @entries[last_tie].priority.rank += 1
-  chosen.index
+  chosen
+}
+
+// Most ties are short, so this looks nearby first.
+fn Queue.end_of_tie(self, at: Size) -> Size {
+  (tied, rest) = (@entries[at].priority, @entries[at..])
+  var reach = 1
+  while reach < rest.size and rest[reach].priority == tied { reach *= 2 }
+  at + rest.first_items(reach).partition_point(entry => entry.priority == tied)
 }
