@@ -78,8 +78,12 @@ pub fn Consultation.add_participant(edit self, group: Int?) -> ParticipantId fai
 }
 
 // Records a vote, in place of any that this participant has already cast on the statement.
-pub fn Consultation.vote(edit self, participant: ParticipantId, statement: StatementId, vote: Vote)
-    fails Problem {
+pub simd fn Consultation.vote(
+  edit self,
+  participant: ParticipantId,
+  statement: StatementId,
+  vote: Vote,
+) fails Problem {
   (row, column) = (@row(participant), @column(statement))
   before = @matrix.set(row, column, vote)
   if @rosters.group_of(row) is some(group) { @adjust(column, group, before, vote) }
@@ -96,7 +100,7 @@ pub fn Consultation.group_of(self, participant: ParticipantId) -> Int? fails Pro
 }
 
 // Puts a participant in another group, or in none. Their votes go with them.
-pub fn Consultation.move_to(edit self, participant: ParticipantId, group: Int?) fails Problem {
+pub simd fn Consultation.move_to(edit self, participant: ParticipantId, group: Int?) fails Problem {
   row = @row(participant)
   check_group(group, @group_count())
   former = @rosters.group_of(row)
@@ -121,7 +125,7 @@ pub fn Consultation.regroup(edit self, group_count: GroupCount, groups: [Int?]) 
   @prepare_for(@agenda.rules)
 }
 
-fn Consultation.adjust(edit self, column: Size, group: Size, before: Vote?, after: Vote?) {
+inline fn Consultation.adjust(edit self, column: Size, group: Size, before: Vote?, after: Vote?) {
   @board.replace(column, group, before, after)
   @agenda.update(column, group, @board.on(column))
 }

@@ -47,7 +47,7 @@ pub fn Agenda.add_statement(edit self, opinions: [Opinion]) {
 }
 
 // Call this whenever a group's opinion of a statement has changed.
-pub fn Agenda.update(edit self, statement: Size, group: Size, opinions: [Opinion]) {
+pub inline fn Agenda.update(edit self, statement: Size, group: Size, opinions: [Opinion]) {
   is_veto = rules_out(opinions[group].tally, @rules)
   if replace(edit @vetoes[statement * opinions.size + group], is_veto) != is_veto {
     @update_everyone(statement, opinions)

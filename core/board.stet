@@ -36,7 +36,7 @@ pub fn Board.on(self, statement: Size) -> [Opinion] {
 }
 
 // Takes one vote out of a tally, and puts another in.
-pub fn Board.replace(edit self, statement: Size, group: Size, before: Vote?, after: Vote?) {
+pub inline fn Board.replace(edit self, statement: Size, group: Size, before: Vote?, after: Vote?) {
   edit own = @opinions[statement * @group_count + group]
   own = Opinion.new(own.tally.replacing(before, after))
 }

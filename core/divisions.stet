@@ -53,15 +53,17 @@ fn division(statement: StatementId, opinions: [Opinion], rules: Rules) -> Divisi
   Division { statement, sharpness, agreeing_group, disagreeing_group, tallies }
 }
 
-// The largest shares that agree and that disagree, among the groups that have enough votes.
-pub data Sides { in_favor: Percent = 0, opposed: Percent = 0 }
+// The largest shares that agree and that disagree, among the groups that have enough votes, and
+// how many votes all the groups have cast.
+pub data Sides { in_favor: Percent = 0, opposed: Percent = 0, votes: Int = 0 }
 
-pub fn firmest_sides(opinions: [Opinion], rules: Rules) -> Sides {
+pub inline fn firmest_sides(opinions: [Opinion], rules: Rules) -> Sides {
   var sides = Sides {}
   for own in opinions {
-    if own.votes() < rules.min_votes { continue }
-    sides.in_favor = max(sides.in_favor, own.support())
-    sides.opposed = max(sides.opposed, own.opposition())
+    weight = Int(own.votes() >= rules.min_votes)  // A branch here would often be mispredicted.
+    sides.in_favor = max(sides.in_favor, own.support() * weight)
+    sides.opposed = max(sides.opposed, own.opposition() * weight)
+    sides.votes += own.votes()
   }
 
   sides

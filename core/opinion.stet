@@ -9,7 +9,7 @@ pub type Opinion { pub readonly tally: Tally, agreeing: u16, disagreeing: u16 }
   claim @agreeing == cautious_share(@tally.agree, @tally.votes()).units
   claim @disagreeing == cautious_share(@tally.disagree, @tally.votes()).units
 
-pub fn Opinion.new(tally: Tally) -> Opinion {
+pub inline fn Opinion.new(tally: Tally) -> Opinion {
   Opinion {
     tally,
     agreeing: u16(cautious_share(tally.agree, tally.votes()).units),

@@ -40,7 +40,7 @@ pub fn Matrix.is_unseen(self, row: Size, column: Size) -> Bool {
 
 // Records a vote, and returns the one that it replaces.
 pub fn Matrix.set(edit self, row: Size, column: Size, vote: Vote) -> ignorable Vote? {
-  bits = encode(vote) << (row % block_rows)
+  bits = encoded[Int(vote)] << (row % block_rows)
   decode(@blocks[row / block_rows].replace(column, row_mask(row), bits), row)
 }
 
@@ -86,12 +86,8 @@ pub fn Matrix.count(
 
 fn row_mask(row: Size) -> u32 { both_halves << (row % block_rows) }
 
-table encode(vote: Vote) -> u32 {
-  :agree    => low_half
-  :disagree => high_half
-  :pass     => both_halves
-}
-
+// These are arrays since a `match` would branch, and votes are hard to predict.
+const encoded: [u32; 3] = [low_half, high_half, both_halves]
 const decoded: [Vote?; 4] = [none, :agree, :disagree, :pass]
 
 fn decode(word: u32, row: Size) -> Vote? {

@@ -24,11 +24,8 @@ pub fn priority(opinions: [Opinion], group: Int?, rules: Rules) -> Priority {
 // A vote on a sharp division says the most about which group a newcomer belongs in.
 pub fn newcomer_priority(opinions: [Opinion], rules: Rules) -> Priority {
   sides = firmest_sides(opinions, rules)
-  if sides.are_divided() {
-    return Priority { tier: 0, rank: (100 - sides.sharpness()).units }
-  }
-
-  Priority { tier: 1, rank: opinions.sum(own => own.votes()) }
+  (tier, bluntness) = (Int(not sides.are_divided()), (100 - sides.sharpness()).units)
+  Priority { tier, rank: [bluntness, sides.votes][tier] }
 }
 
 // A statement comes first if the findings are waiting on this group. Either it's short of votes, or

@@ -3,6 +3,7 @@
 // The answer is the low end of a Wilson score interval. It's settled in integers, so that a
 // rounding error can't carry a statement over a threshold.
 
+import hint
 import ./votes { VoteCount }
 
 pub type Percent = Decimal(2)
@@ -15,9 +16,14 @@ const whole = 10_000
 // Two standard errors make an interval of about 95%.
 const z = 2
 
+// With fewer votes than this, the Wilson test fits in 64 bits.
+const small_sample = 1 << 18
+
+type SmallCount = Int where 0 <= it < small_sample
+
 // The largest share that `count` out of `votes` exceeds by two standard errors. So 3 of 3 gives
 // 42.85%, and 300 of 300 gives 98.68%.
-pub fn cautious_share(count: VoteCount, votes: VoteCount) -> Percent {
+pub inline fn cautious_share(count: VoteCount, votes: VoteCount) -> Percent {
   require count <= votes
 
   claim 0 <= result < 100
@@ -29,20 +35,42 @@ pub fn cautious_share(count: VoteCount, votes: VoteCount) -> Percent {
   claim result.units * votes <= 10_000 * count
   claim if result > 50 { 2 * count > votes }
 
+  if 0 < votes < small_sample {
+    guess = estimate(count, votes)
+    if slack(count, votes, guess) >= 0 and slack(count, votes, guess + 1) < 0 {
+      return Percent.units(guess)
+    }
+  }
+
+  Percent.units(search(count, votes))
+}
+
+// How far a small sample is past the Wilson test, for a share below 100%. It's negative if it
+// fails.
+inline fn slack(count: SmallCount, votes: SmallCount, share: BasisPoints) -> Int {
+  lead = whole * count - share * votes
+  max(lead, 0) * lead - z * z * votes * share * (whole - share)
+}
+
+fn search(count: VoteCount, votes: VoteCount) -> BasisPoints {
+  require count <= votes
+
+  hint.no_inline()
   if count == 0 { return 0 }
 
   var share = estimate(count, votes)
   while not is_cleared(count, votes, share) { share -= 1 }
   while is_cleared(count, votes, share + 1) { share += 1 }
-
-  Percent.units(share)
+  share
 }
 
 // Whether the cautious share is over this one, which is quicker to say than what it is.
-pub fn is_surely_over(count: VoteCount, votes: VoteCount, share: Percent) -> Bool {
-  require 0 <= share < 100
+pub inline fn is_surely_over(count: VoteCount, votes: VoteCount, share: Percent) -> Bool {
+  require count <= votes, 0 <= share < 100
 
-  is_cleared(count, votes, share.units + 1)
+  next = share.units + 1
+  if 0 < votes < small_sample and next < whole { return slack(count, votes, next) >= 0 }
+  is_cleared(count, votes, next)
 }
 
 // The Wilson score test: count / votes - p >= 2 * sqrt(p * (1 - p) / votes), where p is
@@ -61,9 +89,9 @@ fn is_cleared(count: VoteCount, votes: VoteCount, share: BasisPoints) -> Bool {
 }
 
 // Only a starting point for the exact search, so it's clamped to where that may begin.
-fn estimate(count: VoteCount, votes: VoteCount) -> BasisPoints {
-  (k, n) = (F64(count), F64(votes))
-  margin = F64(z) * (k * (n - k) / n + F64(z * z) / 4.0).sqrt()
-  low = (k + F64(z * z) / 2.0 - margin) / (n + F64(z * z))
-  (low * F64(whole)).to_int_clamped(0, whole - 1)
+inline fn estimate(count: VoteCount, votes: VoteCount) -> BasisPoints {
+  (k, rest, n) = (F32(count), F32(votes - count), F32(votes))
+  margin = (n * (F32(z * z) * k * rest + F32(z * z * z * z / 4) * n)).sqrt()
+  scale = F32(whole) / (n * (n + F32(z * z)))
+  ((n * (k + F32(z * z / 2)) - margin) * scale).to_int_clamped(0, whole - 1)
 }

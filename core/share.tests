@@ -41,3 +41,14 @@ test "a share is surely over just those that are below it" (count: u32, others: 
     expect is_surely_over(count, votes, bar) == (share > bar)
   }
 }
+
+test "the shortcut for small samples agrees with the full search, up to its limit" {
+  votes = each(1, 2, 12, 100, 40_000, small_sample - 1, small_sample)
+  for step in 0..=200 {
+    count = votes * step / 200
+    share = cautious_share(count, votes)
+    expect share.units == search(count, votes)
+    expect not is_surely_over(count, votes, share)
+    expect share == 0 or is_surely_over(count, votes, share - 0.01)
+  }
+}
