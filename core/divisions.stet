@@ -2,9 +2,12 @@
 
 import ./board { Board }
 import ./opinion { Opinion, tallies_of }
+import ./order { largest_first }
 import ./ranking { Rules }
 import ./share { Percent }
 import ./votes { StatementId, Tally }
+
+const least_majority: Percent = 50.01
 
 // At least `sharpness` of one group agrees and of the other disagrees, allowing for their samples.
 pub data Division {
@@ -25,12 +28,16 @@ pub fn sharpest(board: Board, rules: Rules) -> List<Division> {
 
   tested claim every at in 1..result.size { result[at - 1].sharpness >= result[at].sharpness }
 
+  divided = largest_first(board.statement_count, least_majority, index => {
+    firmest_sides(board.on(index), rules).sharpness()
+  })
+
   var found = List<Division>()
-  for index in 0..board.statement_count {
+  found.reserve(divided.size)
+  for index in divided {
     if division(StatementId(index), board.on(index), rules) is some(entry) { found.push(entry) }
   }
 
-  found.sort_by_int(entry => -entry.sharpness.units)
   found
 }
 
@@ -70,7 +77,7 @@ pub inline fn firmest_sides(opinions: [Opinion], rules: Rules) -> Sides {
 }
 
 pub fn Sides.sharpness(self) -> Percent { min(@in_favor, @opposed) }
-pub fn Sides.are_divided(self) -> Bool { @sharpness() > 50 }
+pub fn Sides.are_divided(self) -> Bool { @sharpness() >= least_majority }
 
 // In plain counts, two groups with enough votes have opposite majorities. Only votes to disagree
 // make a group an opponent, so passes and unseen statements can't.

@@ -2,6 +2,7 @@
 
 import ./board { Board }
 import ./opinion { Opinion, tallies_of }
+import ./order { index_bits, largest_first }
 import ./share { Percent, cautious_share }
 import ./votes { StatementId, Tally }
 
@@ -30,15 +31,18 @@ pub fn standing(statement: StatementId, opinions: [Opinion], rules: Rules) -> St
   tested claim result.statement == statement and result.tallies == tallies_of(opinions)
   tested claim is_sound(result, rules)
 
-  least = least_support(opinions)
-  var weakest_group = 0, fewest_votes = Int.max_value()
-  for group, own in reverse opinions {
-    weakest_group = if own.support() == least { group } else { weakest_group }
+  // With each group's number below its support, a minimum finds both without a branch.
+  var weakest = Int.max_value(), fewest_votes = Int.max_value()
+  tallies = List.filled_by(opinions.size, group => {
+    own = opinions[group]
+    weakest = min(weakest, (own.support().units << index_bits) + group)
     fewest_votes = min(fewest_votes, own.votes())
-  }
+    own.tally
+  })
 
+  (least, weakest_group) = (Percent.units(weakest >> index_bits), weakest % (1 << index_bits))
   verdict = decide(fewest_votes >= rules.min_votes, least >= rules.min_support)
-  Standing { statement, verdict, support: least, weakest_group, tallies: tallies_of(opinions) }
+  Standing { statement, verdict, support: least, weakest_group, tallies }
 }
 
 fn least_support(opinions: [Opinion]) -> Percent {
@@ -68,10 +72,8 @@ pub fn rank(board: Board, rules: Rules) -> List<Standing> {
 
   tested claim every at in 1..result.size { result[at - 1].support >= result[at].support }
 
-  var order =
-    List.filled_by(board.statement_count, index => (least_support(board.on(index)), index))
-  order.sort_by_int(entry => -entry.0.units)
-  order.map(((_, index)) => standing(StatementId(index), board.on(index), rules))
+  largest_first(board.statement_count, 0, index => least_support(board.on(index)))
+    .map(index => standing(StatementId(index), board.on(index), rules))
 }
 
 // Keeps the part of a ranking that's common ground.
