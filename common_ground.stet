@@ -135,6 +135,11 @@ pub fn Consultation.tallies(self) -> List<List<Tally>> {
   tested claim result.size == @statement_count()
   tested claim every groups in result { groups.size == @group_count() }
 
+  // The count that `regroup` made is good until a vote or a move changes a tally.
+  if @board.is_as_counted {
+    return List.filled_by(@statement_count(), column => tallies_of(@board.on(column)))
+  }
+
   counter = @count()
   List.filled_by(@statement_count(), column => {
     List.filled_by(@group_count(), group => counter.tally(column, group))

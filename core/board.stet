@@ -8,6 +8,7 @@ pub type Board {
   pub readonly group_count: Size,
   pub readonly statement_count: Size,
   opinions: List<Opinion>,
+  pub readonly is_as_counted: Bool = true,
 } where group_count >= 1
 
 // `tally_of` takes a statement and a group.
@@ -39,4 +40,5 @@ pub fn Board.on(self, statement: Size) -> [Opinion] {
 pub inline fn Board.replace(edit self, statement: Size, group: Size, before: Vote?, after: Vote?) {
   edit own = @opinions[statement * @group_count + group]
   own = Opinion.new(own.tally.replacing(before, after))
+  @is_as_counted = false
 }

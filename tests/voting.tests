@@ -130,3 +130,20 @@ test "a bad clustering moves nobody" {
   expect consultation.regroup(3, [2, 3]) fails :unknown_group(3)
   expect consultation.group_of(mei) == 0 and consultation.group_count() == 2
 }
+
+test "the tallies after a new clustering follow each later change" {
+  var consultation = Consultation.new(1)
+  statement = consultation.add_statement()
+  mei = consultation.add_participant(0)
+  consultation.vote(mei, statement, :agree)
+  consultation.regroup(2, [1])
+  expect consultation.tallies() == [[Tally {}, Tally { agree: 1 }]]
+  consultation.vote(mei, statement, :pass)
+  expect consultation.tallies() == [[Tally {}, Tally { pass: 1 }]]
+
+  consultation.regroup(1, [0])
+  _ = consultation.add_statement()
+  expect consultation.tallies() == [[Tally { pass: 1 }], [Tally {}]]
+  consultation.move_to(mei, none)
+  expect consultation.tallies() == [[Tally {}], [Tally {}]]
+}
