@@ -126,8 +126,8 @@ pub fn Consultation.regroup(edit self, group_count: GroupCount, groups: [Int?]) 
 }
 
 inline fn Consultation.adjust(edit self, column: Size, group: Size, before: Vote?, after: Vote?) {
-  @board.replace(column, group, before, after)
-  @agenda.update(column, group, @board.on(column))
+  former = @board.adjust(column, group, before, after)
+  @agenda.update(column, group, former, @board.on(column))
 }
 
 // Counts every vote. The result is indexed by statement, and then by group.

@@ -5,6 +5,7 @@
 
 import ./block { Tile, lanes }
 import ./board { Board }
+import ./divisions { Sides, firmest_sides }
 import ./opinion { Opinion }
 import ./ranking { Rules }
 import ./rosters { roster_for }
@@ -21,12 +22,14 @@ const large_rank = (1 << rank_bits) - 1
 // This is above any other key but one with a large rank, so it fills the spare lanes of a tile.
 const no_key = u32.max_value()
 
-// There's a list of keys for each roster, and a veto for each opinion on the board.
+// There's a list of keys for each roster, and a veto for each opinion on the board. The last two
+// lists have an item for each statement.
 pub type Agenda {
   pub readonly rules: Rules,
   keys: List<List<Tile>>,
   vetoes: List<Bool> = [],
   is_ruled_out: List<Bool> = [],
+  sides: List<Sides> = [],
 }
 
 pub fn Agenda.new(board: Board, rules: Rules) -> Agenda {
@@ -43,29 +46,37 @@ pub fn Agenda.add_statement(edit self, opinions: [Opinion]) {
 
   for own in opinions { @vetoes.push(rules_out(own.tally, @rules)) }
   @is_ruled_out.push(false)
-  @update_everyone(statement, opinions)
+  @update_every_group(statement, opinions)
+  @sides.push(firmest_sides(opinions, @rules))
+  @set(none, statement, newcomer_priority(@sides[statement]))
 }
 
 // Call this whenever a group's opinion of a statement has changed.
-pub inline fn Agenda.update(edit self, statement: Size, group: Size, opinions: [Opinion]) {
-  is_veto = rules_out(opinions[group].tally, @rules)
-  if replace(edit @vetoes[statement * opinions.size + group], is_veto) != is_veto {
-    @update_everyone(statement, opinions)
-    return
+pub inline fn Agenda.update(
+  edit self,
+  statement: Size,
+  group: Size,
+  before: Opinion,
+  opinions: [Opinion],
+) {
+  after = opinions[group]
+  is_veto = rules_out(after.tally, @rules)
+  if replace(edit @vetoes[statement * opinions.size + group], is_veto) == is_veto {
+    @set(group, statement, member_priority(after, @is_ruled_out[statement], @rules))
+  } else {
+    @update_every_group(statement, opinions)
   }
 
-  @set(group, statement, member_priority(opinions[group], @is_ruled_out[statement], @rules))
-  @set(none, statement, newcomer_priority(opinions, @rules))
+  @sides[statement].update(before, after, opinions, @rules)
+  @set(none, statement, newcomer_priority(@sides[statement]))
 }
 
-fn Agenda.update_everyone(edit self, statement: Size, opinions: [Opinion]) {
+fn Agenda.update_every_group(edit self, statement: Size, opinions: [Opinion]) {
   is_ruled_out = @vetoes[statement * opinions.size..][..opinions.size].has(true)
   @is_ruled_out[statement] = is_ruled_out
   for group, own in opinions {
     @set(group, statement, member_priority(own, is_ruled_out, @rules))
   }
-
-  @set(none, statement, newcomer_priority(opinions, @rules))
 }
 
 inline fn Agenda.set(edit self, group: Int?, statement: Size, priority: Priority) {

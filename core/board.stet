@@ -36,9 +36,16 @@ pub fn Board.on(self, statement: Size) -> [Opinion] {
   @opinions[statement * @group_count..][..@group_count]
 }
 
-// Takes one vote out of a tally, and puts another in.
-pub inline fn Board.replace(edit self, statement: Size, group: Size, before: Vote?, after: Vote?) {
-  edit own = @opinions[statement * @group_count + group]
-  own = Opinion.new(own.tally.replacing(before, after))
+// Takes one vote out of a tally and puts another in, and returns the opinion as it was.
+pub inline fn Board.adjust(
+  edit self,
+  statement: Size,
+  group: Size,
+  before: Vote?,
+  after: Vote?,
+) -> Opinion {
   @is_as_counted = false
+  edit own = @opinions[statement * @group_count + group]
+  changed = Opinion.new(own.tally.replacing(before, after))
+  replace(edit own, changed)
 }

@@ -60,20 +60,41 @@ fn division(statement: StatementId, opinions: [Opinion], rules: Rules) -> Divisi
   Division { statement, sharpness, agreeing_group, disagreeing_group, tallies }
 }
 
-// The largest shares that agree and that disagree, among the groups that have enough votes, and
-// how many votes all the groups have cast.
-pub data Sides { in_favor: Percent = 0, opposed: Percent = 0, votes: Int = 0 }
+// The largest majorities that agree and that disagree, among the groups that have enough votes, and
+// how many votes all the groups have cast. A side that has no majority is given half.
+pub data Sides { in_favor: Percent = 50, opposed: Percent = 50, votes: Int = 0 }
 
 pub inline fn firmest_sides(opinions: [Opinion], rules: Rules) -> Sides {
   var sides = Sides {}
-  for own in opinions {
-    weight = Int(own.votes() >= rules.min_votes)  // A branch here would often be mispredicted.
-    sides.in_favor = max(sides.in_favor, own.support() * weight)
-    sides.opposed = max(sides.opposed, own.opposition() * weight)
-    sides.votes += own.votes()
+  for own in opinions { sides.add(own, rules) }
+  sides
+}
+
+inline fn Sides.add(edit self, own: Opinion, rules: Rules) {
+  weight = Int(own.votes() >= rules.min_votes)  // A branch here would often be mispredicted.
+  @in_favor = max(@in_favor, own.support() * weight)
+  @opposed = max(@opposed, own.opposition() * weight)
+  @votes += own.votes()
+}
+
+// Follows a change in one group's opinion. The other groups only have to be looked at if it has
+// lost a vote, or led a side and has weakened.
+pub inline fn Sides.update(
+  edit self,
+  before: Opinion,
+  after: Opinion,
+  opinions: [Opinion],
+  rules: Rules,
+) {
+  if ((after.support() < before.support()) & (before.support() == @in_favor))
+      | ((after.opposition() < before.opposition()) & (before.opposition() == @opposed))
+      | (after.votes() < before.votes()) {
+    self = firmest_sides(opinions, rules)
+    return
   }
 
-  sides
+  @votes -= before.votes()
+  @add(after, rules)
 }
 
 pub fn Sides.sharpness(self) -> Percent { min(@in_favor, @opposed) }

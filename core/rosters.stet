@@ -34,7 +34,7 @@ pub fn Rosters.add(edit self, group: Int?) {
 }
 
 // The last member of the old roster fills the gap.
-pub fn Rosters.move(edit self, participant: Size, group: Int?) {
+pub inline fn Rosters.move(edit self, participant: Size, group: Int?) {
   (from, to) = (@roster_of.at(participant), roster_for(group))
   if from == to { return }
 

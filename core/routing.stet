@@ -1,7 +1,7 @@
 // Decides which statement a participant could most usefully be shown next.
 
 import ./board { Board }
-import ./divisions { firmest_sides }
+import ./divisions { Sides, firmest_sides }
 import ./opinion { Opinion }
 import ./ranking { Rules }
 import ./share { is_surely_over }
@@ -17,13 +17,12 @@ pub Priority is Ordered
 
 // A statement's priority for a member of this group, or for someone with no group.
 pub fn priority(opinions: [Opinion], group: Int?, rules: Rules) -> Priority {
-  own = group else return newcomer_priority(opinions, rules)
+  own = group else return newcomer_priority(firmest_sides(opinions, rules))
   member_priority(opinions[own], opinions.any(each => rules_out(each.tally, rules)), rules)
 }
 
 // A vote on a sharp division says the most about which group a newcomer belongs in.
-pub fn newcomer_priority(opinions: [Opinion], rules: Rules) -> Priority {
-  sides = firmest_sides(opinions, rules)
+pub fn newcomer_priority(sides: Sides) -> Priority {
   (tier, bluntness) = (Int(not sides.are_divided()), (100 - sides.sharpness()).units)
   Priority { tier, rank: [bluntness, sides.votes][tier] }
 }
