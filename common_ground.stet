@@ -132,8 +132,8 @@ inline fn Consultation.adjust(edit self, column: Size, group: Size, before: Vote
 
 // Counts every vote. The result is indexed by statement, and then by group.
 pub fn Consultation.tallies(self) -> List<List<Tally>> {
-  tested claim result.size == @statement_count()
-  tested claim every groups in result { groups.size == @group_count() }
+  claim result.size == @statement_count()
+  claim every groups in result { groups.size == @group_count() }
 
   // The count that `regroup` made is good until a vote or a move changes a tally.
   if @board.is_as_counted {
@@ -160,17 +160,16 @@ pub data Findings {
 // Says what the votes show, as they are now.
 pub fn Consultation.findings(self, rules: Rules = Rules {}) -> Findings {
   // No group is ever said to back a statement that too few of its voters agreed with.
-  tested claim every entry in result.common_ground {
+  claim every entry in result.common_ground {
     0 <= Int(entry.statement) < @statement_count()
       and entry.tallies == tallies_of(@board.on(Int(entry.statement)))
       and entry.tallies.size == @group_count()
       and every tally in entry.tallies { ranking.really_backs(tally, rules) }
   }
 
-  tested claim result.ranking == ranking.rank(@board, rules)
-  tested claim result.common_ground
-    == result.ranking.filter(entry => entry.verdict is :common_ground)
-  tested claim result.divisions == divisions.sharpest(@board, rules)
+  claim result.ranking == ranking.rank(@board, rules)
+  claim result.common_ground == result.ranking.filter(entry => entry.verdict is :common_ground)
+  claim result.divisions == divisions.sharpest(@board, rules)
 
   standings = ranking.rank(@board, rules)
   Findings {
@@ -187,13 +186,13 @@ pub fn Consultation.next_statement(
   participant: ParticipantId,
   rules: Rules = Rules {},
 ) -> StatementId? fails Problem {
-  tested claim fails == not 0 <= Int(participant) < @participant_count()
-  tested claim if succeeds {
-    ballot = @ballot(Int(participant))
+  claim fails == not 0 <= Int(participant) < @participant_count()
+  claim if succeeds {
     if result is some(statement) {
-      0 <= Int(statement) < ballot.size and ballot[Int(statement)] is none
+      0 <= Int(statement) < @statement_count()
+        and @matrix.get(Int(participant), Int(statement)) is none
     } else {
-      every vote in ballot { vote is not none }
+      every column in 0..@statement_count() { @matrix.get(Int(participant), column) is not none }
     }
   }
 
@@ -233,11 +232,6 @@ fn Consultation.suggest(self, group: Int?, rules: Rules, edit next: [StatementId
     choice = queue.suggest(column => @matrix.is_unseen(row, column))
     next[row] = choice.map(column => StatementId(column))
   })
-}
-
-// One participant's vote on each statement.
-fn Consultation.ballot(self, row: Size) -> List<Vote?> {
-  List.filled_by(@statement_count(), column => @matrix.get(row, column))
 }
 
 fn Consultation.row(self, participant: ParticipantId) -> Size {

@@ -33,6 +33,8 @@ pub fn Board.add_statement(edit self) {
 
 // Each group's opinion of a statement.
 pub fn Board.on(self, statement: Size) -> [Opinion] {
+  require statement < @statement_count
+
   @opinions[statement * @group_count..][..@group_count]
 }
 

@@ -20,7 +20,7 @@ pub data Division {
 
 // Returns the sharpest first. Of two that tie, the older statement comes first.
 pub fn sharpest(board: Board, rules: Rules) -> List<Division> {
-  tested claim every entry in result {
+  claim every entry in result {
     is_real(entry, rules)
       and 0 <= Int(entry.statement) < board.statement_count
       and entry.tallies == tallies_of(board.on(Int(entry.statement)))
@@ -42,7 +42,7 @@ pub fn sharpest(board: Board, rules: Rules) -> List<Division> {
 }
 
 fn division(statement: StatementId, opinions: [Opinion], rules: Rules) -> Division? {
-  tested claim if result is some(entry) {
+  claim if result is some(entry) {
     is_real(entry, rules) and entry.statement == statement and entry.tallies == tallies_of(opinions)
   }
 
@@ -51,6 +51,12 @@ fn division(statement: StatementId, opinions: [Opinion], rules: Rules) -> Divisi
 
   var agreeing_group = 0, disagreeing_group = 0
   for group, own in reverse opinions {
+    invariant 0 <= agreeing_group < opinions.size and 0 <= disagreeing_group < opinions.size
+    invariant leads_ayes(opinions[agreeing_group], sides, rules)
+      or any leader in 0..group { leads_ayes(opinions[leader], sides, rules) }
+    invariant leads_noes(opinions[disagreeing_group], sides, rules)
+      or any leader in 0..group { leads_noes(opinions[leader], sides, rules) }
+
     if own.votes() < rules.min_votes { continue }
     agreeing_group = if own.support() == sides.in_favor { group } else { agreeing_group }
     disagreeing_group = if own.opposition() == sides.opposed { group } else { disagreeing_group }
@@ -66,7 +72,15 @@ pub data Sides { in_favor: Percent = 50, opposed: Percent = 50, votes: Int = 0 }
 
 pub inline fn firmest_sides(opinions: [Opinion], rules: Rules) -> Sides {
   var sides = Sides {}
-  for own in opinions { sides.add(own, rules) }
+  for group, own in opinions {
+    invariant sides.in_favor == 50
+      or any leader in 0..group { leads_ayes(opinions[leader], sides, rules) }
+    invariant sides.opposed == 50
+      or any leader in 0..group { leads_noes(opinions[leader], sides, rules) }
+
+    sides.add(own, rules)
+  }
+
   sides
 }
 
@@ -99,6 +113,14 @@ pub inline fn Sides.update(
 
 pub fn Sides.sharpness(self) -> Percent { min(@in_favor, @opposed) }
 pub fn Sides.are_divided(self) -> Bool { @sharpness() >= least_majority }
+
+spec fn leads_ayes(own: Opinion, sides: Sides, rules: Rules) -> Bool {
+  own.votes() >= rules.min_votes and own.support() == sides.in_favor
+}
+
+spec fn leads_noes(own: Opinion, sides: Sides, rules: Rules) -> Bool {
+  own.votes() >= rules.min_votes and own.opposition() == sides.opposed
+}
 
 // In plain counts, two groups with enough votes have opposite majorities. Only votes to disagree
 // make a group an opponent, so passes and unseen statements can't.

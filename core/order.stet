@@ -3,10 +3,9 @@
 import ./share { Percent }
 
 // A list has at most 2^48 items, so a position in one fits below a share.
-pub const index_bits = 48
+pub const index_limit = 1 << 48
 
-const digit_bits = 7
-const digits = 1 << digit_bits
+const digits = 128
 
 // Returns the statements whose share is at least `least`, largest first. Of two that tie, the older
 // comes first.
@@ -18,7 +17,7 @@ pub inline fn largest_first(
   var keys = List.filled(statements, u64(0)), kept = 0
   for index in 0..statements {
     own = share_of(index)
-    keys[kept] = u64(((100 - own).units << index_bits) + index)
+    keys[kept] = u64((100 - own).units * index_limit + index)
     kept += Int(own >= least)
   }
 
@@ -38,7 +37,7 @@ fn sorted_indexes(keys: [u64]) -> List<Size> {
   var halfway = List.filled(keys.size, u64(0)), indexes = List<Size>.filled(keys.size, 0)
   for key in keys { halfway[low.take_next(low_digit(key))] = key }
   for key in halfway {
-    indexes[high.take_next(high_digit(key))] = Size(key % (1 << index_bits))
+    indexes[high.take_next(high_digit(key))] = Size(key % index_limit)
   }
 
   indexes
@@ -46,8 +45,8 @@ fn sorted_indexes(keys: [u64]) -> List<Size> {
 
 type Digit = Int where 0 <= it < digits
 
-fn low_digit(key: u64) -> Digit { Int((key >> index_bits) % digits) }
-fn high_digit(key: u64) -> Digit { Int(key >> (index_bits + digit_bits)) }
+fn low_digit(key: u64) -> Digit { Int(key / index_limit % digits) }
+fn high_digit(key: u64) -> Digit { Int(key / (index_limit * digits)) }
 
 // Where the next key with each digit goes. Until `lay_out`, it's how many keys have that digit.
 type Places { next: [Int; digits] = [0; digits] }

@@ -35,6 +35,8 @@ pub fn Matrix.get(self, row: Size, column: Size) -> Vote? {
 }
 
 pub fn Matrix.is_unseen(self, row: Size, column: Size) -> Bool {
+  claim result == (@get(row, column) is none)
+
   @blocks[row / block_rows].word(column) & row_mask(row) == 0
 }
 

@@ -2,7 +2,7 @@
 
 import ./board { Board }
 import ./opinion { Opinion, tallies_of }
-import ./order { index_bits, largest_first }
+import ./order { index_limit, largest_first }
 import ./share { Percent, cautious_share }
 import ./votes { StatementId, Tally }
 
@@ -28,19 +28,34 @@ pub fn support(tally: Tally) -> Percent { cautious_share(tally.agree, tally.vote
 pub fn standing(statement: StatementId, opinions: [Opinion], rules: Rules) -> Standing {
   require opinions.size >= 1
 
-  tested claim result.statement == statement and result.tallies == tallies_of(opinions)
-  tested claim is_sound(result, rules)
+  claim result.statement == statement and result.tallies == tallies_of(opinions)
+  claim is_sound(result, rules)
 
   // With each group's number below its support, a minimum finds both without a branch.
   var weakest = Int.max_value(), fewest_votes = Int.max_value()
   tallies = List.filled_by(opinions.size, group => {
+    invariant if group == 0 {
+      weakest == Int.max_value()
+    } else {
+      0 <= weakest
+        and weakest % index_limit < group
+        and opinions[weakest % index_limit].support().units == weakest / index_limit
+    }
+
+    invariant every earlier in 0..group {
+      weakest / index_limit <= opinions[earlier].support().units
+    }
+
+    invariant (fewest_votes >= rules.min_votes)
+      == every earlier in 0..group { opinions[earlier].votes() >= rules.min_votes }
+
     own = opinions[group]
-    weakest = min(weakest, (own.support().units << index_bits) + group)
+    weakest = min(weakest, own.support().units * index_limit + group)
     fewest_votes = min(fewest_votes, own.votes())
     own.tally
   })
 
-  (least, weakest_group) = (Percent.units(weakest >> index_bits), weakest % (1 << index_bits))
+  (least, weakest_group) = (Percent.units(weakest / index_limit), weakest % index_limit)
   verdict = decide(fewest_votes >= rules.min_votes, least >= rules.min_support)
   Standing { statement, verdict, support: least, weakest_group, tallies }
 }
@@ -59,8 +74,8 @@ table decide(has_enough_votes: Bool, has_enough_support: Bool) -> Verdict {
 
 // Returns every statement, best supported first. Of two that tie, the older comes first.
 pub fn rank(board: Board, rules: Rules) -> List<Standing> {
-  tested claim result.size == board.statement_count
-  tested claim every entry in result {
+  claim result.size == board.statement_count
+  claim every entry in result {
     is_sound(entry, rules)
       and 0 <= Int(entry.statement) < board.statement_count
       and entry.tallies == tallies_of(board.on(Int(entry.statement)))
