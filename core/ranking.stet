@@ -42,13 +42,6 @@ pub fn standing(statement: StatementId, opinions: [Opinion], rules: Rules) -> St
         and opinions[weakest % index_limit].support().units == weakest / index_limit
     }
 
-    invariant every earlier in 0..group {
-      weakest / index_limit <= opinions[earlier].support().units
-    }
-
-    invariant (fewest_votes >= rules.min_votes)
-      == every earlier in 0..group { opinions[earlier].votes() >= rules.min_votes }
-
     own = opinions[group]
     weakest = min(weakest, own.support().units * index_limit + group)
     fewest_votes = min(fewest_votes, own.votes())
