@@ -3,7 +3,6 @@
 // A vote sets its row's bit in the word's low half to agree, in its high half to disagree, and in
 // both to pass. With neither, the statement is unseen.
 
-import hint
 import masks
 
 pub const block_rows = 16
@@ -44,7 +43,6 @@ pub inline fn Block.replace(edit self, column: Size, mask: u32, bits: u32) -> u3
 }
 
 fn Block.replace_elsewhere(edit self, column: Size, mask: u32, bits: u32) -> u32 {
-  hint.no_inline()
   if edit self is :sparse(sparse) and sparse.position(column) is some(at) {
     return replace_bits(edit sparse.words[at], mask, bits)
   }

@@ -3,7 +3,6 @@
 // The answer is the low end of a Wilson score interval. It's settled in integers, so that a
 // rounding error can't carry a statement over a threshold.
 
-import hint
 import ./votes { VoteCount }
 
 pub type Percent = Decimal(2)
@@ -55,7 +54,6 @@ inline fn slack(count: SmallCount, votes: SmallCount, share: BasisPoints) -> Int
 fn search(count: VoteCount, votes: VoteCount) -> BasisPoints {
   require count <= votes
 
-  hint.no_inline()
   if count == 0 { return 0 }
 
   var share = estimate(count, votes)

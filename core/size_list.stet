@@ -1,7 +1,5 @@
 // A list of sizes that takes two bytes for each, until one of them needs more.
 
-import hint
-
 pub type SizeList = narrow(List<u16>) | wide(List<Size>)
 
 pub fn SizeList.new() -> SizeList { :narrow([]) }
@@ -47,7 +45,4 @@ inline fn SizeList.make_room_for(edit self, value: Size) {
   if value > u16.max_value() and self is :narrow(items) { self = :wide(widened(items)) }
 }
 
-fn widened(items: [u16]) -> List<Size> {
-  hint.no_inline()
-  items.map(item => Size(item))
-}
+fn widened(items: [u16]) -> List<Size> { items.map(item => Size(item)) }
