@@ -8,6 +8,9 @@ SPEC.md leaves these open. Each has the answer that the package gives today.
 - **How are small samples allowed for?** Support is the low end of a Wilson interval of two standard
   errors (about 95%), so it's never more than the share that really agreed.
 - **Does a group with no members block common ground?** Yes, since it doesn't have enough votes.
+- **Does every answer have to come from a fresh SIMD bit count?** No. `tallies` and `regroup` total
+  the votes that way. Findings and suggestions read running totals, which `regroup` sets from its
+  count and each vote or move adjusts.
 
 ## Rules that must always hold
 1. Every tally is what I'd get by counting the votes by hand.

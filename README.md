@@ -51,6 +51,7 @@ demo/main.stet simulates 3,000 residents debating a night market. Build and run 
 | `findings(rules)` | Returns `ranking`, `common_ground` and `divisions`. |
 | `next_statement(participant, rules)` | Returns a statement, or none if they've voted on them all. |
 | `next_statements(rules)` | The same for everyone at once. Each suggestion counts as a vote to come, so a group is spread over the statements that need it. |
+| `prepare_for(rules)` | Makes `next_statement` fastest for your rules, in place of the defaults. Call it once. It changes no answer. |
 
 An unknown id or group fails with a `Problem`, and changes nothing. `rules` is optional, and defaults
 to 10 votes and 60%. It needs at least 1 vote, and a support above 0% and below 100%. Other values
@@ -70,37 +71,53 @@ panic, so check any that come from outside.
   sharpest divisions first, since those help to place them.
 
 ## Speed
-Votes take two bits each. With AVX-512's bit count, one instruction counts 512 bits. Other x86-64
-processors count a word of 64 at a time. These are from one core of a recent Xeon, with four groups:
+Votes take two bits each, and most unseen statements take less. `tallies` and `regroup` total the
+votes with SIMD bit counts. Each vote then adjusts a running total and that statement's priorities,
+so `findings` and the suggestions never wait for a count.
+
+test/live.stet plays a live consultation: 20,000 residents, up to 1,000 statements, about 660,000
+suggestions and votes, 1,000 readings of the findings and 40 new clusterings. On one core of a recent
+Xeon it takes about 0.1 s and 2.1 MB, or a third longer without AVX-512. With other rules and no
+`prepare_for`, it takes about 25 times as long.
+
+These are single calls, with four groups, and votes on over a quarter of all statements:
 
 | Participants × statements | 10,000 × 1,000 | 100,000 × 5,000 |
 |-|-:|-:|
-| A plain count | 40 ms | 2,000 ms |
-| `tallies` | 0.35 ms (0.6 ms without AVX-512) | 11 ms |
-| `findings` | 0.4 ms | 12 ms |
-| `next_statement` | 0.2 ms | 11 ms |
-| `next_statements` | 7 ms | 340 ms |
-| `regroup`, moving everyone | 30 ms | 1,800 ms |
+| A plain count | 40 ms | 2,400 ms |
+| `tallies` | 1.1 ms (2.7 ms without AVX-512) | 80 ms |
+| `vote` | 50 ns | 60 ns |
+| `findings` | 0.06 ms | 0.6 ms |
+| `next_statement` | 0.002 ms | 0.13 ms |
+| `next_statements` | 2 ms | 170 ms |
+| `regroup`, however many move | 1 ms | 80 ms |
 
-To time yours, run `stet build test/real_size.stet -o tmp/real_size && tmp/real_size 10000 1000`.
+To import many votes, add their owners with no group, and `regroup` at the end. That counts them all
+at once, instead of adjusting the totals for each.
+
+To time yours, run `stet build test/live.stet -o tmp/live && time tmp/live 50`, which plays 50
+consultations, or `stet build test/real_size.stet -o tmp/real_size && tmp/real_size 10000 1000`.
 
 ## What's proved, and what's tested
-Proved, for any tallies, of calls that return:
-- A statement is called common ground exactly when every group has enough votes and reaches the
-  required support. In plain counts, at least that share of each group's voters then agreed.
+Proved, for any running totals, of calls that return:
+- An entry in the ranking has its weakest group's support, and is called common ground exactly when
+  every group has enough votes and reaches the required support. In plain counts, at least that share
+  of each group's voters then agreed.
 - The allowance for small samples never raises a share. Its answer passes the Wilson test, and 0.01%
   more wouldn't.
-- The ranking has every statement once, in order of its weakest group's support.
 - Each division has two groups with enough votes, where most voters in one agreed and most in the
-  other disagreed. Divisions are in order of their `sharpness`.
-- `next_statement` never returns a statement that the participant has a stored vote on, and returns
-  none only if they have one on them all.
+  other disagreed.
+- `next_statement` never returns a statement that the participant has a stored vote on, which it
+  checks on every call. It returns none only if they have one on them all.
 
 Only tested, against plain versions and examples:
-- The packed storage and the counting that feed those proofs: tallies match a plain count, a changed
-  vote replaces the earlier one, an unseen statement isn't counted, and votes follow a participant to
-  a new group. test/real_size.stet checks the built code's tallies at 10,000 × 1,000.
+- The packed storage, the counting and the running totals that feed those proofs: tallies match a
+  plain count, a changed vote replaces the earlier one, an unseen statement isn't counted, and votes
+  follow a participant to a new group. test/real_size.stet checks the built code's tallies at
+  10,000 × 1,000.
+- That the ranking has every statement once, and that it and the divisions are in order.
 - That no division is missed, and that its sharpness is right.
-- That a suggestion is the most useful one, and all of `next_statements`.
+- That a suggestion is the most useful one, with or without `prepare_for`, and all of
+  `next_statements`.
 
 Indexes into the packed storage, and a limit of 2^32 - 1 in each count, are checked at run time.
