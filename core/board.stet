@@ -10,6 +10,16 @@ pub type Board {
   opinions: List<Opinion>,
   pub readonly is_as_counted: Bool = true,
 } where group_count >= 1
+  claim @opinions.size == @statement_count * @group_count
+
+// What `on` returns, with no limit on the statement.
+pub spec fn Board.opinions_on(self, statement: Int) -> [Opinion] {
+  opaque
+
+  claim if 0 <= statement < @statement_count { result.size == @group_count }
+
+  run_of(@opinions, statement, @group_count)
+}
 
 // `tally_of` takes a statement and a group.
 pub fn Board.new(
@@ -17,16 +27,48 @@ pub fn Board.new(
   group_count: Size,
   tally_of: fn(Size, Size) -> Tally,
 ) -> Board {
+  require group_count >= 1
+
+  claim result.statement_count == statement_count and result.group_count == group_count
+  claim every statement in 0..statement_count {
+    every group in 0..group_count {
+      result.opinions_on(statement)[group].tally == tally_of(statement, group)
+    }
+  }
+
   var opinions = List<Opinion>()
   opinions.reserve(statement_count * group_count)
   for statement in 0..statement_count {
-    for group in 0..group_count { opinions.push(Opinion.new(tally_of(statement, group))) }
+    invariant opinions.size == statement * group_count
+    invariant every done in 0..statement {
+      every group, own in run_of(opinions, done, group_count) { own.tally == tally_of(done, group) }
+    }
+
+    spec earlier = opinions
+    for group in 0..group_count {
+      invariant opinions.size == earlier.size + group and opinions[..earlier.size] == earlier
+      invariant every done in 0..group {
+        opinions[earlier.size + done].tally == tally_of(statement, done)
+      }
+
+      opinions.push(Opinion.new(tally_of(statement, group)))
+    }
+
+    prove every done in 0..statement {
+      run_of(opinions, done, group_count) == run_of(earlier, done, group_count)
+    }
   }
 
   Board { group_count, statement_count, opinions }
 }
 
 pub fn Board.add_statement(edit self) {
+  claim @statement_count == old @statement_count + 1
+  claim every own in @opinions_on(old @statement_count) { own.tally == Tally {} }
+  claim every other in 0..old @statement_count {
+    @opinions_on(other) == (old self).opinions_on(other)
+  }
+
   @opinions.grow_by(@group_count, Opinion.new(Tally {}))
   @statement_count += 1
 }
@@ -34,6 +76,9 @@ pub fn Board.add_statement(edit self) {
 // Each group's opinion of a statement.
 pub fn Board.on(self, statement: Size) -> [Opinion] {
   require statement < @statement_count
+
+  claim result == @opinions_on(statement)
+  claim never panics
 
   @opinions[statement * @group_count..][..@group_count]
 }
@@ -46,8 +91,32 @@ pub inline fn Board.adjust(
   before: Vote?,
   after: Vote?,
 ) -> Opinion {
+  require statement < @statement_count, group < @group_count
+
+  spec former = (old self).opinions_on(statement)
+
+  claim result == former[group]
+  claim every kind: Vote {
+    @opinions_on(statement)[group].tally.of(kind)
+      == result.tally.of(kind) - Int(before == kind) + Int(after == kind)
+  }
+
+  claim every other in 0..@group_count {
+    other == group or @opinions_on(statement)[other] == former[other]
+  }
+
+  claim every other in 0..@statement_count {
+    other == statement or @opinions_on(other) == (old self).opinions_on(other)
+  }
+
   @is_as_counted = false
   edit own = @opinions[statement * @group_count + group]
   changed = Opinion.new(own.tally.replacing(before, after))
   replace(edit own, changed)
+}
+
+// One of the runs that a list is made of, or nothing if it has no such run.
+pub spec fn run_of<T: Exact>(items: [T], number: Int, size: Int) -> [T] {
+  start = number * size
+  if 0 <= start <= start + size <= items.size { items[start..start + size] } else { [] }
 }

@@ -18,6 +18,15 @@ pub fn Tally.votes(self) -> VoteCount {
   Int(@agree) + @disagree + @pass
 }
 
+// How many votes of one kind there are.
+pub spec fn Tally.of(self, kind: Vote) -> Int {
+  match kind {
+    :agree => @agree
+    :disagree => @disagree
+    :pass => @pass
+  }
+}
+
 // The tally with one vote taken out, and another put in. It has no branch, since votes are hard to
 // predict.
 pub fn Tally.replacing(self, before: Vote?, after: Vote?) -> Tally {
