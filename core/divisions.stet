@@ -28,9 +28,11 @@ pub fn sharpest(board: Board, rules: Rules) -> List<Division> {
 
   tested claim every at in 1..result.size { result[at - 1].sharpness >= result[at].sharpness }
 
-  divided = largest_first(board.statement_count, least_majority, index => {
+  sharpnesses = List.filled_by(board.statement_count, index => {
     firmest_sides(board.on(index), rules).sharpness()
   })
+
+  divided = largest_first(sharpnesses, least_majority)
 
   var found = List<Division>()
   found.reserve(divided.size)

@@ -2,9 +2,12 @@
 
 import ./board { Board }
 import ./opinion { Opinion, tallies_of }
-import ./order { index_limit, largest_first }
+import ./order { goes_before, largest_first }
 import ./share { Percent, cautious_share }
 import ./votes { StatementId, Tally }
+
+// A list has at most 2^48 items, so a position in one fits below a share.
+const index_limit = 1 << 48
 
 // What every group has to reach. A pass counts as a vote, but not as support. No sample can vouch
 // for 100%, so asking for that is refused.
@@ -30,6 +33,7 @@ pub fn standing(statement: StatementId, opinions: [Opinion], rules: Rules) -> St
 
   claim result.statement == statement and result.tallies == tallies_of(opinions)
   claim is_sound(result, rules)
+  claim result.support == least_support(opinions)
 
   // With each group's number below its support, a minimum finds both without a branch.
   var weakest = Int.max_value(), fewest_votes = Int.max_value()
@@ -54,6 +58,9 @@ pub fn standing(statement: StatementId, opinions: [Opinion], rules: Rules) -> St
 }
 
 fn least_support(opinions: [Opinion]) -> Percent {
+  claim every own in opinions { result <= own.support() }
+  claim opinions.is_empty() or any own in opinions { result == own.support() }
+
   var least: Percent = 100
   for own in opinions { least = min(least, own.support()) }
   least
@@ -74,14 +81,26 @@ pub fn rank(board: Board, rules: Rules) -> List<Standing> {
       and entry.tallies == tallies_of(board.on(Int(entry.statement)))
   }
 
-  tested claim every index in 0..board.statement_count {
+  claim every index in 0..board.statement_count {
     any entry in result { Int(entry.statement) == index }
   }
 
-  tested claim every at in 1..result.size { result[at - 1].support >= result[at].support }
+  claim every later, second in result {
+    every earlier in 0..later {
+      first = result[earlier]
+      goes_before(first.support, Int(first.statement), second.support, Int(second.statement))
+    }
+  }
 
-  largest_first(board.statement_count, 0, index => least_support(board.on(index)))
-    .map(index => standing(StatementId(index), board.on(index), rules))
+  supports = List.filled_by(board.statement_count, index => least_support(board.on(index)))
+  order = largest_first(supports, 0)
+  standings = order.map(index => standing(StatementId(index), board.on(index), rules))
+  prove every share in supports { share >= 0 }
+  prove every at, index in order {
+    Int(standings[at].statement) == index and standings[at].support == supports[index]
+  }
+
+  standings
 }
 
 // Keeps the part of a ranking that's common ground.
