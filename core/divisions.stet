@@ -2,9 +2,9 @@
 
 import ./board { Board }
 import ./opinion { Opinion, tallies_of }
-import ./order { largest_first }
+import ./order { goes_before, largest_first }
 import ./ranking { Rules }
-import ./share { Percent }
+import ./share { Percent, cautious_share }
 import ./votes { StatementId, Tally }
 
 const least_majority: Percent = 50.01
@@ -26,7 +26,19 @@ pub fn sharpest(board: Board, rules: Rules) -> List<Division> {
       and entry.tallies == tallies_of(board.on(Int(entry.statement)))
   }
 
-  tested claim every at in 1..result.size { result[at - 1].sharpness >= result[at].sharpness }
+  // No division is missed.
+  claim every index in 0..board.statement_count {
+    if is_divided(board.opinions_on(index).map(own => own.tally), rules) {
+      any entry in result { Int(entry.statement) == index }
+    }
+  }
+
+  claim every later, second in result {
+    every earlier in 0..later {
+      first = result[earlier]
+      goes_before(first.sharpness, Int(first.statement), second.sharpness, Int(second.statement))
+    }
+  }
 
   sharpnesses = List.filled_by(board.statement_count, index => {
     firmest_sides(board.on(index), rules).sharpness()
@@ -34,29 +46,36 @@ pub fn sharpest(board: Board, rules: Rules) -> List<Division> {
 
   divided = largest_first(sharpnesses, least_majority)
 
-  var found = List<Division>()
-  found.reserve(divided.size)
-  for index in divided {
-    if division(StatementId(index), board.on(index), rules) is some(entry) { found.push(entry) }
+  found = divided.map(index => division(StatementId(index), board.on(index), rules))
+  prove every at, index in divided {
+    Int(found[at].statement) == index and found[at].sharpness == sharpnesses[index]
+  }
+
+  prove every index in 0..board.statement_count {
+    if is_divided(board.opinions_on(index).map(own => own.tally), rules) {
+      sharpnesses[index] >= least_majority
+    }
   }
 
   found
 }
 
-fn division(statement: StatementId, opinions: [Opinion], rules: Rules) -> Division? {
-  claim if result is some(entry) {
-    is_real(entry, rules) and entry.statement == statement and entry.tallies == tallies_of(opinions)
-  }
+fn division(statement: StatementId, opinions: [Opinion], rules: Rules) -> Division {
+  require opinions.size >= 1
+
+  claim result.statement == statement and result.tallies == tallies_of(opinions)
+  claim result.sharpness == firmest_sides(opinions, rules).sharpness()
+  claim if result.sharpness > 50 { is_real(result, rules) }
 
   sides = firmest_sides(opinions, rules)
-  if not sides.are_divided() { return none }
-
   var agreeing_group = 0, disagreeing_group = 0
   for group, own in reverse opinions {
     invariant 0 <= agreeing_group < opinions.size and 0 <= disagreeing_group < opinions.size
-    invariant leads_ayes(opinions[agreeing_group], sides, rules)
+    invariant sides.in_favor == 50
+      or leads_ayes(opinions[agreeing_group], sides, rules)
       or any leader in 0..group { leads_ayes(opinions[leader], sides, rules) }
-    invariant leads_noes(opinions[disagreeing_group], sides, rules)
+    invariant sides.opposed == 50
+      or leads_noes(opinions[disagreeing_group], sides, rules)
       or any leader in 0..group { leads_noes(opinions[leader], sides, rules) }
 
     if own.votes() < rules.min_votes { continue }
@@ -73,12 +92,12 @@ fn division(statement: StatementId, opinions: [Opinion], rules: Rules) -> Divisi
 pub data Sides { in_favor: Percent = 50, opposed: Percent = 50, votes: Int = 0 }
 
 pub inline fn firmest_sides(opinions: [Opinion], rules: Rules) -> Sides {
+  claim are_firmest(result, opinions, rules)
+  claim if is_divided(opinions.map(own => own.tally), rules) { result.are_divided() }
+
   var sides = Sides {}
   for group, own in opinions {
-    invariant sides.in_favor == 50
-      or any leader in 0..group { leads_ayes(opinions[leader], sides, rules) }
-    invariant sides.opposed == 50
-      or any leader in 0..group { leads_noes(opinions[leader], sides, rules) }
+    invariant are_firmest(sides, opinions[..group], rules)
 
     sides.add(own, rules)
   }
@@ -116,6 +135,18 @@ pub inline fn Sides.update(
 pub fn Sides.sharpness(self) -> Percent { min(@in_favor, @opposed) }
 pub fn Sides.are_divided(self) -> Bool { @sharpness() >= least_majority }
 
+pub spec fn are_firmest(sides: Sides, opinions: [Opinion], rules: Rules) -> Bool {
+  50 <= sides.in_favor < 100
+    and 50 <= sides.opposed < 100
+    and (sides.in_favor == 50 or any own in opinions { leads_ayes(own, sides, rules) })
+    and (sides.opposed == 50 or any own in opinions { leads_noes(own, sides, rules) })
+    and sides.votes == opinions.sum(own => own.votes())
+    and every own in opinions {
+      own.votes() < rules.min_votes
+        or own.support() <= sides.in_favor and own.opposition() <= sides.opposed
+    }
+}
+
 spec fn leads_ayes(own: Opinion, sides: Sides, rules: Rules) -> Bool {
   own.votes() >= rules.min_votes and own.support() == sides.in_favor
 }
@@ -124,8 +155,21 @@ spec fn leads_noes(own: Opinion, sides: Sides, rules: Rules) -> Bool {
   own.votes() >= rules.min_votes and own.opposition() == sides.opposed
 }
 
+// At least this share of one group agrees and of the other disagrees, if both have enough votes.
+spec fn contrast(ayes: Tally, noes: Tally, rules: Rules) -> Percent {
+  if ayes.votes() < rules.min_votes or noes.votes() < rules.min_votes { return 0 }
+  min(cautious_share(ayes.agree, ayes.votes()), cautious_share(noes.disagree, noes.votes()))
+}
+
+pub spec fn is_divided(tallies: [Tally], rules: Rules) -> Bool {
+  any ayes in tallies {
+    any noes in tallies { contrast(ayes, noes, rules) > 50 }
+  }
+}
+
 // In plain counts, two groups with enough votes have opposite majorities. Only votes to disagree
-// make a group an opponent, so passes and unseen statements can't.
+// make a group an opponent, so passes and unseen statements can't. The sharpness is that of those
+// two groups, and no two are sharper.
 pub spec fn is_real(entry: Division, rules: Rules) -> Bool {
   entry.agreeing_group != entry.disagreeing_group
     and entry.tallies.get(entry.agreeing_group) is some(ayes)
@@ -134,4 +178,9 @@ pub spec fn is_real(entry: Division, rules: Rules) -> Bool {
     and noes.disagree > noes.agree + noes.pass
     and ayes.votes() >= rules.min_votes
     and noes.votes() >= rules.min_votes
+    and entry.sharpness > 50
+    and entry.sharpness == contrast(ayes, noes, rules)
+    and every one in entry.tallies {
+      every other in entry.tallies { contrast(one, other, rules) <= entry.sharpness }
+    }
 }
