@@ -3,7 +3,7 @@
 // From the top, a key has a bit for the tier, 21 for the rank and 10 for the statement's place in
 // its span. So the least of a span's keys names its most useful statement, and the oldest in a tie.
 
-import ./block { Tile, lanes }
+import ./tile { Tile, lanes }
 import ./board { Board }
 import ./divisions { Sides, firmest_sides }
 import ./opinion { Opinion }

@@ -3,47 +3,89 @@
 // A vote sets its row's bit in the word's low half to agree, in its high half to disagree, and in
 // both to pass. With neither, the statement is unseen.
 
-import masks
+import ./layout { Layout, places_rise }
+import ./tile { Tile, blank, lanes, word_in }
 
 pub const block_rows = 16
-
-// A vector, with a lane for each of 16 columns.
-pub const lanes = 16
-pub type Tile = [u32; lanes]
-
-pub const blank: Tile = [0; lanes]
 
 // A dense block ends with the last tile that has a vote.
 pub type Block = dense(List<Tile>) | sparse(Sparse)
 
 // Only the words that have a vote, in order. Most people see few of the statements, so this is
 // usually a fraction of the size.
-pub type Sparse { pub readonly stretches: List<Stretch>, pub readonly words: List<u32> }
+pub type Sparse { pub readonly layout: Layout, pub readonly words: List<u32> }
+  claim @words.size == @layout.size
 
-// Says which of 64 columns have a word, and where the first of those is.
-pub data Stretch { present: u64, start: Size }
+// What a block holds, however it's stored.
+pub spec fn Block.word_at(self, column: Int) -> u32 {
+  match self {
+    :dense(tiles) => word_in(tiles, column)
+    :sparse(sparse) => sparse.word_at(column)
+  }
+}
 
-pub const stretch_columns = 64
-const stretch_tiles = stretch_columns / lanes
+pub spec fn Sparse.word_at(self, column: Int) -> u32 {
+  if @layout.has(column) { @words.get(@layout.place(column)) else 0 } else { 0 }
+}
+
+// The block has no vote past this many columns, and takes no room for them.
+pub spec fn Block.fits(self, columns: Int) -> Bool {
+  opaque
+  match self {
+    :dense(tiles) => tiles_fit(tiles, columns)
+    :sparse(sparse) => every column: Size { column < columns or not sparse.layout.has(column) }
+  }
+}
+
+pub spec fn tiles_fit(tiles: [Tile], columns: Int) -> Bool {
+  (tiles.size - 1) * lanes < columns
+    and every column: Size { column < columns or word_in(tiles, column) == 0 }
+}
+
+pub spec fn overwritten(word: u32, mask: u32, bits: u32) -> u32 { (word & ~mask) | bits }
 
 pub fn Block.word(self, column: Size) -> u32 {
+  claim result == @word_at(column)
+
   match self {
     :dense(tiles) => (tiles.get(column / lanes) else return 0)[column % lanes]
-    :sparse(sparse) => sparse.words[sparse.position(column) else return 0]
+    :sparse(sparse) => sparse.words[sparse.layout.position(column) else return 0]
   }
 }
 
 // Replaces the bits under a mask, and returns the word as it was.
 pub inline fn Block.replace(edit self, column: Size, mask: u32, bits: u32) -> u32 {
+  claim result == (old self).word_at(column)
+  claim @is_edit_of(old self, column, overwritten(result, mask, bits))
+
   if edit self is :dense(tiles) and column / lanes < tiles.size {
-    return replace_bits(edit tiles[column / lanes][column % lanes], mask, bits)
+    return replace_in_tiles(edit tiles, column, mask, bits)
   }
 
   @replace_elsewhere(column, mask, bits)
 }
 
+// The block has this word in this column, and is otherwise as it was.
+pub spec fn Block.is_edit_of(self, former: Block, column: Int, word: u32) -> Bool {
+  @word_at(column) == word
+    and (every other: Size { other == column or @word_at(other) == former.word_at(other) })
+    and every columns: Size {
+      if column < columns and former.fits(columns) { @fits(columns) }
+    }
+}
+
 fn Block.replace_elsewhere(edit self, column: Size, mask: u32, bits: u32) -> u32 {
-  if edit self is :sparse(sparse) and sparse.position(column) is some(at) {
+  claim result == (old self).word_at(column)
+  claim @is_edit_of(old self, column, overwritten(result, mask, bits))
+
+  if edit self is :sparse(sparse) and sparse.layout.position(column) is some(at) {
+    prove every other: Size {
+      if other != column and sparse.layout.has(other) { sparse.layout.place(other) != at }
+    } by {
+      places_rise(sparse.layout, column, other)
+      places_rise(sparse.layout, other, column)
+    }
+
     return replace_bits(edit sparse.words[at], mask, bits)
   }
 
@@ -54,16 +96,29 @@ fn Block.replace_elsewhere(edit self, column: Size, mask: u32, bits: u32) -> u32
   }
 
   tiles.grow_to(column / lanes + 1, blank)
-  before = replace_bits(edit tiles[column / lanes][column % lanes], mask, bits)
+  prove every other: Size { word_in(tiles, other) == (old self).word_at(other) }
+  before = replace_in_tiles(edit tiles, column, mask, bits)
   self = :dense(tiles)
   before
+}
+
+inline fn replace_in_tiles(edit tiles: [Tile], column: Size, mask: u32, bits: u32) -> u32 {
+  require column / lanes < tiles.size
+
+  claim result == word_in(old tiles, column)
+  claim word_in(tiles, column) == overwritten(result, mask, bits)
+  claim every other: Size {
+    other == column or word_in(tiles, other) == word_in(old tiles, other)
+  }
+
+  replace_bits(edit tiles[column / lanes][column % lanes], mask, bits)
 }
 
 inline fn replace_bits(edit word: u32, mask: u32, bits: u32) -> u32 {
   replace(edit word, (word & ~mask) | bits)
 }
 
-pub fn Block.with_tiles<R: Owned>(self, use: fn([Tile]) -> R) -> R {
+pub inline fn Block.with_tiles<R: Owned>(self, use: fn([Tile]) -> R) -> R {
   match self {
     :dense(tiles) => use(tiles)
     :sparse(sparse) => use(sparse.expanded())
@@ -72,62 +127,65 @@ pub fn Block.with_tiles<R: Owned>(self, use: fn([Tile]) -> R) -> R {
 
 // Makes the block sparse, if that would save at least a third of its words.
 pub simd fn Block.compact(edit self) {
+  claim every column: Size { @word_at(column) == (old self).word_at(column) }
+  claim every columns: Size {
+    if (old self).fits(columns) { @fits(columns) }
+  }
+
   :dense(tiles) = edit self else return
 
-  var stretches = List.filled(tiles.size.ceil_div(stretch_tiles), Stretch { present: 0, start: 0 })
-  for at, tile in tiles {
-    stretches[at / stretch_tiles].present |= lanes_with(tile, u32.max_value())
-      << (at % stretch_tiles * lanes)
-  }
-
-  var total = 0
-  for edit stretch in stretches {
-    stretch.start = total
-    total += stretch.present.count_ones()
-  }
-
-  if 3 * total >= 2 * tiles.size * lanes {
+  layout = Layout.of(tiles)
+  if 3 * layout.size >= 2 * tiles.size * lanes {
     tiles.shrink_to_fit()
     return
   }
 
-  var words = List.filled(total, u32(0))
-  each_column(stretches, (column, at) => { words[at] = tiles[column / lanes][column % lanes] })
-  self = :sparse(Sparse { stretches, words })
+  self = :sparse(Sparse.gathered(tiles, layout))
 }
 
-fn Sparse.position(self, column: Size) -> Size? {
-  stretch = try @stretches.get(column / stretch_columns)
-  bit = u64(1) << (column % stretch_columns)
-  if stretch.present & bit == 0 { return none }
-  stretch.start + (stretch.present & (bit - 1)).count_ones()
+inline fn Sparse.gathered(tiles: [Tile], take layout: Layout) -> Sparse {
+  proved require every column: Int { layout.has(column) == (word_in(tiles, column) != 0) }
+
+  claim identical(result.layout, layout)
+  claim every column: Size { result.word_at(column) == word_in(tiles, column) }
+
+  var words = List.filled(layout.size, u32(0)), walk = layout.walk()
+  while walk.next(layout) is some((column, at)) {
+    invariant walk.is_on(layout) and words.size == layout.size
+    invariant every done in 0..walk.passed {
+      if layout.has(done) { words.get(layout.place(done)) == word_in(tiles, done) }
+    }
+
+    prove every done in 0..column {
+      if layout.has(done) { layout.place(done) < at }
+    } by {
+      places_rise(layout, done, column)
+    }
+
+    words[at] = tiles[column / lanes][column % lanes]
+  }
+
+  Sparse { layout, words }
 }
 
 fn Sparse.expanded(self) -> List<Tile> {
-  var tiles = List.filled(@stretches.size * stretch_tiles, blank), end = 0
-  each_column(@stretches, (column, at) => {
+  claim every column: Size { word_in(result, column) == @word_at(column) }
+  claim every columns: Size {
+    if Block.sparse(self).fits(columns) { tiles_fit(result, columns) }
+  }
+
+  var tiles = List.filled(@layout.width() / lanes, blank), walk = @layout.walk(), end: Size = 0
+  while walk.next(@layout) is some((column, at)) {
+    invariant walk.is_on(@layout) and tiles.size * lanes == @layout.width()
+    invariant end == walk.passed and (end == 0 or @layout.has(end - 1))
+    invariant every each: Size {
+      word_in(tiles, each) == if each < end { @word_at(each) } else { 0 }
+    }
+
     tiles[column / lanes][column % lanes] = @words[at]
     end = column + 1
-  })
+  }
 
   tiles.truncate(end.ceil_div(lanes))
   tiles
-}
-
-// Visits each column that has a word, with that word's position.
-pub inline fn each_column(stretches: [Stretch], visit: fn(Size, Size)) {
-  for number, stretch in stretches {
-    var left = stretch.present, at = stretch.start
-    while left != 0 {
-      visit(number * stretch_columns + masks.first_set_bit(left), at)
-      (left, at) = (masks.clear_first_set_bit(left), at + 1)
-    }
-  }
-}
-
-// Returns a bit for each lane that has any of the mask's bits.
-pub inline fn lanes_with(tile: Tile, mask: u32) -> u64 {
-  var words = blank
-  for k in 0..lanes { words[k] = tile[k] }
-  masks.bitmask_x16(k => words[k] & mask != 0)
 }

@@ -1,6 +1,7 @@
 // Totals each group's packed votes with vector bit counts.
 
-import ./block { Block, Sparse, Tile, blank, block_rows, each_column, lanes }
+import ./block { Block, Sparse, block_rows }
+import ./tile { Tile, blank, lanes }
 import ./votes { Tally }
 
 // A panel is as many groups as fit in a vector, if each has a lane for each kind of vote.
@@ -106,7 +107,10 @@ simd fn count_sparse(sparse: Sparse, members: Members, edit sums: [Tile]) {
   for k in 0..lanes { (counted[k], flips[k]) = (spread[k], wants_clear[k]) }
 
   words = sparse.words[..]
-  each_column(sparse.stretches, (column, at) => {
+  var walk = sparse.layout.walk()
+  while walk.next(sparse.layout) is some((column, at)) {
+    invariant walk.is_on(sparse.layout)
+
     word = words[at]
     partners = word.rotate_left(block_rows)
     var sum = sums[column]
@@ -115,5 +119,5 @@ simd fn count_sparse(sparse: Sparse, members: Members, edit sums: [Tile]) {
     }
 
     sums[column] = sum
-  })
+  }
 }

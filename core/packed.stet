@@ -4,7 +4,8 @@
 // rows with a mask.
 
 import masks
-import ./block { Block, Tile, block_rows, lanes, lanes_with }
+import ./block { Block, block_rows }
+import ./tile { Tile, lanes, lanes_with }
 import ./counter { Counter }
 import ./votes { Vote }
 

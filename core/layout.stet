@@ -1,0 +1,232 @@
+// Says which columns of a sparse block have a word, and where each of those words is.
+
+import masks
+import ./tile { Tile, lanes, lanes_with, word_in }
+
+const stretch_columns = 64
+const stretch_tiles = stretch_columns / lanes
+
+// Says which of 64 columns have a word, and where the first of those is.
+data Stretch { present: u64, start: Size }
+
+// The words are in the order of their columns, and there are `size` of them.
+pub type Layout { stretches: List<Stretch>, pub readonly size: Size }
+  claim are_in_order(@stretches, @size)
+
+spec fn are_in_order(stretches: [Stretch], size: Int) -> Bool {
+  every later, own in stretches {
+    own.end() <= size and every earlier in 0..later { stretches[earlier].end() <= own.start }
+  }
+}
+
+spec fn Stretch.end(self) -> Int { @start + @present.count_ones() }
+
+pub spec fn Layout.has(self, column: Int) -> Bool {
+  opaque
+  0 <= column < @width()
+    and has_bit(@stretches[column / stretch_columns].present, column % stretch_columns)
+}
+
+// Where a column's word is, if it has one.
+pub spec fn Layout.place(self, column: Int) -> Int {
+  opaque
+  if not 0 <= column < @width() { return 0 }
+  stretch = @stretches[column / stretch_columns]
+  stretch.start + ones_below(stretch.present, column % stretch_columns)
+}
+
+// Gives a place to each word that isn't blank.
+pub inline fn Layout.of(tiles: [Tile]) -> Layout {
+  claim every column: Int { result.has(column) == (word_in(tiles, column) != 0) }
+
+  var stretches = List<Stretch>(), size: Size = 0
+  stretches.reserve(tiles.size.ceil_div(stretch_tiles))
+  for number in 0..tiles.size.ceil_div(stretch_tiles) {
+    invariant stretches.size == number and size <= number * stretch_columns
+    invariant are_in_order(stretches, size)
+    invariant every done, own in stretches {
+      every k in 0..stretch_columns {
+        has_bit(own.present, k) == (word_in(tiles, done * stretch_columns + k) != 0)
+      }
+    }
+
+    present = words_present(tiles, number * stretch_tiles)
+    stretches.push(Stretch { present, start: size })
+    size += present.count_ones()
+  }
+
+  Layout { stretches, size }
+}
+
+// Returns a bit for each word that isn't blank, in the stretch that starts at this tile.
+inline fn words_present(tiles: [Tile], first: Size) -> u64 {
+  claim every k in 0..stretch_columns {
+    has_bit(result, k) == (word_in(tiles, first * lanes + k) != 0)
+  }
+
+  var present = u64(0)
+  for at in 0..stretch_tiles {
+    invariant every k in 0..stretch_columns {
+      has_bit(present, k) == (k < at * lanes and word_in(tiles, first * lanes + k) != 0)
+    }
+
+    found = lanes_with(tiles.get(first + at) else break, u32.max_value())
+    proof joining_masks(present, found, at)
+    present |= found <<% (at * lanes)
+  }
+
+  present
+}
+
+// No column from this one on has a word.
+pub fn Layout.width(self) -> Size { @stretches.size * stretch_columns }
+
+pub fn Layout.position(self, column: Size) -> Size? {
+  claim (result is not none) == @has(column)
+  claim if result is some(at) { at == @place(column) and at < @size }
+
+  stretch = try @stretches.get(column / stretch_columns)
+  bit = u64(1) << (column % stretch_columns)
+  proof masking_below(stretch.present, column % stretch_columns)
+  if stretch.present & bit == 0 { return none }
+  proof place_is_in_range(self, column)
+  stretch.start + (stretch.present & (bit - 1)).count_ones()
+}
+
+// Visits each column that has a word, with that word's position. It has been through the columns
+// below `passed`, and `left` has those that remain in the last stretch that it `opened`.
+pub type Walk {
+  opened: Size = 0,
+  left: u64 = 0,
+  at: Size = 0,
+  pub readonly passed: ProofOnly<Size> = proof_only(0),
+}
+
+pub spec fn Walk.is_on(self, layout: Layout) -> Bool {
+  opaque
+  if @opened == 0 { return @left == 0 and @passed == 0 }
+  stretch = layout.stretches.get(@opened - 1) else return false
+  from = @passed - (@opened - 1) * stretch_columns
+  0 <= from <= stretch_columns
+    and @at == stretch.start + ones_below(stretch.present, from)
+    and every k in 0..stretch_columns {
+      has_bit(@left, k) == (k >= from and has_bit(stretch.present, k))
+    }
+}
+
+pub fn Layout.walk(self) -> Walk {
+  claim result.is_on(self) and result.passed == 0
+
+  Walk {}
+}
+
+pub inline fn Walk.next(edit self, layout: Layout) -> (Size, Size)? {
+  proved require @is_on(layout)
+
+  claim @is_on(layout)
+  claim if result is some((column, at)) {
+    layout.has(column)
+      and at == layout.place(column)
+      and at < layout.size
+      and old @passed <= column < layout.width()
+      and @passed == column + 1
+      and every skipped in old @passed..column { not layout.has(skipped) }
+  } else {
+    every column: Int { column < old @passed or not layout.has(column) }
+  }
+
+  while @left == 0 {
+    invariant @is_on(layout) and old @passed <= @passed
+    invariant every skipped in old @passed..@passed { not layout.has(skipped) }
+
+    proof zero_has_no_bits()
+    prove every skipped in @passed..@opened * stretch_columns { not layout.has(skipped) }
+    stretch = try layout.stretches.get(@opened)
+    @passed = proof_only(@opened * stretch_columns)
+    (@opened, @left, @at) = (@opened + 1, stretch.present, stretch.start)
+  }
+
+  (bit, at) = (masks.first_set_bit(@left), @at)
+  column = (@opened - 1) * stretch_columns + bit
+  spec present = layout.stretches[@opened - 1].present
+  proof skipping_zeros(present, @passed - (@opened - 1) * stretch_columns, bit)
+  prove ones_below(present, bit + 1) == ones_below(present, bit) + 1
+  prove layout.has(column) and at == layout.place(column)
+  prove every skipped in @passed..column { not layout.has(skipped) }
+  proof place_is_in_range(layout, column)
+
+  (@left, @at) = (masks.clear_first_set_bit(@left), at + 1)
+  @passed = proof_only(column + 1)
+  (column, at)
+}
+
+pub proof fn place_is_in_range(layout: Layout, column: Int) {
+  claim if layout.has(column) { 0 <= layout.place(column) < layout.size }
+
+  if layout.has(column) {
+    present = layout.stretches[column / stretch_columns].present
+    passing_a_one(present, column % stretch_columns, stretch_columns)
+    all_ones(present)
+  }
+}
+
+// So no two columns share a word.
+pub proof fn places_rise(layout: Layout, first: Int, second: Int) {
+  claim if first < second and layout.has(first) and layout.has(second) {
+    layout.place(first) < layout.place(second)
+  }
+
+  if first < second and layout.has(first) and layout.has(second) {
+    present = layout.stretches[first / stretch_columns].present
+    if first / stretch_columns == second / stretch_columns {
+      passing_a_one(present, first % stretch_columns, second % stretch_columns)
+    } else {
+      passing_a_one(present, first % stretch_columns, stretch_columns)
+      all_ones(present)
+    }
+  }
+}
+
+spec fn ones_below(mask: u64, end: Int) -> Int { range_list(0, end).count(k => has_bit(mask, k)) }
+
+proof fn all_ones(mask: u64) { claim mask.count_ones() == ones_below(mask, 64) }
+
+proof fn masking_below(mask: u64, end: Int) {
+  require 0 <= end < 64
+
+  claim (mask & (u64(1) <<% end) != 0) == has_bit(mask, end)
+  claim (mask & ((u64(1) <<% end) -% 1)).count_ones() == ones_below(mask, end)
+
+  if end > 0 {
+    masking_below(mask, end - 1)
+    masking_one_more(mask, end - 1)
+  }
+}
+
+proof fn masking_one_more(mask: u64, k: Int) {
+  require 0 <= k < 63
+
+  claim (mask & ((u64(1) <<% (k + 1)) -% 1)).count_ones()
+    == (mask & ((u64(1) <<% k) -% 1)).count_ones() + Int(has_bit(mask, k))
+}
+
+proof fn skipping_zeros(mask: u64, from: Int, to: Int) {
+  require 0 <= from <= to, every k in from..to { not has_bit(mask, k) }
+
+  claim ones_below(mask, to) == ones_below(mask, from)
+}
+
+proof fn passing_a_one(mask: u64, from: Int, to: Int) {
+  require 0 <= from < to, has_bit(mask, from)
+
+  claim ones_below(mask, to) > ones_below(mask, from)
+}
+
+proof fn joining_masks(low: u64, high: u64, tile: Int) {
+  require 0 <= tile < stretch_tiles
+
+  claim every k in 0..64 {
+    has_bit(low | (high <<% (tile * lanes)), k)
+      == (has_bit(low, k) or has_bit(high, k - tile * lanes))
+  }
+}
