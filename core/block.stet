@@ -5,6 +5,7 @@
 
 import ./layout { Layout, places_rise }
 import ./tile { Tile, blank, lanes, word_in }
+import ./votes { Vote }
 
 pub const block_rows = 16
 
@@ -15,6 +16,16 @@ pub type Block = dense(List<Tile>) | sparse(Sparse)
 // usually a fraction of the size.
 pub type Sparse { pub readonly layout: Layout, pub readonly words: List<u32> }
   claim @words.size == @layout.size
+
+// What a word says of one of its block's rows.
+pub spec fn vote_in(word: u32, row: Int) -> Vote? {
+  match (has_bit32(word, row), has_bit32(word, row + block_rows)) {
+    (false, false) => none
+    (true, false) => :agree
+    (false, true) => :disagree
+    (true, true) => :pass
+  }
+}
 
 // What a block holds, however it's stored.
 pub spec fn Block.word_at(self, column: Int) -> u32 {

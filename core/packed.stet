@@ -4,8 +4,8 @@
 // rows with a mask.
 
 import masks
-import ./block { Block, block_rows }
-import ./tile { Tile, lanes, lanes_with }
+import ./block { Block, block_rows, overwritten, vote_in }
+import ./tile { Tile, lanes, lanes_with, word_in }
 import ./counter { Counter }
 import ./votes { Vote }
 
@@ -17,11 +17,46 @@ const both_halves: u32 = low_half | high_half
 const busy_blocks = 8
 
 pub type Matrix { pub readonly rows: Size, blocks: List<Block> }
+  claim @blocks.size == (@rows + block_rows - 1) / block_rows
+  // The last block's spare rows are blank, so a new participant inherits no votes.
+  claim every row in @rows..@blocks.size * block_rows {
+    every column: Size { vote_among(@blocks, row, column) is none }
+  }
 
-pub fn Matrix.new() -> Matrix { Matrix { rows: 0, blocks: [] } }
+spec fn vote_among(blocks: [Block], row: Int, column: Int) -> Vote? {
+  if not 0 <= row < blocks.size * block_rows { return none }
+  vote_in(blocks[row / block_rows].word_at(column), row % block_rows)
+}
+
+pub spec fn Matrix.vote_at(self, row: Int, column: Int) -> Vote? {
+  opaque
+  vote_among(@blocks, row, column)
+}
+
+// The matrix has no vote past this many columns, and takes no room for them.
+pub spec fn Matrix.fits(self, columns: Int) -> Bool {
+  opaque
+  every block in @blocks { block.fits(columns) }
+}
+
+pub fn Matrix.new() -> Matrix {
+  claim result.rows == 0 and result.fits(0)
+
+  Matrix { rows: 0, blocks: [] }
+}
 
 // Adds a row with no votes, and returns its number.
 pub fn Matrix.add_row(edit self) -> Size {
+  claim result == old @rows and @rows == result + 1
+  claim every column: Size { @vote_at(result, column) is none }
+  claim every row in 0..result {
+    every column: Size { @vote_at(row, column) == (old self).vote_at(row, column) }
+  }
+
+  claim every columns: Size {
+    if (old self).fits(columns) { @fits(columns) }
+  }
+
   if @rows % block_rows == 0 {
     if @blocks.size >= busy_blocks { @blocks[@blocks.size - busy_blocks].compact() }
     @blocks.push(:dense([]))
@@ -32,19 +67,42 @@ pub fn Matrix.add_row(edit self) -> Size {
 }
 
 pub fn Matrix.get(self, row: Size, column: Size) -> Vote? {
+  require row < @rows
+
+  claim result == @vote_at(row, column)
+
   decode(@blocks[row / block_rows].word(column), row)
 }
 
 pub fn Matrix.is_unseen(self, row: Size, column: Size) -> Bool {
-  claim result == (@get(row, column) is none)
+  require row < @rows
 
-  @blocks[row / block_rows].word(column) & row_mask(row) == 0
+  claim result == (@vote_at(row, column) is none)
+
+  word = @blocks[row / block_rows].word(column)
+  proof masking_a_row(word, row)
+  word & row_mask(row) == 0
 }
 
 // Records a vote, and returns the one that it replaces.
 pub fn Matrix.set(edit self, row: Size, column: Size, vote: Vote) -> ignorable Vote? {
-  bits = encoded[Int(vote)] << (row % block_rows)
-  decode(@blocks[row / block_rows].replace(column, row_mask(row), bits), row)
+  require row < @rows
+
+  claim result == (old self).vote_at(row, column) and @vote_at(row, column) == vote
+  claim every other_row in 0..@rows {
+    every other_column: Size {
+      other_row == row and other_column == column
+        or @vote_at(other_row, other_column) == (old self).vote_at(other_row, other_column)
+    }
+  }
+
+  claim every columns: Size {
+    if column < columns and (old self).fits(columns) { @fits(columns) }
+  }
+
+  before = @blocks[row / block_rows].replace(column, row_mask(row), encode(vote, row))
+  proof overwriting_a_row(before, row, vote)
+  decode(before, row)
 }
 
 // Lends the tiles of a row's block, with a mask for the row's own bits in their words.
@@ -54,21 +112,64 @@ pub fn Matrix.with_row<R: Owned>(self, row: Size, use: fn([Tile], u32) -> R) -> 
 
 // Returns each of a row's votes, with its column.
 pub fn Matrix.votes_of(self, row: Size) -> List<(Size, Vote)> {
+  require row < @rows
+
+  claim rise_by_column(result)
+  claim every (column, vote) in result { @vote_at(row, column) == vote }
+  claim every column: Size { @vote_at(row, column) is none or has_column(result, column) }
+
   @blocks[row / block_rows].with_tiles(tiles => find_votes(tiles, row))
 }
 
+pub spec fn rise_by_column(votes: [(Size, Vote)]) -> Bool {
+  every later in 0..votes.size {
+    every earlier in 0..later { votes[earlier].0 < votes[later].0 }
+  }
+}
+
+pub spec fn has_column(votes: [(Size, Vote)], column: Int) -> Bool {
+  any entry in votes { entry.0 == column }
+}
+
 simd fn find_votes(tiles: [Tile], row: Size) -> List<(Size, Vote)> {
+  claim are_votes_below(result, tiles, row, tiles.size * lanes)
+
   var found = List<(Size, Vote)>()
   for at, tile in tiles {
+    invariant are_votes_below(found, tiles, row, at * lanes)
+
+    prove every k in 0..lanes {
+      (tile[k] & row_mask(row) == 0) == (vote_in(tile[k], row % block_rows) is none)
+    } by {
+      masking_a_row(tile[k], row)
+    }
+
     var voted = lanes_with(tile, row_mask(row))
+    spec var from = 0
     while voted != 0 {
+      invariant 0 <= from <= lanes and are_votes_below(found, tiles, row, at * lanes + from)
+      invariant every k in 0..64 {
+        has_bit(voted, k) == (from <= k < lanes and tile[k] & row_mask(row) != 0)
+      }
+
       lane = masks.first_set_bit(voted)
       if decode(tile[lane], row) is some(vote) { found.push((at * lanes + lane, vote)) }
       voted = masks.clear_first_set_bit(voted)
+      spec from = lane + 1
     }
   }
 
   found
+}
+
+spec fn are_votes_below(votes: [(Size, Vote)], tiles: [Tile], row: Int, end: Int) -> Bool {
+  rise_by_column(votes)
+    and (every (column, vote) in votes {
+      column < end and vote_in(word_in(tiles, column), row % block_rows) == vote
+    })
+    and every column in 0..end {
+      vote_in(word_in(tiles, column), row % block_rows) is none or has_column(votes, column)
+    }
 }
 
 // Counts every vote, apart from those in rows that have no group.
@@ -93,7 +194,32 @@ fn row_mask(row: Size) -> u32 { both_halves << (row % block_rows) }
 const encoded: [u32; 3] = [low_half, high_half, both_halves]
 const decoded: [Vote?; 4] = [none, :agree, :disagree, :pass]
 
+fn encode(vote: Vote, row: Size) -> u32 { encoded[Int(vote)] << (row % block_rows) }
+
 fn decode(word: u32, row: Size) -> Vote? {
+  claim result == vote_in(word, row % block_rows)
+
   own = word >> (row % block_rows)
   decoded[(own & 1) | ((own >> (block_rows - 1)) & 2)]
+}
+
+// A new statement starts with no votes.
+pub proof fn later_columns_are_blank(matrix: Matrix, columns: Size) {
+  require matrix.fits(columns)
+
+  claim matrix.fits(columns + 1)
+  claim every row in 0..matrix.rows {
+    every column: Size { column < columns or matrix.vote_at(row, column) is none }
+  }
+}
+
+proof fn masking_a_row(word: u32, row: Size) {
+  claim (word & row_mask(row) == 0) == (vote_in(word, row % block_rows) is none)
+}
+
+proof fn overwriting_a_row(word: u32, row: Size, vote: Vote) {
+  claim every each in 0..block_rows {
+    vote_in(overwritten(word, row_mask(row), encode(vote, row)), each)
+      == if each == row % block_rows { some(vote) } else { vote_in(word, each) }
+  }
 }
