@@ -49,6 +49,8 @@ Problem is Shown {
 
 // The votes in one consultation. Its opinion groups are numbered from 0.
 pub type Consultation { matrix: Matrix, rosters: Rosters, board: Board, agenda: Agenda }
+  claim @rosters.groups().size == @matrix.rows and @rosters.group_count() == @board.group_count
+  claim @matrix.fits(@board.statement_count)
 
 pub fn Consultation.new(group_count: GroupCount) -> Consultation {
   board = Board.new(0, group_count, (_, _) => Tally {})
@@ -65,6 +67,7 @@ pub fn Consultation.statement_count(self) -> Size { @board.statement_count }
 
 pub fn Consultation.add_statement(edit self) -> StatementId {
   column = @statement_count()
+  proof packed.later_columns_are_blank(@matrix, column)
   @board.add_statement()
   @agenda.add_statement(@board.on(column))
   StatementId(column)
@@ -119,9 +122,9 @@ pub fn Consultation.regroup(edit self, group_count: GroupCount, groups: [Int?]) 
   for group in groups { check_group(group, group_count) }
 
   @rosters.regroup(group_count, groups)
-  counter = @count()
-  @board =
-    Board.new(@statement_count(), group_count, (column, group) => counter.tally(column, group))
+  columns = @board.statement_count
+  counter = count(@matrix, @rosters, columns)
+  @board = Board.new(columns, group_count, (column, group) => counter.tally(column, group))
   @prepare_for(@agenda.rules)
 }
 
@@ -140,14 +143,16 @@ pub fn Consultation.tallies(self) -> List<List<Tally>> {
     return List.filled_by(@statement_count(), column => tallies_of(@board.on(column)))
   }
 
-  counter = @count()
+  counter = count(@matrix, @rosters, @statement_count())
   List.filled_by(@statement_count(), column => {
     List.filled_by(@group_count(), group => counter.tally(column, group))
   })
 }
 
-fn Consultation.count(self) -> Counter {
-  @matrix.count(@statement_count(), @rosters.group_count(), row => @rosters.group_of(row))
+fn count(matrix: Matrix, rosters: Rosters, columns: Size) -> Counter {
+  proved require rosters.groups().size == matrix.rows
+
+  matrix.count(columns, rosters.group_count(), row => rosters.group_of(row))
 }
 
 // The first two lists start with the best supported statement, and the last with the sharpest.
@@ -227,11 +232,15 @@ pub fn Consultation.next_statements(self, rules: Rules = Rules {}) -> List<State
 
 // Fills in the entries of `next` that belong to this group's members.
 fn Consultation.suggest(self, group: Int?, rules: Rules, edit next: [StatementId?]) {
+  proved require rosters.is_group(group, @group_count())
+
   var queue = routing.Queue.for_group(@board, group, rules)
-  @rosters.each_member(group, row => {
+  members = @rosters.members_of(group)
+  for position in 0..members.count() {
+    row = members.at(position)
     choice = queue.suggest(column => @matrix.is_unseen(row, column))
     next[row] = choice.map(column => StatementId(column))
-  })
+  }
 }
 
 fn Consultation.row(self, participant: ParticipantId) -> Size {

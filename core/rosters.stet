@@ -8,25 +8,69 @@ pub type Rosters {
   roster_of: SizeList = SizeList.new(),
   position_of: SizeList = SizeList.new(),
 }
+  claim @members.size >= 1 and @position_of.items().size == @roster_of.items().size
+  // Everyone is on their own roster, at their own position, and nowhere else.
+  claim every participant, roster in @roster_of.items() {
+    0 <= roster < @members.size
+      and @members[roster].items().get(@position_of.items()[participant]) == participant
+  }
+  claim every roster, members in @members {
+    every position, participant in members.items() {
+      @roster_of.items().get(participant) == roster
+        and @position_of.items().get(participant) == position
+    }
+  }
+
+// Each participant's group.
+pub spec fn Rosters.groups(self) -> [Int?] {
+  opaque
+
+  claim every group in result { is_group(group, @group_count()) }
+
+  @roster_of.items().map(roster => if roster == 0 { none } else { some(roster - 1) })
+}
+
+// It's one of this many groups, or none.
+pub spec fn is_group(group: Int?, group_count: Int) -> Bool {
+  if group is some(index) { 0 <= index < group_count } else { true }
+}
 
 pub fn Rosters.new(group_count: Size) -> Rosters {
+  claim result.group_count() == group_count and result.groups() == []
+
   Rosters { members: List.filled(group_count + 1, SizeList.new()) }
 }
 
 pub fn Rosters.group_count(self) -> Size { @members.size - 1 }
 
 pub fn Rosters.group_of(self, participant: Size) -> Size? {
+  proved require participant < @groups().size
+
+  claim result == @groups()[participant]
+
   roster = @roster_of.at(participant)
   if roster == 0 { none } else { roster - 1 }
 }
 
 // Their order decides who gets which statement in a round of suggestions.
-pub fn Rosters.each_member(self, group: Int?, visit: fn(Size)) {
-  roster = @members[roster_for(group)]
-  for position in 0..roster.count() { visit(roster.at(position)) }
+pub fn Rosters.members_of(self, group: Int?) -> read SizeList {
+  proved require is_group(group, @group_count())
+
+  claim every member in result.items() {
+    0 <= member < @groups().size and @groups()[member] == group
+  }
+
+  claim every participant, own in @groups() { own != group or result.items().has(participant) }
+
+  @members[roster_for(group)]
 }
 
 pub fn Rosters.add(edit self, group: Int?) {
+  proved require is_group(group, @group_count())
+
+  claim @groups() == (old self).groups() + [group]
+  claim @group_count() == (old self).group_count()
+
   roster = roster_for(group)
   @position_of.push(@members[roster].count())
   @members[roster].push(@roster_of.count())
@@ -35,10 +79,15 @@ pub fn Rosters.add(edit self, group: Int?) {
 
 // The last member of the old roster fills the gap.
 pub inline fn Rosters.move(edit self, participant: Size, group: Int?) {
+  proved require participant < @groups().size and is_group(group, @group_count())
+
+  claim @groups() == (old self).groups().with_item_at(participant, group)
+  claim @group_count() == (old self).group_count()
+
   (from, to) = (@roster_of.at(participant), roster_for(group))
   if from == to { return }
 
-  last = @members[from].pop() else panic("everyone is on their own roster")
+  last = @members[from].pop() else never
   if last != participant {
     gap = @position_of.at(participant)
     @members[from].set(gap, last)
@@ -51,8 +100,23 @@ pub inline fn Rosters.move(edit self, participant: Size, group: Int?) {
 }
 
 pub fn Rosters.regroup(edit self, group_count: Size, groups: [Int?]) {
+  proved require groups.size == @groups().size
+  proved require every group in groups { is_group(group, group_count) }
+
+  claim @groups() == groups and @group_count() == group_count
+
   @members.grow_to(group_count + 1, SizeList.new())
-  for participant, group in groups { @move(participant, group) }
+  for participant, group in groups {
+    invariant @group_count() >= group_count and @groups().size == groups.size
+    invariant every done in 0..participant { @groups()[done] == groups[done] }
+
+    @move(participant, group)
+  }
+
+  prove every participant, roster in @roster_of.items() {
+    roster == (groups[participant] else -1) + 1
+  }
+
   @members.truncate(group_count + 1)
 }
 

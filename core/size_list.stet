@@ -2,9 +2,23 @@
 
 pub type SizeList = narrow(List<u16>) | wide(List<Size>)
 
-pub fn SizeList.new() -> SizeList { :narrow([]) }
+pub spec fn SizeList.items(self) -> [Int] {
+  opaque
+  match self {
+    :narrow(items) => items.map(item => Int(item))
+    :wide(items) => items.map(item => Int(item))
+  }
+}
+
+pub fn SizeList.new() -> SizeList {
+  claim result.items() == []
+
+  :narrow([])
+}
 
 pub fn SizeList.count(self) -> Size {
+  claim result == @items().size
+
   match self {
     :narrow(items) => items.size
     :wide(items) => items.size
@@ -12,6 +26,10 @@ pub fn SizeList.count(self) -> Size {
 }
 
 pub fn SizeList.at(self, index: Size) -> Size {
+  proved require index < @items().size
+
+  claim result == @items()[index]
+
   match self {
     :narrow(items) => items[index]
     :wide(items) => items[index]
@@ -19,6 +37,10 @@ pub fn SizeList.at(self, index: Size) -> Size {
 }
 
 pub inline fn SizeList.set(edit self, index: Size, value: Size) {
+  proved require index < @items().size
+
+  claim @items() == (old self).items().with_item_at(index, value)
+
   @make_room_for(value)
   match edit self {
     :narrow(items) => items[index] = u16(value)
@@ -27,6 +49,8 @@ pub inline fn SizeList.set(edit self, index: Size, value: Size) {
 }
 
 pub inline fn SizeList.push(edit self, value: Size) {
+  claim @items() == (old self).items() + [value]
+
   @make_room_for(value)
   match edit self {
     :narrow(items) => items.push(u16(value))
@@ -35,6 +59,12 @@ pub inline fn SizeList.push(edit self, value: Size) {
 }
 
 pub fn SizeList.pop(edit self) -> Size? {
+  claim if result is some(last) {
+    (old self).items() == @items() + [last]
+  } else {
+    (old self).items() == [] and @items() == []
+  }
+
   match edit self {
     :narrow(items) => Size(try items.pop())
     :wide(items) => items.pop()
