@@ -4,7 +4,6 @@ pub module
 
 import ./core/agenda { Agenda }
 import ./core/board { Board }
-import ./core/counter { Counter }
 import ./core/divisions
 import ./core/opinion { tallies_of }
 import ./core/packed { Matrix }
@@ -123,7 +122,7 @@ pub fn Consultation.regroup(edit self, group_count: GroupCount, groups: [Int?]) 
 
   @rosters.regroup(group_count, groups)
   columns = @board.statement_count
-  counter = count(@matrix, @rosters, columns)
+  counter = @matrix.count(columns, @rosters)
   @board = Board.new(columns, group_count, (column, group) => counter.tally(column, group))
   @prepare_for(@agenda.rules)
 }
@@ -143,16 +142,10 @@ pub fn Consultation.tallies(self) -> List<List<Tally>> {
     return List.filled_by(@statement_count(), column => tallies_of(@board.on(column)))
   }
 
-  counter = count(@matrix, @rosters, @statement_count())
+  counter = @matrix.count(@statement_count(), @rosters)
   List.filled_by(@statement_count(), column => {
     List.filled_by(@group_count(), group => counter.tally(column, group))
   })
-}
-
-fn count(matrix: Matrix, rosters: Rosters, columns: Size) -> Counter {
-  proved require rosters.groups().size == matrix.rows
-
-  matrix.count(columns, rosters.group_count(), row => rosters.group_of(row))
 }
 
 // The first two lists start with the best supported statement, and the last with the sharpest.

@@ -1,123 +1,165 @@
-// Totals each group's packed votes with vector bit counts.
+// Totals each group's packed votes, a block at a time.
 
-import ./block { Block, Sparse, block_rows }
-import ./tile { Tile, blank, lanes }
-import ./votes { Tally }
+import ./block { Block, block_rows, vote_in }
+import ./panel { Members, Panel, cast_by, nobody, panel_groups }
+import ./rosters { Rosters }
+import ./votes { Tally, Vote }
 
-// A panel is as many groups as fit in a vector, if each has a lane for each kind of vote.
-const kinds = 3
-const panel_groups = lanes / kinds
-
-// For each group on a panel, a bit for each of its rows in a block.
-type Members = [u32; panel_groups]
-
-const nobody: Members = [0; panel_groups]
-
-// One group's votes on the columns of one tile.
-type TileSums { agree: Tile = blank, disagree: Tile = blank, pass: Tile = blank }
-
-// A dense block is counted 16 columns at a time, into `by_group`. A sparse one's columns are too
-// scattered for that, so it's counted a panel at a time, into `by_panel`.
+// It has been given the blocks of this many `rows`. `members` is only used during `add`.
 pub type Counter {
+  pub readonly columns: Size,
+  pub readonly group_count: Size,
+  pub readonly rows: Size = 0,
   members: List<Members>,
-  by_group: List<List<TileSums>>,
-  by_panel: List<List<Tile>>,
+  panels: List<Panel>,
+}
+  claim @members.size == @panels.size and @panels.size * panel_groups >= @group_count
+  claim every members in @members { members == nobody }
+  claim every number, panel in @panels { panel.has_shape(@columns, seats_on(number, @group_count)) }
+
+spec fn seats_on(panel: Int, group_count: Int) -> Int {
+  min(panel_groups, group_count - panel * panel_groups)
+}
+
+// How many votes of one kind it has counted so far.
+pub spec fn Counter.total(self, column: Int, group: Int, kind: Vote) -> Int {
+  opaque
+  panel = @panels.get(group / panel_groups) else return 0
+  panel.total(column, group % panel_groups, kind)
+}
+
+// The same for a group's rows, in the block that starts at row `first`.
+pub spec fn cast_by_group(rosters: Rosters, group: Int, first: Int, word: u32, kind: Vote) -> Int {
+  opaque
+  range_list(0, block_rows)
+    .count(row => rosters.is_in(first + row, group) and vote_in(word, row) == kind)
 }
 
 pub fn Counter.new(columns: Size, group_count: Size) -> Counter {
-  panels = group_count.ceil_div(panel_groups)
-  Counter {
-    members: List.filled(panels, nobody),
-    by_group: List.filled_by(group_count, _ => List.filled(columns.ceil_div(lanes), TileSums {})),
-    by_panel: List.filled_by(panels, _ => List.filled(columns, blank)),
+  claim result.columns == columns and result.group_count == group_count and result.rows == 0
+  claim every column in 0..columns {
+    every group in 0..group_count {
+      every kind: Vote { result.total(column, group, kind) == 0 }
+    }
   }
+
+  panels = List.filled_by(group_count.ceil_div(panel_groups), number => {
+    Panel.new(columns, min(panel_groups, group_count - number * panel_groups))
+  })
+
+  Counter { columns, group_count, members: List.filled(panels.size, nobody), panels }
 }
 
-// Counts the first `rows` of a block, apart from those that have no group.
-pub fn Counter.add(edit self, block: Block, rows: Size, group_of: fn(Size) -> Size?) {
-  require rows <= block_rows
+// Counts the next block, apart from the rows that have no group.
+pub fn Counter.add(edit self, block: Block, rosters: Rosters) {
+  proved require block.fits(@columns) and rosters.group_count() == @group_count
 
-  for row in 0..rows {
-    group = group_of(row) else continue
-    @members[group / panel_groups][group % panel_groups] |= u32(1) << row
+  claim @rows == old @rows + block_rows
+  claim every column in 0..@columns {
+    every group in 0..@group_count {
+      every kind: Vote {
+        @total(column, group, kind)
+          == (old self).total(column, group, kind)
+            + cast_by_group(rosters, group, old @rows, block.word_at(column), kind)
+      }
+    }
   }
 
-  for panel, edit members in @members {
-    if members == nobody { continue }
-    match block {
-      :sparse(sparse) => count_sparse(sparse, members, edit @by_panel[panel])
-      :dense(tiles) => {
-        for seat, own in members {
-          if own != 0 {
-            count_dense(tiles, own, edit @by_group[panel * panel_groups + seat])
+  find_members(rosters, @rows, edit @members)
+  add_to_each(edit @panels, block, @members)
+  prove every column in 0..@columns {
+    every group in 0..@group_count {
+      every kind: Vote {
+        cast_by(@members[group / panel_groups][group % panel_groups], block.word_at(column), kind)
+          == cast_by_group(rosters, group, @rows, block.word_at(column), kind)
+      }
+    }
+  } by {
+    masking_a_group(
+      @members[group / panel_groups][group % panel_groups],
+      rosters,
+      group,
+      @rows,
+      block.word_at(column),
+      kind,
+    )
+  }
+
+  @members.fill(nobody)
+  @rows += block_rows
+}
+
+fn find_members(rosters: Rosters, first: Size, edit members: [Members]) {
+  proved require members.size * panel_groups >= rosters.group_count()
+  proved require every panel in members { panel == nobody }
+
+  claim every number, panel in members {
+    every seat in 0..panel_groups {
+      are_rows_of(panel[seat], rosters, number * panel_groups + seat, first)
+        and panel[seat] < 1 << block_rows
+        and (number * panel_groups + seat < rosters.group_count() or panel[seat] == 0)
+    }
+  }
+
+  proof zero_has_no_bits()
+  for row in 0..min(block_rows, rosters.participant_count() - first) {
+    invariant every number, panel in members {
+      every seat in 0..panel_groups {
+        group = number * panel_groups + seat
+        panel[seat] < 1 << block_rows
+          and (group < rosters.group_count() or panel[seat] == 0)
+          and every k in 0..block_rows {
+            has_bit32(panel[seat], k) == (k < row and rosters.is_in(first + k, group))
           }
-        }
       }
     }
 
-    members = nobody
+    group = rosters.group_of(first + row) else continue
+    proof set_bit_if32(members[group / panel_groups][group % panel_groups], row, true)
+    members[group / panel_groups][group % panel_groups] |= u32(1) << row
+  }
+}
+
+spec fn are_rows_of(rows: u32, rosters: Rosters, group: Int, first: Int) -> Bool {
+  every row in 0..block_rows { has_bit32(rows, row) == rosters.is_in(first + row, group) }
+}
+
+fn add_to_each(edit panels: [Panel], block: Block, members: [Members]) {
+  proved require members.size == panels.size
+  proved require every number, panel in panels { panel.can_add(block, members[number]) }
+
+  claim every number, panel in panels {
+    panel.has_added((old panels)[number], block, members[number])
+  }
+
+  for number in 0..panels.size {
+    invariant every done in 0..number {
+      panels[done].has_added((old panels)[done], block, members[done])
+    }
+
+    invariant every later in number..panels.size { identical(panels[later], (old panels)[later]) }
+
+    panels[number].add(block, members[number])
   }
 }
 
 pub fn Counter.tally(self, column: Size, group: Size) -> Tally {
-  dense = @by_group[group][column / lanes]
-  sparse = @by_panel[group / panel_groups][column][kinds * (group % panel_groups)..]
-  Tally {
-    agree: dense.agree[column % lanes] + sparse[0],
-    disagree: dense.disagree[column % lanes] + sparse[1],
-    pass: dense.pass[column % lanes] + sparse[2],
-  }
+  require column < @columns, group < @group_count
+
+  claim every kind: Vote { result.of(kind) == @total(column, group, kind) }
+
+  @panels[group / panel_groups].tally(column, group % panel_groups)
 }
 
-simd fn count_dense(tiles: [Tile], members: u32, edit sums: [TileSums]) {
-  require tiles.size <= sums.size
-
-  for at in 0..tiles.size {
-    for k in 0..lanes {
-      (yes, no) = (tiles[at][k] & members, (tiles[at][k] >> block_rows) & members)
-      sums[at].agree[k] += u32((yes & ~no).count_ones())
-      sums[at].disagree[k] += u32((no & ~yes).count_ones())
-      sums[at].pass[k] += u32((yes & no).count_ones())
-    }
-  }
-}
-
-// A lane counts a bit only if its partner, in the word's other half, is clear. For passes it has to
-// be set instead.
-const wants_clear: Tile = partner_flips()
-
-fn partner_flips() -> Tile {
-  var flips = blank
-  for k in 0..lanes {
-    flips[k] = if k % kinds == 2 { 0 } else { u32.max_value() }
-  }
-
-  flips
-}
-
-simd fn count_sparse(sparse: Sparse, members: Members, edit sums: [Tile]) {
-  var spread = blank
-  for seat, rows in members {
-    spread[kinds * seat] = rows
-    spread[kinds * seat + 1] = rows << block_rows
-    spread[kinds * seat + 2] = rows
-  }
-
-  var counted = blank, flips = blank
-  for k in 0..lanes { (counted[k], flips[k]) = (spread[k], wants_clear[k]) }
-
-  words = sparse.words[..]
-  var walk = sparse.layout.walk()
-  while walk.next(sparse.layout) is some((column, at)) {
-    invariant walk.is_on(sparse.layout)
-
-    word = words[at]
-    partners = word.rotate_left(block_rows)
-    var sum = sums[column]
-    for k in 0..lanes {
-      sum[k] += u32((word & counted[k] & (partners ^ flips[k])).count_ones())
-    }
-
-    sums[column] = sum
+proof fn masking_a_group(
+  rows: u32,
+  rosters: Rosters,
+  group: Int,
+  first: Int,
+  word: u32,
+  kind: Vote,
+) {
+  claim if are_rows_of(rows, rosters, group, first) {
+    cast_by(rows, word, kind) == cast_by_group(rosters, group, first, word, kind)
   }
 }

@@ -6,7 +6,8 @@
 import masks
 import ./block { Block, block_rows, overwritten, vote_in }
 import ./tile { Tile, lanes, lanes_with, word_in }
-import ./counter { Counter }
+import ./counter { Counter, cast_by_group }
+import ./rosters { Rosters }
 import ./votes { Vote }
 
 const low_half: u32 = 1
@@ -173,19 +174,57 @@ spec fn are_votes_below(votes: [(Size, Vote)], tiles: [Tile], row: Int, end: Int
 }
 
 // Counts every vote, apart from those in rows that have no group.
-pub fn Matrix.count(
-  self,
-  columns: Size,
-  group_count: Size,
-  group_of: fn(Size) -> Size?,
-) -> Counter {
-  var counter = Counter.new(columns, group_count)
+pub fn Matrix.count(self, columns: Size, rosters: Rosters) -> Counter {
+  proved require @fits(columns) and rosters.groups().size == @rows
+
+  claim result.columns == columns and result.group_count == rosters.group_count()
+  claim has_counted(result, self, rosters, @rows)
+
+  var counter = Counter.new(columns, rosters.group_count())
   for number, block in @blocks {
-    first = number * block_rows
-    counter.add(block, min(block_rows, @rows - first), row => group_of(first + row))
+    invariant counter.columns == columns and counter.group_count == rosters.group_count()
+    invariant counter.rows == number * block_rows
+    invariant has_counted(counter, self, rosters, min(counter.rows, @rows))
+
+    prove every column in 0..columns {
+      every group in 0..counter.group_count {
+        every kind: Vote {
+          @by_hand(rosters, min(counter.rows + block_rows, @rows), column, group, kind)
+            == @by_hand(rosters, counter.rows, column, group, kind)
+              + cast_by_group(rosters, group, counter.rows, block.word_at(column), kind)
+        }
+      }
+    } by {
+      counting_a_block(self, rosters, number, block_rows, column, group, kind)
+    }
+
+    counter.add(block, rosters)
   }
 
   counter
+}
+
+// Goes through the rows below `end` one at a time, and counts a group's votes of one kind.
+pub spec fn Matrix.by_hand(
+  self,
+  rosters: Rosters,
+  end: Int,
+  column: Int,
+  group: Int,
+  kind: Vote,
+) -> Int {
+  opaque
+  range_list(0, end).count(row => rosters.is_in(row, group) and @vote_at(row, column) == kind)
+}
+
+pub spec fn has_counted(counter: Counter, matrix: Matrix, rosters: Rosters, end: Int) -> Bool {
+  every column in 0..counter.columns {
+    every group in 0..counter.group_count {
+      every kind: Vote {
+        counter.total(column, group, kind) == matrix.by_hand(rosters, end, column, group, kind)
+      }
+    }
+  }
 }
 
 fn row_mask(row: Size) -> u32 { both_halves << (row % block_rows) }
@@ -210,6 +249,32 @@ pub proof fn later_columns_are_blank(matrix: Matrix, columns: Size) {
   claim matrix.fits(columns + 1)
   claim every row in 0..matrix.rows {
     every column: Size { column < columns or matrix.vote_at(row, column) is none }
+  }
+}
+
+// What the first `rows` of a block add to a count by hand.
+proof fn counting_a_block(
+  matrix: Matrix,
+  rosters: Rosters,
+  number: Int,
+  rows: Int,
+  column: Int,
+  group: Int,
+  kind: Vote,
+) {
+  require 0 <= number < matrix.blocks.size, 0 <= rows <= block_rows
+  require rosters.groups().size == matrix.rows
+  decreases rows
+
+  spec first = number * block_rows
+  spec word = matrix.blocks[number].word_at(column)
+  claim matrix.by_hand(rosters, min(first + rows, matrix.rows), column, group, kind)
+    == matrix.by_hand(rosters, first, column, group, kind) + range_list(0, rows)
+      .count(row => rosters.is_in(first + row, group) and vote_in(word, row) == kind)
+
+  if rows > 0 {
+    counting_a_block(matrix, rosters, number, rows - 1, column, group, kind)
+    prove matrix.vote_at(first + rows - 1, column) == vote_in(word, rows - 1)
   }
 }
 

@@ -28,7 +28,9 @@ fn plain_tallies(grid: Grid, columns: Size, group_count: Size) -> List<Tally> {
 }
 
 fn Matrix.tallies(self, columns: Size, groups: Size, group_of: fn(Size) -> Size?) -> List<Tally> {
-  counter = @count(columns, groups, group_of)
+  var rosters = Rosters.new(groups)
+  for row in 0..@rows { rosters.add(group_of(row)) }
+  counter = @count(columns, rosters)
   List.filled_by(columns * groups, at => counter.tally(at / groups, at % groups))
 }
 

@@ -30,6 +30,10 @@ pub spec fn Rosters.groups(self) -> [Int?] {
   @roster_of.items().map(roster => if roster == 0 { none } else { some(roster - 1) })
 }
 
+pub spec fn Rosters.is_in(self, participant: Int, group: Int) -> Bool {
+  0 <= participant < @groups().size and @groups()[participant] == group
+}
+
 // It's one of this many groups, or none.
 pub spec fn is_group(group: Int?, group_count: Int) -> Bool {
   if group is some(index) { 0 <= index < group_count } else { true }
@@ -42,6 +46,12 @@ pub fn Rosters.new(group_count: Size) -> Rosters {
 }
 
 pub fn Rosters.group_count(self) -> Size { @members.size - 1 }
+
+pub fn Rosters.participant_count(self) -> Size {
+  claim result == @groups().size
+
+  @roster_of.count()
+}
 
 pub fn Rosters.group_of(self, participant: Size) -> Size? {
   proved require participant < @groups().size
