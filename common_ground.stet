@@ -8,9 +8,10 @@ import ./core/divisions
 import ./core/opinion { tallies_of }
 import ./core/packed { Matrix }
 import ./core/ranking
-import ./core/rosters { Rosters }
+import ./core/rosters { Rosters, is_group }
 import ./core/routing
 import ./core/share
+import ./core/totals
 import ./core/votes
 
 pub type VoteCount = votes.VoteCount
@@ -50,8 +51,61 @@ Problem is Shown {
 pub type Consultation { matrix: Matrix, rosters: Rosters, board: Board, agenda: Agenda }
   claim @rosters.groups().size == @matrix.rows and @rosters.group_count() == @board.group_count
   claim @matrix.fits(@board.statement_count)
+  // The running totals never drift from the stored votes.
+  claim totals.are_exact(@board, @matrix, @rosters)
+  // Each call changes only what it's for.
+  claim every pub method except [vote] { @keeps_votes_of(old self) }
+  claim every pub method except [add_participant, move_to, regroup] {
+    @groups() == (old self).groups()
+  }
+  claim every pub method except [add_statement] {
+    @statement_count() == (old self).statement_count()
+  }
+  claim every pub method except [regroup] { @group_count() == (old self).group_count() }
+  // A refused call changes nothing.
+  claim every pub method {
+    if fails { identical(self, old self) }
+  }
+
+// What `vote_of` returns.
+pub spec fn Consultation.vote_at(self, participant: Int, statement: Int) -> Vote? {
+  @matrix.vote_at(participant, statement)
+}
+
+// What `group_of` returns for each participant.
+pub spec fn Consultation.groups(self) -> [Int?] { @rosters.groups() }
+
+// There's a tally for each group, and it's what going through the participants one at a time would
+// give. Someone who hasn't voted on the statement adds to no count.
+pub spec fn Consultation.are_exact(self, tallies: [Tally], statement: Int) -> Bool {
+  tallies.size == @group_count() and every group, tally in tallies {
+    every kind: Vote { tally.of(kind) == @count_by_hand(statement, group, kind) }
+  }
+}
+
+pub spec fn Consultation.count_by_hand(self, statement: Int, group: Int, kind: Vote) -> Int {
+  opaque
+
+  claim result == @matrix.by_hand(@rosters, @matrix.rows, statement, group, kind)
+
+  range_list(0, @participant_count()).count(participant => {
+    @rosters.is_in(participant, group) and @vote_at(participant, statement) == kind
+  })
+}
+
+// Every vote is as it was, and every statement that was unseen still is.
+pub spec fn Consultation.keeps_votes_of(self, former: Consultation) -> Bool {
+  every participant in 0..former.participant_count() {
+    every statement in 0..former.statement_count() {
+      @vote_at(participant, statement) == former.vote_at(participant, statement)
+    }
+  }
+}
 
 pub fn Consultation.new(group_count: GroupCount) -> Consultation {
+  claim result.group_count() == group_count
+  claim result.participant_count() == 0 and result.statement_count() == 0
+
   board = Board.new(0, group_count, (_, _) => Tally {})
   agenda = Agenda.new(board, Rules {})
   Consultation { matrix: Matrix.new(), rosters: Rosters.new(group_count), board, agenda }
@@ -65,8 +119,11 @@ pub fn Consultation.participant_count(self) -> Size { @matrix.rows }
 pub fn Consultation.statement_count(self) -> Size { @board.statement_count }
 
 pub fn Consultation.add_statement(edit self) -> StatementId {
+  claim Int(result) == (old self).statement_count() and @statement_count() == Int(result) + 1
+  claim every participant in 0..@participant_count() { @vote_at(participant, Int(result)) is none }
+
   column = @statement_count()
-  proof packed.later_columns_are_blank(@matrix, column)
+  proof totals.adding_a_column(column, @matrix, @rosters)
   @board.add_statement()
   @agenda.add_statement(@board.on(column))
   StatementId(column)
@@ -74,9 +131,19 @@ pub fn Consultation.add_statement(edit self) -> StatementId {
 
 // Pass none for someone who has no group yet. Their votes are kept, but aren't in any tally.
 pub fn Consultation.add_participant(edit self, group: Int?) -> ParticipantId fails Problem {
+  claim succeeds == is_group(group, @group_count())
+  claim if succeeds {
+    Int(result) == (old self).participant_count()
+      and @groups() == (old self).groups() + [group]
+      and every statement in 0..@statement_count() { @vote_at(Int(result), statement) is none }
+  }
+
   check_group(group, @group_count())
+  spec former = self
   @rosters.add(group)
-  ParticipantId(@matrix.add_row())
+  row = @matrix.add_row()
+  proof totals.changing_one_row(row, former.matrix, former.rosters, @matrix, @rosters)
+  ParticipantId(row)
 }
 
 // Records a vote, in place of any that this participant has already cast on the statement.
@@ -86,37 +153,77 @@ pub simd fn Consultation.vote(
   statement: StatementId,
   vote: Vote,
 ) fails Problem {
+  claim succeeds == (@has_participant(participant) and @has_statement(statement))
+  claim if succeeds { @vote_at(Int(participant), Int(statement)) == vote }
+  claim every who in 0..@participant_count() {
+    every which in 0..@statement_count() {
+      who == Int(participant) and which == Int(statement)
+        or @vote_at(who, which) == (old self).vote_at(who, which)
+    }
+  }
+
   (row, column) = (@row(participant), @column(statement))
+  spec former = @matrix
   before = @matrix.set(row, column, vote)
-  if @rosters.group_of(row) is some(group) { @adjust(column, group, before, vote) }
+  proof totals.changing_one_row(row, former, @rosters, @matrix, @rosters)
+  if @rosters.group_of(row) is some(group) {
+    adjust(edit @board, edit @agenda, column, group, before, vote)
+  }
 }
 
 // Returns none if the participant hasn't voted on the statement.
 pub fn Consultation.vote_of(self, participant: ParticipantId, statement: StatementId) -> Vote?
     fails Problem {
+  claim succeeds == (@has_participant(participant) and @has_statement(statement))
+  claim if succeeds { result == @vote_at(Int(participant), Int(statement)) }
+
   @matrix.get(@row(participant), @column(statement))
 }
 
 pub fn Consultation.group_of(self, participant: ParticipantId) -> Int? fails Problem {
+  claim succeeds == @has_participant(participant)
+  claim if succeeds { result == @groups()[Int(participant)] }
+
   @rosters.group_of(@row(participant))
 }
 
 // Puts a participant in another group, or in none. Their votes go with them.
 pub simd fn Consultation.move_to(edit self, participant: ParticipantId, group: Int?) fails Problem {
+  claim succeeds == (@has_participant(participant) and is_group(group, @group_count()))
+  claim if succeeds {
+    @groups() == (old self).groups().with_item_at(Int(participant), group)
+  }
+
   row = @row(participant)
   check_group(group, @group_count())
   former = @rosters.group_of(row)
   if group == former { return }
 
+  spec start = self
   @rosters.move(row, group)
-  for (column, vote) in @matrix.votes_of(row) {
-    if former is some(from) { @adjust(column, from, vote, none) }
-    if group is some(to) { @adjust(column, to, none, vote) }
+  proof totals.changing_one_row(row, @matrix, start.rosters, @matrix, @rosters)
+  cast = @matrix.votes_of(row)
+  for at, (column, vote) in cast {
+    invariant every each in 0..@board.statement_count {
+      if at == cast.size or each < cast[at].0 {
+        totals.are_exact_on(each, @board, @matrix, @rosters)
+      } else {
+        @board.opinions_on(each) == start.board.opinions_on(each)
+      }
+    }
+
+    if former is some(from) { adjust(edit @board, edit @agenda, column, from, vote, none) }
+    if group is some(to) { adjust(edit @board, edit @agenda, column, to, none, vote) }
   }
 }
 
 // Takes the result of a new clustering, which has an entry for each participant, in order.
 pub fn Consultation.regroup(edit self, group_count: GroupCount, groups: [Int?]) fails Problem {
+  claim succeeds
+    == (groups.size == @participant_count()
+      and every group in groups { is_group(group, group_count) })
+  claim if succeeds { @group_count() == group_count and @groups() == groups }
+
   if groups.size != @participant_count() { fail :not_one_group_each }
   for group in groups { check_group(group, group_count) }
 
@@ -127,15 +234,23 @@ pub fn Consultation.regroup(edit self, group_count: GroupCount, groups: [Int?]) 
   @prepare_for(@agenda.rules)
 }
 
-inline fn Consultation.adjust(edit self, column: Size, group: Size, before: Vote?, after: Vote?) {
-  former = @board.adjust(column, group, before, after)
-  @agenda.update(column, group, former, @board.on(column))
+inline fn adjust(
+  edit board: Board,
+  edit agenda: Agenda,
+  column: Size,
+  group: Size,
+  before: Vote?,
+  after: Vote?,
+) {
+  former = board.adjust(column, group, before, after)
+  agenda.update(column, group, former, board.on(column))
 }
 
 // Counts every vote. The result is indexed by statement, and then by group.
 pub fn Consultation.tallies(self) -> List<List<Tally>> {
   claim result.size == @statement_count()
-  claim every groups in result { groups.size == @group_count() }
+  claim every statement, groups in result { @are_exact(groups, statement) }
+  claim every statement, groups in result { groups == tallies_of(@board.on(statement)) }
 
   // The count that `regroup` made is good until a vote or a move changes a tally.
   if @board.is_as_counted {
@@ -163,6 +278,15 @@ pub fn Consultation.findings(self, rules: Rules = Rules {}) -> Findings {
       and entry.tallies == tallies_of(@board.on(Int(entry.statement)))
       and entry.tallies.size == @group_count()
       and every tally in entry.tallies { ranking.really_backs(tally, rules) }
+  }
+
+  // The tallies behind the findings are exact, and are the ones that `tallies` returns.
+  claim every entry in result.ranking { @are_exact(entry.tallies, Int(entry.statement)) }
+  claim every entry in result.common_ground { @are_exact(entry.tallies, Int(entry.statement)) }
+  claim every entry in result.divisions { @are_exact(entry.tallies, Int(entry.statement)) }
+  claim if @tallies() returns counted {
+    (every entry in result.ranking { entry.tallies == counted[Int(entry.statement)] })
+      and every entry in result.divisions { entry.tallies == counted[Int(entry.statement)] }
   }
 
   claim result.ranking == ranking.rank(@board, rules)
@@ -234,6 +358,14 @@ fn Consultation.suggest(self, group: Int?, rules: Rules, edit next: [StatementId
     choice = queue.suggest(column => @matrix.is_unseen(row, column))
     next[row] = choice.map(column => StatementId(column))
   }
+}
+
+pub spec fn Consultation.has_participant(self, participant: ParticipantId) -> Bool {
+  0 <= Int(participant) < @participant_count()
+}
+
+pub spec fn Consultation.has_statement(self, statement: StatementId) -> Bool {
+  0 <= Int(statement) < @statement_count()
 }
 
 fn Consultation.row(self, participant: ParticipantId) -> Size {
