@@ -9,6 +9,7 @@ import ./core/opinion { tallies_of }
 import ./core/packed { Matrix }
 import ./core/ranking
 import ./core/rosters { Rosters, is_group }
+import ./core/round { may_show }
 import ./core/routing
 import ./core/share
 import ./core/totals
@@ -310,12 +311,7 @@ pub fn Consultation.next_statement(
 ) -> StatementId? fails Problem {
   claim fails == not 0 <= Int(participant) < @participant_count()
   claim if succeeds {
-    if result is some(statement) {
-      0 <= Int(statement) < @statement_count()
-        and @matrix.get(Int(participant), Int(statement)) is none
-    } else {
-      every column in 0..@statement_count() { @matrix.get(Int(participant), column) is not none }
-    }
+    may_show(@matrix, @statement_count(), Int(participant), result)
   }
 
   row = @row(participant)
@@ -340,24 +336,12 @@ fn Consultation.proposal(self, row: Size, group: Int?, rules: Rules) -> Size? {
 // Returns a statement for each participant, in order, as for a round of reminders. It spreads
 // a group's members over the statements that need them.
 pub fn Consultation.next_statements(self, rules: Rules = Rules {}) -> List<StatementId?> {
-  var next = List<StatementId?>.filled(@participant_count(), none)
-  for group in 0..@group_count() { @suggest(group, rules, edit next) }
-
-  @suggest(none, rules, edit next)
-  next
-}
-
-// Fills in the entries of `next` that belong to this group's members.
-fn Consultation.suggest(self, group: Int?, rules: Rules, edit next: [StatementId?]) {
-  proved require rosters.is_group(group, @group_count())
-
-  var queue = routing.Queue.for_group(@board, group, rules)
-  members = @rosters.members_of(group)
-  for position in 0..members.count() {
-    row = members.at(position)
-    choice = queue.suggest(column => @matrix.is_unseen(row, column))
-    next[row] = choice.map(column => StatementId(column))
+  claim result.size == @participant_count()
+  claim every participant, next in result {
+    may_show(@matrix, @statement_count(), participant, next)
   }
+
+  round.suggestions(@board, @matrix, @rosters, rules)
 }
 
 pub spec fn Consultation.has_participant(self, participant: ParticipantId) -> Bool {

@@ -70,13 +70,26 @@ type Entry { priority: Priority, index: Size }
 // start with some divisions, which keep their order however many votes they get. After those,
 // the entries before `front_end` are tied for the lead. Most members are given one of them.
 pub type Queue { entries: List<Entry>, divisions: Size, front_end: Size }
+  claim @divisions <= @entries.size and @front_end <= @entries.size
+  claim every entry in @entries { entry.index < @entries.size }
+  claim every index in 0..@entries.size {
+    any entry in @entries { entry.index == index }
+  }
+
+pub spec fn Queue.statement_count(self) -> Int { @entries.size }
 
 pub fn Queue.for_group(board: Board, group: Int?, rules: Rules) -> Queue {
+  claim result.statement_count() == board.statement_count
+
   ranked = List.filled_by(board.statement_count, index => priority(board.on(index), group, rules))
   Queue.new(ranked, if group is none { ranked.count(each => each.tier == 0) } else { 0 })
 }
 
 fn Queue.new(ranked: [Priority], divisions: Size) -> Queue {
+  require divisions <= ranked.size
+
+  claim result.statement_count() == ranked.size
+
   var entries = List.filled_by(ranked.size, index => Entry { priority: ranked[index], index })
   tier_size = (ranked.max_by(each => each.rank)?.rank else 0) + 1
   entries.sort_by_int(entry => entry.priority.tier * tier_size + entry.priority.rank)
@@ -85,6 +98,13 @@ fn Queue.new(ranked: [Priority], divisions: Size) -> Queue {
 
 // Returns the position of a statement that's unseen, and as useful as any other that is.
 pub fn Queue.suggest(edit self, is_unseen: fn(Size) -> Bool) -> Size? {
+  claim @statement_count() == (old self).statement_count()
+  claim if result is some(index) {
+    index < @statement_count() and is_unseen(index)
+  } else {
+    every index in 0..@statement_count() { not is_unseen(index) }
+  }
+
   at = try @entries.find_where(entry => is_unseen(entry.index))
   chosen = @entries[at].index
   if at < @divisions { return chosen }
@@ -106,6 +126,10 @@ pub fn Queue.suggest(edit self, is_unseen: fn(Size) -> Bool) -> Size? {
 
 // Most ties are short, so this looks nearby first.
 fn Queue.end_of_tie(self, at: Size) -> Size {
+  require at < @entries.size
+
+  claim at < result <= @entries.size
+
   (tied, rest) = (@entries[at].priority, @entries[at..])
   var reach = 1
   while reach < rest.size and rest[reach].priority == tied { reach *= 2 }

@@ -1,0 +1,78 @@
+// Suggests a statement to everyone at once.
+
+import ./board { Board }
+import ./packed { Matrix }
+import ./ranking { Rules }
+import ./rosters { Rosters, is_group }
+import ./routing { Queue }
+import ./votes { StatementId }
+
+// A suggestion has to be unseen, and there has to be one while any statement is unseen.
+pub spec fn may_show(matrix: Matrix, columns: Int, row: Int, suggestion: StatementId?) -> Bool {
+  if suggestion is some(statement) {
+    0 <= Int(statement) < columns and matrix.vote_at(row, Int(statement)) is none
+  } else {
+    every column in 0..columns { matrix.vote_at(row, column) is not none }
+  }
+}
+
+pub fn suggestions(
+  board: Board,
+  matrix: Matrix,
+  rosters: Rosters,
+  rules: Rules,
+) -> List<StatementId?> {
+  proved require rosters.groups().size == matrix.rows and rosters.group_count() == board.group_count
+
+  claim result.size == matrix.rows
+  claim every row, next in result { may_show(matrix, board.statement_count, row, next) }
+
+  var next = List<StatementId?>.filled(matrix.rows, none)
+  suggest(board, matrix, rosters, rules, none, edit next)
+  for group in 0..board.group_count {
+    invariant next.size == matrix.rows
+    invariant every row, own in rosters.groups() {
+      if is_group(own, group) { may_show(matrix, board.statement_count, row, next[row]) }
+    }
+
+    suggest(board, matrix, rosters, rules, group, edit next)
+  }
+
+  next
+}
+
+// Fills in the entries of `next` that belong to this group's members.
+fn suggest(
+  board: Board,
+  matrix: Matrix,
+  rosters: Rosters,
+  rules: Rules,
+  group: Int?,
+  edit next: [StatementId?],
+) {
+  proved require rosters.groups().size == matrix.rows and rosters.group_count() == board.group_count
+  proved require next.size == matrix.rows and is_group(group, board.group_count)
+
+  claim every row, own in rosters.groups() {
+    if own == group {
+      may_show(matrix, board.statement_count, row, next[row])
+    } else {
+      next[row] == (old next)[row]
+    }
+  }
+
+  var queue = Queue.for_group(board, group, rules)
+  members = rosters.members_of(group)
+  for position in 0..members.count() {
+    invariant queue.statement_count() == board.statement_count
+    invariant every row in members.items()[..position] {
+      may_show(matrix, board.statement_count, row, next[row])
+    }
+
+    invariant every row, own in rosters.groups() { own == group or next[row] == (old next)[row] }
+
+    row = members.at(position)
+    choice = queue.suggest(column => matrix.is_unseen(row, column))
+    next[row] = choice.map(column => StatementId(column))
+  }
+}
