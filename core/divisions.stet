@@ -121,6 +121,12 @@ pub inline fn Sides.update(
   opinions: [Opinion],
   rules: Rules,
 ) {
+  claim every group, own in opinions {
+    if own == after and are_firmest(old self, opinions.with_item_at(group, before), rules) {
+      are_firmest(self, opinions, rules)
+    }
+  }
+
   if ((after.support() < before.support()) & (before.support() == @in_favor))
       | ((after.opposition() < before.opposition()) & (before.opposition() == @opposed))
       | (after.votes() < before.votes()) {
@@ -145,6 +151,29 @@ pub spec fn are_firmest(sides: Sides, opinions: [Opinion], rules: Rules) -> Bool
       own.votes() < rules.min_votes
         or own.support() <= sides.in_favor and own.opposition() <= sides.opposed
     }
+}
+
+// How sharply the groups are divided, or 50% if they aren't.
+pub spec fn sharpness_of(opinions: [Opinion], rules: Rules) -> Percent {
+  opaque
+
+  claim 50 <= result < 100
+  claim every sides: Sides {
+    if are_firmest(sides, opinions, rules) { sides.sharpness() == result }
+  }
+
+  min(
+    firmest(opinions.map(own => if own.votes() >= rules.min_votes { own.support() } else { 0 })),
+    firmest(opinions.map(own => if own.votes() >= rules.min_votes { own.opposition() } else { 0 })),
+  )
+}
+
+spec fn firmest(shares: [Percent]) -> Percent {
+  claim result >= 50 and every share in shares { share <= result }
+  claim result == 50 or shares.has(result)
+
+  last = shares.last() else return 50
+  max(firmest(shares[..shares.size - 1]), last)
 }
 
 spec fn leads_ayes(own: Opinion, sides: Sides, rules: Rules) -> Bool {

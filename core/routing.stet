@@ -1,10 +1,11 @@
 // Decides which statement a participant could most usefully be shown next.
 
 import ./board { Board }
-import ./divisions { Sides, firmest_sides }
+import ./divisions { Sides, are_firmest, firmest_sides, sharpness_of }
 import ./opinion { Opinion }
 import ./ranking { Rules }
-import ./share { is_surely_over }
+import ./rosters { is_group }
+import ./share { clears, is_surely_over }
 import ./votes { Tally }
 
 type Tier = Int where 0 <= it <= 1
@@ -15,8 +16,57 @@ pub data Priority { tier: Tier, rank: Size }
 
 pub Priority is Ordered
 
+// The tier and the rank that README.md gives a statement, for someone in this group or in none.
+pub spec fn need_for(opinions: [Opinion], group: Int?, rules: Rules) -> (Int, Int) {
+  opaque
+
+  claim 0 <= result.0 <= 1 and result.1 >= 0
+
+  if group is some(index) and opinions.get(index) is some(own) {
+    is_open = own.votes() < rules.min_votes
+      or own.support() < rules.min_support and not has_veto(opinions, rules)
+    return (if is_open { 0 } else { 1 }, Int(own.votes()))
+  }
+
+  sharpness = sharpness_of(opinions, rules)
+  if sharpness > 50 { (0, 10_000 - sharpness.units) } else { (1, opinions.sum(own => own.votes())) }
+}
+
+pub spec fn has_veto(opinions: [Opinion], rules: Rules) -> Bool {
+  any own in opinions { is_veto(own.tally, rules) }
+}
+
+// The group has enough votes, and surely too many of its members don't agree.
+pub spec fn is_veto(tally: Tally, rules: Rules) -> Bool {
+  opaque
+  tally.votes() >= rules.min_votes
+    and clears(tally.disagree + tally.pass, tally.votes(), 10_001 - rules.min_support.units)
+}
+
+// One statement is more useful than another, or as useful and no newer.
+pub spec fn is_preferred(board: Board, group: Int?, rules: Rules, one: Int, other: Int) -> Bool {
+  (tier, rank) = need_for(board.opinions_on(one), group, rules)
+  (other_tier, other_rank) = need_for(board.opinions_on(other), group, rules)
+  if tier != other_tier {
+    tier < other_tier
+  } else if rank != other_rank {
+    rank < other_rank
+  } else {
+    one <= other
+  }
+}
+
+pub spec fn Priority.is_for(self, opinions: [Opinion], group: Int?, rules: Rules) -> Bool {
+  (tier, rank) = need_for(opinions, group, rules)
+  @tier == tier and @rank == rank
+}
+
 // A statement's priority for a member of this group, or for someone with no group.
 pub fn priority(opinions: [Opinion], group: Int?, rules: Rules) -> Priority {
+  proved require is_group(group, opinions.size)
+
+  claim result.is_for(opinions, group, rules)
+
   own = group else return newcomer_priority(firmest_sides(opinions, rules))
   member_priority(opinions[own], opinions.any(each => rules_out(each.tally, rules)), rules)
 }
@@ -43,10 +93,31 @@ pub fn rules_out(tally: Tally, rules: Rules) -> Bool {
 
 // Returns the most useful statement that's unseen, for any rules. A tie goes to the oldest.
 pub fn most_useful(board: Board, group: Int?, rules: Rules, is_unseen: fn(Size) -> Bool) -> Size? {
+  proved require is_group(group, board.group_count)
+
+  claim if result is some(chosen) { chosen < board.statement_count and is_unseen(chosen) }
+  claim every other in 0..board.statement_count {
+    if is_unseen(other) {
+      result is some(chosen) and is_preferred(board, group, rules, chosen, other)
+    }
+  }
+
   var best: Entry? = none
 
   // The newest statements tend to have the fewest votes, so most others can then be passed over.
   for index in reverse 0..board.statement_count {
+    invariant if best is some(leader) {
+      index <= leader.index < board.statement_count
+        and is_unseen(leader.index)
+        and leader.priority.is_for(board.opinions_on(leader.index), group, rules)
+    }
+
+    invariant every other in index..board.statement_count {
+      if is_unseen(other) {
+        best is some(leader) and is_preferred(board, group, rules, leader.index, other)
+      }
+    }
+
     opinions = board.on(index)
     if group is some(own)
         and best is some(leader)
@@ -79,6 +150,8 @@ pub type Queue { entries: List<Entry>, divisions: Size, front_end: Size }
 pub spec fn Queue.statement_count(self) -> Int { @entries.size }
 
 pub fn Queue.for_group(board: Board, group: Int?, rules: Rules) -> Queue {
+  proved require is_group(group, board.group_count)
+
   claim result.statement_count() == board.statement_count
 
   ranked = List.filled_by(board.statement_count, index => priority(board.on(index), group, rules))

@@ -66,6 +66,8 @@ fn search(count: VoteCount, votes: VoteCount) -> BasisPoints {
 pub inline fn is_surely_over(count: VoteCount, votes: VoteCount, share: Percent) -> Bool {
   require count <= votes, 0 <= share < 100
 
+  claim result == clears(count, votes, share.units + 1)
+
   next = share.units + 1
   if 0 < votes < small_sample and next < whole { return slack(count, votes, next) >= 0 }
   is_cleared(count, votes, next)
