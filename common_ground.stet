@@ -12,6 +12,7 @@ import ./core/rosters { Rosters, is_group }
 import ./core/round { may_show }
 import ./core/routing
 import ./core/share
+import ./core/tile
 import ./core/totals
 import ./core/votes
 
@@ -51,7 +52,7 @@ Problem is Shown {
 // The votes in one consultation. Its opinion groups are numbered from 0.
 pub type Consultation { matrix: Matrix, rosters: Rosters, board: Board, agenda: Agenda }
   claim @rosters.groups().size == @matrix.rows and @rosters.group_count() == @board.group_count
-  claim @matrix.fits(@board.statement_count)
+  claim @matrix.fits(@board.statement_count) and @agenda.follows(@board)
   // The running totals never drift from the stored votes.
   claim totals.are_exact(@board, @matrix, @rosters)
   // Each call changes only what it's for.
@@ -113,7 +114,44 @@ pub fn Consultation.new(group_count: GroupCount) -> Consultation {
 }
 
 // Makes `next_statement` fastest for these rules, in place of the defaults. It changes no answer.
-pub fn Consultation.prepare_for(edit self, rules: Rules) { @agenda = Agenda.new(@board, rules) }
+pub fn Consultation.prepare_for(edit self, rules: Rules) {
+  claim @differs_only_in_preparation(old self)
+
+  @agenda = Agenda.new(@board, rules)
+}
+
+pub spec fn Consultation.differs_only_in_preparation(self, other: Consultation) -> Bool {
+  identical(@matrix, other.matrix)
+    and identical(@rosters, other.rosters)
+    and identical(@board, other.board)
+}
+
+// So `prepare_for` changes no answer, whichever rules are asked about.
+pub proof fn preparation_changes_no_answer(
+  one: Consultation,
+  other: Consultation,
+  participant: ParticipantId,
+  statement: StatementId,
+  rules: Rules,
+) {
+  require one.differs_only_in_preparation(other)
+
+  claim one.tallies() == other.tallies()
+  claim one.findings(rules) == other.findings(rules)
+  claim one.next_statements(rules) == other.next_statements(rules)
+  claim if one.next_statement(participant, rules) returns first
+      and other.next_statement(participant, rules) returns second {
+    first == second
+  }
+
+  claim if one.has_participant(participant) {
+    one.group_of(participant) == other.group_of(participant)
+  }
+
+  claim if one.has_participant(participant) and one.has_statement(statement) {
+    one.vote_of(participant, statement) == other.vote_of(participant, statement)
+  }
+}
 
 pub fn Consultation.group_count(self) -> Size { @board.group_count }
 pub fn Consultation.participant_count(self) -> Size { @matrix.rows }
@@ -126,7 +164,7 @@ pub fn Consultation.add_statement(edit self) -> StatementId {
   column = @statement_count()
   proof totals.adding_a_column(column, @matrix, @rosters)
   @board.add_statement()
-  @agenda.add_statement(@board.on(column))
+  @agenda.add_statement(@board)
   StatementId(column)
 }
 
@@ -164,12 +202,13 @@ pub simd fn Consultation.vote(
   }
 
   (row, column) = (@row(participant), @column(statement))
-  spec former = @matrix
+  spec start = self
   before = @matrix.set(row, column, vote)
-  proof totals.changing_one_row(row, former, @rosters, @matrix, @rosters)
   if @rosters.group_of(row) is some(group) {
-    adjust(edit @board, edit @agenda, column, group, before, vote)
+    totals.adjust(edit @board, edit @agenda, column, group, before, vote)
   }
+
+  proof totals.changing_a_vote(row, column, @rosters, start.board, start.matrix, @board, @matrix)
 }
 
 // Returns none if the participant hasn't voted on the statement.
@@ -202,20 +241,10 @@ pub simd fn Consultation.move_to(edit self, participant: ParticipantId, group: I
 
   spec start = self
   @rosters.move(row, group)
-  proof totals.changing_one_row(row, @matrix, start.rosters, @matrix, @rosters)
+  proof packed.later_columns_are_blank(@matrix, @board.statement_count)
   cast = @matrix.votes_of(row)
-  for at, (column, vote) in cast {
-    invariant every each in 0..@board.statement_count {
-      if at == cast.size or each < cast[at].0 {
-        totals.are_exact_on(each, @board, @matrix, @rosters)
-      } else {
-        @board.opinions_on(each) == start.board.opinions_on(each)
-      }
-    }
-
-    if former is some(from) { adjust(edit @board, edit @agenda, column, from, vote, none) }
-    if group is some(to) { adjust(edit @board, edit @agenda, column, to, none, vote) }
-  }
+  totals.transfer(edit @board, edit @agenda, cast, former, group)
+  proof totals.moving_a_row(row, cast, @matrix, start.board, start.rosters, @board, @rosters)
 }
 
 // Takes the result of a new clustering, which has an entry for each participant, in order.
@@ -232,19 +261,7 @@ pub fn Consultation.regroup(edit self, group_count: GroupCount, groups: [Int?]) 
   columns = @board.statement_count
   counter = @matrix.count(columns, @rosters)
   @board = Board.new(columns, group_count, (column, group) => counter.tally(column, group))
-  @prepare_for(@agenda.rules)
-}
-
-inline fn adjust(
-  edit board: Board,
-  edit agenda: Agenda,
-  column: Size,
-  group: Size,
-  before: Vote?,
-  after: Vote?,
-) {
-  former = board.adjust(column, group, before, after)
-  agenda.update(column, group, former, board.on(column))
+  @agenda = Agenda.new(@board, @agenda.rules)
 }
 
 // Counts every vote. The result is indexed by statement, and then by group.
@@ -314,28 +331,58 @@ pub fn Consultation.next_statement(
     may_show(@matrix, @statement_count(), Int(participant), result)
   }
 
+  claim if succeeds and result is some(statement) {
+    @is_most_useful(Int(statement), Int(participant), rules)
+  }
+
   row = @row(participant)
   group = @rosters.group_of(row)
-  if @proposal(row, group, rules) is some(column)
-      and column < @statement_count()
-      and @matrix.is_unseen(row, column) {
-    return StatementId(column)
-  }
+  if @proposal(row, group, rules) is some(column) { return StatementId(column) }
 
   StatementId(
     try routing.most_useful(@board, group, rules, column => @matrix.is_unseen(row, column))
   )
 }
 
+// No other statement that the participant hasn't seen is more useful, or as useful and older.
+pub spec fn Consultation.is_most_useful(
+  self,
+  statement: Int,
+  participant: Int,
+  rules: Rules,
+) -> Bool {
+  group = @groups().get(participant) else return false
+  every other in 0..@statement_count() {
+    if @vote_at(participant, other) is none {
+      routing.is_preferred(@board, group, rules, statement, other)
+    }
+  }
+}
+
 // The agenda's choice, if it can make one.
 fn Consultation.proposal(self, row: Size, group: Int?, rules: Rules) -> Size? {
+  proved require row < @participant_count() and group == @groups()[row]
+
+  claim if result is some(column) {
+    column < @statement_count()
+      and @vote_at(row, column) is none
+      and @is_most_useful(column, row, rules)
+  }
+
   if rules != @agenda.rules { return none }
-  @matrix.with_row(row, (words, mask) => @agenda.most_useful(group, words, mask))
+  @matrix.with_row(row, (words, mask) => {
+    prove every column in 0..@statement_count() {
+      (tile.word_in(words, column) & mask == 0) == (@vote_at(row, column) is none)
+    }
+
+    @agenda.most_useful(group, words, mask)
+  })
 }
 
 // Returns a statement for each participant, in order, as for a round of reminders. It spreads
 // a group's members over the statements that need them.
 pub fn Consultation.next_statements(self, rules: Rules = Rules {}) -> List<StatementId?> {
+  claim result == round.suggestions(@board, @matrix, @rosters, rules)
   claim result.size == @participant_count()
   claim every participant, next in result {
     may_show(@matrix, @statement_count(), participant, next)

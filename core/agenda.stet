@@ -1,54 +1,132 @@
-// Keeps every statement's priority ready, for one set of rules, as a key that vectors can compare.
-//
-// From the top, a key has a bit for the tier, 21 for the rank and 10 for the statement's place in
-// its span. So the least of a span's keys names its most useful statement, and the oldest in a tie.
+// Keeps every statement's priority ready, for one set of rules.
 
-import ./tile { Tile, lanes }
-import ./board { Board }
-import ./divisions { Sides, firmest_sides }
+import ./board { Board, run_of }
+import ./divisions { Sides, are_firmest, firmest_sides }
+import ./keys { Keys, order_of }
 import ./opinion { Opinion }
 import ./ranking { Rules }
-import ./rosters { roster_for }
-import ./routing { Priority, member_priority, newcomer_priority, rules_out }
+import ./rosters { is_group, roster_for }
+import ./routing {
+  has_veto, is_preferred, is_veto, member_priority, need_for, newcomer_priority, rules_out,
+}
+import ./tile { Tile, lanes, word_in }
 
-const span_bits = 10
-const span = 1 << span_bits
-const span_tiles = span / lanes
-const rank_bits = 21
-
-// A key has this for any rank that's too large for it to hold.
-const large_rank = (1 << rank_bits) - 1
-
-// This is above any other key but one with a large rank, so it fills the spare lanes of a tile.
-const no_key = u32.max_value()
-
-// There's a list of keys for each roster, and a veto for each opinion on the board. The last two
-// lists have an item for each statement.
+// There's a veto for each opinion on the board. The last two lists have an item for each statement.
 pub type Agenda {
   pub readonly rules: Rules,
-  keys: List<List<Tile>>,
+  keys: Keys,
   vetoes: List<Bool> = [],
   is_ruled_out: List<Bool> = [],
   sides: List<Sides> = [],
 }
 
+// Nothing that the agenda keeps is stale.
+pub spec fn Agenda.follows(self, board: Board) -> Bool {
+  @has_shape(board.statement_count, board.group_count)
+    and every statement in 0..board.statement_count {
+      @is_current(statement, board.opinions_on(statement))
+    }
+}
+
+spec fn Agenda.has_shape(self, statement_count: Int, group_count: Int) -> Bool {
+  @keys.statement_count == statement_count
+    and @keys.roster_count() == group_count + 1
+    and @vetoes.size == statement_count * group_count
+    and @is_ruled_out.size == statement_count
+    and @sides.size == statement_count
+}
+
+spec fn Agenda.is_current(self, statement: Int, opinions: [Opinion]) -> Bool {
+  @has_vetoes(statement, opinions)
+    and @serves_members(statement, opinions)
+    and @serves_newcomers(statement, opinions)
+}
+
+spec fn Agenda.has_vetoes(self, statement: Int, opinions: [Opinion]) -> Bool {
+  vetoes = run_of(@vetoes, statement, opinions.size)
+  vetoes.size == opinions.size
+    and every group, own in opinions { vetoes[group] == is_veto(own.tally, @rules) }
+}
+
+spec fn Agenda.serves_members(self, statement: Int, opinions: [Opinion]) -> Bool {
+  @is_ruled_out.get(statement) == has_veto(opinions, @rules) and every group in 0..opinions.size {
+    @keys.order_at(group + 1, statement) == order_for(opinions, group, @rules)
+  }
+}
+
+spec fn Agenda.serves_newcomers(self, statement: Int, opinions: [Opinion]) -> Bool {
+  @sides.get(statement) is some(sides)
+    and are_firmest(sides, opinions, @rules)
+    and @keys.order_at(0, statement) == order_for(opinions, none, @rules)
+}
+
+spec fn order_for(opinions: [Opinion], group: Int?, rules: Rules) -> Int {
+  (tier, rank) = need_for(opinions, group, rules)
+  order_of(tier, rank)
+}
+
+// All that it kept about the other statements is as it was.
+spec fn Agenda.keeps_others(self, former: Agenda, statement: Int, group_count: Int) -> Bool {
+  every other in 0..former.sides.size {
+    other == statement or @agrees_on(other, former, group_count)
+  }
+}
+
+spec fn Agenda.agrees_on(self, statement: Int, former: Agenda, group_count: Int) -> Bool {
+  @rules == former.rules
+    and run_of(@vetoes, statement, group_count) == run_of(former.vetoes, statement, group_count)
+    and @is_ruled_out.get(statement) == former.is_ruled_out.get(statement)
+    and @sides.get(statement) == former.sides.get(statement)
+    and every roster in 0..=group_count {
+      @keys.order_at(roster, statement) == former.keys.order_at(roster, statement)
+    }
+}
+
 pub fn Agenda.new(board: Board, rules: Rules) -> Agenda {
-  var agenda = Agenda { rules, keys: List.filled(board.group_count + 1, List<Tile>()) }
-  for statement in 0..board.statement_count { agenda.add_statement(board.on(statement)) }
+  claim result.rules == rules and result.follows(board)
+
+  var agenda = Agenda { rules, keys: Keys.new(board.group_count + 1) }
+  for statement in 0..board.statement_count {
+    invariant agenda.has_shape(statement, board.group_count)
+    invariant every done in 0..statement { agenda.is_current(done, board.opinions_on(done)) }
+
+    agenda.add_statement(board)
+  }
+
   agenda
 }
 
-pub fn Agenda.add_statement(edit self, opinions: [Opinion]) {
-  statement = @is_ruled_out.size
-  if statement % lanes == 0 {
-    for edit keys in @keys { keys.push([no_key; lanes]) }
+// Adds the first of the board's statements that it doesn't have yet.
+pub fn Agenda.add_statement(edit self, board: Board) {
+  proved require @sides.size < board.statement_count and @has_shape(@sides.size, board.group_count)
+  proved require every done in 0..@sides.size { @is_current(done, board.opinions_on(done)) }
+
+  claim @has_shape(old @sides.size + 1, board.group_count)
+  claim every done in 0..@sides.size { @is_current(done, board.opinions_on(done)) }
+
+  statement = @sides.size
+  opinions = board.on(statement)
+  @keys.add_statement()
+  add_vetoes(edit @vetoes, statement, opinions, @rules)
+  @is_ruled_out.push(false)
+  @sides.push(firmest_sides(opinions, @rules))
+  @update_every_group(statement, opinions)
+  @keys.set(roster_for(none), statement, newcomer_priority(@sides[statement]))
+  prove @is_current(statement, opinions)
+  prove @keeps_others(old self, statement, board.group_count)
+  proof others_stay_current(self, old self, statement, board)
+}
+
+inline fn add_vetoes(edit vetoes: List<Bool>, _statement: Size, opinions: [Opinion], rules: Rules) {
+  proved require vetoes.size == _statement * opinions.size
+
+  claim vetoes.size == (_statement + 1) * opinions.size
+  claim run_of(vetoes, _statement, opinions.size) == opinions.map(own => is_veto(own.tally, rules))
+  claim every other in 0.._statement {
+    run_of(vetoes, other, opinions.size) == run_of(old vetoes, other, opinions.size)
   }
 
-  for own in opinions { @vetoes.push(rules_out(own.tally, @rules)) }
-  @is_ruled_out.push(false)
-  @update_every_group(statement, opinions)
-  @sides.push(firmest_sides(opinions, @rules))
-  @set(none, statement, newcomer_priority(@sides[statement]))
+  for own in opinions { vetoes.push(rules_out(own.tally, rules)) }
 }
 
 // Call this whenever a group's opinion of a statement has changed.
@@ -57,71 +135,111 @@ pub inline fn Agenda.update(
   statement: Size,
   group: Size,
   before: Opinion,
+  board: Board,
+) {
+  proved require statement < board.statement_count and group < board.group_count
+  proved require @has_shape(board.statement_count, board.group_count)
+  proved require @is_current(statement, board.opinions_on(statement).with_item_at(group, before))
+  proved require every other in 0..board.statement_count {
+    other == statement or @is_current(other, board.opinions_on(other))
+  }
+
+  claim @follows(board)
+
+  opinions = board.on(statement)
+  @update_members(statement, group, before, opinions)
+  @sides[statement].update(before, opinions[group], opinions, @rules)
+  prove are_firmest(@sides[statement], opinions, @rules)
+  @keys.set(roster_for(none), statement, newcomer_priority(@sides[statement]))
+  prove @is_current(statement, opinions)
+  prove @keeps_others(old self, statement, board.group_count)
+  proof others_stay_current(self, old self, statement, board)
+}
+
+// The other groups' priorities only change if this one's veto does.
+inline fn Agenda.update_members(
+  edit self,
+  statement: Size,
+  group: Size,
+  _before: Opinion,
   opinions: [Opinion],
 ) {
+  proved require statement < @sides.size
+    and group < opinions.size
+    and @has_shape(@sides.size, opinions.size)
+  proved require @has_vetoes(statement, opinions.with_item_at(group, _before))
+  proved require @serves_members(statement, opinions.with_item_at(group, _before))
+
+  claim @has_shape(@sides.size, opinions.size) and @keeps_others(old self, statement, opinions.size)
+  claim @has_vetoes(statement, opinions) and @serves_members(statement, opinions)
+
   after = opinions[group]
-  is_veto = rules_out(after.tally, @rules)
-  if replace(edit @vetoes[statement * opinions.size + group], is_veto) == is_veto {
-    @set(group, statement, member_priority(after, @is_ruled_out[statement], @rules))
+  vetoes = rules_out(after.tally, @rules)
+  proof board.editing_a_run(@vetoes, @sides.size, opinions.size, statement, group, vetoes)
+  if replace(edit @vetoes[statement * opinions.size + group], vetoes) == vetoes {
+    prove has_veto(opinions, @rules) == has_veto(opinions.with_item_at(group, _before), @rules)
+    @keys.set(
+      roster_for(group),
+      statement,
+      member_priority(after, @is_ruled_out[statement], @rules),
+    )
   } else {
     @update_every_group(statement, opinions)
   }
-
-  @sides[statement].update(before, after, opinions, @rules)
-  @set(none, statement, newcomer_priority(@sides[statement]))
 }
 
 fn Agenda.update_every_group(edit self, statement: Size, opinions: [Opinion]) {
+  proved require statement < @sides.size and @has_shape(@sides.size, opinions.size)
+  proved require @has_vetoes(statement, opinions)
+
+  claim @has_shape(@sides.size, opinions.size) and @keeps_others(old self, statement, opinions.size)
+  claim @serves_members(statement, opinions)
+
   is_ruled_out = @vetoes[statement * opinions.size..][..opinions.size].has(true)
+  prove is_ruled_out == has_veto(opinions, @rules)
   @is_ruled_out[statement] = is_ruled_out
   for group, own in opinions {
-    @set(group, statement, member_priority(own, is_ruled_out, @rules))
-  }
-}
+    invariant @keys.roster_count() == opinions.size + 1
+    invariant every done in 0..group {
+      @keys.order_at(done + 1, statement) == order_for(opinions, done, @rules)
+    }
 
-inline fn Agenda.set(edit self, group: Int?, statement: Size, priority: Priority) {
-  order = (priority.tier << rank_bits) + min(priority.rank, large_rank)
-  @keys[roster_for(group)][statement / lanes][statement % lanes] =
-    u32(order * span + statement % span)
+    invariant every roster in 0..=opinions.size {
+      every other in 0..@sides.size {
+        other == statement or @keys.order_at(roster, other) == (old @keys).order_at(roster, other)
+      }
+    }
+
+    @keys.set(roster_for(group), statement, member_priority(own, is_ruled_out, @rules))
+  }
 }
 
 // Returns the most useful statement among those whose words have none of `mask`'s bits. Returns
 // none if there's no such statement, or if ranks are too large for the keys to say which it is.
 pub fn Agenda.most_useful(self, group: Int?, words: [Tile], mask: u32) -> Size? {
-  keys = @keys[roster_for(group)]
-  var best = no_key, best_start = 0
-  for start in 0..keys.size by span_tiles {
-    own_words = words[min(start, words.size)..]
-    key = least_unseen(
-      keys[start..].first_items(span_tiles),
-      own_words.first_items(span_tiles),
-      mask,
-    )
-    if key / span < best / span { (best, best_start) = (key, start) }
-  }
+  proved require is_group(group, @keys.roster_count() - 1) and @keys.roster_count() >= 1
+  proved require (words.size - 1) * lanes < @keys.statement_count
 
-  if (best / span) & large_rank == large_rank { return none }
-  best_start * lanes + best % span
-}
-
-// The statements past the last word are unseen. Copying each tile first is what gets it vectorized.
-simd fn least_unseen(keys: [Tile], words: [Tile], mask: u32) -> u32 {
-  require words.size <= keys.size
-
-  var least = [no_key; lanes]
-  for at in 0..words.size {
-    var word = [u32(0); lanes], key = [u32(0); lanes]
-    for k in 0..lanes { (word[k], key[k]) = (words[at][k], keys[at][k]) }
-    for k in 0..lanes {
-      least[k] = if word[k] & mask == 0 { min(least[k], key[k]) } else { least[k] }
+  claim every board: Board {
+    if @follows(board) and result is some(chosen) {
+      chosen < board.statement_count
+        and word_in(words, chosen) & mask == 0
+        and every other in 0..board.statement_count {
+          word_in(words, other) & mask != 0 or is_preferred(board, group, @rules, chosen, other)
+        }
     }
   }
 
-  for at in words.size..keys.size {
-    for k in 0..lanes { least[k] = min(least[k], keys[at][k]) }
-  }
+  @keys.first_unseen(roster_for(group), words, mask)
+}
 
-  var overall = no_key
-  for k in 0..lanes { overall = min(overall, least[k]) }
-  overall
+proof fn others_stay_current(agenda: Agenda, former: Agenda, statement: Int, board: Board) {
+  require agenda.keeps_others(former, statement, board.group_count),
+    former.sides.size <= board.statement_count
+
+  claim every other in 0..former.sides.size {
+    if other != statement and former.is_current(other, board.opinions_on(other)) {
+      agenda.is_current(other, board.opinions_on(other))
+    }
+  }
 }

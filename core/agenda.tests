@@ -1,3 +1,4 @@
+import ./keys { large_rank, span }
 import ./routing
 import ./votes { Tally }
 

@@ -93,21 +93,8 @@ pub inline fn Board.adjust(
 ) -> Opinion {
   require statement < @statement_count, group < @group_count
 
-  spec former = (old self).opinions_on(statement)
-
-  claim result == former[group]
-  claim every kind: Vote {
-    @opinions_on(statement)[group].tally.of(kind)
-      == result.tally.of(kind) - Int(before == kind) + Int(after == kind)
-  }
-
-  claim every other in 0..@group_count {
-    other == group or @opinions_on(statement)[other] == former[other]
-  }
-
-  claim every other in 0..@statement_count {
-    other == statement or @opinions_on(other) == (old self).opinions_on(other)
-  }
+  claim result == (old self).opinions_on(statement)[group]
+  claim @is_adjusted(old self, statement, group, before, after)
 
   @is_as_counted = false
   edit own = @opinions[statement * @group_count + group]
@@ -115,8 +102,52 @@ pub inline fn Board.adjust(
   replace(edit own, changed)
 }
 
+// One tally has lost one vote and gained another, and all else is as it was.
+pub spec fn Board.is_adjusted(
+  self,
+  former: Board,
+  statement: Int,
+  group: Int,
+  before: Vote?,
+  after: Vote?,
+) -> Bool {
+  (now, was) = (@opinions_on(statement), former.opinions_on(statement))
+  0 <= group < now.size
+    and now.size == was.size
+    and (every kind: Vote {
+      now[group].tally.of(kind)
+        == was[group].tally.of(kind) - Int(before == kind) + Int(after == kind)
+    })
+    and (every other in 0..now.size { other == group or now[other] == was[other] })
+    and every other in 0..@statement_count {
+      other == statement or @opinions_on(other) == former.opinions_on(other)
+    }
+}
+
 // One of the runs that a list is made of, or nothing if it has no such run.
 pub spec fn run_of<T: Exact>(items: [T], number: Int, size: Int) -> [T] {
   start = number * size
   if 0 <= start <= start + size <= items.size { items[start..start + size] } else { [] }
+}
+
+// Changing an item of one run leaves the other runs alone.
+pub proof fn editing_a_run<T: Exact>(
+  items: [T],
+  runs: Int,
+  size: Int,
+  number: Int,
+  at: Int,
+  item: T,
+) {
+  require items.size == runs * size, 0 <= number < runs, 0 <= at < size
+
+  claim number * size + at < items.size
+  claim every each in 0..runs {
+    run = run_of(items, each, size)
+    run.size == size
+      and identical(
+        run_of(items.with_item_at(number * size + at, item), each, size),
+        if each == number { run.with_item_at(at, item) } else { run },
+      )
+  }
 }

@@ -80,9 +80,7 @@ pub fn Matrix.is_unseen(self, row: Size, column: Size) -> Bool {
 
   claim result == (@vote_at(row, column) is none)
 
-  word = @blocks[row / block_rows].word(column)
-  proof masking_a_row(word, row)
-  word & row_mask(row) == 0
+  @blocks[row / block_rows].word(column) & row_mask(row) == 0
 }
 
 // Records a vote, and returns the one that it replaces.
@@ -107,7 +105,7 @@ pub fn Matrix.set(edit self, row: Size, column: Size, vote: Vote) -> ignorable V
 }
 
 // Lends the tiles of a row's block, with a mask for the row's own bits in their words.
-pub fn Matrix.with_row<R: Owned>(self, row: Size, use: fn([Tile], u32) -> R) -> R {
+pub inline fn Matrix.with_row<R: Owned>(self, row: Size, use: fn([Tile], u32) -> R) -> R {
   @blocks[row / block_rows].with_tiles(tiles => use(tiles, row_mask(row)))
 }
 
@@ -138,12 +136,6 @@ simd fn find_votes(tiles: [Tile], row: Size) -> List<(Size, Vote)> {
   var found = List<(Size, Vote)>()
   for at, tile in tiles {
     invariant are_votes_below(found, tiles, row, at * lanes)
-
-    prove every k in 0..lanes {
-      (tile[k] & row_mask(row) == 0) == (vote_in(tile[k], row % block_rows) is none)
-    } by {
-      masking_a_row(tile[k], row)
-    }
 
     var voted = lanes_with(tile, row_mask(row))
     spec var from = 0
@@ -227,7 +219,13 @@ pub spec fn has_counted(counter: Counter, matrix: Matrix, rosters: Rosters, end:
   }
 }
 
-fn row_mask(row: Size) -> u32 { both_halves << (row % block_rows) }
+fn row_mask(row: Size) -> u32 {
+  claim every word: u32 {
+    (word & result == 0) == (vote_in(word, row % block_rows) is none)
+  }
+
+  both_halves << (row % block_rows)
+}
 
 // These are arrays since a `match` would branch, and votes are hard to predict.
 const encoded: [u32; 3] = [low_half, high_half, both_halves]
@@ -276,10 +274,6 @@ proof fn counting_a_block(
     counting_a_block(matrix, rosters, number, rows - 1, column, group, kind)
     prove matrix.vote_at(first + rows - 1, column) == vote_in(word, rows - 1)
   }
-}
-
-proof fn masking_a_row(word: u32, row: Size) {
-  claim (word & row_mask(row) == 0) == (vote_in(word, row % block_rows) is none)
 }
 
 proof fn overwriting_a_row(word: u32, row: Size, vote: Vote) {

@@ -1,11 +1,13 @@
-// Says what it takes for the running totals to be right, and what each kind of change does to
-// a count by hand. Only proofs use this.
+// Keeps the running totals in step with the stored votes.
 
+import ./agenda { Agenda }
 import ./board { Board }
-import ./packed { Matrix, later_columns_are_blank }
-import ./rosters { Rosters }
+import ./opinion { Opinion }
+import ./packed { Matrix, has_column, later_columns_are_blank }
+import ./rosters { Rosters, is_group }
 import ./votes { Vote }
 
+// Every running total is what a count by hand would give.
 pub spec fn are_exact(board: Board, matrix: Matrix, rosters: Rosters) -> Bool {
   every column in 0..board.statement_count { are_exact_on(column, board, matrix, rosters) }
 }
@@ -14,6 +16,88 @@ pub spec fn are_exact_on(column: Int, board: Board, matrix: Matrix, rosters: Ros
   every group, own in board.opinions_on(column) {
     every kind: Vote {
       own.tally.of(kind) == matrix.by_hand(rosters, matrix.rows, column, group, kind)
+    }
+  }
+}
+
+// Takes one vote out of a running total, and puts another in.
+pub inline fn adjust(
+  edit board: Board,
+  edit agenda: Agenda,
+  column: Size,
+  group: Size,
+  before: Vote?,
+  after: Vote?,
+) {
+  proved require agenda.follows(board)
+    and column < board.statement_count
+    and group < board.group_count
+
+  claim agenda.follows(board)
+  claim board.is_adjusted(old board, column, group, before, after)
+
+  former = board.adjust(column, group, before, after)
+  prove board.opinions_on(column).with_item_at(group, former) == (old board).opinions_on(column)
+  agenda.update(column, group, former, board)
+}
+
+// Takes one participant's votes out of one group's totals, and puts them in another's.
+pub inline fn transfer(
+  edit board: Board,
+  edit agenda: Agenda,
+  cast: [(Size, Vote)],
+  from: Size?,
+  to: Int?,
+) {
+  proved require agenda.follows(board) and from != to
+  proved require is_group(from, board.group_count) and is_group(to, board.group_count)
+  proved require packed.rise_by_column(cast)
+    and every (column, _) in cast { column < board.statement_count }
+
+  claim agenda.follows(board)
+  claim has_transferred(board, old board, cast, from, to)
+
+  for at, (column, vote) in cast {
+    invariant agenda.follows(board) and has_transferred(board, old board, cast[..at], from, to)
+
+    prove board.opinions_on(column) == (old board).opinions_on(column)
+    if from is some(group) { adjust(edit board, edit agenda, column, group, vote, none) }
+    if to is some(group) { adjust(edit board, edit agenda, column, group, none, vote) }
+    prove has_moved(board.opinions_on(column), (old board).opinions_on(column), vote, from, to)
+  }
+}
+
+// Each of these votes has moved, and the totals of the other statements are as they were.
+pub spec fn has_transferred(
+  board: Board,
+  former: Board,
+  cast: [(Size, Vote)],
+  from: Int?,
+  to: Int?,
+) -> Bool {
+  (every (column, vote) in cast {
+    has_moved(board.opinions_on(column), former.opinions_on(column), vote, from, to)
+  })
+    and every column in 0..board.statement_count {
+      has_column(cast, column) or board.opinions_on(column) == former.opinions_on(column)
+    }
+}
+
+// One vote on a statement, or none, has gone from one group's tally to another's.
+pub spec fn has_moved(
+  opinions: [Opinion],
+  former: [Opinion],
+  vote: Vote?,
+  from: Int?,
+  to: Int?,
+) -> Bool {
+  opaque
+  opinions.size == former.size and every group, own in opinions {
+    every kind: Vote {
+      own.tally.of(kind)
+        == former[group].tally.of(kind)
+          - Int(vote == kind and from == group)
+          + Int(vote == kind and to == group)
     }
   }
 }
@@ -65,6 +149,89 @@ pub proof fn changing_one_row(
       each => former_rosters.is_in(each, group) and former_matrix.vote_at(each, column) == kind,
     )
   }
+}
+
+// The totals stay exact if a changed vote is changed in its group's total too.
+pub proof fn changing_a_vote(
+  row: Size,
+  column: Size,
+  rosters: Rosters,
+  former_board: Board,
+  former_matrix: Matrix,
+  board: Board,
+  matrix: Matrix,
+) {
+  require row < matrix.rows, former_matrix.rows == matrix.rows, rosters.groups().size == matrix.rows
+  require every who in 0..matrix.rows {
+    every which: Size {
+      who == row and which == column
+        or matrix.vote_at(who, which) == former_matrix.vote_at(who, which)
+    }
+  }
+
+  require column < board.statement_count, board.statement_count == former_board.statement_count
+  require if rosters.groups()[row] is some(group) {
+    board.is_adjusted(
+      former_board,
+      column,
+      group,
+      former_matrix.vote_at(row, column),
+      matrix.vote_at(row, column),
+    )
+  } else {
+    identical(board, former_board)
+  }
+
+  require are_exact(former_board, former_matrix, rosters)
+
+  claim are_exact(board, matrix, rosters)
+
+  changing_one_row(row, former_matrix, rosters, matrix, rosters)
+  prove are_exact_on(column, board, matrix, rosters)
+  prove every other in 0..board.statement_count {
+    other == column
+      or board.opinions_on(other) == former_board.opinions_on(other)
+        and matrix.vote_at(row, other) == former_matrix.vote_at(row, other)
+  }
+}
+
+// The totals stay exact if all of a row's votes go with it to its new group.
+pub proof fn moving_a_row(
+  row: Int,
+  cast: [(Size, Vote)],
+  matrix: Matrix,
+  former_board: Board,
+  former_rosters: Rosters,
+  board: Board,
+  rosters: Rosters,
+) {
+  require former_rosters.groups().size == matrix.rows, rosters.groups().size == matrix.rows
+  require 0 <= row < matrix.rows
+  require rosters.groups() == former_rosters.groups().with_item_at(row, rosters.groups()[row])
+  require every (column, vote) in cast { matrix.vote_at(row, column) == vote }
+  require every column: Size {
+    matrix.vote_at(row, column) is none or has_column(cast, column)
+  }
+
+  require board.statement_count == former_board.statement_count
+  require has_transferred(
+    board,
+    former_board,
+    cast,
+    former_rosters.groups()[row],
+    rosters.groups()[row],
+  )
+  require are_exact(former_board, matrix, former_rosters)
+
+  claim are_exact(board, matrix, rosters)
+
+  (from, to) = (former_rosters.groups()[row], rosters.groups()[row])
+  prove every column in 0..board.statement_count {
+    vote = matrix.vote_at(row, column)
+    has_moved(board.opinions_on(column), former_board.opinions_on(column), vote, from, to)
+  }
+
+  changing_one_row(row, matrix, former_rosters, matrix, rosters)
 }
 
 pub proof fn adding_a_column(column: Size, matrix: Matrix, rosters: Rosters) {

@@ -1,0 +1,226 @@
+// Keeps each statement's priorities as keys that vectors can compare.
+//
+// From the top, a key has a bit for the tier, 21 for the rank and 10 for the statement's place in
+// its span. So the least of a span's keys names its most useful statement, and the oldest in a tie.
+
+import ./routing { Priority }
+import ./tile { Tile, lanes, word_in }
+
+const span_bits = 10
+pub const span = 1 << span_bits
+const span_tiles = span / lanes
+const rank_bits = 21
+
+// A key has this for any rank that's too large for it to hold.
+pub const large_rank = (1 << rank_bits) - 1
+
+// This is above any other key but one with a large rank, so it fills the spare lanes of a tile.
+const no_key = u32.max_value()
+
+// There's a list of keys for each roster.
+pub type Keys { pub readonly statement_count: Size = 0, lists: List<List<Tile>> }
+  claim every keys in @lists { are_well_formed(keys, @statement_count) }
+
+spec fn are_well_formed(keys: [Tile], statement_count: Int) -> Bool {
+  keys.size == (statement_count + lanes - 1) / lanes and every statement in 0..keys.size * lanes {
+    key = word_in(keys, statement)
+    key == no_key or statement < statement_count and key % span == statement % span
+  }
+}
+
+pub spec fn Keys.roster_count(self) -> Int { @lists.size }
+
+// The tier and the rank in a statement's key.
+pub spec fn Keys.order_at(self, roster: Int, statement: Int) -> Int {
+  opaque
+  keys = @lists.get(roster) else return 0
+  word_in(keys, statement) / span
+}
+
+pub spec fn order_of(tier: Int, rank: Int) -> Int {
+  tier * (1 << rank_bits) + min(rank, large_rank)
+}
+
+// The order says just what the rank is.
+pub spec fn is_precise(order: Int) -> Bool { order % (1 << rank_bits) != large_rank }
+
+pub fn Keys.new(roster_count: Size) -> Keys {
+  claim result.roster_count() == roster_count and result.statement_count == 0
+
+  Keys { lists: List.filled(roster_count, List<Tile>()) }
+}
+
+pub fn Keys.add_statement(edit self) {
+  claim @roster_count() == (old self).roster_count()
+    and @statement_count == old @statement_count + 1
+  claim every roster in 0..@roster_count() {
+    every other in 0..old @statement_count {
+      @order_at(roster, other) == (old self).order_at(roster, other)
+    }
+  }
+
+  if @statement_count % lanes == 0 {
+    for edit keys in @lists { keys.push([no_key; lanes]) }
+  }
+
+  @statement_count += 1
+}
+
+pub inline fn Keys.set(edit self, roster: Size, statement: Size, priority: Priority) {
+  proved require roster < @roster_count() and statement < @statement_count
+
+  claim @roster_count() == (old self).roster_count()
+  claim @order_at(roster, statement) == order_of(priority.tier, priority.rank)
+  claim every each in 0..@roster_count() {
+    every other in 0..@statement_count {
+      each == roster and other == statement
+        or @order_at(each, other) == (old self).order_at(each, other)
+    }
+  }
+
+  order = (priority.tier << rank_bits) + min(priority.rank, large_rank)
+  @lists[roster][statement / lanes][statement % lanes] = u32(order * span + statement % span)
+}
+
+// Returns the first statement in order, among those whose words have none of `mask`'s bits. Returns
+// none if there's no such statement, or if ranks are too large for the keys to say which it is.
+pub fn Keys.first_unseen(self, roster: Size, words: [Tile], mask: u32) -> Size? {
+  proved require roster < @roster_count() and (words.size - 1) * lanes < @statement_count
+
+  claim if result is some(chosen) {
+    order = @order_at(roster, chosen)
+    chosen < @statement_count
+      and word_in(words, chosen) & mask == 0
+      and is_precise(order)
+      and every other in 0..@statement_count {
+        if word_in(words, other) & mask == 0 {
+          order < @order_at(roster, other) or order == @order_at(roster, other) and chosen <= other
+        }
+      }
+  }
+
+  keys = @lists[roster]
+  var best = no_key, best_start = 0
+  for number in 0..keys.size.ceil_div(span_tiles) {
+    spec chosen = best_start * lanes + best % span
+
+    invariant best_start % span_tiles == 0 and 0 <= best_start <= number * span_tiles
+    invariant best == no_key
+      or chosen < number * span
+        and word_in(keys, chosen) == best
+        and chosen < @statement_count
+        and word_in(words, chosen) & mask == 0
+    invariant every other in 0..min(number * span, @statement_count) {
+      key = word_in(keys, other)
+      if word_in(words, other) & mask == 0 {
+        best / span < key / span
+          or best / span == key / span and (best == no_key or chosen <= other)
+      }
+    }
+
+    start = number * span_tiles
+    key = least_in_span(keys, words, start, mask)
+    if key / span < best / span { (best, best_start) = (key, start) }
+  }
+
+  if (best / span) & large_rank == large_rank { return none }
+  best_start * lanes + best % span
+}
+
+inline fn least_in_span(keys: [Tile], words: [Tile], start: Size, mask: u32) -> u32 {
+  require words.size <= keys.size, start < keys.size
+
+  claim is_least(
+    result,
+    keys,
+    words,
+    mask,
+    start * lanes,
+    min(start + span_tiles, keys.size) * lanes,
+  )
+
+  own_keys = keys[start..].first_items(span_tiles)
+  own_words = words[min(start, words.size)..].first_items(span_tiles)
+  prove every k in 0..own_keys.size * lanes {
+    word_in(own_keys, k) == word_in(keys, start * lanes + k)
+      and word_in(own_words, k) == word_in(words, start * lanes + k)
+  }
+
+  prove every k in start * lanes..(start + own_keys.size) * lanes {
+    word_in(keys, k) == word_in(own_keys, k - start * lanes)
+      and word_in(words, k) == word_in(own_words, k - start * lanes)
+  }
+
+  least_unseen(own_keys, own_words, mask)
+}
+
+// It's the least key of an unseen statement in this range, or `no_key` if there's none.
+spec fn is_least(key: u32, keys: [Tile], words: [Tile], mask: u32, from: Int, to: Int) -> Bool {
+  (every each in from..to {
+    word_in(words, each) & mask != 0 or key <= word_in(keys, each)
+  })
+    and (key == no_key or any each in from..to {
+      word_in(words, each) & mask == 0 and key == word_in(keys, each)
+    })
+}
+
+// The same for one lane of the tiles below `end`.
+spec fn is_least_in_lane(
+  key: u32,
+  keys: [Tile],
+  words: [Tile],
+  mask: u32,
+  lane: Int,
+  end: Int,
+) -> Bool {
+  require 0 <= lane < lanes, end <= keys.size
+
+  (every at in 0..end { is_seen(words, mask, at, lane) or key <= keys[at][lane] })
+    and (key == no_key
+      or any at in 0..end { not is_seen(words, mask, at, lane) and key == keys[at][lane] })
+}
+
+spec fn is_seen(words: [Tile], mask: u32, at: Int, lane: Int) -> Bool {
+  0 <= at < words.size and 0 <= lane < lanes and words[at][lane] & mask != 0
+}
+
+// The statements past the last word are unseen. Copying each tile first is what gets it vectorized.
+simd fn least_unseen(keys: [Tile], words: [Tile], mask: u32) -> u32 {
+  require words.size <= keys.size
+
+  claim is_least(result, keys, words, mask, 0, keys.size * lanes)
+
+  var least = [no_key; lanes]
+  for at in 0..words.size {
+    invariant every k in 0..lanes { is_least_in_lane(least[k], keys, words, mask, k, at) }
+
+    var word = [u32(0); lanes], key = [u32(0); lanes]
+    for k in 0..lanes { (word[k], key[k]) = (words[at][k], keys[at][k]) }
+    for k in 0..lanes {
+      least[k] = if word[k] & mask == 0 { min(least[k], key[k]) } else { least[k] }
+    }
+  }
+
+  for at in words.size..keys.size {
+    invariant every k in 0..lanes { is_least_in_lane(least[k], keys, words, mask, k, at) }
+
+    for k in 0..lanes { least[k] = min(least[k], keys[at][k]) }
+  }
+
+  var overall = no_key
+  for k in 0..lanes {
+    invariant every done in 0..k { overall <= least[done] }
+    invariant overall == no_key or any done in 0..k { overall == least[done] }
+
+    overall = min(overall, least[k])
+  }
+
+  prove every at in 0..keys.size {
+    every k in 0..lanes {
+      word_in(keys, at * lanes + k) == keys[at][k]
+        and (word_in(words, at * lanes + k) & mask != 0) == is_seen(words, mask, at, k)
+    }
+  }
+
+  overall
+}
