@@ -31,12 +31,16 @@ pub type Division = divisions.Division
 // With no groups at all, "every group supports it" would be true of anything.
 pub type GroupCount = Size where it >= 1
 
+// A tally's counts have 32 bits, so this is just under 2^32.
+pub const max_participants: Int = packed.max_rows
+
 // Why a call was refused. A refused call changes nothing.
 pub type Problem =
   | unknown_participant(ParticipantId)
   | unknown_statement(StatementId)
   | unknown_group(Int)
   | not_one_group_each
+  | too_many_participants
 
 Problem is Shown {
   fn text(self) -> Text {
@@ -45,6 +49,8 @@ Problem is Shown {
       :unknown_statement(id) => "there's no statement {id}"
       :unknown_group(group) => "there's no group {group}"
       :not_one_group_each => "the list of groups needs exactly one entry for each participant"
+      :too_many_participants =>
+        "there's only room for {max_participants.with_commas()} participants"
     }
   }
 }
@@ -170,7 +176,8 @@ pub fn Consultation.add_statement(edit self) -> StatementId {
 
 // Pass none for someone who has no group yet. Their votes are kept, but aren't in any tally.
 pub fn Consultation.add_participant(edit self, group: Int?) -> ParticipantId fails Problem {
-  claim succeeds == is_group(group, @group_count())
+  claim succeeds
+    == (is_group(group, @group_count()) and (old self).participant_count() < 4_294_967_280)
   claim if succeeds {
     Int(result) == (old self).participant_count()
       and @groups() == (old self).groups() + [group]
@@ -178,6 +185,8 @@ pub fn Consultation.add_participant(edit self, group: Int?) -> ParticipantId fai
   }
 
   check_group(group, @group_count())
+  if @participant_count() == max_participants { fail :too_many_participants }
+
   spec former = self
   @rosters.add(group)
   row = @matrix.add_row()
@@ -203,6 +212,7 @@ pub simd fn Consultation.vote(
 
   (row, column) = (@row(participant), @column(statement))
   spec start = self
+  proof totals.votes_can_be_taken_out(row, @board, @matrix, @rosters)
   before = @matrix.set(row, column, vote)
   if @rosters.group_of(row) is some(group) {
     totals.adjust(edit @board, edit @agenda, column, group, before, vote)
@@ -240,6 +250,7 @@ pub simd fn Consultation.move_to(edit self, participant: ParticipantId, group: I
   if group == former { return }
 
   spec start = self
+  proof totals.votes_can_be_taken_out(row, @board, @matrix, @rosters)
   @rosters.move(row, group)
   proof packed.later_columns_are_blank(@matrix, @board.statement_count)
   cast = @matrix.votes_of(row)

@@ -1,7 +1,7 @@
 // Keeps the latest count up to date, so that a question doesn't have to wait for a new one.
 
-import ./opinion { Opinion }
-import ./votes { Tally, Vote }
+import ./opinion { Opinion, votes_in }
+import ./votes { Tally, Vote, max_count }
 
 // It has each statement's opinions in turn, one for each group.
 pub type Board {
@@ -92,6 +92,7 @@ pub inline fn Board.adjust(
   after: Vote?,
 ) -> Opinion {
   require statement < @statement_count, group < @group_count
+  proved require @can_take_out(statement, group, before)
 
   claim result == (old self).opinions_on(statement)[group]
   claim @is_adjusted(old self, statement, group, before, after)
@@ -99,7 +100,17 @@ pub inline fn Board.adjust(
   @is_as_counted = false
   edit own = @opinions[statement * @group_count + group]
   changed = Opinion.new(own.tally.replacing(before, after))
-  replace(edit own, changed)
+  former = replace(edit own, changed)
+  prove @opinions_on(statement) == (old self).opinions_on(statement).with_item_at(group, changed)
+  former
+}
+
+// The group's tally has this vote, and the statement has room for another.
+pub spec fn Board.can_take_out(self, statement: Int, group: Int?, vote: Vote?) -> Bool {
+  opinions = @opinions_on(statement)
+  if votes_in(opinions) >= max_count { return false }
+  index = group else return true
+  opinions.get(index) is some(own) and own.tally.includes(vote)
 }
 
 // One tally has lost one vote and gained another, and all else is as it was.
@@ -114,6 +125,7 @@ pub spec fn Board.is_adjusted(
   (now, was) = (@opinions_on(statement), former.opinions_on(statement))
   0 <= group < now.size
     and now.size == was.size
+    and votes_in(now) <= votes_in(was) + Int(after is not none)
     and (every kind: Vote {
       now[group].tally.of(kind)
         == was[group].tally.of(kind) - Int(before == kind) + Int(after == kind)

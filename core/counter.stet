@@ -3,7 +3,7 @@
 import ./block { Block, block_rows, vote_in }
 import ./panel { Members, Panel, cast_by, nobody, panel_groups }
 import ./rosters { Rosters }
-import ./votes { Tally, Vote }
+import ./votes { Tally, Vote, max_count }
 
 // It has been given the blocks of this many `rows`. `members` is only used during `add`.
 pub type Counter {
@@ -15,6 +15,7 @@ pub type Counter {
 }
   claim @members.size == @panels.size and @panels.size * panel_groups >= @group_count
   claim every members in @members { members == nobody }
+  claim @rows <= max_count and every panel in @panels { panel.is_within(@rows) }
   claim every number, panel in @panels { panel.has_shape(@columns, seats_on(number, @group_count)) }
 
 spec fn seats_on(panel: Int, group_count: Int) -> Int {
@@ -53,6 +54,7 @@ pub fn Counter.new(columns: Size, group_count: Size) -> Counter {
 // Counts the next block, apart from the rows that have no group.
 pub fn Counter.add(edit self, block: Block, rosters: Rosters) {
   proved require block.fits(@columns) and rosters.group_count() == @group_count
+  proved require @rows + block_rows <= max_count
 
   claim @rows == old @rows + block_rows
   claim every column in 0..@columns {

@@ -24,3 +24,10 @@ pub fn Opinion.support(self) -> Percent { Percent.units(@agreeing) }
 pub fn Opinion.opposition(self) -> Percent { Percent.units(@disagreeing) }
 
 pub fn tallies_of(opinions: [Opinion]) -> List<Tally> { opinions.map(opinion => opinion.tally) }
+
+// How many votes all these groups have cast.
+pub spec fn votes_in(opinions: [Opinion]) -> Int {
+  claim every own in opinions { own.votes() <= result }
+
+  opinions.sum(own => own.votes())
+}

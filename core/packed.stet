@@ -8,7 +8,7 @@ import ./block { Block, block_rows, overwritten, vote_in }
 import ./tile { Tile, lanes, lanes_with, word_in }
 import ./counter { Counter, cast_by_group }
 import ./rosters { Rosters }
-import ./votes { Vote }
+import ./votes { Vote, max_count }
 
 const low_half: u32 = 1
 const high_half: u32 = 1 << block_rows
@@ -17,7 +17,11 @@ const both_halves: u32 = low_half | high_half
 // The latest arrivals are likely to be voting still, so this many blocks are left dense.
 const busy_blocks = 8
 
+// The most rows that fit in a count, in whole blocks.
+pub const max_rows = max_count / block_rows * block_rows
+
 pub type Matrix { pub readonly rows: Size, blocks: List<Block> }
+  claim @rows <= max_rows
   claim @blocks.size == (@rows + block_rows - 1) / block_rows
   // The last block's spare rows are blank, so a new participant inherits no votes.
   claim every row in @rows..@blocks.size * block_rows {
@@ -48,6 +52,8 @@ pub fn Matrix.new() -> Matrix {
 
 // Adds a row with no votes, and returns its number.
 pub fn Matrix.add_row(edit self) -> Size {
+  proved require @rows < max_rows
+
   claim result == old @rows and @rows == result + 1
   claim every column: Size { @vote_at(result, column) is none }
   claim every row in 0..result {

@@ -4,7 +4,7 @@ part proofs/bit_counts
 
 import ./block { Block, Sparse, block_rows, vote_in }
 import ./tile { Tile, blank, lanes, word_in }
-import ./votes { Tally, Vote }
+import ./votes { Tally, Vote, max_count }
 
 // A panel is as many groups as fit in a vector, if each has a lane for each kind of vote.
 const kinds = 3
@@ -34,6 +34,30 @@ pub spec fn Panel.total(self, column: Int, seat: Int, kind: Vote) -> Int {
   dense_total(sums, column, kind) + sparse_total(@by_column, column, seat, kind)
 }
 
+// No total is over the limit, and nor is any lane, even a spare one.
+pub spec fn Panel.is_within(self, limit: Int) -> Bool {
+  opaque
+  (every sums in @by_group { dense_is_within(sums, limit) })
+    and sparse_is_within(@by_column, limit)
+    and every column in 0..@by_column.size {
+      every seat in 0..@by_group.size {
+        every kind: Vote { @total(column, seat, kind) <= limit }
+      }
+    }
+}
+
+spec fn dense_is_within(sums: [TileSums], limit: Int) -> Bool {
+  every column in 0..sums.size * lanes {
+    every kind: Vote { dense_total(sums, column, kind) <= limit }
+  }
+}
+
+spec fn sparse_is_within(sums: [Tile], limit: Int) -> Bool {
+  every sum in sums {
+    every lane in 0..lanes { sum[lane] <= limit }
+  }
+}
+
 spec fn dense_total(sums: [TileSums], column: Int, kind: Vote) -> Int {
   if 0 <= column < sums.size * lanes { sums[column / lanes].of(kind)[column % lanes] } else { 0 }
 }
@@ -54,13 +78,16 @@ spec fn sparse_total(sums: [Tile], column: Int, seat: Int, kind: Vote) -> Int {
 // How many of some rows have this kind of vote in a word, counted one at a time.
 pub spec fn cast_by(rows: u32, word: u32, kind: Vote) -> Int {
   opaque
+
+  claim 0 <= result <= block_rows
+
   range_list(0, block_rows).count(row => has_bit32(rows, row) and vote_in(word, row) == kind)
 }
 
 pub fn Panel.new(columns: Size, seats: Size) -> Panel {
   require seats <= panel_groups
 
-  claim result.has_shape(columns, seats)
+  claim result.has_shape(columns, seats) and result.is_within(0)
   claim every column in 0..columns {
     every seat in 0..seats {
       every kind: Vote { result.total(column, seat, kind) == 0 }
@@ -74,20 +101,27 @@ pub fn Panel.new(columns: Size, seats: Size) -> Panel {
 }
 
 pub spec fn Panel.can_add(self, block: Block, members: Members) -> Bool {
-  block.fits(@by_column.size) and every seat in 0..panel_groups {
-    members[seat] < 1 << block_rows and (seat < @by_group.size or members[seat] == 0)
-  }
+  block.fits(@by_column.size)
+    and @is_within(max_count - block_rows)
+    and every seat in 0..panel_groups {
+      members[seat] < 1 << block_rows and (seat < @by_group.size or members[seat] == 0)
+    }
 }
 
 pub spec fn Panel.has_added(self, former: Panel, block: Block, members: Members) -> Bool {
-  @has_shape(former.by_column.size, former.by_group.size) and every column in 0..@by_column.size {
-    every seat in 0..min(@by_group.size, panel_groups) {
-      every kind: Vote {
-        @total(column, seat, kind)
-          == former.total(column, seat, kind) + cast_by(members[seat], block.word_at(column), kind)
+  @has_shape(former.by_column.size, former.by_group.size)
+    and (every limit: Size {
+      if former.is_within(limit) { @is_within(limit + block_rows) }
+    })
+    and every column in 0..@by_column.size {
+      every seat in 0..min(@by_group.size, panel_groups) {
+        every kind: Vote {
+          @total(column, seat, kind)
+            == former.total(column, seat, kind)
+              + cast_by(members[seat], block.word_at(column), kind)
+        }
       }
     }
-  }
 }
 
 pub inline fn Panel.add(edit self, block: Block, members: Members) {
@@ -117,7 +151,13 @@ pub inline fn Panel.add(edit self, block: Block, members: Members) {
 }
 
 pub fn Panel.tally(self, column: Size, seat: Size) -> Tally {
+  proved require column < @by_column.size and seat < @by_group.size and @is_within(max_count)
+
   claim every kind: Vote { result.of(kind) == @total(column, seat, kind) }
+
+  prove @total(column, seat, :agree) <= max_count
+  prove @total(column, seat, :disagree) <= max_count
+  prove @total(column, seat, :pass) <= max_count
 
   dense = @by_group[seat][column / lanes]
   sparse = @by_column[column][kinds * seat..]
@@ -130,7 +170,7 @@ pub fn Panel.tally(self, column: Size, seat: Size) -> Tally {
 
 simd fn count_dense(tiles: [Tile], members: u32, edit sums: [TileSums]) {
   require tiles.size <= sums.size
-  proved require members < 1 << block_rows
+  proved require members < 1 << block_rows and dense_is_within(sums, max_count - block_rows)
 
   claim has_added_tiles(sums, old sums, tiles, members)
 
@@ -151,6 +191,9 @@ simd fn count_dense(tiles: [Tile], members: u32, edit sums: [TileSums]) {
 
       (yes, no) = (tiles[at][k] & members, (tiles[at][k] >> block_rows) & members)
       proof counting_by_halves(members, tiles[at][k])
+      prove sums[at].agree[k] == dense_total(old sums, at * lanes + k, :agree)
+      prove sums[at].disagree[k] == dense_total(old sums, at * lanes + k, :disagree)
+      prove sums[at].pass[k] == dense_total(old sums, at * lanes + k, :pass)
       sums[at].agree[k] += u32((yes & ~no).count_ones())
       sums[at].disagree[k] += u32((no & ~yes).count_ones())
       sums[at].pass[k] += u32((yes & no).count_ones())
@@ -193,6 +236,7 @@ fn partner_flips() -> Tile {
 
 simd fn count_sparse(sparse: Sparse, members: Members, edit sums: [Tile]) {
   proved require Block.sparse(sparse).fits(sums.size)
+  proved require sparse_is_within(sums, max_count - block_rows)
   proved require every seat in 0..panel_groups { members[seat] < 1 << block_rows }
 
   claim every column, sum in sums {
@@ -218,6 +262,21 @@ simd fn count_sparse(sparse: Sparse, members: Members, edit sums: [Tile]) {
 
     word = words[at]
     partners = word.rotate_left(block_rows)
+    prove every seat in 0..panel_groups {
+      every kind: Vote {
+        lane = kinds * seat + Int(kind)
+        lane_count(word, spread[lane], wants_clear[lane]) == cast_by(members[seat], word, kind)
+      }
+    } by {
+      counting_by_partners(members[seat], word)
+    }
+
+    prove every lane in 0..lanes {
+      lane_count(word, spread[lane], wants_clear[lane]) <= block_rows
+    } by {
+      if lane < kinds * panel_groups { counting_by_partners(members[lane / kinds], word) }
+    }
+
     var sum = sums[column]
     for k in 0..lanes {
       invariant every lane in 0..lanes {
@@ -227,15 +286,6 @@ simd fn count_sparse(sparse: Sparse, members: Members, edit sums: [Tile]) {
       }
 
       sum[k] += u32((word & counted[k] & (partners ^ flips[k])).count_ones())
-    }
-
-    prove every seat in 0..panel_groups {
-      every kind: Vote {
-        lane = kinds * seat + Int(kind)
-        lane_count(word, spread[lane], wants_clear[lane]) == cast_by(members[seat], word, kind)
-      }
-    } by {
-      counting_by_partners(members[seat], word)
     }
 
     sums[column] = sum
@@ -251,6 +301,8 @@ inline fn spread_over_lanes(members: Members) -> Tile {
       and result[kinds * seat + 1] == members[seat] <<% block_rows
       and result[kinds * seat + 2] == members[seat]
   }
+
+  claim every spare in kinds * panel_groups..lanes { result[spare] == 0 }
 
   var spread = blank
   for seat, rows in members {
@@ -268,10 +320,11 @@ spec fn lane_count(word: u32, counted: u32, flip: u32) -> Int {
 }
 
 spec fn has_added_word(sum: Tile, former: Tile, word: u32, members: Members) -> Bool {
-  every seat in 0..panel_groups {
-    every kind: Vote {
-      lane = kinds * seat + Int(kind)
-      sum[lane] == former[lane] + cast_by(members[seat], word, kind)
+  (every lane in 0..lanes { sum[lane] <= former[lane] + block_rows })
+    and every seat in 0..panel_groups {
+      every kind: Vote {
+        lane = kinds * seat + Int(kind)
+        sum[lane] == former[lane] + cast_by(members[seat], word, kind)
+      }
     }
-  }
 }

@@ -2,7 +2,7 @@
 
 import ./agenda { Agenda }
 import ./board { Board }
-import ./opinion { Opinion }
+import ./opinion { Opinion, votes_in }
 import ./packed { Matrix, has_column, later_columns_are_blank }
 import ./rosters { Rosters, is_group }
 import ./votes { Vote }
@@ -32,6 +32,7 @@ pub inline fn adjust(
   proved require agenda.follows(board)
     and column < board.statement_count
     and group < board.group_count
+  proved require board.can_take_out(column, group, before)
 
   claim agenda.follows(board)
   claim board.is_adjusted(old board, column, group, before, after)
@@ -53,6 +54,7 @@ pub inline fn transfer(
   proved require is_group(from, board.group_count) and is_group(to, board.group_count)
   proved require packed.rise_by_column(cast)
     and every (column, _) in cast { column < board.statement_count }
+  proved require every (column, vote) in cast { board.can_take_out(column, from, vote) }
 
   claim agenda.follows(board)
   claim has_transferred(board, old board, cast, from, to)
@@ -246,4 +248,70 @@ pub proof fn adding_a_column(column: Size, matrix: Matrix, rosters: Rosters) {
   }
 
   later_columns_are_blank(matrix, column)
+}
+
+// Exact totals have each of a row's votes, so taking one out can't leave a count below zero.
+pub proof fn votes_can_be_taken_out(row: Size, board: Board, matrix: Matrix, rosters: Rosters) {
+  require are_exact(board, matrix, rosters), row < matrix.rows, rosters.groups().size == matrix.rows
+  require rosters.group_count() == board.group_count
+
+  claim every column in 0..board.statement_count {
+    board.can_take_out(column, rosters.groups()[row], matrix.vote_at(row, column))
+  } by {
+    if rosters.groups()[row] is some(group) and matrix.vote_at(row, column) is some(kind) {
+      prove range_list(0, matrix.rows)[row] == row
+      prove matrix.by_hand(rosters, matrix.rows, column, group, kind) >= 1
+    }
+  }
+
+  nobody_counts_twice(board, matrix, rosters)
+}
+
+// All the groups together have no more votes on a statement than there are participants.
+pub proof fn nobody_counts_twice(board: Board, matrix: Matrix, rosters: Rosters) {
+  require are_exact(board, matrix, rosters)
+
+  claim every column in 0..board.statement_count {
+    votes_in(board.opinions_on(column)) <= matrix.rows
+  } by {
+    votes_are_of_members(column, board.group_count, board, matrix, rosters)
+  }
+}
+
+proof fn votes_are_of_members(
+  column: Int,
+  groups: Int,
+  board: Board,
+  matrix: Matrix,
+  rosters: Rosters,
+) {
+  require 0 <= groups <= board.opinions_on(column).size,
+    are_exact_on(column, board, matrix, rosters)
+  decreases groups
+
+  claim votes_in(board.opinions_on(column)[..groups]) <= members_below(rosters, groups, matrix.rows)
+
+  if groups > 0 {
+    votes_are_of_members(column, groups - 1, board, matrix, rosters)
+    members_vote_once(column, groups - 1, matrix.rows, matrix, rosters)
+    tally = board.opinions_on(column)[groups - 1].tally
+    prove tally.votes() == tally.of(:agree) + tally.of(:disagree) + tally.of(:pass)
+  }
+}
+
+proof fn members_vote_once(column: Int, group: Int, rows: Int, matrix: Matrix, rosters: Rosters) {
+  require rows >= 0
+  decreases rows
+
+  claim matrix.by_hand(rosters, rows, column, group, :agree)
+      + matrix.by_hand(rosters, rows, column, group, :disagree)
+      + matrix.by_hand(rosters, rows, column, group, :pass)
+    <= members_below(rosters, group + 1, rows) - members_below(rosters, group, rows)
+
+  if rows > 0 { members_vote_once(column, group, rows - 1, matrix, rosters) }
+}
+
+// How many of the first rows are in one of the first groups.
+spec fn members_below(rosters: Rosters, groups: Int, rows: Int) -> Int {
+  range_list(0, rows).count(row => rosters.groups().get(row) is some(some(own)) and own < groups)
 }

@@ -10,6 +10,9 @@ pub type Vote = agree | disagree | pass
 // How one group voted on one statement. Members who haven't seen it aren't counted.
 pub data Tally { agree: u32 = 0, disagree: u32 = 0, pass: u32 = 0 }
 
+// A tally's counts have 32 bits.
+pub const max_count = (1 << 32) - 1
+
 pub type VoteCount = Int where 0 <= it < 3 << 32
 
 pub fn Tally.votes(self) -> VoteCount {
@@ -27,9 +30,17 @@ pub spec fn Tally.of(self, kind: Vote) -> Int {
   }
 }
 
+pub spec fn Tally.includes(self, vote: Vote?) -> Bool {
+  if vote is some(kind) { @of(kind) >= 1 } else { true }
+}
+
 // The tally with one vote taken out, and another put in. It has no branch, since votes are hard to
 // predict.
 pub fn Tally.replacing(self, before: Vote?, after: Vote?) -> Tally {
+  proved require @includes(before) and @votes() < max_count
+
+  claim result.votes() <= @votes() + Int(after is not none)
+
   Tally {
     agree: @agree - u32(before == :agree) + u32(after == :agree),
     disagree: @disagree - u32(before == :disagree) + u32(after == :disagree),

@@ -44,6 +44,8 @@ test "a refusal names what was wrong" {
   expect "{common_ground.Problem.unknown_participant(7)}" == "there's no participant 7"
   expect "{common_ground.Problem.unknown_statement(7)}" == "there's no statement 7"
   expect "{common_ground.Problem.unknown_group(7)}" == "there's no group 7"
+  expect "{common_ground.Problem.too_many_participants}"
+    == "there's only room for 4,294,967,280 participants"
 }
 
 type Group = Int where 0 <= it < 3
