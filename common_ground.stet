@@ -2,8 +2,12 @@
 
 pub module
 
+// Every index, sum and contract in the package has to be proved safe.
+must not panic
+
 import ./core/agenda { Agenda }
 import ./core/board { Board }
+import ./core/counter { Counter }
 import ./core/divisions
 import ./core/opinion { tallies_of }
 import ./core/packed { Matrix }
@@ -114,14 +118,14 @@ pub fn Consultation.new(group_count: GroupCount) -> Consultation {
   claim result.group_count() == group_count
   claim result.participant_count() == 0 and result.statement_count() == 0
 
-  board = Board.new(0, group_count, (_, _) => Tally {})
+  board = Board.new(Counter.new(0, group_count))
   agenda = Agenda.new(board, Rules {})
   Consultation { matrix: Matrix.new(), rosters: Rosters.new(group_count), board, agenda }
 }
 
 // Makes `next_statement` fastest for these rules, in place of the defaults. It changes no answer.
 pub fn Consultation.prepare_for(edit self, rules: Rules) {
-  claim @differs_only_in_preparation(old self)
+  claim @agenda.rules == rules and @differs_only_in_preparation(old self)
 
   @agenda = Agenda.new(@board, rules)
 }
@@ -269,9 +273,8 @@ pub fn Consultation.regroup(edit self, group_count: GroupCount, groups: [Int?]) 
   for group in groups { check_group(group, group_count) }
 
   @rosters.regroup(group_count, groups)
-  columns = @board.statement_count
-  counter = @matrix.count(columns, @rosters)
-  @board = Board.new(columns, group_count, (column, group) => counter.tally(column, group))
+  @board = Board.new(@matrix.count(@board.statement_count, @rosters))
+  proof totals.nobody_counts_twice(@board, @matrix, @rosters)
   @agenda = Agenda.new(@board, @agenda.rules)
 }
 
@@ -350,9 +353,8 @@ pub fn Consultation.next_statement(
   group = @rosters.group_of(row)
   if @proposal(row, group, rules) is some(column) { return StatementId(column) }
 
-  StatementId(
-    try routing.most_useful(@board, group, rules, column => @matrix.is_unseen(row, column))
-  )
+  own = @matrix.row(row)
+  StatementId(try routing.most_useful(@board, group, rules, column => own.is_unseen(column)))
 }
 
 // No other statement that the participant hasn't seen is more useful, or as useful and older.
@@ -381,7 +383,7 @@ fn Consultation.proposal(self, row: Size, group: Int?, rules: Rules) -> Size? {
   }
 
   if rules != @agenda.rules { return none }
-  @matrix.with_row(row, (words, mask) => {
+  @matrix.row(row).with_tiles((words, mask) => {
     prove every column in 0..@statement_count() {
       (tile.word_in(words, column) & mask == 0) == (@vote_at(row, column) is none)
     }

@@ -3,7 +3,7 @@
 import ./board { Board, run_of }
 import ./divisions { Sides, are_firmest, firmest_sides }
 import ./keys { Keys, order_of }
-import ./opinion { Opinion }
+import ./opinion { Opinion, are_countable }
 import ./ranking { Rules }
 import ./rosters { is_group, roster_for }
 import ./routing {
@@ -83,9 +83,11 @@ spec fn Agenda.agrees_on(self, statement: Int, former: Agenda, group_count: Int)
 }
 
 pub fn Agenda.new(board: Board, rules: Rules) -> Agenda {
+  proved require board.is_countable()
+
   claim result.rules == rules and result.follows(board)
 
-  var agenda = Agenda { rules, keys: Keys.new(board.group_count + 1) }
+  var agenda = Agenda { rules, keys: Keys.new(board.group_count) }
   for statement in 0..board.statement_count {
     invariant agenda.has_shape(statement, board.group_count)
     invariant every done in 0..statement { agenda.is_current(done, board.opinions_on(done)) }
@@ -100,6 +102,7 @@ pub fn Agenda.new(board: Board, rules: Rules) -> Agenda {
 pub fn Agenda.add_statement(edit self, board: Board) {
   proved require @sides.size < board.statement_count and @has_shape(@sides.size, board.group_count)
   proved require every done in 0..@sides.size { @is_current(done, board.opinions_on(done)) }
+  proved require are_countable(board.opinions_on(@sides.size))
 
   claim @has_shape(old @sides.size + 1, board.group_count)
   claim every done in 0..@sides.size { @is_current(done, board.opinions_on(done)) }
@@ -126,7 +129,13 @@ inline fn add_vetoes(edit vetoes: List<Bool>, _statement: Size, opinions: [Opini
     run_of(vetoes, other, opinions.size) == run_of(old vetoes, other, opinions.size)
   }
 
-  for own in opinions { vetoes.push(rules_out(own.tally, rules)) }
+  for group, own in opinions {
+    invariant vetoes == old vetoes + opinions[..group].map(done => is_veto(done.tally, rules))
+
+    vetoes.push(rules_out(own.tally, rules))
+  }
+
+  proof board.adding_a_run(vetoes, old vetoes, _statement, opinions.size)
 }
 
 // Call this whenever a group's opinion of a statement has changed.
@@ -138,6 +147,7 @@ pub inline fn Agenda.update(
   board: Board,
 ) {
   proved require statement < board.statement_count and group < board.group_count
+  proved require are_countable(board.opinions_on(statement))
   proved require @has_shape(board.statement_count, board.group_count)
   proved require @is_current(statement, board.opinions_on(statement).with_item_at(group, before))
   proved require every other in 0..board.statement_count {

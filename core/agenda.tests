@@ -1,10 +1,11 @@
+import ./board { board_of }
 import ./keys { large_rank, span }
 import ./routing
 import ./votes { Tally }
 
 // One group, which has passed on each statement this many times.
 fn board_with(passes: [u32]) -> Board {
-  Board.new(passes.size, 1, (statement, _) => Tally { pass: passes[statement] })
+  board_of(passes.size, 1, (statement, _) => Tally { pass: passes[statement] })
 }
 
 fn words_with(seen: [Int]) -> List<Tile> {

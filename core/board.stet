@@ -1,6 +1,7 @@
 // Keeps the latest count up to date, so that a question doesn't have to wait for a new one.
 
-import ./opinion { Opinion, votes_in }
+import ./counter { Counter }
+import ./opinion { Opinion, are_countable, votes_in }
 import ./votes { Tally, Vote, max_count }
 
 // It has each statement's opinions in turn, one for each group.
@@ -21,45 +22,45 @@ pub spec fn Board.opinions_on(self, statement: Int) -> [Opinion] {
   run_of(@opinions, statement, @group_count)
 }
 
-// `tally_of` takes a statement and a group.
-pub fn Board.new(
-  statement_count: Size,
-  group_count: Size,
-  tally_of: fn(Size, Size) -> Tally,
-) -> Board {
-  require group_count >= 1
+pub spec fn Board.is_countable(self) -> Bool {
+  every statement in 0..@statement_count { are_countable(@opinions_on(statement)) }
+}
 
-  claim result.statement_count == statement_count and result.group_count == group_count
-  claim every statement in 0..statement_count {
-    every group in 0..group_count {
-      result.opinions_on(statement)[group].tally == tally_of(statement, group)
-    }
+pub fn Board.new(counter: Counter) -> Board {
+  require counter.group_count >= 1
+
+  claim result.statement_count == counter.columns and result.group_count == counter.group_count
+  claim every statement in 0..counter.columns {
+    are_counted(result.opinions_on(statement), counter, statement)
   }
 
+  (statement_count, group_count) = (counter.columns, counter.group_count)
   var opinions = List<Opinion>()
-  opinions.reserve(statement_count * group_count)
+  opinions.reserve(statement_count.checked_mul(group_count) else out_of_memory())
   for statement in 0..statement_count {
     invariant opinions.size == statement * group_count
     invariant every done in 0..statement {
-      every group, own in run_of(opinions, done, group_count) { own.tally == tally_of(done, group) }
+      are_counted(run_of(opinions, done, group_count), counter, done)
     }
 
     spec earlier = opinions
     for group in 0..group_count {
       invariant opinions.size == earlier.size + group and opinions[..earlier.size] == earlier
-      invariant every done in 0..group {
-        opinions[earlier.size + done].tally == tally_of(statement, done)
-      }
+      invariant are_counted(opinions[earlier.size..], counter, statement)
 
-      opinions.push(Opinion.new(tally_of(statement, group)))
+      opinions.push(Opinion.new(counter.tally(statement, group)))
     }
 
-    prove every done in 0..statement {
-      run_of(opinions, done, group_count) == run_of(earlier, done, group_count)
-    }
+    proof adding_a_run(opinions, earlier, statement, group_count)
   }
 
   Board { group_count, statement_count, opinions }
+}
+
+pub spec fn are_counted(opinions: [Opinion], counter: Counter, statement: Int) -> Bool {
+  every group, own in opinions {
+    every kind: Vote { own.tally.of(kind) == counter.total(statement, group, kind) }
+  }
 }
 
 pub fn Board.add_statement(edit self) {
@@ -161,5 +162,16 @@ pub proof fn editing_a_run<T: Exact>(
         run_of(items.with_item_at(number * size + at, item), each, size),
         if each == number { run.with_item_at(at, item) } else { run },
       )
+  }
+}
+
+// Adding a run at the end leaves the earlier runs alone.
+pub proof fn adding_a_run<T: Exact>(items: [T], former: [T], runs: Int, size: Int) {
+  require runs >= 0, size >= 0, former.size == runs * size, items.size == former.size + size
+  require identical(items[..former.size], former)
+
+  claim identical(run_of(items, runs, size), items[former.size..])
+  claim every each in 0..runs {
+    identical(run_of(items, each, size), run_of(former, each, size))
   }
 }

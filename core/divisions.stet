@@ -1,11 +1,11 @@
 // Finds the statements that most of one group agrees with, and most of another disagrees with.
 
 import ./board { Board }
-import ./opinion { Opinion, tallies_of }
+import ./opinion { Opinion, are_countable, tallies_of, votes_in }
 import ./order { goes_before, largest_first }
 import ./ranking { Rules }
 import ./share { Percent, cautious_share }
-import ./votes { StatementId, Tally }
+import ./votes { StatementId, Tally, max_count }
 
 const least_majority: Percent = 50.01
 
@@ -20,6 +20,8 @@ pub data Division {
 
 // Returns the sharpest first. Of two that tie, the older statement comes first.
 pub fn sharpest(board: Board, rules: Rules) -> List<Division> {
+  proved require board.is_countable()
+
   claim every entry in result {
     is_real(entry, rules)
       and 0 <= Int(entry.statement) < board.statement_count
@@ -62,6 +64,7 @@ pub fn sharpest(board: Board, rules: Rules) -> List<Division> {
 
 fn division(statement: StatementId, opinions: [Opinion], rules: Rules) -> Division {
   require opinions.size >= 1
+  proved require are_countable(opinions)
 
   claim result.statement == statement and result.tallies == tallies_of(opinions)
   claim result.sharpness == firmest_sides(opinions, rules).sharpness()
@@ -92,6 +95,8 @@ fn division(statement: StatementId, opinions: [Opinion], rules: Rules) -> Divisi
 pub data Sides { in_favor: Percent = 50, opposed: Percent = 50, votes: Int = 0 }
 
 pub inline fn firmest_sides(opinions: [Opinion], rules: Rules) -> Sides {
+  proved require are_countable(opinions)
+
   claim are_firmest(result, opinions, rules)
   claim if is_divided(opinions.map(own => own.tally), rules) { result.are_divided() }
 
@@ -99,6 +104,7 @@ pub inline fn firmest_sides(opinions: [Opinion], rules: Rules) -> Sides {
   for group, own in opinions {
     invariant are_firmest(sides, opinions[..group], rules)
 
+    prove votes_in(opinions[..group + 1]) <= votes_in(opinions)
     sides.add(own, rules)
   }
 
@@ -121,6 +127,8 @@ pub inline fn Sides.update(
   opinions: [Opinion],
   rules: Rules,
 ) {
+  proved require @are_in_range() and are_countable(opinions)
+
   claim every group, own in opinions {
     if own == after and are_firmest(old self, opinions.with_item_at(group, before), rules) {
       are_firmest(self, opinions, rules)
@@ -141,12 +149,15 @@ pub inline fn Sides.update(
 pub fn Sides.sharpness(self) -> Percent { min(@in_favor, @opposed) }
 pub fn Sides.are_divided(self) -> Bool { @sharpness() >= least_majority }
 
+pub spec fn Sides.are_in_range(self) -> Bool {
+  50 <= @in_favor < 100 and 50 <= @opposed < 100 and 0 <= @votes <= max_count
+}
+
 pub spec fn are_firmest(sides: Sides, opinions: [Opinion], rules: Rules) -> Bool {
-  50 <= sides.in_favor < 100
-    and 50 <= sides.opposed < 100
+  sides.are_in_range()
     and (sides.in_favor == 50 or any own in opinions { leads_ayes(own, sides, rules) })
     and (sides.opposed == 50 or any own in opinions { leads_noes(own, sides, rules) })
-    and sides.votes == opinions.sum(own => own.votes())
+    and sides.votes == votes_in(opinions)
     and every own in opinions {
       own.votes() < rules.min_votes
         or own.support() <= sides.in_favor and own.opposition() <= sides.opposed

@@ -1,3 +1,4 @@
+import ./board { board_of }
 import ./share { cautious_share }
 
 // Tries every pair of groups.
@@ -27,6 +28,6 @@ test "no division is missed, and each has the sharpness of its sharpest pair of 
     Tally { agree: 45, disagree: 55 },
   ]
   tallies: List<Tally> = [kinds[each(0..9)], kinds[each(0..9)], kinds[each(0..9)]]
-  found = sharpest(Board.new(1, 3, (_, group) => tallies[group]), Rules {})
+  found = sharpest(board_of(1, 3, (_, group) => tallies[group]), Rules {})
   expect found.first()?.sharpness == plain_sharpness(tallies, Rules {})
 }

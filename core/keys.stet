@@ -44,13 +44,15 @@ pub spec fn order_of(tier: Int, rank: Int) -> Int {
 // The order says just what the rank is.
 pub spec fn is_precise(order: Int) -> Bool { order % (1 << rank_bits) != large_rank }
 
-pub fn Keys.new(roster_count: Size) -> Keys {
-  claim result.roster_count() == roster_count and result.statement_count == 0
+pub fn Keys.new(group_count: Size) -> Keys {
+  claim result.roster_count() == group_count + 1 and result.statement_count == 0
 
-  Keys { lists: List.filled(roster_count, List<Tile>()) }
+  Keys { lists: List.filled(group_count + 1, List<Tile>()) }
 }
 
 pub fn Keys.add_statement(edit self) {
+  proved require @statement_count < 1 << 56
+
   claim @roster_count() == (old self).roster_count()
     and @statement_count == old @statement_count + 1
   claim every roster in 0..@roster_count() {

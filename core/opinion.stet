@@ -2,7 +2,7 @@
 // often than they change.
 
 import ./share { Percent, cautious_share }
-import ./votes { Tally, VoteCount }
+import ./votes { Tally, VoteCount, max_count }
 
 // What one group thinks of one statement. The shares are in Percent's units.
 pub type Opinion { pub readonly tally: Tally, agreeing: u16, disagreeing: u16 }
@@ -31,3 +31,6 @@ pub spec fn votes_in(opinions: [Opinion]) -> Int {
 
   opinions.sum(own => own.votes())
 }
+
+// Their votes can be added up without overflow.
+pub spec fn are_countable(opinions: [Opinion]) -> Bool { votes_in(opinions) <= max_count }

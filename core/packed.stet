@@ -81,12 +81,22 @@ pub fn Matrix.get(self, row: Size, column: Size) -> Vote? {
   decode(@blocks[row / block_rows].word(column), row)
 }
 
-pub fn Matrix.is_unseen(self, row: Size, column: Size) -> Bool {
+// A row's block, with a mask for the row's own bits in its words.
+pub type Row { block: read Block, mask: u32 }
+
+pub fn Matrix.row(self, row: Size) -> Row {
   require row < @rows
 
-  claim result == (@vote_at(row, column) is none)
+  claim every column: Size { result.is_unseen(column) == (@vote_at(row, column) is none) }
 
-  @blocks[row / block_rows].word(column) & row_mask(row) == 0
+  Row { block: @blocks[row / block_rows], mask: row_mask(row) }
+}
+
+pub fn Row.is_unseen(self, column: Size) -> Bool { @block.word(column) & @mask == 0 }
+
+// Lends the block's tiles, and the mask.
+pub inline fn Row.with_tiles<R: Owned>(self, use: fn([Tile], u32) -> R) -> R {
+  @block.with_tiles(tiles => use(tiles, @mask))
 }
 
 // Records a vote, and returns the one that it replaces.
@@ -108,11 +118,6 @@ pub fn Matrix.set(edit self, row: Size, column: Size, vote: Vote) -> ignorable V
   before = @blocks[row / block_rows].replace(column, row_mask(row), encode(vote, row))
   proof overwriting_a_row(before, row, vote)
   decode(before, row)
-}
-
-// Lends the tiles of a row's block, with a mask for the row's own bits in their words.
-pub inline fn Matrix.with_row<R: Owned>(self, row: Size, use: fn([Tile], u32) -> R) -> R {
-  @blocks[row / block_rows].with_tiles(tiles => use(tiles, row_mask(row)))
 }
 
 // Returns each of a row's votes, with its column.

@@ -285,7 +285,10 @@ simd fn count_sparse(sparse: Sparse, members: Members, edit sums: [Tile]) {
             + if lane < k { lane_count(word, spread[lane], wants_clear[lane]) } else { 0 }
       }
 
-      sum[k] += u32((word & counted[k] & (partners ^ flips[k])).count_ones())
+      ones = (word & counted[k] & (partners ^ flips[k])).count_ones()
+      prove ones == lane_count(word, spread[k], wants_clear[k])
+      prove sum[k] == (old sums)[column][k]
+      sum[k] += u32(ones)
     }
 
     sums[column] = sum

@@ -34,6 +34,7 @@ pub fn standing(statement: StatementId, opinions: [Opinion], rules: Rules) -> St
   claim result.statement == statement and result.tallies == tallies_of(opinions)
   claim is_sound(result, rules)
   claim result.support == least_support(opinions)
+  claim is_backed(result, rules)
 
   // With each group's number below its support, a minimum finds both without a branch.
   var weakest = Int.max_value(), fewest_votes = Int.max_value()
@@ -75,6 +76,7 @@ table decide(has_enough_votes: Bool, has_enough_support: Bool) -> Verdict {
 // Returns every statement, best supported first. Of two that tie, the older comes first.
 pub fn rank(board: Board, rules: Rules) -> List<Standing> {
   claim result.size == board.statement_count
+  claim every entry in result { is_backed(entry, rules) }
   claim every entry in result {
     is_sound(entry, rules)
       and 0 <= Int(entry.statement) < board.statement_count
@@ -117,6 +119,11 @@ pub spec fn is_sound(entry: Standing, rules: Rules) -> Bool {
     and (entry.verdict is :common_ground) == every tally in entry.tallies {
       tally.votes() >= rules.min_votes and support(tally) >= rules.min_support
     }
+}
+
+// If it's called common ground, then every group really backs it.
+pub spec fn is_backed(entry: Standing, rules: Rules) -> Bool {
+  entry.verdict is not :common_ground or every tally in entry.tallies { really_backs(tally, rules) }
 }
 
 // The promise to each group, in plain counts, and whatever the allowance for small samples is.

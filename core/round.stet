@@ -5,7 +5,7 @@ import ./packed { Matrix }
 import ./ranking { Rules }
 import ./rosters { Rosters, is_group }
 import ./routing { Queue }
-import ./votes { StatementId }
+import ./votes { StatementId, max_count }
 
 // A suggestion has to be unseen, and there has to be one while any statement is unseen.
 pub spec fn may_show(matrix: Matrix, columns: Int, row: Int, suggestion: StatementId?) -> Bool {
@@ -23,6 +23,7 @@ pub fn suggestions(
   rules: Rules,
 ) -> List<StatementId?> {
   proved require rosters.groups().size == matrix.rows and rosters.group_count() == board.group_count
+  proved require board.is_countable()
 
   claim result.size == matrix.rows
   claim every row, next in result { may_show(matrix, board.statement_count, row, next) }
@@ -52,6 +53,7 @@ fn suggest(
 ) {
   proved require rosters.groups().size == matrix.rows and rosters.group_count() == board.group_count
   proved require next.size == matrix.rows and is_group(group, board.group_count)
+  proved require board.is_countable()
 
   claim every row, own in rosters.groups() {
     if own == group {
@@ -65,6 +67,7 @@ fn suggest(
   members = rosters.members_of(group)
   for position in 0..members.count() {
     invariant queue.statement_count() == board.statement_count
+    invariant queue.has_ranks_up_to(max_count + position)
     invariant every row in members.items()[..position] {
       may_show(matrix, board.statement_count, row, next[row])
     }
@@ -72,7 +75,8 @@ fn suggest(
     invariant every row, own in rosters.groups() { own == group or next[row] == (old next)[row] }
 
     row = members.at(position)
-    choice = queue.suggest(column => matrix.is_unseen(row, column))
+    votes = matrix.row(row)
+    choice = queue.suggest(column => votes.is_unseen(column))
     next[row] = choice.map(column => StatementId(column))
   }
 }

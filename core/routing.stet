@@ -2,11 +2,11 @@
 
 import ./board { Board }
 import ./divisions { Sides, are_firmest, firmest_sides, sharpness_of }
-import ./opinion { Opinion }
+import ./opinion { Opinion, are_countable, votes_in }
 import ./ranking { Rules }
 import ./rosters { is_group }
 import ./share { clears, is_surely_over }
-import ./votes { Tally }
+import ./votes { Tally, max_count }
 
 type Tier = Int where 0 <= it <= 1
 
@@ -29,7 +29,7 @@ pub spec fn need_for(opinions: [Opinion], group: Int?, rules: Rules) -> (Int, In
   }
 
   sharpness = sharpness_of(opinions, rules)
-  if sharpness > 50 { (0, 10_000 - sharpness.units) } else { (1, opinions.sum(own => own.votes())) }
+  if sharpness > 50 { (0, 10_000 - sharpness.units) } else { (1, votes_in(opinions)) }
 }
 
 pub spec fn has_veto(opinions: [Opinion], rules: Rules) -> Bool {
@@ -63,9 +63,9 @@ pub spec fn Priority.is_for(self, opinions: [Opinion], group: Int?, rules: Rules
 
 // A statement's priority for a member of this group, or for someone with no group.
 pub fn priority(opinions: [Opinion], group: Int?, rules: Rules) -> Priority {
-  proved require is_group(group, opinions.size)
+  proved require is_group(group, opinions.size) and are_countable(opinions)
 
-  claim result.is_for(opinions, group, rules)
+  claim result.is_for(opinions, group, rules) and result.rank <= max_count
 
   own = group else return newcomer_priority(firmest_sides(opinions, rules))
   member_priority(opinions[own], opinions.any(each => rules_out(each.tally, rules)), rules)
@@ -73,6 +73,8 @@ pub fn priority(opinions: [Opinion], group: Int?, rules: Rules) -> Priority {
 
 // A vote on a sharp division says the most about which group a newcomer belongs in.
 pub fn newcomer_priority(sides: Sides) -> Priority {
+  proved require sides.are_in_range()
+
   (tier, bluntness) = (Int(not sides.are_divided()), (100 - sides.sharpness()).units)
   Priority { tier, rank: [bluntness, sides.votes][tier] }
 }
@@ -93,7 +95,7 @@ pub fn rules_out(tally: Tally, rules: Rules) -> Bool {
 
 // Returns the most useful statement that's unseen, for any rules. A tie goes to the oldest.
 pub fn most_useful(board: Board, group: Int?, rules: Rules, is_unseen: fn(Size) -> Bool) -> Size? {
-  proved require is_group(group, board.group_count)
+  proved require is_group(group, board.group_count) and board.is_countable()
 
   claim if result is some(chosen) { chosen < board.statement_count and is_unseen(chosen) }
   claim every other in 0..board.statement_count {
@@ -149,10 +151,14 @@ pub type Queue { entries: List<Entry>, divisions: Size, front_end: Size }
 
 pub spec fn Queue.statement_count(self) -> Int { @entries.size }
 
-pub fn Queue.for_group(board: Board, group: Int?, rules: Rules) -> Queue {
-  proved require is_group(group, board.group_count)
+pub spec fn Queue.has_ranks_up_to(self, limit: Int) -> Bool {
+  every entry in @entries { entry.priority.rank <= limit }
+}
 
-  claim result.statement_count() == board.statement_count
+pub fn Queue.for_group(board: Board, group: Int?, rules: Rules) -> Queue {
+  proved require is_group(group, board.group_count) and board.is_countable()
+
+  claim result.statement_count() == board.statement_count and result.has_ranks_up_to(max_count)
 
   ranked = List.filled_by(board.statement_count, index => priority(board.on(index), group, rules))
   Queue.new(ranked, if group is none { ranked.count(each => each.tier == 0) } else { 0 })
@@ -162,6 +168,7 @@ fn Queue.new(ranked: [Priority], divisions: Size) -> Queue {
   require divisions <= ranked.size
 
   claim result.statement_count() == ranked.size
+  claim if every each in ranked { each.rank <= max_count } { result.has_ranks_up_to(max_count) }
 
   var entries = List.filled_by(ranked.size, index => Entry { priority: ranked[index], index })
   tier_size = (ranked.max_by(each => each.rank)?.rank else 0) + 1
@@ -171,6 +178,12 @@ fn Queue.new(ranked: [Priority], divisions: Size) -> Queue {
 
 // Returns the position of a statement that's unseen, and as useful as any other that is.
 pub fn Queue.suggest(edit self, is_unseen: fn(Size) -> Bool) -> Size? {
+  proved require @has_ranks_up_to((1 << 56) - 1)
+
+  claim every limit: Size {
+    if (old self).has_ranks_up_to(limit) { @has_ranks_up_to(limit + 1) }
+  }
+
   claim @statement_count() == (old self).statement_count()
   claim if result is some(index) {
     index < @statement_count() and is_unseen(index)

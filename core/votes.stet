@@ -39,7 +39,7 @@ pub spec fn Tally.includes(self, vote: Vote?) -> Bool {
 pub fn Tally.replacing(self, before: Vote?, after: Vote?) -> Tally {
   proved require @includes(before) and @votes() < max_count
 
-  claim result.votes() <= @votes() + Int(after is not none)
+  claim result.votes() == @votes() - Int(before is not none) + Int(after is not none)
 
   Tally {
     agree: @agree - u32(before == :agree) + u32(after == :agree),
