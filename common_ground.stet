@@ -115,6 +115,7 @@ pub spec fn Consultation.keeps_votes_of(self, former: Consultation) -> Bool {
 }
 
 pub fn Consultation.new(group_count: GroupCount) -> Consultation {
+  claim terminates
   claim result.group_count() == group_count
   claim result.participant_count() == 0 and result.statement_count() == 0
 
@@ -125,6 +126,7 @@ pub fn Consultation.new(group_count: GroupCount) -> Consultation {
 
 // Makes `next_statement` fastest for these rules, in place of the defaults. It changes no answer.
 pub fn Consultation.prepare_for(edit self, rules: Rules) {
+  claim terminates
   claim @agenda.rules == rules and @differs_only_in_preparation(old self)
 
   @agenda = Agenda.new(@board, rules)
@@ -168,6 +170,7 @@ pub fn Consultation.participant_count(self) -> Size { @matrix.rows }
 pub fn Consultation.statement_count(self) -> Size { @board.statement_count }
 
 pub fn Consultation.add_statement(edit self) -> StatementId {
+  claim terminates
   claim Int(result) == (old self).statement_count() and @statement_count() == Int(result) + 1
   claim every participant in 0..@participant_count() { @vote_at(participant, Int(result)) is none }
 
@@ -180,6 +183,7 @@ pub fn Consultation.add_statement(edit self) -> StatementId {
 
 // Pass none for someone who has no group yet. Their votes are kept, but aren't in any tally.
 pub fn Consultation.add_participant(edit self, group: Int?) -> ParticipantId fails Problem {
+  claim terminates
   claim succeeds
     == (is_group(group, @group_count()) and (old self).participant_count() < 4_294_967_280)
   claim if succeeds {
@@ -205,6 +209,7 @@ pub simd fn Consultation.vote(
   statement: StatementId,
   vote: Vote,
 ) fails Problem {
+  claim terminates
   claim succeeds == (@has_participant(participant) and @has_statement(statement))
   claim if succeeds { @vote_at(Int(participant), Int(statement)) == vote }
   claim every who in 0..@participant_count() {
@@ -228,6 +233,7 @@ pub simd fn Consultation.vote(
 // Returns none if the participant hasn't voted on the statement.
 pub fn Consultation.vote_of(self, participant: ParticipantId, statement: StatementId) -> Vote?
     fails Problem {
+  claim terminates
   claim succeeds == (@has_participant(participant) and @has_statement(statement))
   claim if succeeds { result == @vote_at(Int(participant), Int(statement)) }
 
@@ -235,6 +241,7 @@ pub fn Consultation.vote_of(self, participant: ParticipantId, statement: Stateme
 }
 
 pub fn Consultation.group_of(self, participant: ParticipantId) -> Int? fails Problem {
+  claim terminates
   claim succeeds == @has_participant(participant)
   claim if succeeds { result == @groups()[Int(participant)] }
 
@@ -243,6 +250,7 @@ pub fn Consultation.group_of(self, participant: ParticipantId) -> Int? fails Pro
 
 // Puts a participant in another group, or in none. Their votes go with them.
 pub simd fn Consultation.move_to(edit self, participant: ParticipantId, group: Int?) fails Problem {
+  claim terminates
   claim succeeds == (@has_participant(participant) and is_group(group, @group_count()))
   claim if succeeds {
     @groups() == (old self).groups().with_item_at(Int(participant), group)
@@ -264,6 +272,7 @@ pub simd fn Consultation.move_to(edit self, participant: ParticipantId, group: I
 
 // Takes the result of a new clustering, which has an entry for each participant, in order.
 pub fn Consultation.regroup(edit self, group_count: GroupCount, groups: [Int?]) fails Problem {
+  claim terminates
   claim succeeds
     == (groups.size == @participant_count()
       and every group in groups { is_group(group, group_count) })
@@ -280,6 +289,7 @@ pub fn Consultation.regroup(edit self, group_count: GroupCount, groups: [Int?]) 
 
 // Counts every vote. The result is indexed by statement, and then by group.
 pub fn Consultation.tallies(self) -> List<List<Tally>> {
+  claim terminates
   claim result.size == @statement_count()
   claim every statement, groups in result { @are_exact(groups, statement) }
   claim every statement, groups in result { groups == tallies_of(@board.on(statement)) }
@@ -304,6 +314,8 @@ pub data Findings {
 
 // Says what the votes show, as they are now.
 pub fn Consultation.findings(self, rules: Rules = Rules {}) -> Findings {
+  claim terminates
+
   // No group is ever said to back a statement that too few of its voters agreed with.
   claim every entry in result.common_ground {
     0 <= Int(entry.statement) < @statement_count()
@@ -340,6 +352,7 @@ pub fn Consultation.next_statement(
   participant: ParticipantId,
   rules: Rules = Rules {},
 ) -> StatementId? fails Problem {
+  claim terminates
   claim fails == not 0 <= Int(participant) < @participant_count()
   claim if succeeds {
     may_show(@matrix, @statement_count(), Int(participant), result)
@@ -395,6 +408,7 @@ fn Consultation.proposal(self, row: Size, group: Int?, rules: Rules) -> Size? {
 // Returns a statement for each participant, in order, as for a round of reminders. It spreads
 // a group's members over the statements that need them.
 pub fn Consultation.next_statements(self, rules: Rules = Rules {}) -> List<StatementId?> {
+  claim terminates
   claim result == round.suggestions(@board, @matrix, @rosters, rules)
   claim result.size == @participant_count()
   claim every participant, next in result {

@@ -161,12 +161,13 @@ inline fn Sparse.gathered(tiles: [Tile], take layout: Layout) -> Sparse {
   claim every column: Size { result.word_at(column) == word_in(tiles, column) }
 
   var words = List.filled(layout.size, u32(0)), walk = layout.walk()
-  while walk.next(layout) is some((column, at)) {
-    invariant walk.is_on(layout) and words.size == layout.size
+  for taken in 0..layout.size {
+    invariant walk.is_on(layout) and walk.has_taken(taken, layout) and words.size == layout.size
     invariant every done in 0..walk.passed {
       if layout.has(done) { words.get(layout.place(done)) == word_in(tiles, done) }
     }
 
+    (column, at) = walk.next(layout) else break
     prove every done in 0..column {
       if layout.has(done) { layout.place(done) < at }
     } by {
@@ -186,13 +187,16 @@ fn Sparse.expanded(self) -> List<Tile> {
   }
 
   var tiles = List.filled(@layout.width() / lanes, blank), walk = @layout.walk(), end: Size = 0
-  while walk.next(@layout) is some((column, at)) {
-    invariant walk.is_on(@layout) and tiles.size * lanes == @layout.width()
+  for taken in 0..@layout.size {
+    invariant walk.is_on(@layout)
+      and walk.has_taken(taken, @layout)
+      and tiles.size * lanes == @layout.width()
     invariant end == walk.passed and (end == 0 or @layout.has(end - 1))
     invariant every each: Size {
       word_in(tiles, each) == if each < end { @word_at(each) } else { 0 }
     }
 
+    (column, at) = walk.next(@layout) else break
     tiles[column / lanes][column % lanes] = @words[at]
     end = column + 1
   }

@@ -114,8 +114,21 @@ pub spec fn Walk.is_on(self, layout: Layout) -> Bool {
     }
 }
 
+// The first `count` words are behind it. So a loop needs at most a pass for each word.
+pub spec fn Walk.has_taken(self, count: Int, layout: Layout) -> Bool {
+  every column: Size {
+    if column >= @passed and layout.has(column) { count <= layout.place(column) < layout.size }
+  }
+}
+
 pub fn Layout.walk(self) -> Walk {
-  claim result.is_on(self) and result.passed == 0
+  claim result.is_on(self) and result.passed == 0 and result.has_taken(0, self)
+
+  prove every column: Size {
+    if @has(column) { 0 <= @place(column) < @size }
+  } by {
+    place_is_in_range(self, column)
+  }
 
   Walk {}
 }
@@ -124,6 +137,10 @@ pub inline fn Walk.next(edit self, layout: Layout) -> (Size, Size)? {
   proved require @is_on(layout)
 
   claim @is_on(layout)
+  claim every count: Size {
+    if result is not none and (old self).has_taken(count, layout) { @has_taken(count + 1, layout) }
+  }
+
   claim if result is some((column, at)) {
     layout.has(column)
       and at == layout.place(column)
@@ -154,6 +171,11 @@ pub inline fn Walk.next(edit self, layout: Layout) -> (Size, Size)? {
   prove layout.has(column) and at == layout.place(column)
   prove every skipped in @passed..column { not layout.has(skipped) }
   proof place_is_in_range(layout, column)
+  prove every later: Size {
+    if later > column and layout.has(later) { layout.place(later) > at }
+  } by {
+    places_rise(layout, column, later)
+  }
 
   (@left, @at) = (masks.clear_first_set_bit(@left), at + 1)
   @passed = proof_only(column + 1)

@@ -250,8 +250,8 @@ simd fn count_sparse(sparse: Sparse, members: Members, edit sums: [Tile]) {
   words = sparse.words[..]
   var walk = sparse.layout.walk()
   proof blanks_add_nothing()
-  while walk.next(sparse.layout) is some((column, at)) {
-    invariant walk.is_on(sparse.layout)
+  for taken in 0..sparse.layout.size {
+    invariant walk.is_on(sparse.layout) and walk.has_taken(taken, sparse.layout)
     invariant every each, sum in sums {
       if each < walk.passed {
         has_added_word(sum, (old sums)[each], sparse.word_at(each), members)
@@ -260,6 +260,7 @@ simd fn count_sparse(sparse: Sparse, members: Members, edit sums: [Tile]) {
       }
     }
 
+    (column, at) = walk.next(sparse.layout) else break
     word = words[at]
     partners = word.rotate_left(block_rows)
     prove every seat in 0..panel_groups {
