@@ -111,11 +111,13 @@ pub fn common_ground(ranking: [Standing]) -> List<Standing> {
 }
 
 // A standing has its weakest group's support, and is common ground exactly when every group meets
-// the rules.
+// the rules. Otherwise its verdict says what's lacking, and names votes before support.
 pub spec fn is_sound(entry: Standing, rules: Rules) -> Bool {
   entry.weakest_group < entry.tallies.size
     and entry.support == support(entry.tallies[entry.weakest_group])
     and (every tally in entry.tallies { entry.support <= support(tally) })
+    and (entry.verdict is :too_few_votes)
+      == (any tally in entry.tallies { tally.votes() < rules.min_votes })
     and (entry.verdict is :common_ground) == every tally in entry.tallies {
       tally.votes() >= rules.min_votes and support(tally) >= rules.min_support
     }
