@@ -90,7 +90,6 @@ pub fn Agenda.new(board: Board, rules: Rules) -> Agenda {
   var agenda = Agenda { rules, keys: Keys.new(board.group_count) }
   for statement in 0..board.statement_count {
     invariant agenda.has_shape(statement, board.group_count)
-    invariant every done in 0..statement { agenda.is_current(done, board.opinions_on(done)) }
 
     agenda.add_statement(board)
   }
@@ -115,7 +114,6 @@ pub fn Agenda.add_statement(edit self, board: Board) {
   @sides.push(firmest_sides(opinions, @rules))
   @update_every_group(statement, opinions)
   @keys.set(roster_for(none), statement, newcomer_priority(@sides[statement]))
-  prove @is_current(statement, opinions)
   prove @keeps_others(old self, statement, board.group_count)
   proof others_stay_current(self, old self, statement, board)
 }
@@ -134,8 +132,6 @@ inline fn add_vetoes(edit vetoes: List<Bool>, _statement: Size, opinions: [Opini
 
     vetoes.push(rules_out(own.tally, rules))
   }
-
-  proof board.adding_a_run(vetoes, old vetoes, _statement, opinions.size)
 }
 
 // Call this whenever a group's opinion of a statement has changed.

@@ -94,7 +94,6 @@ fn Block.replace_elsewhere(edit self, column: Size, mask: u32, bits: u32) -> u32
       if other != column and sparse.layout.has(other) { sparse.layout.place(other) != at }
     } by {
       places_rise(sparse.layout, column, other)
-      places_rise(sparse.layout, other, column)
     }
 
     return replace_bits(edit sparse.words[at], mask, bits)
@@ -107,7 +106,6 @@ fn Block.replace_elsewhere(edit self, column: Size, mask: u32, bits: u32) -> u32
   }
 
   tiles.grow_to(column / lanes + 1, blank)
-  prove every other: Size { word_in(tiles, other) == (old self).word_at(other) }
   before = replace_in_tiles(edit tiles, column, mask, bits)
   self = :dense(tiles)
   before

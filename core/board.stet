@@ -50,8 +50,6 @@ pub fn Board.new(counter: Counter) -> Board {
 
       opinions.push(Opinion.new(counter.tally(statement, group)))
     }
-
-    proof adding_a_run(opinions, earlier, statement, group_count)
   }
 
   Board { group_count, statement_count, opinions }
@@ -162,16 +160,5 @@ pub proof fn editing_a_run<T: Exact>(
         run_of(items.with_item_at(number * size + at, item), each, size),
         if each == number { run.with_item_at(at, item) } else { run },
       )
-  }
-}
-
-// Adding a run at the end leaves the earlier runs alone.
-pub proof fn adding_a_run<T: Exact>(items: [T], former: [T], runs: Int, size: Int) {
-  require runs >= 0, size >= 0, former.size == runs * size, items.size == former.size + size
-  require identical(items[..former.size], former)
-
-  claim identical(run_of(items, runs, size), items[former.size..])
-  claim every each in 0..runs {
-    identical(run_of(items, each, size), run_of(former, each, size))
   }
 }

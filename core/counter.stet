@@ -103,7 +103,6 @@ fn find_members(rosters: Rosters, first: Size, edit members: [Members]) {
     }
   }
 
-  proof zero_has_no_bits()
   for row in 0..min(block_rows, rosters.participant_count() - first) {
     invariant every number, panel in members {
       every seat in 0..panel_groups {
@@ -117,7 +116,6 @@ fn find_members(rosters: Rosters, first: Size, edit members: [Members]) {
     }
 
     group = rosters.group_of(first + row) else continue
-    proof set_bit_if32(members[group / panel_groups][group % panel_groups], row, true)
     members[group / panel_groups][group % panel_groups] |= u32(1) << row
   }
 }
@@ -134,15 +132,7 @@ fn add_to_each(edit panels: [Panel], block: Block, members: [Members]) {
     panel.has_added((old panels)[number], block, members[number])
   }
 
-  for number in 0..panels.size {
-    invariant every done in 0..number {
-      panels[done].has_added((old panels)[done], block, members[done])
-    }
-
-    invariant every later in number..panels.size { identical(panels[later], (old panels)[later]) }
-
-    panels[number].add(block, members[number])
-  }
+  for number in 0..panels.size { panels[number].add(block, members[number]) }
 }
 
 pub fn Counter.tally(self, column: Size, group: Size) -> Tally {

@@ -102,9 +102,9 @@ pub inline fn firmest_sides(opinions: [Opinion], rules: Rules) -> Sides {
 
   var sides = Sides {}
   for group, own in opinions {
+    // They're the firmest among the groups so far.
     invariant are_firmest(sides, opinions[..group], rules)
 
-    prove votes_in(opinions[..group + 1]) <= votes_in(opinions)
     sides.add(own, rules)
   }
 

@@ -106,7 +106,6 @@ pub fn Keys.first_unseen(self, roster: Size, words: [Tile], mask: u32) -> Size? 
   for number in 0..keys.size.ceil_div(span_tiles) {
     spec chosen = best_start * lanes + best % span
 
-    invariant best_start % span_tiles == 0 and 0 <= best_start <= number * span_tiles
     invariant best == no_key
       or chosen < number * span
         and word_in(keys, chosen) == best
@@ -146,11 +145,6 @@ inline fn least_in_span(keys: [Tile], words: [Tile], start: Size, mask: u32) -> 
   prove every k in 0..own_keys.size * lanes {
     word_in(own_keys, k) == word_in(keys, start * lanes + k)
       and word_in(own_words, k) == word_in(words, start * lanes + k)
-  }
-
-  prove every k in start * lanes..(start + own_keys.size) * lanes {
-    word_in(keys, k) == word_in(own_keys, k - start * lanes)
-      and word_in(words, k) == word_in(own_words, k - start * lanes)
   }
 
   least_unseen(own_keys, own_words, mask)
@@ -194,6 +188,7 @@ simd fn least_unseen(keys: [Tile], words: [Tile], mask: u32) -> u32 {
 
   var least = [no_key; lanes]
   for at in 0..words.size {
+    // Each lane keeps a minimum of its own.
     invariant every k in 0..lanes { is_least_in_lane(least[k], keys, words, mask, k, at) }
 
     var word = [u32(0); lanes], key = [u32(0); lanes]

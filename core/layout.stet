@@ -43,7 +43,6 @@ pub inline fn Layout.of(tiles: [Tile]) -> Layout {
   stretches.reserve(tiles.size.ceil_div(stretch_tiles))
   for number in 0..tiles.size.ceil_div(stretch_tiles) {
     invariant stretches.size == number and size <= number * stretch_columns
-    invariant are_in_order(stretches, size)
     invariant every done, own in stretches {
       every k in 0..stretch_columns {
         has_bit(own.present, k) == (word_in(tiles, done * stretch_columns + k) != 0)
@@ -71,7 +70,6 @@ inline fn words_present(tiles: [Tile], first: Size) -> u64 {
     }
 
     found = lanes_with(tiles.get(first + at) else break, u32.max_value())
-    proof joining_masks(present, found, at)
     present |= found <<% (at * lanes)
   }
 
@@ -154,10 +152,7 @@ pub inline fn Walk.next(edit self, layout: Layout) -> (Size, Size)? {
 
   while @left == 0 {
     invariant @is_on(layout) and old @passed <= @passed
-    invariant every skipped in old @passed..@passed { not layout.has(skipped) }
 
-    proof zero_has_no_bits()
-    prove every skipped in @passed..@opened * stretch_columns { not layout.has(skipped) }
     stretch = try layout.stretches.get(@opened)
     @passed = proof_only(@opened * stretch_columns)
     (@opened, @left, @at) = (@opened + 1, stretch.present, stretch.start)
@@ -169,7 +164,6 @@ pub inline fn Walk.next(edit self, layout: Layout) -> (Size, Size)? {
   proof skipping_zeros(present, @passed - (@opened - 1) * stretch_columns, bit)
   prove ones_below(present, bit + 1) == ones_below(present, bit) + 1
   prove layout.has(column) and at == layout.place(column)
-  prove every skipped in @passed..column { not layout.has(skipped) }
   proof place_is_in_range(layout, column)
   prove every later: Size {
     if later > column and layout.has(later) { layout.place(later) > at }
@@ -242,13 +236,4 @@ proof fn passing_a_one(mask: u64, from: Int, to: Int) {
   require 0 <= from < to, has_bit(mask, from)
 
   claim ones_below(mask, to) > ones_below(mask, from)
-}
-
-proof fn joining_masks(low: u64, high: u64, tile: Int) {
-  require 0 <= tile < stretch_tiles
-
-  claim every k in 0..64 {
-    has_bit(low | (high <<% (tile * lanes)), k)
-      == (has_bit(low, k) or has_bit(high, k - tile * lanes))
-  }
 }

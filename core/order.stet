@@ -18,7 +18,6 @@ pub fn largest_first(shares: [Percent], least: Percent) -> List<Size> {
   var indexes = List<Size>()
   indexes.reserve(shares.size)
   for index, share in shares {
-    invariant every kept in indexes { kept < index }
     invariant every later in 0..indexes.size {
       every earlier in 0..later { indexes[earlier] < indexes[later] }
     }

@@ -146,8 +146,6 @@ simd fn find_votes(tiles: [Tile], row: Size) -> List<(Size, Vote)> {
 
   var found = List<(Size, Vote)>()
   for at, tile in tiles {
-    invariant are_votes_below(found, tiles, row, at * lanes)
-
     var voted = lanes_with(tile, row_mask(row))
     spec var from = 0
     while voted != 0 {
@@ -185,7 +183,6 @@ pub fn Matrix.count(self, columns: Size, rosters: Rosters) -> Counter {
 
   var counter = Counter.new(columns, rosters.group_count())
   for number, block in @blocks {
-    invariant counter.columns == columns and counter.group_count == rosters.group_count()
     invariant counter.rows == number * block_rows
     invariant has_counted(counter, self, rosters, min(counter.rows, @rows))
 

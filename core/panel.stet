@@ -135,7 +135,6 @@ pub inline fn Panel.add(edit self, block: Block, members: Members) {
     :sparse(sparse) => count_sparse(sparse, members, edit @by_column)
     :dense(tiles) => {
       for seat in 0..@by_group.size {
-        invariant @by_group.size == old @by_group.size
         invariant every done in 0..seat {
           has_added_tiles(@by_group[done], (old @by_group)[done], tiles, members[done])
         }
@@ -154,10 +153,6 @@ pub fn Panel.tally(self, column: Size, seat: Size) -> Tally {
   proved require column < @by_column.size and seat < @by_group.size and @is_within(max_count)
 
   claim every kind: Vote { result.of(kind) == @total(column, seat, kind) }
-
-  prove @total(column, seat, :agree) <= max_count
-  prove @total(column, seat, :disagree) <= max_count
-  prove @total(column, seat, :pass) <= max_count
 
   dense = @by_group[seat][column / lanes]
   sparse = @by_column[column][kinds * seat..]
@@ -179,21 +174,16 @@ simd fn count_dense(tiles: [Tile], members: u32, edit sums: [TileSums]) {
       sums[done].has_added((old sums)[done], tiles[done], members, lanes)
     }
 
-    invariant every later in at..sums.size { identical(sums[later], (old sums)[later]) }
-
     for k in 0..lanes {
-      invariant every done in 0..at {
-        sums[done].has_added((old sums)[done], tiles[done], members, lanes)
-      }
-
       invariant sums[at].has_added((old sums)[at], tiles[at], members, k)
-      invariant every later in at + 1..sums.size { identical(sums[later], (old sums)[later]) }
 
       (yes, no) = (tiles[at][k] & members, (tiles[at][k] >> block_rows) & members)
       proof counting_by_halves(members, tiles[at][k])
+
+      // This lane is still as it was on entry, so it has room for a block's votes.
       prove sums[at].agree[k] == dense_total(old sums, at * lanes + k, :agree)
-      prove sums[at].disagree[k] == dense_total(old sums, at * lanes + k, :disagree)
-      prove sums[at].pass[k] == dense_total(old sums, at * lanes + k, :pass)
+        and sums[at].disagree[k] == dense_total(old sums, at * lanes + k, :disagree)
+        and sums[at].pass[k] == dense_total(old sums, at * lanes + k, :pass)
       sums[at].agree[k] += u32((yes & ~no).count_ones())
       sums[at].disagree[k] += u32((no & ~yes).count_ones())
       sums[at].pass[k] += u32((yes & no).count_ones())
@@ -288,7 +278,6 @@ simd fn count_sparse(sparse: Sparse, members: Members, edit sums: [Tile]) {
 
       ones = (word & counted[k] & (partners ^ flips[k])).count_ones()
       prove ones == lane_count(word, spread[k], wants_clear[k])
-      prove sum[k] == (old sums)[column][k]
       sum[k] += u32(ones)
     }
 

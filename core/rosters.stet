@@ -117,14 +117,9 @@ pub fn Rosters.regroup(edit self, group_count: Size, groups: [Int?]) {
 
   @members.grow_to(group_count + 1, SizeList.new())
   for participant, group in groups {
-    invariant @group_count() >= group_count and @groups().size == groups.size
     invariant every done in 0..participant { @groups()[done] == groups[done] }
 
     @move(participant, group)
-  }
-
-  prove every participant, roster in @roster_of.items() {
-    roster == (groups[participant] else -1) + 1
   }
 
   @members.truncate(group_count + 1)

@@ -31,7 +31,6 @@ pub fn suggestions(
   var next = List<StatementId?>.filled(matrix.rows, none)
   suggest(board, matrix, rosters, rules, none, edit next)
   for group in 0..board.group_count {
-    invariant next.size == matrix.rows
     invariant every row, own in rosters.groups() {
       if is_group(own, group) { may_show(matrix, board.statement_count, row, next[row]) }
     }
@@ -66,7 +65,6 @@ fn suggest(
   var queue = Queue.for_group(board, group, rules)
   members = rosters.members_of(group)
   for position in 0..members.count() {
-    invariant queue.statement_count() == board.statement_count
     invariant queue.has_ranks_up_to(max_count + position)
     invariant every row in members.items()[..position] {
       may_show(matrix, board.statement_count, row, next[row])

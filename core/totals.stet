@@ -38,7 +38,6 @@ pub inline fn adjust(
   claim board.is_adjusted(old board, column, group, before, after)
 
   former = board.adjust(column, group, before, after)
-  prove board.opinions_on(column).with_item_at(group, former) == (old board).opinions_on(column)
   agenda.update(column, group, former, board)
 }
 
@@ -246,8 +245,6 @@ pub proof fn adding_a_column(column: Size, matrix: Matrix, rosters: Rosters) {
       matrix.by_hand(rosters, matrix.rows, column, group, kind) == 0
     }
   }
-
-  later_columns_are_blank(matrix, column)
 }
 
 // Exact totals have each of a row's votes, so taking one out can't leave a count below zero.
@@ -294,8 +291,6 @@ proof fn votes_are_of_members(
   if groups > 0 {
     votes_are_of_members(column, groups - 1, board, matrix, rosters)
     members_vote_once(column, groups - 1, matrix.rows, matrix, rosters)
-    tally = board.opinions_on(column)[groups - 1].tally
-    prove tally.votes() == tally.of(:agree) + tally.of(:disagree) + tally.of(:pass)
   }
 }
 

@@ -6,8 +6,6 @@ proof fn blanks_add_nothing() {
   claim every bits: u32 {
     every kind: Vote { cast_by(0, bits, kind) == 0 and cast_by(bits, 0, kind) == 0 }
   }
-
-  zero_has_no_bits()
 }
 
 // A bit count is the plain count, if it's of a bit for each row that has this kind of vote.
@@ -48,8 +46,10 @@ proof fn counting_by_partners(rows: u32, word: u32) {
   partners = word.rotate_left(block_rows)
   prove word & rows & (partners ^ u32.max_value()) == yes & ~no
   prove word & (rows <<% block_rows) & (partners ^ u32.max_value()) == (no & ~yes) <<% block_rows
-  prove word & rows & (partners ^ 0) == yes & no
   shifting_keeps_ones(no & ~yes)
+
+  // A pass is a bit whose partner is set too.
+  prove word & rows & (partners ^ 0) == yes & no
 }
 
 proof fn shifting_keeps_ones(half: u32) {
