@@ -17,11 +17,24 @@ pub inline fn Opinion.new(tally: Tally) -> Opinion {
   }
 }
 
-pub fn Opinion.votes(self) -> VoteCount { @tally.votes() }
+pub fn Opinion.votes(self) -> VoteCount {
+  claim result == @tally.agree + @tally.disagree + @tally.pass
+
+  @tally.votes()
+}
 
 // The shares of the group that can be said to agree and to disagree, allowing for its sample.
-pub fn Opinion.support(self) -> Percent { Percent.units(@agreeing) }
-pub fn Opinion.opposition(self) -> Percent { Percent.units(@disagreeing) }
+pub fn Opinion.support(self) -> Percent {
+  claim result == cautious_share(@tally.agree, @tally.votes())
+
+  Percent.units(@agreeing)
+}
+
+pub fn Opinion.opposition(self) -> Percent {
+  claim result == cautious_share(@tally.disagree, @tally.votes())
+
+  Percent.units(@disagreeing)
+}
 
 pub fn tallies_of(opinions: [Opinion]) -> List<Tally> { opinions.map(opinion => opinion.tally) }
 
