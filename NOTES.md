@@ -11,6 +11,8 @@ SPEC.md leaves these open. Each has the answer that the package gives today.
 - **Does every answer have to come from a fresh SIMD bit count?** No. `tallies` and `regroup` total
   the votes that way. Findings and suggestions read running totals, which `regroup` sets from its
   count and each vote or move adjusts.
+- **How many participants can there be?** 4,294,967,280, so that every count fits in 32 bits. One more
+  is refused with `:too_many_participants`.
 
 ## Rules that must always hold
 1. Every tally is what I'd get by counting the votes by hand.
@@ -20,6 +22,7 @@ SPEC.md leaves these open. Each has the answer that the package gives today.
    support, however small my group is.
 5. Statements are ranked by the group that supports them least, and none is left out.
 6. I'm never shown a statement that I've voted on, and I'm shown one as long as any is left.
+7. A refused call changes nothing, and no call panics.
 
 ## Other rules
 - Ties in the ranking, among divisions and in `next_statement` go to the older statement, and ties

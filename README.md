@@ -53,9 +53,10 @@ demo/main.stet simulates 3,000 residents debating a night market. Build and run 
 | `next_statements(rules)` | The same for everyone at once. Each suggestion counts as a vote to come, so a group is spread over the statements that need it. |
 | `prepare_for(rules)` | Makes `next_statement` fastest for your rules, in place of the defaults. Call it once. It changes no answer. |
 
-An unknown id or group fails with a `Problem`, and changes nothing. `rules` is optional, and defaults
-to 10 votes and 60%. It needs at least 1 vote, and a support above 0% and below 100%. Other values
-panic, so check any that come from outside.
+An unknown id or group fails with a `Problem`, and changes nothing. So does a participant past
+`max_participants`, which is 4,294,967,280. `rules` is optional, and defaults to 10 votes and 60%. It
+needs at least 1 vote, and a support above 0% and below 100%. Other values panic, so check any that
+come from outside.
 
 ## How it decides
 - **Support** is the share of a group's votes that agree, lowered to allow for the sample's size. It's
@@ -99,25 +100,53 @@ To time yours, run `stet build test/live.stet -o tmp/live && time tmp/live 50`, 
 consultations, or `stet build test/real_size.stet -o tmp/real_size && tmp/real_size 10000 1000`.
 
 ## What's proved, and what's tested
-Proved, for any running totals, of calls that return:
-- An entry in the ranking has its weakest group's support, and is called common ground exactly when
-  every group has enough votes and reaches the required support. In plain counts, at least that share
-  of each group's voters then agreed.
+These are proved for any series of calls, all the way down to the packed bits and the vector code.
+
+**Votes and tallies**
+- Every tally is what counting the participants one at a time would give. That goes for `tallies`,
+  and for the running totals behind the findings and suggestions, so the two always agree.
+- A vote replaces that participant's earlier one on the statement, and changes no other. No other
+  call changes a vote.
+- A new participant or statement starts with no votes, and an unseen statement adds to no count.
+- `move_to` and `regroup` put people in just the groups that were asked for, and their votes are then
+  counted there.
+- A call is refused exactly when it names an unknown id or group, gives `regroup` a list of the wrong
+  size, or would add too many participants. A refused call changes nothing.
+
+**Findings**
+- The ranking has every statement once, in order of its weakest group's support.
+- A statement is called common ground exactly when every group has enough votes and reaches the
+  required support. In plain counts, at least that share of each group's voters then agreed.
+  Otherwise its verdict says which is lacking.
 - The allowance for small samples never raises a share. Its answer passes the Wilson test, and 0.01%
   more wouldn't.
 - Each division has two groups with enough votes, where most voters in one agreed and most in the
-  other disagreed.
-- `next_statement` never returns a statement that the participant has a stored vote on, which it
-  checks on every call. It returns none only if they have one on them all.
+  other disagreed. It's as sharp as those two make it, and no other two are sharper. No division is
+  missed or repeated, and the sharpest come first.
+- In the ranking and the divisions, a tie goes to the older statement.
+
+**Suggestions**
+- Neither `next_statement` nor `next_statements` suggests a statement that the participant has voted
+  on, and both suggest one as long as any is left.
+- `next_statement` gives the most useful one, as "How it decides" has it, and the oldest in a tie.
+- `prepare_for` changes no answer.
+
+**No call panics, and none loops forever.**
+
+Where the proofs stop:
+- They assume that memory doesn't run out, as it would with billions of groups, and they rely on what
+  Stet's own library claims, such as that its sort is right.
+- Making `Rules` with values out of range, or passing a `group_count` below 1, panics in your code,
+  before the call begins.
+- The proof against panics rests on most of the others, so your machine works through them too. The
+  first `stet add` and `stet prove` can each take a minute or so.
 
 Only tested, against plain versions and examples:
-- The packed storage, the counting and the running totals that feed those proofs: tallies match a
-  plain count, a changed vote replaces the earlier one, an unseen statement isn't counted, and votes
-  follow a participant to a new group. test/real_size.stet checks the built code's tallies at
-  10,000 × 1,000.
-- That the ranking has every statement once, and that it and the divisions are in order.
-- That no division is missed, and that its sharpness is right.
-- That a suggestion is the most useful one, with or without `prepare_for`, and all of
-  `next_statements`.
+- Which of the unseen statements `next_statements` picks, and so how it spreads a group over them.
+- Which group an entry names when several tie, and which `Problem` a refused call gives.
+- That the shortcuts are taken at all: that old blocks are stored sparsely, and that the vector scan
+  for `next_statement` finds an answer itself. Times and memory are only measured by hand.
 
-Indexes into the packed storage, and a limit of 2^32 - 1 in each count, are checked at run time.
+The tests cover the proved rules too, and test/real_size.stet checks the built code's tallies at
+10,000 × 1,000. After changing a proof, run slow/importer.sh, which checks that the proofs still pass
+in a program that adds the package.
