@@ -72,3 +72,20 @@ test "a round of suggestions serves each group by its own needs" {
   next = consultation.next_statements()
   expect joined.map(participant => next[Int(participant)]) == [2, 1, 0]
 }
+
+test "a round sends a statement that's only short of votes no more than it needs" {
+  var consultation = Consultation.new(2)
+  ruled_out = consultation.add_statement()
+  undecided = consultation.add_statement()
+  for count in 0..100 {
+    (member, other) = (consultation.add_participant(0), consultation.add_participant(1))
+    consultation.vote(member, undecided, if count < 65 { :agree } else { :disagree })
+    consultation.vote(other, undecided, :agree)
+    consultation.vote(other, ruled_out, :disagree)
+  }
+
+  // Those 100 members have nothing else left, so they more than make up the 10 votes that it lacks.
+  latecomers = List.filled_by(50, _ => consultation.add_participant(0))
+  next = consultation.next_statements()
+  expect latecomers.count(member => next[Int(member)] == undecided) == 50
+}
