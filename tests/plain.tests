@@ -159,6 +159,21 @@ fn is_open(tallies: [Tally], group: Int, rules: Rules) -> Bool {
   })
 }
 
+// Whether the statement will stop being open once these votes are in. It tries each way that those
+// which it's short of could fall.
+pub fn will_be_settled(tallies: [Tally], group: Int, to_come: Int, rules: Rules) -> Bool {
+  missing = max(rules.min_votes - tallies[group].votes(), 0)
+  if to_come < missing { return false }
+  for agreeing in 0..=missing {
+    var outcome = copy tallies
+    outcome[group].agree += u32(agreeing)
+    outcome[group].disagree += u32(missing - agreeing)
+    if is_open(outcome, group, rules) { return false }
+  }
+
+  true
+}
+
 fn support(tally: Tally) -> Percent { share(tally.agree, tally.votes()) }
 
 // Searches for the largest share that passes the Wilson test, with no floats.
