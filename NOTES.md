@@ -31,6 +31,8 @@ SPEC.md leaves these open. Each has the answer that the package gives today.
 - A statement that's short of both votes and support has the verdict `:too_few_votes`.
 - A group has ruled a statement out when it has enough votes, and even the high end of its interval
   is below the required support.
+- In `next_statements`, a statement that's short of votes stops coming first once enough members have
+  been sent to it, provided that no way for the missing votes to fall would leave it open.
 - After the divisions, someone with no group is shown the statement with the fewest tallied votes.
 - A pass counts as having seen a statement, so it isn't shown again. A vote can be changed, but not
   withdrawn.

@@ -3,7 +3,7 @@
 import ./board { Board }
 import ./divisions { Sides, are_firmest, firmest_sides, sharpness_of }
 import ./opinion { Opinion, are_countable, votes_in }
-import ./ranking { Rules }
+import ./ranking { Rules, support }
 import ./rosters { is_group }
 import ./share { clears, is_surely_over }
 import ./votes { Tally, max_count }
@@ -68,7 +68,7 @@ pub fn priority(opinions: [Opinion], group: Int?, rules: Rules) -> Priority {
   claim result.is_for(opinions, group, rules) and result.rank <= max_count
 
   own = group else return newcomer_priority(firmest_sides(opinions, rules))
-  member_priority(opinions[own], opinions.any(each => rules_out(each.tally, rules)), rules)
+  member_priority(opinions[own], is_vetoed(opinions, rules), rules)
 }
 
 // A vote on a sharp division says the most about which group a newcomer belongs in.
@@ -85,6 +85,20 @@ pub fn member_priority(own: Opinion, is_ruled_out: Bool, rules: Rules) -> Priori
   is_open =
     (own.votes() < rules.min_votes) | ((own.support() < rules.min_support) & (not is_ruled_out))
   Priority { tier: Int(not is_open), rank: own.votes() }
+}
+
+// Whether a group is short of votes on a statement that will be settled however they fall.
+fn only_lacks_votes(own: Tally, is_ruled_out: Bool, rules: Rules) -> Bool {
+  if not own.votes() < rules.min_votes <= max_count { return false }
+
+  missing = u32(rules.min_votes - own.votes())
+  at_best = Tally { ..own, agree: own.agree + missing }
+  at_worst = Tally { ..own, disagree: own.disagree + missing }
+  is_ruled_out or rules_out(at_best, rules) or support(at_worst) >= rules.min_support
+}
+
+fn is_vetoed(opinions: [Opinion], rules: Rules) -> Bool {
+  opinions.any(each => rules_out(each.tally, rules))
 }
 
 // Whether even the high end of a group's interval falls short of the required support.
@@ -142,7 +156,10 @@ type Entry { priority: Priority, index: Size }
 // member would be sent to the same statement. The entries stay sorted, most useful first. They may
 // start with some divisions, which keep their order however many votes they get. After those,
 // the entries before `front_end` are tied for the lead. Most members are given one of them.
-pub type Queue { entries: List<Entry>, divisions: Size, front_end: Size }
+//
+// A statement that only lacks votes has a quota. Once its rank reaches that, it drops a tier.
+pub type Queue { entries: List<Entry>, quotas: List<Int?>, divisions: Size, front_end: Size }
+  claim @quotas.size == @entries.size
   claim @divisions <= @entries.size and @front_end <= @entries.size
   claim every entry in @entries { entry.index < @entries.size }
   claim every index in 0..@entries.size {
@@ -161,11 +178,18 @@ pub fn Queue.for_group(board: Board, group: Int?, rules: Rules) -> Queue {
   claim result.statement_count() == board.statement_count and result.has_ranks_up_to(max_count)
 
   ranked = List.filled_by(board.statement_count, index => priority(board.on(index), group, rules))
-  Queue.new(ranked, if group is none { ranked.count(each => each.tier == 0) } else { 0 })
+  quotas = List<Int?>.filled_by(board.statement_count, index => {
+    opinions = board.on(index)
+    own = opinions[try group]
+    if not only_lacks_votes(own.tally, is_vetoed(opinions, rules), rules) { return none }
+    rules.min_votes
+  })
+
+  Queue.new(ranked, quotas, if group is none { ranked.count(each => each.tier == 0) } else { 0 })
 }
 
-fn Queue.new(ranked: [Priority], divisions: Size) -> Queue {
-  require divisions <= ranked.size
+fn Queue.new(ranked: [Priority], take quotas: List<Int?>, divisions: Size) -> Queue {
+  require quotas.size == ranked.size, divisions <= ranked.size
 
   claim result.statement_count() == ranked.size
   claim if every each in ranked { each.rank <= max_count } { result.has_ranks_up_to(max_count) }
@@ -173,7 +197,7 @@ fn Queue.new(ranked: [Priority], divisions: Size) -> Queue {
   var entries = List.filled_by(ranked.size, index => Entry { priority: ranked[index], index })
   tier_size = (ranked.max_by(each => each.rank)?.rank else 0) + 1
   entries.sort_by_int(entry => entry.priority.tier * tier_size + entry.priority.rank)
-  Queue { entries, divisions, front_end: divisions }
+  Queue { entries, quotas, divisions, front_end: divisions }
 }
 
 // Returns the position of a statement that's unseen, and as useful as any other that is.
@@ -207,7 +231,19 @@ pub fn Queue.suggest(edit self, is_unseen: fn(Size) -> Bool) -> Size? {
 
   @entries[at].index = replace(edit @entries[last_tie].index, chosen)
   @entries[last_tie].priority.rank += 1
+  if @quotas[chosen] == @entries[last_tie].priority.rank { demote(edit @entries, last_tie) }
   chosen
+}
+
+// Moves an entry back to its place in the second tier.
+fn demote(edit entries: [Entry], from: Size) {
+  require from < entries.size
+
+  entries[from].priority.tier = 1
+  for at in from..entries.size - 1 {
+    if entries[at].priority <= entries[at + 1].priority { break }
+    entries.swap(at, at + 1)
+  }
 }
 
 // Most ties are short, so this looks nearby first.

@@ -13,8 +13,8 @@ const most_groups = 5
 // A resident's camp is drawn from these, which makes camps of 50%, 30%, 15% and 5%.
 const camps = [0, 0, 0, 0, 0, 0, 0, 0, 0, 0, 1, 1, 1, 1, 1, 1, 2, 2, 2, 3]
 
-// This came from the package's first version, which recounted every vote for each answer.
-const full_size_digest: u64 = 11_795_249_045_241_831_097
+// This came from a plain version of the package, which recounted every vote for each answer.
+const full_size_digest: u64 = 1_280_597_587_142_351_405
 
 data Load {
   runs: Size = 1,

@@ -71,7 +71,7 @@ pub fn PlainConsultation.next_statements(self, rules: Rules) -> List<StatementId
   var next = List<StatementId?>.filled(@groups.size, none)
   for group, members in @rosters {
     if members.is_empty() { continue }
-    var queue = queue_for(tallies, group, rules)
+    var queue = queue_for(tallies, group, rules), to_come = List.filled(tallies.size, 0)
     for member in members {
       at = queue.find_where(entry => @ballots[member][entry.index] is none) else continue
       chosen = queue[at]
@@ -79,6 +79,12 @@ pub fn PlainConsultation.next_statements(self, rules: Rules) -> List<StatementId
       queue.swap(at, last_tie)
       queue[last_tie].priority.1 += 1
       next[member] = StatementId(chosen.index)
+      to_come[chosen.index] += 1
+      if group is some(own)
+          and will_be_settled(tallies[chosen.index], own, to_come[chosen.index], rules) {
+        queue[last_tie].priority.0 = 1
+        queue.sort_by(entry => entry.priority)
+      }
     }
   }
 
