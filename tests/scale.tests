@@ -1,10 +1,34 @@
 // Work that grew with the square of one of these sizes would run far past a test's time limit.
 
-import common_ground { Consultation }
+import common_ground { Consultation, Rules, StatementId, Tally }
 
 test "a round of suggestions copes with a group for each of Taiwan's villages" {
   var consultation = Consultation.new(7_700)
   for _ in 0..100 { _ = consultation.add_statement() }
   for group in 0..7_700 { _ = consultation.add_participant(group) }
   expect consultation.next_statements().count(next => next is not none) == 7_700
+}
+
+test "every call copes with very many groups, statements or participants" {
+  (groups, statements, participants) = each((100_000, 2, 3), (2, 100_000, 3), (2, 3, 100_000))
+  var consultation = Consultation.new(groups)
+  for _ in 0..statements { _ = consultation.add_statement() }
+  consultation.prepare_for(Rules { min_votes: 1 })
+
+  // Everyone votes on all but the last statement, and then changes group.
+  last = StatementId(statements - 1)
+  for _ in 0..participants {
+    member = consultation.add_participant(0)
+    for index in 0..Int(last) { consultation.vote(member, StatementId(index), :agree) }
+    consultation.move_to(member, groups - 1)
+  }
+
+  unanimous = Tally { agree: u32(participants) }
+  expect consultation.tallies()[0][groups - 1] == unanimous
+  consultation.regroup(groups, List<Int?>.filled(participants, 0))
+  expect consultation.findings().ranking[0].tallies[0] == unanimous
+  for rules in [Rules {}, Rules { min_votes: 1 }] {
+    expect consultation.next_statement(0, rules) == last
+    expect consultation.next_statements(rules).count(next => next == last) == participants
+  }
 }
