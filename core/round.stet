@@ -29,13 +29,15 @@ pub fn suggestions(
   claim every row, next in result { may_show(matrix, board.statement_count, row, next) }
 
   var next = List<StatementId?>.filled(matrix.rows, none)
-  suggest(board, matrix, rosters, rules, none, edit next)
+  suggest(Queue.for_newcomers(board, rules), matrix, rosters, none, edit next)
+
+  is_ruled_out = routing.ruled_out(board, rules)
   for group in 0..board.group_count {
     invariant every row, own in rosters.groups() {
       if is_group(own, group) { may_show(matrix, board.statement_count, row, next[row]) }
     }
 
-    suggest(board, matrix, rosters, rules, group, edit next)
+    suggest(Queue.for_group(board, is_ruled_out, group, rules), matrix, rosters, group, edit next)
   }
 
   next
@@ -43,32 +45,28 @@ pub fn suggestions(
 
 // Fills in the entries of `next` that belong to this group's members.
 fn suggest(
-  board: Board,
+  take queue: Queue,
   matrix: Matrix,
   rosters: Rosters,
-  rules: Rules,
   group: Int?,
   edit next: [StatementId?],
 ) {
-  proved require rosters.groups().size == matrix.rows and rosters.group_count() == board.group_count
-  proved require next.size == matrix.rows and is_group(group, board.group_count)
-  proved require board.is_countable()
+  proved require rosters.groups().size == matrix.rows and next.size == matrix.rows
+  proved require is_group(group, rosters.group_count()) and queue.has_ranks_up_to(max_count)
 
+  spec columns = (old queue).statement_count()
   claim every row, own in rosters.groups() {
     if own == group {
-      may_show(matrix, board.statement_count, row, next[row])
+      may_show(matrix, columns, row, next[row])
     } else {
       next[row] == (old next)[row]
     }
   }
 
-  var queue = Queue.for_group(board, group, rules)
   members = rosters.members_of(group)
   for position in 0..members.count() {
     invariant queue.has_ranks_up_to(max_count + position)
-    invariant every row in members.items()[..position] {
-      may_show(matrix, board.statement_count, row, next[row])
-    }
+    invariant every row in members.items()[..position] { may_show(matrix, columns, row, next[row]) }
 
     invariant every row, own in rosters.groups() { own == group or next[row] == (old next)[row] }
 

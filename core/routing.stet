@@ -172,20 +172,38 @@ pub spec fn Queue.has_ranks_up_to(self, limit: Int) -> Bool {
   every entry in @entries { entry.priority.rank <= limit }
 }
 
-pub fn Queue.for_group(board: Board, group: Int?, rules: Rules) -> Queue {
-  proved require is_group(group, board.group_count) and board.is_countable()
+// Whether each statement is ruled out. A round works this out once, for all of its groups.
+pub fn ruled_out(board: Board, rules: Rules) -> List<Bool> {
+  claim result.size == board.statement_count
+
+  List.filled_by(board.statement_count, index => is_vetoed(board.on(index), rules))
+}
+
+pub fn Queue.for_group(board: Board, is_ruled_out: [Bool], group: Size, rules: Rules) -> Queue {
+  proved require group < board.group_count and board.is_countable()
+  proved require is_ruled_out.size == board.statement_count
 
   claim result.statement_count() == board.statement_count and result.has_ranks_up_to(max_count)
 
-  ranked = List.filled_by(board.statement_count, index => priority(board.on(index), group, rules))
-  quotas = List<Int?>.filled_by(board.statement_count, index => {
-    opinions = board.on(index)
-    own = opinions[try group]
-    if not only_lacks_votes(own.tally, is_vetoed(opinions, rules), rules) { return none }
-    rules.min_votes
+  ranked = List.filled_by(board.statement_count, index => {
+    member_priority(board.on(index)[group], is_ruled_out[index], rules)
   })
 
-  Queue.new(ranked, quotas, if group is none { ranked.count(each => each.tier == 0) } else { 0 })
+  quotas = List<Int?>.filled_by(board.statement_count, index => {
+    own = board.on(index)[group].tally
+    if only_lacks_votes(own, is_ruled_out[index], rules) { rules.min_votes } else { none }
+  })
+
+  Queue.new(ranked, quotas, 0)
+}
+
+pub fn Queue.for_newcomers(board: Board, rules: Rules) -> Queue {
+  proved require board.is_countable()
+
+  claim result.statement_count() == board.statement_count and result.has_ranks_up_to(max_count)
+
+  ranked = List.filled_by(board.statement_count, index => priority(board.on(index), none, rules))
+  Queue.new(ranked, List<Int?>.filled(ranked.size, none), ranked.count(each => each.tier == 0))
 }
 
 fn Queue.new(ranked: [Priority], take quotas: List<Int?>, divisions: Size) -> Queue {
