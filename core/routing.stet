@@ -249,18 +249,25 @@ pub fn Queue.suggest(edit self, is_unseen: fn(Size) -> Bool) -> Size? {
 
   @entries[at].index = replace(edit @entries[last_tie].index, chosen)
   @entries[last_tie].priority.rank += 1
-  if @quotas[chosen] == @entries[last_tie].priority.rank { demote(edit @entries, last_tie) }
+  if @quotas[chosen] == @entries[last_tie].priority.rank { @demote(last_tie) }
   chosen
 }
 
-// Moves an entry back to its place in the second tier.
-fn demote(edit entries: [Entry], from: Size) {
-  require from < entries.size
+// Moves an entry back to its place in the second tier, passing a whole tie with each swap.
+fn Queue.demote(edit self, from: Size) {
+  require from < @entries.size
 
-  entries[from].priority.tier = 1
-  for at in from..entries.size - 1 {
-    if entries[at].priority <= entries[at + 1].priority { break }
-    entries.swap(at, at + 1)
+  claim @statement_count() == (old self).statement_count()
+  claim every limit: Size {
+    if (old self).has_ranks_up_to(limit) { @has_ranks_up_to(limit) }
+  }
+
+  @entries[from].priority.tier = 1
+  var at = from
+  while at + 1 < @entries.size and @entries[at + 1].priority < @entries[at].priority {
+    last_tie = @end_of_tie(at + 1) - 1
+    @entries.swap(at, last_tie)
+    at = last_tie
   }
 }
 

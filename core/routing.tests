@@ -35,3 +35,16 @@ test "a statement only lacks votes if the missing ones can't leave it open" {
   expect only_lacks_votes(Tally {}, true, rules)
   expect not only_lacks_votes(Tally {}, true, Rules { min_votes: Int.max_value() })
 }
+
+// Passing them one at a time would run far past the test's limit.
+test "a statement that reaches its quota passes a long tie in one step" {
+  count = 400_000
+  quotas = List<Int?>.filled_by(count, index => if index % 2 == 0 { 1 } else { none })
+  var queue = Queue.new(List.filled(count, Priority { tier: 0, rank: 0 }), quotas, 0)
+  var sent = List.filled(count, 0)
+  for _ in 0..count + count / 2 {
+    sent[queue.suggest(_ => true) else panic("nothing has been seen")] += 1
+  }
+
+  expect sent == List.filled_by(count, index => 1 + index % 2)
+}

@@ -14,7 +14,7 @@ const most_groups = 5
 const camps = [0, 0, 0, 0, 0, 0, 0, 0, 0, 0, 1, 1, 1, 1, 1, 1, 2, 2, 2, 3]
 
 // This came from a plain version of the package, which recounted every vote for each answer.
-const full_size_digest: u64 = 1_280_597_587_142_351_405
+const full_size_digest: u64 = 13_149_093_868_566_673_352
 
 data Load {
   runs: Size = 1,

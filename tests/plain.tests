@@ -82,13 +82,25 @@ pub fn PlainConsultation.next_statements(self, rules: Rules) -> List<StatementId
       to_come[chosen.index] += 1
       if group is some(own)
           and will_be_settled(tallies[chosen.index], own, to_come[chosen.index], rules) {
-        queue[last_tie].priority.0 = 1
-        queue.sort_by(entry => entry.priority)
+        demote(edit queue, last_tie)
       }
     }
   }
 
   next
+}
+
+// The entry swaps with the last of each tie that it now belongs behind.
+fn demote(edit queue: [Entry], from: Size) {
+  queue[from].priority.0 = 1
+  var at = from
+  for later in from + 1..queue.size {
+    ends_tie = queue.get(later + 1)?.priority != queue[later].priority
+    if ends_tie and queue[later].priority < queue[at].priority {
+      queue.swap(at, later)
+      at = later
+    }
+  }
 }
 
 fn standing(index: Int, tallies: [Tally], rules: Rules) -> Standing {
