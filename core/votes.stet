@@ -36,7 +36,7 @@ pub spec fn Tally.includes(self, vote: Vote?) -> Bool {
 
 // The tally with one vote taken out, and another put in. It has no branch, since votes are hard to
 // predict.
-pub fn Tally.replacing(self, before: Vote?, after: Vote?) -> Tally {
+internal fn Tally.replacing(self, before: Vote?, after: Vote?) -> Tally {
   proved require @includes(before) and @votes() < max_count
 
   claim result.votes() == @votes() - Int(before is not none) + Int(after is not none)
