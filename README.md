@@ -111,7 +111,8 @@ These are proved for any series of calls, all the way down to the packed bits an
 - `move_to` and `regroup` put people in just the groups that were asked for, and their votes are then
   counted there.
 - A call is refused exactly when it names an unknown id or group, gives `regroup` a list of the wrong
-  size, or would add too many participants. A refused call changes nothing.
+  size, or would add too many participants. Its `Problem` says which, and has the id or group at
+  fault. A refused call changes nothing.
 
 **Findings**
 - The ranking has every statement once, in order of its weakest group's support.
@@ -143,7 +144,7 @@ Where the proofs stop:
 
 Only tested, against plain versions and examples:
 - Which of the unseen statements `next_statements` picks, and so how it spreads a group over them.
-- Which group an entry names when several tie, and which `Problem` a refused call gives.
+- Which group an entry names when several tie.
 - That the shortcuts are taken at all: that old blocks are stored sparsely, and that the vector scan
   for `next_statement` finds an answer itself. Times and memory are only measured by hand.
 

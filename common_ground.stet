@@ -186,6 +186,14 @@ pub fn Consultation.add_participant(edit self, group: Int?) -> ParticipantId fai
   claim terminates
   claim succeeds
     == (is_group(group, @group_count()) and (old self).participant_count() < 4_294_967_280)
+  claim if fails {
+    if group is some(index) and not is_group(group, @group_count()) {
+      fails :unknown_group(index)
+    } else {
+      fails :too_many_participants
+    }
+  }
+
   claim if succeeds {
     Int(result) == (old self).participant_count()
       and @groups() == (old self).groups() + [group]
@@ -211,6 +219,8 @@ pub simd fn Consultation.vote(
 ) fails Problem {
   claim terminates
   claim succeeds == (@has_participant(participant) and @has_statement(statement))
+  claim (fails :unknown_participant(participant)) == not @has_participant(participant)
+  claim if fails and @has_participant(participant) { fails :unknown_statement(statement) }
   claim if succeeds { @vote_at(Int(participant), Int(statement)) == vote }
   claim every who in 0..@participant_count() {
     every which in 0..@statement_count() {
@@ -235,6 +245,8 @@ pub fn Consultation.vote_of(self, participant: ParticipantId, statement: Stateme
     fails Problem {
   claim terminates
   claim succeeds == (@has_participant(participant) and @has_statement(statement))
+  claim (fails :unknown_participant(participant)) == not @has_participant(participant)
+  claim if fails and @has_participant(participant) { fails :unknown_statement(statement) }
   claim if succeeds { result == @vote_at(Int(participant), Int(statement)) }
 
   @matrix.get(@row(participant), @column(statement))
@@ -243,6 +255,7 @@ pub fn Consultation.vote_of(self, participant: ParticipantId, statement: Stateme
 pub fn Consultation.group_of(self, participant: ParticipantId) -> Int? fails Problem {
   claim terminates
   claim succeeds == @has_participant(participant)
+  claim if fails { fails :unknown_participant(participant) }
   claim if succeeds { result == @groups()[Int(participant)] }
 
   @rosters.group_of(@row(participant))
@@ -252,6 +265,11 @@ pub fn Consultation.group_of(self, participant: ParticipantId) -> Int? fails Pro
 pub simd fn Consultation.move_to(edit self, participant: ParticipantId, group: Int?) fails Problem {
   claim terminates
   claim succeeds == (@has_participant(participant) and is_group(group, @group_count()))
+  claim (fails :unknown_participant(participant)) == not @has_participant(participant)
+  claim if fails and @has_participant(participant) {
+    group is some(index) and fails :unknown_group(index)
+  }
+
   claim if succeeds {
     @groups() == (old self).groups().with_item_at(Int(participant), group)
   }
@@ -276,6 +294,11 @@ pub fn Consultation.regroup(edit self, group_count: GroupCount, groups: [Int?]) 
   claim succeeds
     == (groups.size == @participant_count()
       and every group in groups { is_group(group, group_count) })
+  claim (fails :not_one_group_each) == (groups.size != @participant_count())
+  claim if fails and groups.size == @participant_count() {
+    fails :unknown_group(index) and groups.has(index) and not is_group(index, group_count)
+  }
+
   claim if succeeds { @group_count() == group_count and @groups() == groups }
 
   if groups.size != @participant_count() { fail :not_one_group_each }
@@ -354,6 +377,7 @@ pub fn Consultation.next_statement(
 ) -> StatementId? fails Problem {
   claim terminates
   claim fails == not 0 <= Int(participant) < @participant_count()
+  claim if fails { fails :unknown_participant(participant) }
   claim if succeeds {
     may_show(@matrix, @statement_count(), Int(participant), result)
   }
