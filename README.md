@@ -130,7 +130,7 @@ These are proved for any series of calls, all the way down to the packed bits an
 - Neither `next_statement` nor `next_statements` suggests a statement that the participant has voted
   on, and both suggest one as long as any is left.
 - `next_statement` gives the most useful one, as "How it decides" has it, and the oldest in a tie.
-- `prepare_for` changes no answer.
+- `prepare_for` changes no answer, and no other call undoes it.
 
 **No call panics, and none loops forever.**
 

@@ -74,6 +74,7 @@ pub type Consultation { matrix: Matrix, rosters: Rosters, board: Board, agenda: 
     @statement_count() == (old self).statement_count()
   }
   claim every pub method except [regroup] { @group_count() == (old self).group_count() }
+  claim every pub method except [prepare_for] { @agenda.rules == old @agenda.rules }
   // A refused call changes nothing.
   claim every pub method {
     if fails { identical(self, old self) }

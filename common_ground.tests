@@ -1,0 +1,10 @@
+// The full search gives the same answers, so no other test would notice if it were always used.
+test "the agenda answers for the prepared rules, even after a new clustering" {
+  (rules, group) = (each(Rules {}, Rules { min_votes: 3 }), each(1, none))
+  var consultation = Consultation.new(1)
+  if rules != Rules {} { consultation.prepare_for(rules) }
+  (seen, unseen) = (consultation.add_statement(), consultation.add_statement())
+  consultation.vote(consultation.add_participant(0), seen, :agree)
+  consultation.regroup(2, [group])
+  expect consultation.proposal(0, group, rules) == Int(unseen)
+}
