@@ -13,6 +13,17 @@ SPEC.md leaves these open. Each has the answer that the package gives today.
   count and each vote or move adjusts.
 - **How many participants can there be?** 4,294,967,280, so that every count fits in 32 bits. One more
   is refused with `:too_many_participants`.
+- **Should the votes of people with no group spread their suggestions?** Today they don't, since they
+  aren't tallied. So before the first clustering everyone is shown the oldest statements, and if each
+  votes on 20 of 200, the other 180 are never shown. Counting those votes would cover every statement,
+  but leave the clustering fewer that people have in common.
+- **Should a round hold back from a statement that its missing votes might settle?** No, only from one
+  that they surely will. So one with 9 of 9 in favor keeps being suggested until it's level with the
+  other open statements. Sending it just the missing votes could leave it open for another round.
+- **Should rules that are out of range, or a clustering with no groups, be refused with a `Problem`?**
+  Today they panic in the caller's code, and that includes asking for 100% support.
+- **Can there be common ground with only one group?** Yes, though nothing then opposes it. The
+  alternative is to ask for at least two.
 
 ## Rules that must always hold
 1. Every tally is what I'd get by counting the votes by hand.
@@ -34,6 +45,8 @@ SPEC.md leaves these open. Each has the answer that the package gives today.
 - In `next_statements`, a statement that's short of votes stops coming first once enough members have
   been sent to it, provided that no way for the missing votes to fall would leave it open.
 - After the divisions, someone with no group is shown the statement with the fewest tallied votes.
+- A round doesn't spread people with no group over the divisions. Each gets the sharpest that they
+  haven't seen.
 - A pass counts as having seen a statement, so it isn't shown again. A vote can be changed, but not
   withdrawn.
 - If the required support is under 50%, a statement can be both common ground and a division.

@@ -72,9 +72,12 @@ come from outside.
   sharpest divisions first, since those help to place them.
 
 ## Speed
-Votes take two bits each, and most unseen statements take less. `tallies` and `regroup` total the
-votes with SIMD bit counts. Each vote then adjusts a running total and that statement's priorities,
-so `findings` and the suggestions never wait for a count.
+`tallies` and `regroup` total the votes with SIMD bit counts. Each vote then adjusts a running total
+and that statement's priorities, so `findings` and the suggestions never wait for a count.
+
+Votes take two bits each. Most unseen statements take less, but only if people vote soon after
+they're added. So 100,000 people who each vote on 30 of 5,000 statements take 25 MB, or 130 MB if they
+all come back later, and 185 MB if they're all added before anyone votes.
 
 test/live.stet plays a live consultation: 20,000 residents, up to 1,000 statements, about 660,000
 suggestions and votes, 1,000 readings of the findings and 40 new clusterings. On one core of a recent
@@ -93,8 +96,8 @@ These are single calls, with four groups, and votes on over a quarter of all sta
 | `next_statements` | 2 ms | 170 ms |
 | `regroup`, however many move | 1 ms | 80 ms |
 
-To import many votes, add their owners with no group, and `regroup` at the end. That counts them all
-at once, instead of adjusting the totals for each.
+To import many votes, add each owner with no group, followed by their votes, and `regroup` at the end.
+That counts them all at once, instead of adjusting the totals for each.
 
 To time yours, run `stet build test/live.stet -o tmp/live && time tmp/live 50`, which plays 50
 consultations, or `stet build test/real_size.stet -o tmp/real_size && tmp/real_size 10000 1000`.
@@ -146,7 +149,9 @@ Only tested, against plain versions and examples:
 - Which of the unseen statements `next_statements` picks, and so how it spreads a group over them.
 - Which group an entry names when several tie.
 - That the shortcuts are taken at all: that old blocks are stored sparsely, and that the vector scan
-  for `next_statement` finds an answer itself. Times and memory are only measured by hand.
+  for `next_statement` finds an answer itself.
+- That every call copes with 100,000 groups, statements or participants. Times and memory are only
+  measured by hand.
 
 The tests cover the proved rules too, and test/real_size.stet checks the built code's tallies at
 10,000 × 1,000. After changing a proof, run slow/importer.sh, which checks that the proofs still pass
