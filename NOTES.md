@@ -1,29 +1,10 @@
 # Notes
 
 ## Open questions
-SPEC.md leaves these open. Each has the answer that the package gives today.
-- **Does a pass count against support?** Yes. A pass is a vote, so it counts toward "enough votes",
-  and support is the share of all votes that agree. It never counts as disagreement.
-- **How many votes, and how much support?** The caller chooses. The defaults are 10 votes and 60%.
-- **How are small samples allowed for?** Support is the low end of a Wilson interval of two standard
-  errors (about 95%), so it's never more than the share that really agreed.
-- **Does a group with no members block common ground?** Yes, since it doesn't have enough votes.
-- **Does every answer have to come from a fresh SIMD bit count?** No. `tallies` and `regroup` total
-  the votes that way. Findings and suggestions read running totals, which `regroup` sets from its
-  count and each vote or move adjusts.
-- **How many participants can there be?** 4,294,967,280, so that every count fits in 32 bits. One more
-  is refused with `:too_many_participants`.
-- **Should the votes of people with no group spread their suggestions?** Today they don't, since they
-  aren't tallied. So before the first clustering everyone is shown the oldest statements, and if each
-  votes on 20 of 200, the other 180 are never shown. Counting those votes would cover every statement,
-  but leave the clustering fewer that people have in common.
-- **Should a round hold back from a statement that its missing votes might settle?** No, only from one
-  that they surely will. So one with 9 of 9 in favor keeps being suggested until it's level with the
-  other open statements. Sending it just the missing votes could leave it open for another round.
-- **Should rules that are out of range, or a clustering with no groups, be refused with a `Problem`?**
-  Today they panic in the caller's code, and that includes asking for 100% support.
-- **Can there be common ground with only one group?** Yes, though nothing then opposes it. The
-  alternative is to ask for at least two.
+- **How many groups may a new clustering have?** No number may stop the program, but a billion groups
+  would, by filling its memory. So one that raises the number of groups is refused with
+  `:too_many_groups` if groups × (statements + 16) is over 2^26, which is about 3 GB. That allows
+  66,052 groups with 1,000 statements. The owner gave no figure, and a small machine needs a lower one.
 
 ## Rules that must always hold
 1. Every tally is what I'd get by counting the votes by hand.
@@ -34,6 +15,10 @@ SPEC.md leaves these open. Each has the answer that the package gives today.
 5. Statements are ranked by the group that supports them least, and none is left out.
 6. I'm never shown a statement that I've voted on, and I'm shown one as long as any is left.
 7. A refused call changes nothing, and no call panics.
+8. If I have no group, and no opening statement or division is due to me, then when I ask for a
+   statement, none that I haven't seen has fewer voters than the one I get.
+9. While I have no group, my votes count toward no group's tally or support.
+10. No numbers that are offered to `Rules.checked`, or for a new clustering, can stop the program.
 
 ## Other rules
 - Ties in the ranking, among divisions and in `next_statement` go to the older statement, and ties
@@ -44,9 +29,18 @@ SPEC.md leaves these open. Each has the answer that the package gives today.
   is below the required support.
 - In `next_statements`, a statement that's short of votes stops coming first once enough members have
   been sent to it, provided that no way for the missing votes to fall would leave it open.
-- After the divisions, someone with no group is shown the statement with the fewest tallied votes.
-- A round doesn't spread people with no group over the divisions. Each gets the sharpest that they
-  haven't seen.
+- While nobody has a group, everyone is shown their unseen opening statements first, oldest first.
+  That applies again if everyone loses their group.
+- After those or the divisions, someone with no group is shown the statement with the fewest voters,
+  with a group or without. Their votes have no effect on what a group's members are shown.
+- A round doesn't spread people with no group over the opening statements or the divisions. Beyond
+  those, each suggestion to one of them counts as a vote to come for the others, and a suggestion to
+  a group's member doesn't.
+- `Rules.checked` names the first setting at fault, in the order votes, support, opening statements.
+- A clustering is refused for too few groups before anything else, and for too many only if nothing
+  else is wrong with it.
+- A pass counts toward "enough votes" and against support, but never as disagreement.
+- A group with no members blocks common ground, since it doesn't have enough votes.
 - A pass counts as having seen a statement, so it isn't shown again. A vote can be changed, but not
   withdrawn.
 - If the required support is under 50%, a statement can be both common ground and a division.
