@@ -45,6 +45,7 @@ pub type Problem =
   | unknown_group(Int)
   | not_one_group_each
   | too_many_participants
+  | too_few_groups(Int)
 
 Problem is Shown {
   fn text(self) -> Text {
@@ -55,6 +56,7 @@ Problem is Shown {
       :not_one_group_each => "the list of groups needs exactly one entry for each participant"
       :too_many_participants =>
         "there's only room for {max_participants.with_commas()} participants"
+      :too_few_groups(count) => "a clustering needs at least 1 group, not {count}"
     }
   }
 }
@@ -290,18 +292,21 @@ pub simd fn Consultation.move_to(edit self, participant: ParticipantId, group: I
 }
 
 // Takes the result of a new clustering, which has an entry for each participant, in order.
-pub fn Consultation.regroup(edit self, group_count: GroupCount, groups: [Int?]) fails Problem {
+pub fn Consultation.regroup(edit self, group_count: Int, groups: [Int?]) fails Problem {
   claim terminates
   claim succeeds
-    == (groups.size == @participant_count()
+    == (group_count >= 1
+      and groups.size == @participant_count()
       and every group in groups { is_group(group, group_count) })
-  claim (fails :not_one_group_each) == (groups.size != @participant_count())
-  claim if fails and groups.size == @participant_count() {
+  claim (fails :too_few_groups(group_count)) == (group_count < 1)
+  claim (fails :not_one_group_each) == (group_count >= 1 and groups.size != @participant_count())
+  claim if fails and group_count >= 1 and groups.size == @participant_count() {
     fails :unknown_group(index) and groups.has(index) and not is_group(index, group_count)
   }
 
   claim if succeeds { @group_count() == group_count and @groups() == groups }
 
+  if group_count < 1 { fail :too_few_groups(group_count) }
   if groups.size != @participant_count() { fail :not_one_group_each }
   for group in groups { check_group(group, group_count) }
 

@@ -46,6 +46,7 @@ test "a refusal names what was wrong" {
   expect "{common_ground.Problem.unknown_group(7)}" == "there's no group 7"
   expect "{common_ground.Problem.too_many_participants}"
     == "there's only room for 4,294,967,280 participants"
+  expect "{common_ground.Problem.too_few_groups(0)}" == "a clustering needs at least 1 group, not 0"
 }
 
 type Group = Int where 0 <= it < 3
@@ -131,6 +132,18 @@ test "a bad clustering moves nobody" {
   expect consultation.regroup(3, [2, 2, 2]) fails :not_one_group_each
   expect consultation.regroup(3, [2, 3]) fails :unknown_group(3)
   expect consultation.group_of(mei) == 0 and consultation.group_count() == 2
+}
+
+test "a clustering with no groups is refused for that, whatever else is wrong with it" {
+  var consultation = Consultation.new(2)
+  statement = consultation.add_statement()
+  mei = consultation.add_participant(0)
+  consultation.vote(mei, statement, :agree)
+  expect consultation.regroup(0, [none]) fails :too_few_groups(0)
+  expect consultation.regroup(-1, []) fails :too_few_groups(-1)
+  expect consultation.regroup(Int.min_value(), [5]) fails :too_few_groups(_)
+  expect consultation.group_count() == 2 and consultation.group_of(mei) == 0
+  expect consultation.tallies() == [[Tally { agree: 1 }, Tally {}]]
 }
 
 test "the tallies after a new clustering follow each later change" {
