@@ -38,6 +38,11 @@ pub type GroupCount = Size where it >= 1
 // A tally's counts have 32 bits, so this is just under 2^32.
 pub const max_participants: Int = packed.max_rows
 
+// Running out of memory would stop the program, so a clustering may only ask for this many tallies,
+// which take about 3 GB. A group has one for each statement, and its overhead is worth a few more.
+const max_tallies = 1 << 26
+const group_overhead = 16
+
 // Why a call was refused. A refused call changes nothing.
 pub type Problem =
   | unknown_participant(ParticipantId)
@@ -46,6 +51,7 @@ pub type Problem =
   | not_one_group_each
   | too_many_participants
   | too_few_groups(Int)
+  | too_many_groups(Int)
 
 Problem is Shown {
   fn text(self) -> Text {
@@ -57,6 +63,7 @@ Problem is Shown {
       :too_many_participants =>
         "there's only room for {max_participants.with_commas()} participants"
       :too_few_groups(count) => "a clustering needs at least 1 group, not {count}"
+      :too_many_groups(count) => "there isn't room for {count} groups"
     }
   }
 }
@@ -291,17 +298,31 @@ pub simd fn Consultation.move_to(edit self, participant: ParticipantId, group: I
   proof totals.moving_a_row(row, cast, @matrix, start.board, start.rosters, @board, @rosters)
 }
 
+// The most groups that a new clustering may have. It can always keep the present number.
+pub fn Consultation.max_groups(self) -> Size {
+  claim every count: Size {
+    (count <= result)
+      == (count <= @group_count() or count * (@statement_count() + 16) <= 67_108_864)
+  }
+
+  max(@group_count(), max_tallies / (@statement_count() + group_overhead))
+}
+
 // Takes the result of a new clustering, which has an entry for each participant, in order.
 pub fn Consultation.regroup(edit self, group_count: Int, groups: [Int?]) fails Problem {
   claim terminates
   claim succeeds
-    == (group_count >= 1
+    == (1 <= group_count <= (old self).max_groups()
       and groups.size == @participant_count()
       and every group in groups { is_group(group, group_count) })
   claim (fails :too_few_groups(group_count)) == (group_count < 1)
   claim (fails :not_one_group_each) == (group_count >= 1 and groups.size != @participant_count())
   claim if fails and group_count >= 1 and groups.size == @participant_count() {
-    fails :unknown_group(index) and groups.has(index) and not is_group(index, group_count)
+    if every group in groups { is_group(group, group_count) } {
+      fails :too_many_groups(group_count)
+    } else {
+      fails :unknown_group(index) and groups.has(index) and not is_group(index, group_count)
+    }
   }
 
   claim if succeeds { @group_count() == group_count and @groups() == groups }
@@ -309,6 +330,7 @@ pub fn Consultation.regroup(edit self, group_count: Int, groups: [Int?]) fails P
   if group_count < 1 { fail :too_few_groups(group_count) }
   if groups.size != @participant_count() { fail :not_one_group_each }
   for group in groups { check_group(group, group_count) }
+  if group_count > @max_groups() { fail :too_many_groups(group_count) }
 
   @rosters.regroup(group_count, groups)
   @board = Board.new(@matrix.count(@board.statement_count, @rosters))
@@ -468,6 +490,6 @@ fn Consultation.column(self, statement: StatementId) -> Size {
   column
 }
 
-fn check_group(group: Int?, group_count: Size) {
+fn check_group(group: Int?, group_count: Int) {
   if group is some(index) and not 0 <= index < group_count { fail Problem.unknown_group(index) }
 }

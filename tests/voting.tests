@@ -47,6 +47,7 @@ test "a refusal names what was wrong" {
   expect "{common_ground.Problem.too_many_participants}"
     == "there's only room for 4,294,967,280 participants"
   expect "{common_ground.Problem.too_few_groups(0)}" == "a clustering needs at least 1 group, not 0"
+  expect "{common_ground.Problem.too_many_groups(7)}" == "there isn't room for 7 groups"
 }
 
 type Group = Int where 0 <= it < 3
@@ -144,6 +145,22 @@ test "a clustering with no groups is refused for that, whatever else is wrong wi
   expect consultation.regroup(Int.min_value(), [5]) fails :too_few_groups(_)
   expect consultation.group_count() == 2 and consultation.group_of(mei) == 0
   expect consultation.tallies() == [[Tally { agree: 1 }, Tally {}]]
+}
+
+test "a clustering with enough groups to fill the memory is refused" {
+  var consultation = Consultation.new(2)
+  statement = consultation.add_statement()
+  consultation.vote(consultation.add_participant(0), statement, :agree)
+  count = each(consultation.max_groups() + 1, 1_000_000_000, 1 << 56, Int.max_value())
+  expect consultation.regroup(count, [1]) fails :too_many_groups(named) and named == count
+  expect consultation.group_count() == 2 and consultation.group_of(0) == 0
+  expect consultation.tallies() == [[Tally { agree: 1 }, Tally {}]]
+}
+
+test "the room for groups depends on the number of statements" {
+  var consultation = Consultation.new(2)
+  for _ in 0..1_000 { _ = consultation.add_statement() }
+  expect consultation.max_groups() == 66_052
 }
 
 test "the tallies after a new clustering follow each later change" {
