@@ -73,7 +73,7 @@ pub type Consultation { matrix: Matrix, rosters: Rosters, board: Board, agenda: 
   claim @rosters.groups().size == @matrix.rows and @rosters.group_count() == @board.group_count
   claim @matrix.fits(@board.statement_count) and @agenda.follows(@board)
   // The running totals never drift from the stored votes.
-  claim totals.are_exact(@board, @matrix, @rosters)
+  claim totals.are_exact(@board, @matrix, @rosters) and totals.voters_are_exact(@board, @matrix)
   // Each call changes only what it's for.
   claim every pub method except [vote] { @keeps_votes_of(old self) }
   claim every pub method except [add_participant, move_to, regroup] {
@@ -129,7 +129,7 @@ pub fn Consultation.new(group_count: GroupCount) -> Consultation {
   claim result.group_count() == group_count
   claim result.participant_count() == 0 and result.statement_count() == 0
 
-  board = Board.new(Counter.new(0, group_count))
+  board = Board.new(Counter.new(0, group_count), [])
   agenda = Agenda.new(board, Rules {})
   Consultation { matrix: Matrix.new(), rosters: Rosters.new(group_count), board, agenda }
 }
@@ -243,6 +243,7 @@ pub simd fn Consultation.vote(
   spec start = self
   proof totals.votes_can_be_taken_out(row, @board, @matrix, @rosters)
   before = @matrix.set(row, column, vote)
+  if before is none { totals.add_voter(edit @board, edit @agenda, column) }
   if @rosters.group_of(row) is some(group) {
     totals.adjust(edit @board, edit @agenda, column, group, before, vote)
   }
@@ -333,7 +334,7 @@ pub fn Consultation.regroup(edit self, group_count: Int, groups: [Int?]) fails P
   if group_count > @max_groups() { fail :too_many_groups(group_count) }
 
   @rosters.regroup(group_count, groups)
-  @board = Board.new(@matrix.count(@board.statement_count, @rosters))
+  @board = Board.new(@matrix.count(@board.statement_count, @rosters), @board.voters)
   proof totals.nobody_counts_twice(@board, @matrix, @rosters)
   @agenda = Agenda.new(@board, @agenda.rules)
 }

@@ -7,7 +7,8 @@ import ./opinion { Opinion, are_countable }
 import ./ranking { Rules }
 import ./rosters { is_group, roster_for }
 import ./routing {
-  has_veto, is_preferred, is_veto, member_priority, need_for, newcomer_priority, rules_out,
+  has_veto, is_preferred, is_veto, member_need, member_priority, newcomer_need, newcomer_priority,
+  rules_out,
 }
 import ./tile { Tile, lanes, word_in }
 
@@ -24,7 +25,7 @@ pub type Agenda {
 pub spec fn Agenda.follows(self, board: Board) -> Bool {
   @has_shape(board.statement_count, board.group_count)
     and every statement in 0..board.statement_count {
-      @is_current(statement, board.opinions_on(statement))
+      @is_current(statement, board.opinions_on(statement), board.voters_on(statement))
     }
 }
 
@@ -36,10 +37,10 @@ spec fn Agenda.has_shape(self, statement_count: Int, group_count: Int) -> Bool {
     and @sides.size == statement_count
 }
 
-spec fn Agenda.is_current(self, statement: Int, opinions: [Opinion]) -> Bool {
+spec fn Agenda.is_current(self, statement: Int, opinions: [Opinion], voters: u32) -> Bool {
   @has_vetoes(statement, opinions)
     and @serves_members(statement, opinions)
-    and @serves_newcomers(statement, opinions)
+    and @serves_newcomers(statement, opinions, voters)
 }
 
 spec fn Agenda.has_vetoes(self, statement: Int, opinions: [Opinion]) -> Bool {
@@ -50,18 +51,18 @@ spec fn Agenda.has_vetoes(self, statement: Int, opinions: [Opinion]) -> Bool {
 
 spec fn Agenda.serves_members(self, statement: Int, opinions: [Opinion]) -> Bool {
   @is_ruled_out.get(statement) == has_veto(opinions, @rules) and every group in 0..opinions.size {
-    @keys.order_at(group + 1, statement) == order_for(opinions, group, @rules)
+    @keys.order_at(group + 1, statement) == order_for(member_need(opinions, group, @rules))
   }
 }
 
-spec fn Agenda.serves_newcomers(self, statement: Int, opinions: [Opinion]) -> Bool {
+spec fn Agenda.serves_newcomers(self, statement: Int, opinions: [Opinion], voters: u32) -> Bool {
   @sides.get(statement) is some(sides)
     and are_firmest(sides, opinions, @rules)
-    and @keys.order_at(0, statement) == order_for(opinions, none, @rules)
+    and @keys.order_at(0, statement) == order_for(newcomer_need(opinions, voters, @rules))
 }
 
-spec fn order_for(opinions: [Opinion], group: Int?, rules: Rules) -> Int {
-  (tier, rank) = need_for(opinions, group, rules)
+spec fn order_for(need: (Int, Int)) -> Int {
+  (tier, rank) = need
   order_of(tier, rank)
 }
 
@@ -100,11 +101,16 @@ pub fn Agenda.new(board: Board, rules: Rules) -> Agenda {
 // Adds the first of the board's statements that it doesn't have yet.
 pub fn Agenda.add_statement(edit self, board: Board) {
   proved require @sides.size < board.statement_count and @has_shape(@sides.size, board.group_count)
-  proved require every done in 0..@sides.size { @is_current(done, board.opinions_on(done)) }
+  proved require every done in 0..@sides.size {
+    @is_current(done, board.opinions_on(done), board.voters_on(done))
+  }
+
   proved require are_countable(board.opinions_on(@sides.size))
 
   claim @has_shape(old @sides.size + 1, board.group_count)
-  claim every done in 0..@sides.size { @is_current(done, board.opinions_on(done)) }
+  claim every done in 0..@sides.size {
+    @is_current(done, board.opinions_on(done), board.voters_on(done))
+  }
 
   statement = @sides.size
   opinions = board.on(statement)
@@ -113,7 +119,11 @@ pub fn Agenda.add_statement(edit self, board: Board) {
   @is_ruled_out.push(false)
   @sides.push(firmest_sides(opinions, @rules))
   @update_every_group(statement, opinions)
-  @keys.set(roster_for(none), statement, newcomer_priority(@sides[statement]))
+  @keys.set(
+    roster_for(none),
+    statement,
+    newcomer_priority(@sides[statement], board.voters[statement]),
+  )
   prove @keeps_others(old self, statement, board.group_count)
   proof others_stay_current(self, old self, statement, board)
 }
@@ -145,9 +155,13 @@ pub inline fn Agenda.update(
   proved require statement < board.statement_count and group < board.group_count
   proved require are_countable(board.opinions_on(statement))
   proved require @has_shape(board.statement_count, board.group_count)
-  proved require @is_current(statement, board.opinions_on(statement).with_item_at(group, before))
+  proved require @is_current(
+    statement,
+    board.opinions_on(statement).with_item_at(group, before),
+    board.voters_on(statement),
+  )
   proved require every other in 0..board.statement_count {
-    other == statement or @is_current(other, board.opinions_on(other))
+    other == statement or @is_current(other, board.opinions_on(other), board.voters_on(other))
   }
 
   claim @follows(board)
@@ -156,8 +170,32 @@ pub inline fn Agenda.update(
   @update_members(statement, group, before, opinions)
   @sides[statement].update(before, opinions[group], opinions, @rules)
   prove are_firmest(@sides[statement], opinions, @rules)
-  @keys.set(roster_for(none), statement, newcomer_priority(@sides[statement]))
-  prove @is_current(statement, opinions)
+  @keys.set(
+    roster_for(none),
+    statement,
+    newcomer_priority(@sides[statement], board.voters[statement]),
+  )
+  prove @is_current(statement, opinions, board.voters_on(statement))
+  prove @keeps_others(old self, statement, board.group_count)
+  proof others_stay_current(self, old self, statement, board)
+}
+
+// Call this whenever a statement has gained a voter.
+pub inline fn Agenda.update_voters(edit self, statement: Size, _before: u32, board: Board) {
+  proved require statement < board.statement_count
+  proved require @has_shape(board.statement_count, board.group_count)
+  proved require @is_current(statement, board.opinions_on(statement), _before)
+  proved require every other in 0..board.statement_count {
+    other == statement or @is_current(other, board.opinions_on(other), board.voters_on(other))
+  }
+
+  claim @follows(board)
+
+  @keys.set(
+    roster_for(none),
+    statement,
+    newcomer_priority(@sides[statement], board.voters[statement]),
+  )
   prove @keeps_others(old self, statement, board.group_count)
   proof others_stay_current(self, old self, statement, board)
 }
@@ -207,7 +245,7 @@ fn Agenda.update_every_group(edit self, statement: Size, opinions: [Opinion]) {
   for group, own in opinions {
     invariant @keys.roster_count() == opinions.size + 1
     invariant every done in 0..group {
-      @keys.order_at(done + 1, statement) == order_for(opinions, done, @rules)
+      @keys.order_at(done + 1, statement) == order_for(member_need(opinions, done, @rules))
     }
 
     invariant every roster in 0..=opinions.size {
@@ -244,8 +282,9 @@ proof fn others_stay_current(agenda: Agenda, former: Agenda, statement: Int, boa
     former.sides.size <= board.statement_count
 
   claim every other in 0..former.sides.size {
-    if other != statement and former.is_current(other, board.opinions_on(other)) {
-      agenda.is_current(other, board.opinions_on(other))
+    (opinions, voters) = (board.opinions_on(other), board.voters_on(other))
+    if other != statement and former.is_current(other, opinions, voters) {
+      agenda.is_current(other, opinions, voters)
     }
   }
 }

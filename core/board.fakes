@@ -1,5 +1,5 @@
 // A board with any tallies, even those that would take too long to vote for. `tally_of` takes
-// a statement and a group.
+// a statement and a group. Every voter has a group.
 pub fn board_of(
   statement_count: Size,
   group_count: Size,
@@ -9,5 +9,6 @@ pub fn board_of(
     Opinion.new(tally_of(at / group_count, at % group_count))
   })
 
-  Board { group_count, statement_count, opinions }
+  voters = opinions.chunks(group_count).map(run => u32(run.sum(own => Int(own.votes()))))
+  Board { group_count, statement_count, opinions, voters }
 }

@@ -4,14 +4,16 @@ import ./counter { Counter }
 import ./opinion { Opinion, are_countable, votes_in }
 import ./votes { Tally, Vote, max_count }
 
-// It has each statement's opinions in turn, one for each group.
+// It has each statement's opinions in turn, one for each group. `voters` has how many participants
+// have voted on each statement, with a group or without.
 pub type Board {
   pub readonly group_count: Size,
   pub readonly statement_count: Size,
   opinions: List<Opinion>,
+  pub readonly voters: List<u32>,
   pub readonly is_as_counted: Bool = true,
 } where group_count >= 1
-  claim @opinions.size == @statement_count * @group_count
+  claim @opinions.size == @statement_count * @group_count and @voters.size == @statement_count
 
 // What `on` returns, with no limit on the statement.
 pub spec fn Board.opinions_on(self, statement: Int) -> [Opinion] {
@@ -22,13 +24,16 @@ pub spec fn Board.opinions_on(self, statement: Int) -> [Opinion] {
   run_of(@opinions, statement, @group_count)
 }
 
+pub spec fn Board.voters_on(self, statement: Int) -> u32 { @voters.get(statement) else 0 }
+
 pub spec fn Board.is_countable(self) -> Bool {
   every statement in 0..@statement_count { are_countable(@opinions_on(statement)) }
 }
 
-pub fn Board.new(counter: Counter) -> Board {
-  require counter.group_count >= 1
+pub fn Board.new(counter: Counter, take voters: List<u32>) -> Board {
+  require counter.group_count >= 1, voters.size == counter.columns
 
+  claim result.voters == voters
   claim result.statement_count == counter.columns and result.group_count == counter.group_count
   claim every statement in 0..counter.columns {
     are_counted(result.opinions_on(statement), counter, statement)
@@ -52,7 +57,7 @@ pub fn Board.new(counter: Counter) -> Board {
     }
   }
 
-  Board { group_count, statement_count, opinions }
+  Board { group_count, statement_count, opinions, voters }
 }
 
 pub spec fn are_counted(opinions: [Opinion], counter: Counter, statement: Int) -> Bool {
@@ -62,14 +67,31 @@ pub spec fn are_counted(opinions: [Opinion], counter: Counter, statement: Int) -
 }
 
 pub fn Board.add_statement(edit self) {
-  claim @statement_count == old @statement_count + 1
+  claim @statement_count == old @statement_count + 1 and @voters == old @voters + [0]
   claim every own in @opinions_on(old @statement_count) { own.tally == Tally {} }
   claim every other in 0..old @statement_count {
     @opinions_on(other) == (old self).opinions_on(other)
   }
 
   @opinions.grow_by(@group_count, Opinion.new(Tally {}))
+  @voters.push(0)
   @statement_count += 1
+}
+
+pub inline fn Board.add_voter(edit self, statement: Size) {
+  proved require statement < @statement_count and @voters_on(statement) < max_count
+
+  claim @has_gained_voter(old self, statement)
+
+  @voters[statement] += 1
+}
+
+// One statement has one more voter, and all else is as it was.
+pub spec fn Board.has_gained_voter(self, former: Board, statement: Int) -> Bool {
+  every each in 0..@statement_count {
+    @voters_on(each) == former.voters_on(each) + Int(each == statement)
+      and @opinions_on(each) == former.opinions_on(each)
+  }
 }
 
 // Each group's opinion of a statement.

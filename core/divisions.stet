@@ -1,11 +1,11 @@
 // Finds the statements that most of one group agrees with, and most of another disagrees with.
 
 import ./board { Board }
-import ./opinion { Opinion, are_countable, tallies_of, votes_in }
+import ./opinion { Opinion, tallies_of }
 import ./order { goes_before, largest_first }
 import ./ranking { Rules }
 import ./share { Percent, cautious_share }
-import ./votes { StatementId, Tally, max_count }
+import ./votes { StatementId, Tally }
 
 const least_majority: Percent = 50.01
 
@@ -20,8 +20,6 @@ pub data Division {
 
 // Returns the sharpest first. Of two that tie, the older statement comes first.
 pub fn sharpest(board: Board, rules: Rules) -> List<Division> {
-  proved require board.is_countable()
-
   claim every entry in result {
     is_real(entry, rules)
       and 0 <= Int(entry.statement) < board.statement_count
@@ -64,7 +62,6 @@ pub fn sharpest(board: Board, rules: Rules) -> List<Division> {
 
 fn division(statement: StatementId, opinions: [Opinion], rules: Rules) -> Division {
   require opinions.size >= 1
-  proved require are_countable(opinions)
 
   claim result.statement == statement and result.tallies == tallies_of(opinions)
   claim result.sharpness == firmest_sides(opinions, rules).sharpness()
@@ -90,13 +87,11 @@ fn division(statement: StatementId, opinions: [Opinion], rules: Rules) -> Divisi
   Division { statement, sharpness, agreeing_group, disagreeing_group, tallies }
 }
 
-// The largest majorities that agree and that disagree, among the groups that have enough votes, and
-// how many votes all the groups have cast. A side that has no majority is given half.
-pub data Sides { in_favor: Percent = 50, opposed: Percent = 50, votes: Int = 0 }
+// The largest majorities that agree and that disagree, among the groups that have enough votes.
+// A side that has no majority is given half.
+pub data Sides { in_favor: Percent = 50, opposed: Percent = 50 }
 
 pub inline fn firmest_sides(opinions: [Opinion], rules: Rules) -> Sides {
-  proved require are_countable(opinions)
-
   claim are_firmest(result, opinions, rules)
   claim if is_divided(opinions.map(own => own.tally), rules) { result.are_divided() }
 
@@ -115,7 +110,6 @@ inline fn Sides.add(edit self, own: Opinion, rules: Rules) {
   weight = Int(own.votes() >= rules.min_votes)  // A branch here would often be mispredicted.
   @in_favor = max(@in_favor, own.support() * weight)
   @opposed = max(@opposed, own.opposition() * weight)
-  @votes += own.votes()
 }
 
 // Follows a change in one group's opinion. The other groups only have to be looked at if it has
@@ -127,7 +121,7 @@ pub inline fn Sides.update(
   opinions: [Opinion],
   rules: Rules,
 ) {
-  proved require @are_in_range() and are_countable(opinions)
+  proved require @are_in_range()
 
   claim every group, own in opinions {
     if own == after and are_firmest(old self, opinions.with_item_at(group, before), rules) {
@@ -142,22 +136,18 @@ pub inline fn Sides.update(
     return
   }
 
-  @votes -= before.votes()
   @add(after, rules)
 }
 
 pub fn Sides.sharpness(self) -> Percent { min(@in_favor, @opposed) }
 pub fn Sides.are_divided(self) -> Bool { @sharpness() >= least_majority }
 
-pub spec fn Sides.are_in_range(self) -> Bool {
-  50 <= @in_favor < 100 and 50 <= @opposed < 100 and 0 <= @votes <= max_count
-}
+pub spec fn Sides.are_in_range(self) -> Bool { 50 <= @in_favor < 100 and 50 <= @opposed < 100 }
 
 pub spec fn are_firmest(sides: Sides, opinions: [Opinion], rules: Rules) -> Bool {
   sides.are_in_range()
     and (sides.in_favor == 50 or any own in opinions { leads_ayes(own, sides, rules) })
     and (sides.opposed == 50 or any own in opinions { leads_noes(own, sides, rules) })
-    and sides.votes == votes_in(opinions)
     and every own in opinions {
       own.votes() < rules.min_votes
         or own.support() <= sides.in_favor and own.opposition() <= sides.opposed

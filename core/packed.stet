@@ -217,6 +217,12 @@ pub spec fn Matrix.by_hand(
   range_list(0, end).count(row => rosters.is_in(row, group) and @vote_at(row, column) == kind)
 }
 
+// Goes through every row, and counts those that have any vote in this column.
+pub spec fn Matrix.voters_by_hand(self, column: Int) -> Int {
+  opaque
+  range_list(0, @rows).count(row => @vote_at(row, column) is not none)
+}
+
 pub spec fn has_counted(counter: Counter, matrix: Matrix, rosters: Rosters, end: Int) -> Bool {
   every column in 0..counter.columns {
     every group in 0..counter.group_count {

@@ -2,7 +2,7 @@
 
 import ./board { Board }
 import ./divisions { Sides, are_firmest, firmest_sides, sharpness_of }
-import ./opinion { Opinion, are_countable, votes_in }
+import ./opinion { Opinion, are_countable }
 import ./ranking { Rules, support }
 import ./rosters { is_group }
 import ./share { clears, is_surely_over }
@@ -11,25 +11,37 @@ import ./votes { Tally, max_count }
 type Tier = Int where 0 <= it <= 1
 
 // A vote is most useful in the lowest tier, and there at the lowest rank. A division's rank is how
-// far its sharpness is from 100%, and any other statement's is its number of votes.
+// far its sharpness is from 100%, and any other statement's is its number of votes: those of the
+// participant's group, or everyone's if they have none.
 pub data Priority { tier: Tier, rank: Size }
 
 pub Priority is Ordered
 
 // The tier and the rank that README.md gives a statement, for someone in this group or in none.
-pub spec fn need_for(opinions: [Opinion], group: Int?, rules: Rules) -> (Int, Int) {
+pub spec fn need_for(board: Board, statement: Int, group: Int?, rules: Rules) -> (Int, Int) {
+  opinions = board.opinions_on(statement)
+  index = group else return newcomer_need(opinions, board.voters_on(statement), rules)
+  member_need(opinions, index, rules)
+}
+
+pub spec fn member_need(opinions: [Opinion], group: Int, rules: Rules) -> (Int, Int) {
   opaque
 
   claim 0 <= result.0 <= 1 and result.1 >= 0
 
-  if group is some(index) and opinions.get(index) is some(own) {
-    is_open = own.votes() < rules.min_votes
-      or own.support() < rules.min_support and not has_veto(opinions, rules)
-    return (if is_open { 0 } else { 1 }, Int(own.votes()))
-  }
+  own = opinions.get(group) else return (0, 0)
+  is_open = own.votes() < rules.min_votes
+    or own.support() < rules.min_support and not has_veto(opinions, rules)
+  (if is_open { 0 } else { 1 }, Int(own.votes()))
+}
+
+pub spec fn newcomer_need(opinions: [Opinion], voters: u32, rules: Rules) -> (Int, Int) {
+  opaque
+
+  claim 0 <= result.0 <= 1 and result.1 >= 0
 
   sharpness = sharpness_of(opinions, rules)
-  if sharpness > 50 { (0, 10_000 - sharpness.units) } else { (1, votes_in(opinions)) }
+  if sharpness > 50 { (0, 10_000 - sharpness.units) } else { (1, Int(voters)) }
 }
 
 pub spec fn has_veto(opinions: [Opinion], rules: Rules) -> Bool {
@@ -45,8 +57,8 @@ pub spec fn is_veto(tally: Tally, rules: Rules) -> Bool {
 
 // One statement is more useful than another, or as useful and no newer.
 pub spec fn is_preferred(board: Board, group: Int?, rules: Rules, one: Int, other: Int) -> Bool {
-  (tier, rank) = need_for(board.opinions_on(one), group, rules)
-  (other_tier, other_rank) = need_for(board.opinions_on(other), group, rules)
+  (tier, rank) = need_for(board, one, group, rules)
+  (other_tier, other_rank) = need_for(board, other, group, rules)
   if tier != other_tier {
     tier < other_tier
   } else if rank != other_rank {
@@ -56,27 +68,29 @@ pub spec fn is_preferred(board: Board, group: Int?, rules: Rules, one: Int, othe
   }
 }
 
-pub spec fn Priority.is_for(self, opinions: [Opinion], group: Int?, rules: Rules) -> Bool {
-  (tier, rank) = need_for(opinions, group, rules)
+pub spec fn Priority.is_for(self, board: Board, statement: Int, group: Int?, rules: Rules) -> Bool {
+  (tier, rank) = need_for(board, statement, group, rules)
   @tier == tier and @rank == rank
 }
 
 // A statement's priority for a member of this group, or for someone with no group.
-pub fn priority(opinions: [Opinion], group: Int?, rules: Rules) -> Priority {
-  proved require is_group(group, opinions.size) and are_countable(opinions)
+pub fn priority(board: Board, statement: Size, group: Int?, rules: Rules) -> Priority {
+  proved require statement < board.statement_count and is_group(group, board.group_count)
+  proved require are_countable(board.opinions_on(statement))
 
-  claim result.is_for(opinions, group, rules) and result.rank <= max_count
+  claim result.is_for(board, statement, group, rules) and result.rank <= max_count
 
-  own = group else return newcomer_priority(firmest_sides(opinions, rules))
+  opinions = board.on(statement)
+  own = group else return newcomer_priority(firmest_sides(opinions, rules), board.voters[statement])
   member_priority(opinions[own], is_vetoed(opinions, rules), rules)
 }
 
 // A vote on a sharp division says the most about which group a newcomer belongs in.
-pub fn newcomer_priority(sides: Sides) -> Priority {
+pub fn newcomer_priority(sides: Sides, voters: u32) -> Priority {
   proved require sides.are_in_range()
 
   (tier, bluntness) = (Int(not sides.are_divided()), (100 - sides.sharpness()).units)
-  Priority { tier, rank: [bluntness, sides.votes][tier] }
+  Priority { tier, rank: [bluntness, Int(voters)][tier] }
 }
 
 // A statement comes first if the findings are waiting on this group. Either it's short of votes, or
@@ -125,7 +139,7 @@ pub fn most_useful(board: Board, group: Int?, rules: Rules, is_unseen: fn(Size) 
     invariant if best is some(leader) {
       index <= leader.index < board.statement_count
         and is_unseen(leader.index)
-        and leader.priority.is_for(board.opinions_on(leader.index), group, rules)
+        and leader.priority.is_for(board, leader.index, group, rules)
     }
 
     invariant every other in index..board.statement_count {
@@ -142,7 +156,7 @@ pub fn most_useful(board: Board, group: Int?, rules: Rules, is_unseen: fn(Size) 
       continue
     }
 
-    candidate = priority(opinions, group, rules)
+    candidate = priority(board, index, group, rules)
     if best is some(leader) and leader.priority < candidate { continue }
     if is_unseen(index) { best = Entry { priority: candidate, index } }
   }
@@ -202,7 +216,7 @@ pub fn Queue.for_newcomers(board: Board, rules: Rules) -> Queue {
 
   claim result.statement_count() == board.statement_count and result.has_ranks_up_to(max_count)
 
-  ranked = List.filled_by(board.statement_count, index => priority(board.on(index), none, rules))
+  ranked = List.filled_by(board.statement_count, index => priority(board, index, none, rules))
   Queue.new(ranked, List<Int?>.filled(ranked.size, none), ranked.count(each => each.tier == 0))
 }
 

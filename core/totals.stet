@@ -5,7 +5,7 @@ import ./board { Board }
 import ./opinion { Opinion, votes_in }
 import ./packed { Matrix, has_column, later_columns_are_blank }
 import ./rosters { Rosters, is_group }
-import ./votes { Vote }
+import ./votes { Vote, max_count }
 
 // Every running total is what a count by hand would give.
 pub spec fn are_exact(board: Board, matrix: Matrix, rosters: Rosters) -> Bool {
@@ -18,6 +18,25 @@ pub spec fn are_exact_on(column: Int, board: Board, matrix: Matrix, rosters: Ros
       own.tally.of(kind) == matrix.by_hand(rosters, matrix.rows, column, group, kind)
     }
   }
+}
+
+// Every statement has as many voters as a count by hand would find.
+pub spec fn voters_are_exact(board: Board, matrix: Matrix) -> Bool {
+  every column in 0..board.statement_count {
+    board.voters_on(column) == matrix.voters_by_hand(column)
+  }
+}
+
+// Counts someone's first vote on a statement, whether or not they have a group.
+pub inline fn add_voter(edit board: Board, edit agenda: Agenda, column: Size) {
+  proved require agenda.follows(board) and column < board.statement_count
+  proved require board.voters_on(column) < max_count
+
+  claim agenda.follows(board) and board.has_gained_voter(old board, column)
+
+  former = board.voters[column]
+  board.add_voter(column)
+  agenda.update_voters(column, former, board)
 }
 
 // Takes one vote out of a running total, and puts another in.

@@ -52,6 +52,11 @@ pub fn PlainConsultation.tallies(self) -> List<List<Tally>> {
   tallies
 }
 
+// How many participants have voted on each statement, with a group or without.
+fn PlainConsultation.voters(self) -> List<Int> {
+  List.filled_by(@statement_count, index => @ballots.count(ballot => ballot[index] is not none))
+}
+
 pub fn PlainConsultation.findings(self, rules: Rules) -> Findings {
   tallies = @tallies()
   ranking = List
@@ -62,7 +67,7 @@ pub fn PlainConsultation.findings(self, rules: Rules) -> Findings {
 }
 
 pub fn PlainConsultation.next_statement(self, participant: Int, rules: Rules) -> StatementId? {
-  queue = queue_for(@tallies(), @groups[participant], rules)
+  queue = queue_for(@tallies(), @voters(), @groups[participant], rules)
   StatementId((try queue.first_where(entry => @ballots[participant][entry.index] is none)).index)
 }
 
@@ -71,7 +76,7 @@ pub fn PlainConsultation.next_statements(self, rules: Rules) -> List<StatementId
   var next = List<StatementId?>.filled(@groups.size, none)
   for group, members in @rosters {
     if members.is_empty() { continue }
-    var queue = queue_for(tallies, group, rules), to_come = List.filled(tallies.size, 0)
+    var queue = queue_for(tallies, @voters(), group, rules), to_come = List.filled(tallies.size, 0)
     for member in members {
       at = queue.find_where(entry => @ballots[member][entry.index] is none) else continue
       chosen = queue[at]
@@ -153,7 +158,7 @@ fn majority(tallies: [Tally], rules: Rules, side: fn(Tally) -> Int) -> (Size, Pe
 pub data Entry { priority: (Int, Int), index: Int }
 
 // Every statement, most useful first.
-pub fn queue_for(tallies: [List<Tally>], group: Int?, rules: Rules) -> List<Entry> {
+pub fn queue_for(tallies: [List<Tally>], voters: [Int], group: Int?, rules: Rules) -> List<Entry> {
   divided = divisions(tallies, rules).map(entry => Int(entry.statement))
   List
     .filled_by(tallies.size, index => {
@@ -161,7 +166,7 @@ pub fn queue_for(tallies: [List<Tally>], group: Int?, rules: Rules) -> List<Entr
       priority = if group is some(own) {
         (Int(not is_open(groups, own, rules)), Int(groups[own].votes()))
       } else {
-        (divided.find(index) else divided.size, groups.sum(tally => Int(tally.votes())))
+        (divided.find(index) else divided.size, voters[index])
       }
 
       Entry { priority, index }
