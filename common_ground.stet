@@ -9,6 +9,7 @@ import ./core/agenda { Agenda }
 import ./core/board { Board }
 import ./core/counter { Counter }
 import ./core/divisions
+import ./core/opening
 import ./core/opinion { tallies_of }
 import ./core/packed { Matrix }
 import ./core/ranking
@@ -411,16 +412,41 @@ pub fn Consultation.next_statement(
     may_show(@matrix, @statement_count(), Int(participant), result)
   }
 
+  // The oldest opening statement that's due comes first.
+  claim if succeeds {
+    every due in 0..@statement_count() {
+      if @is_opening_due(due, Int(participant), rules) {
+        result is some(statement) and Int(statement) <= due
+      }
+    }
+  }
+
   claim if succeeds and result is some(statement) {
-    @is_most_useful(Int(statement), Int(participant), rules)
+    @is_opening_due(Int(statement), Int(participant), rules)
+      or @is_most_useful(Int(statement), Int(participant), rules)
   }
 
   row = @row(participant)
+  opening_count = opening.count(@statement_count(), @rosters, rules)
+  if opening.first_due(@matrix, row, opening_count) is some(column) { return StatementId(column) }
+
   group = @rosters.group_of(row)
   if @proposal(row, group, rules) is some(column) { return StatementId(column) }
 
   own = @matrix.row(row)
   StatementId(try routing.most_useful(@board, group, rules, column => own.is_unseen(column)))
+}
+
+// It's an opening statement that the participant hasn't seen, and nobody has a group.
+pub spec fn Consultation.is_opening_due(
+  self,
+  statement: Int,
+  participant: Int,
+  rules: Rules,
+) -> Bool {
+  statement < rules.opening_statements
+    and @vote_at(participant, statement) is none
+    and every group in @groups() { group is none }
 }
 
 // No other statement that the participant hasn't seen is more useful, or as useful and older.

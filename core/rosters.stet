@@ -53,6 +53,12 @@ pub fn Rosters.participant_count(self) -> Size {
   @roster_of.count()
 }
 
+pub fn Rosters.nobody_has_a_group(self) -> Bool {
+  claim result == every group in @groups() { group is none }
+
+  @members[roster_for(none)].count() == @participant_count()
+}
+
 pub fn Rosters.group_of(self, participant: Size) -> Size? {
   proved require participant < @groups().size
 

@@ -1,6 +1,7 @@
 // Suggests a statement to everyone at once.
 
 import ./board { Board }
+import ./opening
 import ./packed { Matrix }
 import ./ranking { Rules }
 import ./rosters { Rosters, is_group }
@@ -29,7 +30,8 @@ pub fn suggestions(
   claim every row, next in result { may_show(matrix, board.statement_count, row, next) }
 
   var next = List<StatementId?>.filled(matrix.rows, none)
-  suggest(Queue.for_newcomers(board, rules), matrix, rosters, none, edit next)
+  opening_count = opening.count(board.statement_count, rosters, rules)
+  suggest(Queue.for_newcomers(board, rules), matrix, rosters, none, edit next, opening_count)
 
   is_ruled_out = routing.ruled_out(board, rules)
   for group in 0..board.group_count {
@@ -43,16 +45,19 @@ pub fn suggestions(
   next
 }
 
-// Fills in the entries of `next` that belong to this group's members.
+// Fills in the entries of `next` that belong to this group's members. An opening statement doesn't
+// go through the queue, so nobody is spread over those.
 fn suggest(
   take queue: Queue,
   matrix: Matrix,
   rosters: Rosters,
   group: Int?,
   edit next: [StatementId?],
+  opening_count: Size = 0,
 ) {
   proved require rosters.groups().size == matrix.rows and next.size == matrix.rows
   proved require is_group(group, rosters.group_count()) and queue.has_ranks_up_to(max_count)
+  proved require opening_count <= queue.statement_count()
 
   spec columns = (old queue).statement_count()
   claim every row, own in rosters.groups() {
@@ -72,7 +77,8 @@ fn suggest(
 
     row = members.at(position)
     votes = matrix.row(row)
-    choice = queue.suggest(column => votes.is_unseen(column))
+    choice = opening.first_due(matrix, row, opening_count)
+      else queue.suggest(column => votes.is_unseen(column))
     next[row] = choice.map(column => StatementId(column))
   }
 }

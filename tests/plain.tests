@@ -66,7 +66,14 @@ pub fn PlainConsultation.findings(self, rules: Rules) -> Findings {
   Findings { ranking, common_ground, divisions: divisions(tallies, rules) }
 }
 
+fn PlainConsultation.opening_due(self, participant: Int, rules: Rules) -> StatementId? {
+  if @groups.any(group => group is not none) { return none }
+  oldest_unseen = try @ballots[participant].find(none)
+  if oldest_unseen < rules.opening_statements { StatementId(oldest_unseen) } else { none }
+}
+
 pub fn PlainConsultation.next_statement(self, participant: Int, rules: Rules) -> StatementId? {
+  if @opening_due(participant, rules) is some(statement) { return statement }
   queue = queue_for(@tallies(), @voters(), @groups[participant], rules)
   StatementId((try queue.first_where(entry => @ballots[participant][entry.index] is none)).index)
 }
@@ -78,6 +85,8 @@ pub fn PlainConsultation.next_statements(self, rules: Rules) -> List<StatementId
     if members.is_empty() { continue }
     var queue = queue_for(tallies, @voters(), group, rules), to_come = List.filled(tallies.size, 0)
     for member in members {
+      next[member] = @opening_due(member, rules)
+      if next[member] is not none { continue }
       at = queue.find_where(entry => @ballots[member][entry.index] is none) else continue
       chosen = queue[at]
       last_tie = queue.count(entry => entry.priority <= chosen.priority) - 1

@@ -64,7 +64,8 @@ fn Pair.any_rules(edit self) -> Rules {
   if @rng.chance(0.3) { return Rules {} }
   min_votes = [1, 1, 2, 3, 5, Int.max_value()][@rng.below(6)]
   min_support = [1, 2000, 4285, 5000, 6000, 8000, 8001, 9999][@rng.below(8)]
-  Rules { min_votes, min_support: Percent.units(min_support) }
+  opening_statements = [0, 1, 3, 10, 17, Int.max_value()][@rng.below(6)]
+  Rules { min_votes, min_support: Percent.units(min_support), opening_statements }
 }
 
 fn Pair.expect_same(self, rules: Rules) {
@@ -134,4 +135,27 @@ test "calls in any order get the plain version's answers" (seed: u32, statements
 
   pair.expect_same(rules)
   pair.expect_same_ballots()
+}
+
+test "a consultation where hardly anyone has a group gets the plain version's answers" (seed: u32) {
+  var pair = Pair.new(seed, 2, 1 + seed % 24)
+  rules = pair.any_rules()
+  if pair.rng.chance(0.7) { pair.fast.prepare_for(rules) }
+  for _ in 0..3 { _ = pair.add_participant(none) }
+  for _ in 0..100 {
+    who = pair.rng.below(pair.slow.groups.size)
+    match pair.rng.below(20) {
+      0 => pair.add_statement()
+      1 => _ = pair.add_participant(none)
+      2 | 3 => pair.move_to(0, if pair.slow.groups[0] is none { 1 } else { none })
+      4 => {
+        nobody = List<Int?>.filled(pair.slow.groups.size, none)
+        pair.fast.regroup(2, nobody)
+        pair.slow.regroup(2, nobody)
+      }
+      5 | 6 => pair.expect_same(rules)
+      7..=10 => pair.vote(who, pair.rng.below(pair.slow.statement_count))
+      else => pair.vote_on_next(who, rules)
+    }
+  }
 }

@@ -32,3 +32,20 @@ test "every call copes with very many groups, statements or participants" {
     expect consultation.next_statements(rules).count(next => next == last) == participants
   }
 }
+
+test "suggestions before the first clustering cope with the same sizes" {
+  (groups, statements, participants) = each((100_000, 2, 100_000), (2, 100_000, 3))
+  rules = Rules { opening_statements: each(1, Int.max_value()) }
+  var consultation = Consultation.new(groups)
+  for _ in 0..statements { _ = consultation.add_statement() }
+  consultation.prepare_for(rules)
+
+  last = StatementId(statements - 1)
+  for _ in 0..participants {
+    newcomer = consultation.add_participant(none)
+    for index in 0..Int(last) { consultation.vote(newcomer, StatementId(index), :agree) }
+    expect consultation.next_statement(newcomer, rules) == last
+  }
+
+  expect consultation.next_statements(rules).count(next => next == last) == participants
+}
