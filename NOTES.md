@@ -18,7 +18,7 @@
 8. If I have no group, and no opening statement or division is due to me, then when I ask for a
    statement, none that I haven't seen has fewer voters than the one I get.
 9. While I have no group, my votes count toward no group's tally or support.
-10. No numbers that are offered to `Rules.checked`, or for a new clustering, can stop the program.
+10. No numbers that are offered to `make_rules`, or for a new clustering, can stop the program.
 
 ## Other rules
 - Ties in the ranking, among divisions and in `next_statement` go to the older statement, and ties
@@ -36,7 +36,7 @@
 - A round doesn't spread people with no group over the opening statements or the divisions. Beyond
   those, each suggestion to one of them counts as a vote to come for the others, and a suggestion to
   a group's member doesn't.
-- `Rules.checked` names the first setting at fault, in the order votes, support, opening statements.
+- `make_rules` names the first setting at fault, in the order votes, support, opening statements.
 - A clustering is refused for too few groups before anything else, and for too many only if nothing
   else is wrong with it.
 - A pass counts toward "enough votes" and against support, but never as disagreement.

@@ -53,6 +53,9 @@ pub type Problem =
   | too_many_participants
   | too_few_groups(Int)
   | too_many_groups(Int)
+  | bad_min_votes(Int)
+  | bad_min_support(Percent)
+  | bad_opening_statements(Int)
 
 Problem is Shown {
   fn text(self) -> Text {
@@ -65,8 +68,33 @@ Problem is Shown {
         "there's only room for {max_participants.with_commas()} participants"
       :too_few_groups(count) => "a clustering needs at least 1 group, not {count}"
       :too_many_groups(count) => "there isn't room for {count} groups"
+      :bad_min_votes(count) => "the required votes must be at least 1, not {count}"
+      :bad_min_support(support) =>
+        "the required support must be above 0% and below 100%, not {support}%"
+      :bad_opening_statements(count) =>
+        "the number of opening statements must be at least 0, not {count}"
     }
   }
+}
+
+// Makes rules from settings that come from outside, or names the first one that's out of range.
+pub fn make_rules(min_votes: Int, min_support: Percent, opening_statements: Int) -> Rules
+    fails Problem {
+  claim terminates
+  claim if min_votes < 1 {
+    fails :bad_min_votes(min_votes)
+  } else if min_support <= 0 or min_support >= 100 {
+    fails :bad_min_support(min_support)
+  } else if opening_statements < 0 {
+    fails :bad_opening_statements(opening_statements)
+  } else {
+    succeeds and result == Rules { min_votes, min_support, opening_statements }
+  }
+
+  if min_votes < 1 { fail :bad_min_votes(min_votes) }
+  if not 0 < min_support < 100 { fail :bad_min_support(min_support) }
+  if opening_statements < 0 { fail :bad_opening_statements(opening_statements) }
+  Rules { min_votes, min_support, opening_statements }
 }
 
 // The votes in one consultation. Its opinion groups are numbered from 0.
