@@ -74,7 +74,7 @@ pub spec fn Priority.is_for(self, board: Board, statement: Int, group: Int?, rul
 }
 
 // A statement's priority for a member of this group, or for someone with no group.
-pub fn priority(board: Board, statement: Size, group: Int?, rules: Rules) -> Priority {
+pub inline fn priority(board: Board, statement: Size, group: Int?, rules: Rules) -> Priority {
   proved require statement < board.statement_count and is_group(group, board.group_count)
   proved require are_countable(board.opinions_on(statement))
 
