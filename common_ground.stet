@@ -168,6 +168,7 @@ pub fn Consultation.prepare_for(edit self, rules: Rules) {
   claim terminates
   claim @agenda.rules == rules and @differs_only_in_preparation(old self)
 
+  proof totals.nobody_counts_twice(@board, @matrix, @rosters)
   @agenda = Agenda.new(@board, rules)
 }
 
@@ -246,6 +247,7 @@ pub fn Consultation.add_participant(edit self, group: Int?) -> ParticipantId fai
   @rosters.add(group)
   row = @matrix.add_row()
   proof totals.changing_one_row(row, former.matrix, former.rosters, @matrix, @rosters)
+  proof totals.changing_one_voter(row, former.matrix, @matrix)
   ParticipantId(row)
 }
 
@@ -273,11 +275,16 @@ pub simd fn Consultation.vote(
   proof totals.votes_can_be_taken_out(row, @board, @matrix, @rosters)
   before = @matrix.set(row, column, vote)
   if before is none { totals.add_voter(edit @board, edit @agenda, column) }
+  proof totals.changing_one_voter(row, start.matrix, @matrix)
+  prove totals.voters_are_exact(@board, @matrix)
+  prove totals.are_exact(@board, start.matrix, @rosters)
+
+  spec unadjusted = @board
   if @rosters.group_of(row) is some(group) {
     totals.adjust(edit @board, edit @agenda, column, group, before, vote)
   }
 
-  proof totals.changing_a_vote(row, column, @rosters, start.board, start.matrix, @board, @matrix)
+  proof totals.changing_a_vote(row, column, @rosters, unadjusted, start.matrix, @board, @matrix)
 }
 
 // Returns none if the participant hasn't voted on the statement.
@@ -461,6 +468,7 @@ pub fn Consultation.next_statement(
   group = @rosters.group_of(row)
   if @proposal(row, group, rules) is some(column) { return StatementId(column) }
 
+  proof totals.nobody_counts_twice(@board, @matrix, @rosters)
   own = @matrix.row(row)
   StatementId(try routing.most_useful(@board, group, rules, column => own.is_unseen(column)))
 }
@@ -522,6 +530,7 @@ pub fn Consultation.next_statements(self, rules: Rules = Rules {}) -> List<State
     may_show(@matrix, @statement_count(), participant, next)
   }
 
+  proof totals.nobody_counts_twice(@board, @matrix, @rosters)
   round.suggestions(@board, @matrix, @rosters, rules)
 }
 

@@ -220,6 +220,9 @@ pub spec fn Matrix.by_hand(
 // Goes through every row, and counts those that have any vote in this column.
 pub spec fn Matrix.voters_by_hand(self, column: Int) -> Int {
   opaque
+
+  claim result <= @rows
+
   range_list(0, @rows).count(row => @vote_at(row, column) is not none)
 }
 

@@ -215,6 +215,31 @@ pub proof fn changing_a_vote(
   }
 }
 
+// If only one row's votes have changed, each statement's voters change by just that row. The row
+// may be a new one.
+pub proof fn changing_one_voter(row: Int, former: Matrix, matrix: Matrix) {
+  require 0 <= row <= former.rows, matrix.rows == max(former.rows, row + 1)
+  require every other in 0..former.rows {
+    other == row or every column: Size {
+      matrix.vote_at(other, column) == former.vote_at(other, column)
+    }
+  }
+
+  claim every column: Size {
+    matrix.voters_by_hand(column)
+      == former.voters_by_hand(column)
+        - Int(row < former.rows and former.vote_at(row, column) is not none)
+        + Int(matrix.vote_at(row, column) is not none)
+  } by {
+    count_differs_at(
+      range_list(0, matrix.rows),
+      row,
+      each => matrix.vote_at(each, column) is not none,
+      each => former.vote_at(each, column) is not none,
+    )
+  }
+}
+
 // The totals stay exact if all of a row's votes go with it to its new group.
 pub proof fn moving_a_row(
   row: Int,
@@ -257,7 +282,7 @@ pub proof fn moving_a_row(
 pub proof fn adding_a_column(column: Size, matrix: Matrix, rosters: Rosters) {
   require matrix.fits(column)
 
-  claim matrix.fits(column + 1)
+  claim matrix.fits(column + 1) and matrix.voters_by_hand(column) == 0
   claim every row in 0..matrix.rows { matrix.vote_at(row, column) is none }
   claim every group: Size {
     every kind: Vote {
