@@ -461,6 +461,16 @@ pub fn Consultation.next_statement(
       or @is_most_useful(Int(statement), Int(participant), rules)
   }
 
+  // Someone with no group is never sent past a statement that fewer people have voted on, unless
+  // an opening statement or a division is due to them.
+  claim if succeeds and result is some(statement) and @is_free_newcomer(Int(participant), rules) {
+    every other in 0..@statement_count() {
+      if @vote_at(Int(participant), other) is none {
+        @matrix.voters_by_hand(Int(statement)) <= @matrix.voters_by_hand(other)
+      }
+    }
+  }
+
   row = @row(participant)
   opening_count = opening.count(@statement_count(), @rosters, rules)
   if opening.first_due(@matrix, row, opening_count) is some(column) { return StatementId(column) }
@@ -483,6 +493,16 @@ pub spec fn Consultation.is_opening_due(
   statement < rules.opening_statements
     and @vote_at(participant, statement) is none
     and every group in @groups() { group is none }
+}
+
+// The participant has no group, and no opening statement or division is due to them.
+pub spec fn Consultation.is_free_newcomer(self, participant: Int, rules: Rules) -> Bool {
+  @groups().get(participant) is some(none) and every statement in 0..@statement_count() {
+    if @vote_at(participant, statement) is none {
+      not @is_opening_due(statement, participant, rules)
+        and divisions.sharpness_of(@board.opinions_on(statement), rules) <= 50
+    }
+  }
 }
 
 // No other statement that the participant hasn't seen is more useful, or as useful and older.

@@ -56,3 +56,46 @@ test "nobody is sent to a statement while another that they haven't seen needs t
     }
   }
 }
+
+test "a round sends nobody with no group past a statement that will have fewer voters" (seed: u32) {
+  var rng = random.new(seed), consultation = random_consultation(edit rng)
+
+  // Nobody has a group, or one has, or enough have to make some divisions.
+  grouped = [0, 1, 30][rng.below(3)]
+  consultation.regroup(2, List<Int?>.filled_by(60, index => if index < grouped {
+    index % 2
+  } else {
+    none
+  }))
+
+  rules = Rules { min_votes: 3, opening_statements: rng.below(4) }
+  statements = List.filled_by(statement_count, index => StatementId(index))
+  firsts = if grouped == 0 {
+    statements.filter(statement => Int(statement) < rules.opening_statements)
+  } else {
+    consultation.findings(rules).divisions.map(entry => entry.statement)
+  }
+
+  unseen = List.filled_by(60, index => {
+    statements.filter(statement => consultation.vote_of(ParticipantId(index), statement) is none)
+  })
+
+  next = consultation.next_statements(rules)
+  var sent = List.filled(statement_count, List<Int>())
+  for newcomer in grouped..60 {
+    if firsts.first_where(statement => unseen[newcomer].has(statement)) is some(due) {
+      expect next[newcomer] == due
+    } else if next[newcomer] is some(statement) {
+      sent[Int(statement)].push(newcomer)
+    }
+  }
+
+  voters = statements.map(statement => unseen.count(own => not own.has(statement)))
+  for chosen in 0..statement_count {
+    for other in 0..statement_count {
+      had_choice = sent[chosen].count(newcomer => unseen[newcomer].has(StatementId(other)))
+      if had_choice == 0 { continue }
+      expect voters[chosen] + had_choice - 1 <= voters[other] + sent[other].size
+    }
+  }
+}
