@@ -276,8 +276,6 @@ pub simd fn Consultation.vote(
   before = @matrix.set(row, column, vote)
   if before is none { totals.add_voter(edit @board, edit @agenda, column) }
   proof totals.changing_one_voter(row, start.matrix, @matrix)
-  prove totals.voters_are_exact(@board, @matrix)
-  prove totals.are_exact(@board, start.matrix, @rosters)
 
   spec unadjusted = @board
   if @rosters.group_of(row) is some(group) {

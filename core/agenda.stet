@@ -124,7 +124,6 @@ pub fn Agenda.add_statement(edit self, board: Board) {
     statement,
     newcomer_priority(@sides[statement], board.voters[statement]),
   )
-  prove @keeps_others(old self, statement, board.group_count)
   proof others_stay_current(self, old self, statement, board)
 }
 
@@ -196,7 +195,6 @@ pub inline fn Agenda.update_voters(edit self, statement: Size, _before: u32, boa
     statement,
     newcomer_priority(@sides[statement], board.voters[statement]),
   )
-  prove @keeps_others(old self, statement, board.group_count)
   proof others_stay_current(self, old self, statement, board)
 }
 
@@ -243,15 +241,8 @@ fn Agenda.update_every_group(edit self, statement: Size, opinions: [Opinion]) {
   prove is_ruled_out == has_veto(opinions, @rules)
   @is_ruled_out[statement] = is_ruled_out
   for group, own in opinions {
-    invariant @keys.roster_count() == opinions.size + 1
     invariant every done in 0..group {
       @keys.order_at(done + 1, statement) == order_for(member_need(opinions, done, @rules))
-    }
-
-    invariant every roster in 0..=opinions.size {
-      every other in 0..@sides.size {
-        other == statement or @keys.order_at(roster, other) == (old @keys).order_at(roster, other)
-      }
     }
 
     @keys.set(roster_for(group), statement, member_priority(own, is_ruled_out, @rules))

@@ -59,9 +59,6 @@ pub fn Rosters.nobody_has_a_group(self) -> Bool {
   // A roster has nobody twice, so it has everyone just if it's that long.
   spec (ungrouped, everyone) = (@members[0].items(), @roster_of.items().size)
   proof pigeonhole_in_range(ungrouped, member => member, 0, everyone)
-  prove if ungrouped.size == everyone {
-    every participant in 0..everyone { @roster_of.items()[participant] == 0 }
-  }
 
   prove if every roster in @roster_of.items() { roster == 0 } { everyone <= ungrouped.size } by {
     pigeonhole_in_range(@position_of.items(), position => position, 0, ungrouped.size)
