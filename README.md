@@ -6,7 +6,7 @@ the groups most sharply, and the one that each participant could most usefully b
 Add it to your project with `stet add PATH/TO/THIS/FOLDER civic/common_ground`, and then:
 
 ```stet
-import civic/common_ground { Consultation, Rules }
+import civic/common_ground { Consultation, make_rules }
 
 fn main() {
   var consultation = Consultation.new(2)  // The groups are 0 and 1.
@@ -20,7 +20,13 @@ fn main() {
     }
   }
 
-  findings = consultation.findings(Rules { min_votes: 15, min_support: 66.67 })
+  // The organizer asks for 15 votes, 66.67% support and 10 opening statements.
+  rules = make_rules(15, 66.67, 10) catch problem {
+    Console.print("can't use those settings: {problem}")
+    return
+  }
+
+  findings = consultation.findings(rules)
   for entry in findings.common_ground {
     Console.print("shared: {entry.statement}, {entry.support}%")  // shared: 0, 83.33%
   }
@@ -30,7 +36,7 @@ fn main() {
   }
 
   newcomer = consultation.add_participant(none)
-  if consultation.next_statement(newcomer) is some(statement) {
+  if consultation.next_statement(newcomer, rules) is some(statement) {
     Console.print("show next: {statement}")  // show next: 1
   }
 }
@@ -50,26 +56,47 @@ demo/main.stet simulates 3,000 residents debating a night market. Build and run 
 | `tallies()` | Counts agreement, disagreement and passes, indexed by statement and then by group. |
 | `findings(rules)` | Returns `ranking`, `common_ground` and `divisions`. |
 | `next_statement(participant, rules)` | Returns a statement, or none if they've voted on them all. |
-| `next_statements(rules)` | The same for everyone at once. Each suggestion counts as a vote to come, so a group is spread over the statements that need it. |
+| `next_statements(rules)` | The same for everyone at once. Each suggestion counts as a vote to come, so a group is spread over the statements that need it. So are those with no group, once they've seen the opening statements or divisions. |
 | `prepare_for(rules)` | Makes `next_statement` fastest for your rules, in place of the defaults. Call it once. It changes no answer. |
 
 An unknown id or group fails with a `Problem`, and changes nothing. So does a participant past
-`max_participants`, which is 4,294,967,280. `rules` is optional, and defaults to 10 votes and 60%. It
-needs at least 1 vote, and a support above 0% and below 100%. Other values panic, so check any that
-come from outside.
+`max_participants`, which is 4,294,967,280, and a clustering with fewer than 1 group
+(`:too_few_groups`) or more than `max_groups()` (`:too_many_groups`). That limit keeps a clustering
+within about 3 GB, and is 66,052 groups if there are 1,000 statements. It's never below the present
+number of groups.
+
+## Rules
+`rules` is optional. Take settings from outside with
+`make_rules(min_votes, min_support, opening_statements)`, as above. It returns the rules, or fails
+with the first of these problems, which holds the value at fault.
+
+| Setting | Default | Has to be | `Problem` |
+|-|-:|-|-|
+| `min_votes` | 10 | at least 1 | `:bad_min_votes` |
+| `min_support` | 60% | above 0% and below 100% | `:bad_min_support` |
+| `opening_statements` | 10 | at least 0 | `:bad_opening_statements` |
+
+The support is a `Percent`, which has two decimal places. `Percent.read(text)` makes one, or returns
+none. You can write out rules of your own, as in `Rules { min_votes: 15 }`, but there a value that's
+out of range panics.
 
 ## How it decides
 - **Support** is the share of a group's votes that agree, lowered to allow for the sample's size. It's
   the low end of a Wilson interval of two standard errors (about 95%). So 7 of 10 gives 39.13%, and
   700 of 1,000 gives 67.02%. A pass is a vote, and an unseen statement isn't.
 - **The ranking** has every statement, by its weakest group's support. Each entry has a `verdict`:
-  `:common_ground`, `:too_few_votes` or `:too_little_support`.
+  `:common_ground`, `:too_few_votes` or `:too_little_support`. A single group can have common ground,
+  though nothing then opposes it.
 - **A division** is where over half of one group agrees and over half of another disagrees, with the
   same allowance, and both have enough votes. Its `sharpness` is the smaller of those two shares.
 - **The next statement** is an unseen one where the participant's group is short of votes, or hasn't
   shown enough support for something that no group has ruled out. Failing that, it's any unseen one.
-  Either way, it's the one with the fewest votes from their group. Someone with no group gets the
-  sharpest divisions first, since those help to place them.
+  Either way, it's the one with the fewest votes from their group.
+- **Someone with no group** gets the sharpest divisions first, since those help to place them. While
+  nobody has a group, they get the opening statements first instead, oldest first, so that a clustering
+  has some that everyone has answered. Those are the oldest `opening_statements`, or all if there are
+  fewer. After either, they get the unseen statement that the fewest participants have voted on, with
+  a group or without. Their votes are in no tally or finding, and don't affect what a group is shown.
 
 ## Speed
 `tallies` and `regroup` total the votes with SIMD bit counts. Each vote then adjusts a running total
@@ -113,9 +140,14 @@ These are proved for any series of calls, all the way down to the packed bits an
 - A new participant or statement starts with no votes, and an unseen statement adds to no count.
 - `move_to` and `regroup` put people in just the groups that were asked for, and their votes are then
   counted there.
-- A call is refused exactly when it names an unknown id or group, gives `regroup` a list of the wrong
-  size, or would add too many participants. Its `Problem` says which, and has the id or group at
-  fault. A refused call changes nothing.
+- The votes of someone with no group are in no tally, and so in no finding.
+
+**Refusals**
+- A call on a consultation is refused exactly when it names an unknown id or group, gives `regroup`
+  too few groups, too many or a list of the wrong size, or would add too many participants. Its
+  `Problem` says which, and has the id, group or number of groups at fault. Too few groups are named
+  before anything else. A refused call changes nothing.
+- `make_rules` returns just the settings that it was given, or names the first that's out of range.
 
 **Findings**
 - The ranking has every statement once, in order of its weakest group's support.
@@ -132,21 +164,26 @@ These are proved for any series of calls, all the way down to the packed bits an
 **Suggestions**
 - Neither `next_statement` nor `next_statements` suggests a statement that the participant has voted
   on, and both suggest one as long as any is left.
-- `next_statement` gives the most useful one, as "How it decides" has it, and the oldest in a tie.
+- `next_statement` gives the oldest opening statement that's due. Failing that, it gives the most
+  useful one, as "How it decides" has it, and the oldest in a tie.
+- If someone has no group, and no opening statement or division is due to them, then none that they
+  haven't seen has fewer voters, counted one at a time, than the one that `next_statement` gives.
 - `prepare_for` changes no answer, and no other call undoes it.
 
 **No call panics, and none loops forever.**
 
 Where the proofs stop:
-- They assume that memory doesn't run out, as it would with billions of groups, and they rely on what
-  Stet's own library claims, such as that its sort is right.
-- Making `Rules` with values out of range, or passing a `group_count` below 1, panics in your code,
-  before the call begins.
+- They assume that memory doesn't run out, as it would if you started a consultation with billions of
+  groups, or had less to spare than a clustering within the limit takes.
+- They rely on what Stet's own library claims, such as that its sort is right.
+- Writing out `Rules` with values out of range, or starting a consultation with fewer than 1 group,
+  panics in your code, before the call begins.
 - The proof against panics rests on most of the others, so your machine works through them too. The
   first `stet add` and `stet prove` can each take a minute or so.
 
 Only tested, against plain versions and examples:
-- Which of the unseen statements `next_statements` picks, and so how it spreads a group over them.
+- Which of the unseen statements `next_statements` picks, and so how it spreads people over them, and
+  that it starts with the opening statements.
 - Which group an entry names when several tie.
 - That the shortcuts are taken at all: that old blocks are stored sparsely, and that the vector scan
   for `next_statement` finds an answer itself.
