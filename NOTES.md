@@ -1,10 +1,7 @@
 # Notes
 
 ## Open questions
-- **How many groups may a new clustering have?** No number may stop the program, but a billion groups
-  would, by filling its memory. So one that raises the number of groups is refused with
-  `:too_many_groups` if groups × (statements + 16) is over 2^26, which is about 3 GB. That allows
-  66,052 groups with 1,000 statements. The owner gave no figure, and a small machine needs a lower one.
+None.
 
 ## Rules that must always hold
 1. Every tally is what I'd get by counting the votes by hand.
@@ -12,13 +9,18 @@
 3. A statement that I haven't seen never counts as my disagreement, or as any other vote.
 4. Nothing is called common ground unless every group has enough votes and reaches the required
    support, however small my group is.
-5. Statements are ranked by the group that supports them least, and none is left out.
-6. I'm never shown a statement that I've voted on, and I'm shown one as long as any is left.
+5. Visible statements are ranked by the group that supports them least, and none is left out.
+6. I'm never shown a statement that I've voted on, and I'm shown one as long as a visible one is left.
 7. A refused call changes nothing, and no call panics.
 8. If I have no group, and no opening statement or division is due to me, then when I ask for a
-   statement, none that I haven't seen has fewer voters than the one I get.
+   statement, no visible one that I haven't seen has fewer voters than the one I get.
 9. While I have no group, my votes count toward no group's tally or support.
 10. No numbers that are offered to `make_rules`, or for a new clustering, can stop the program.
+11. I'm never shown a hidden or merged statement, and no finding has one.
+12. Hiding loses nothing: once a statement is restored, the tallies and findings are what the same
+    votes would give had it never been hidden.
+13. After a merge, I have exactly one vote on the kept statement if I voted on either, and none if I
+    voted on neither. My votes on unrelated statements don't change.
 
 ## Other rules
 - Ties in the ranking, among divisions and in `next_statement` go to the older statement, and ties
@@ -30,9 +32,9 @@
 - In `next_statements`, a statement that's short of votes stops coming first once enough members have
   been sent to it, provided that no way for the missing votes to fall would leave it open.
 - While nobody has a group, everyone is shown their unseen opening statements first, oldest first.
-  That applies again if everyone loses their group.
-- After those or the divisions, someone with no group is shown the statement with the fewest voters,
-  with a group or without. Their votes have no effect on what a group's members are shown.
+  Those are the oldest visible ones. That applies again if everyone loses their group.
+- After those or the divisions, someone with no group is shown the visible statement with the fewest
+  voters, with a group or without. Their votes have no effect on what a group's members are shown.
 - A round doesn't spread people with no group over the opening statements or the divisions. Beyond
   those, each suggestion to one of them counts as a vote to come for the others, and a suggestion to
   a group's member doesn't.
@@ -44,3 +46,13 @@
 - A pass counts as having seen a statement, so it isn't shown again. A vote can be changed, but not
   withdrawn.
 - If the required support is under 50%, a statement can be both common ground and a division.
+- A statement is visible, hidden or merged. It keeps its id and its age, and counts in the number of
+  statements, whichever it is. Only hiding, restoring and merging change which it is.
+- A hidden statement keeps its votes and tallies, and takes new votes. Hiding it again, or restoring
+  a visible one, succeeds and changes nothing.
+- A merge is for good, and leaves the kept statement visible or hidden, as it was. Whoever voted on
+  both keeps their vote on the kept one, even a pass. The duplicate's tallies are zero.
+- A duplicate's id stands for the kept statement when a vote is cast or read. If that one is merged
+  in turn, both stand for the third, and are reported as merged into it.
+- Hiding, restoring and merging refuse an unknown statement first, then one that's already merged, and
+  then a merge into itself. Within each, the duplicate is named before the kept statement.
