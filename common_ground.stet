@@ -17,6 +17,7 @@ import ./core/rosters { Rosters, is_group }
 import ./core/round { may_show }
 import ./core/routing
 import ./core/share
+import ./core/statuses { Statuses }
 import ./core/tile
 import ./core/totals
 import ./core/votes
@@ -27,6 +28,7 @@ pub type ParticipantId = votes.ParticipantId
 pub type StatementId = votes.StatementId
 pub type Vote = votes.Vote
 pub type Tally = votes.Tally
+pub type Status = statuses.Status
 pub type Percent = share.Percent
 pub type Rules = ranking.Rules
 pub type Standing = ranking.Standing
@@ -111,6 +113,9 @@ pub type Consultation { matrix: Matrix, rosters: Rosters, board: Board, agenda: 
   claim every pub method except [add_statement] {
     @statement_count() == (old self).statement_count()
   }
+  claim every pub method except [add_statement, hide, restore] {
+    @statuses() == (old self).statuses()
+  }
   claim every pub method except [regroup] { @group_count() == (old self).group_count() }
   claim every pub method except [prepare_for] { @agenda.rules == old @agenda.rules }
   // A refused call changes nothing.
@@ -125,6 +130,13 @@ pub spec fn Consultation.vote_at(self, participant: Int, statement: Int) -> Vote
 
 // What `group_of` returns for each participant.
 pub spec fn Consultation.groups(self) -> [Int?] { @rosters.groups() }
+
+// What `status_of` returns for each statement.
+pub spec fn Consultation.statuses(self) -> [Status] { @board.statuses.all }
+
+pub spec fn Consultation.is_visible(self, statement: Int) -> Bool {
+  @statuses().get(statement) is some(:visible)
+}
 
 // There's a tally for each group, and it's what going through the participants one at a time would
 // give. Someone who hasn't voted on the statement adds to no count.
@@ -158,7 +170,7 @@ pub fn Consultation.new(group_count: GroupCount) -> Consultation {
   claim result.group_count() == group_count
   claim result.participant_count() == 0 and result.statement_count() == 0
 
-  board = Board.new(Counter.new(0, group_count), [])
+  board = Board.new(Counter.new(0, group_count), [], Statuses.new())
   agenda = Agenda.new(board, Rules {})
   Consultation { matrix: Matrix.new(), rosters: Rosters.new(group_count), board, agenda }
 }
@@ -213,12 +225,46 @@ pub fn Consultation.add_statement(edit self) -> StatementId {
   claim terminates
   claim Int(result) == (old self).statement_count() and @statement_count() == Int(result) + 1
   claim every participant in 0..@participant_count() { @vote_at(participant, Int(result)) is none }
+  claim @statuses() == (old self).statuses() + [:visible]
 
   column = @statement_count()
   proof totals.adding_a_column(column, @matrix, @rosters)
   @board.add_statement()
   @agenda.add_statement(@board)
   StatementId(column)
+}
+
+pub fn Consultation.status_of(self, statement: StatementId) -> Status fails Problem {
+  claim terminates
+  claim succeeds == @has_statement(statement)
+  claim if fails { fails :unknown_statement(statement) }
+  claim if succeeds { result == @statuses()[Int(statement)] }
+
+  @board.statuses.all[@column(statement)]
+}
+
+// Takes a statement out of the findings and suggestions. It keeps its votes, and can get more.
+pub fn Consultation.hide(edit self, statement: StatementId) fails Problem {
+  claim terminates
+  claim succeeds == @has_statement(statement)
+  claim (fails :unknown_statement(statement)) == not @has_statement(statement)
+  claim if succeeds {
+    @statuses() == (old self).statuses().with_item_at(Int(statement), :hidden)
+  }
+
+  @board.set_status(@column(statement), :hidden)
+}
+
+// Makes a hidden statement visible again, with its original age.
+pub fn Consultation.restore(edit self, statement: StatementId) fails Problem {
+  claim terminates
+  claim succeeds == @has_statement(statement)
+  claim (fails :unknown_statement(statement)) == not @has_statement(statement)
+  claim if succeeds {
+    @statuses() == (old self).statuses().with_item_at(Int(statement), :visible)
+  }
+
+  @board.set_status(@column(statement), :visible)
 }
 
 // Pass none for someone who has no group yet. Their votes are kept, but aren't in any tally.
@@ -368,7 +414,8 @@ pub fn Consultation.regroup(edit self, group_count: Int, groups: [Int?]) fails P
   if group_count > @max_groups() { fail :too_many_groups(group_count) }
 
   @rosters.regroup(group_count, groups)
-  @board = Board.new(@matrix.count(@board.statement_count, @rosters), @board.voters)
+  @board =
+    Board.new(@matrix.count(@board.statement_count, @rosters), @board.voters, @board.statuses)
   proof totals.nobody_counts_twice(@board, @matrix, @rosters)
   @agenda = Agenda.new(@board, @agenda.rules)
 }
@@ -408,6 +455,16 @@ pub fn Consultation.findings(self, rules: Rules = Rules {}) -> Findings {
       and entry.tallies == tallies_of(@board.on(Int(entry.statement)))
       and entry.tallies.size == @group_count()
       and every tally in entry.tallies { ranking.really_backs(tally, rules) }
+  }
+
+  // No finding has a statement that's been taken down, and the ranking has all the others.
+  claim every entry in result.ranking { @is_visible(Int(entry.statement)) }
+  claim every entry in result.common_ground { @is_visible(Int(entry.statement)) }
+  claim every entry in result.divisions { @is_visible(Int(entry.statement)) }
+  claim every statement in 0..@statement_count() {
+    if @is_visible(statement) {
+      any entry in result.ranking { Int(entry.statement) == statement }
+    }
   }
 
   // The tallies behind the findings are exact, and are the ones that `tallies` returns.

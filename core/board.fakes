@@ -10,5 +10,7 @@ pub fn board_of(
   })
 
   voters = opinions.chunks(group_count).map(run => u32(run.sum(own => Int(own.votes()))))
-  Board { group_count, statement_count, opinions, voters }
+  var statuses = Statuses.new()
+  for _ in 0..statement_count { statuses.add_statement() }
+  Board { group_count, statement_count, opinions, voters, statuses }
 }

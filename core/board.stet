@@ -2,6 +2,7 @@
 
 import ./counter { Counter }
 import ./opinion { Opinion, are_countable, votes_in }
+import ./statuses { Status, Statuses }
 import ./votes { Tally, Vote, max_count }
 
 // It has each statement's opinions in turn, one for each group. `voters` has how many participants
@@ -11,9 +12,11 @@ pub type Board {
   pub readonly statement_count: Size,
   opinions: List<Opinion>,
   pub readonly voters: List<u32>,
+  pub readonly statuses: Statuses,
   pub readonly is_as_counted: Bool = true,
 } where group_count >= 1
   claim @opinions.size == @statement_count * @group_count and @voters.size == @statement_count
+  claim @statuses.all.size == @statement_count
 
 // What `on` returns, with no limit on the statement.
 pub spec fn Board.opinions_on(self, statement: Int) -> [Opinion] {
@@ -26,14 +29,17 @@ pub spec fn Board.opinions_on(self, statement: Int) -> [Opinion] {
 
 pub spec fn Board.voters_on(self, statement: Int) -> u32 { @voters.get(statement) else 0 }
 
+pub spec fn Board.is_visible(self, statement: Int) -> Bool { @statuses.is_visible(statement) }
+
 pub spec fn Board.is_countable(self) -> Bool {
   every statement in 0..@statement_count { are_countable(@opinions_on(statement)) }
 }
 
-pub fn Board.new(counter: Counter, take voters: List<u32>) -> Board {
+pub fn Board.new(counter: Counter, take voters: List<u32>, take statuses: Statuses) -> Board {
   require counter.group_count >= 1, voters.size == counter.columns
+  require statuses.all.size == counter.columns
 
-  claim result.voters == voters
+  claim result.voters == voters and identical(result.statuses, statuses)
   claim result.statement_count == counter.columns and result.group_count == counter.group_count
   claim every statement in 0..counter.columns {
     are_counted(result.opinions_on(statement), counter, statement)
@@ -57,7 +63,7 @@ pub fn Board.new(counter: Counter, take voters: List<u32>) -> Board {
     }
   }
 
-  Board { group_count, statement_count, opinions, voters }
+  Board { group_count, statement_count, opinions, voters, statuses }
 }
 
 pub spec fn are_counted(opinions: [Opinion], counter: Counter, statement: Int) -> Bool {
@@ -68,6 +74,7 @@ pub spec fn are_counted(opinions: [Opinion], counter: Counter, statement: Int) -
 
 pub fn Board.add_statement(edit self) {
   claim @statement_count == old @statement_count + 1 and @voters == old @voters + [0]
+  claim @statuses.all == old @statuses.all + [:visible]
   claim every own in @opinions_on(old @statement_count) { own.tally == Tally {} }
   claim every other in 0..old @statement_count {
     @opinions_on(other) == (old self).opinions_on(other)
@@ -75,7 +82,16 @@ pub fn Board.add_statement(edit self) {
 
   @opinions.grow_by(@group_count, Opinion.new(Tally {}))
   @voters.push(0)
+  @statuses.add_statement()
   @statement_count += 1
+}
+
+pub fn Board.set_status(edit self, statement: Size, status: Status) {
+  proved require statement < @statement_count
+
+  claim every each in 0..@statement_count { @opinions_on(each) == (old self).opinions_on(each) }
+
+  @statuses.set(statement, status)
 }
 
 pub inline fn Board.add_voter(edit self, statement: Size) {

@@ -18,17 +18,19 @@ pub data Division {
   tallies: List<Tally>,
 }
 
-// Returns the sharpest first. Of two that tie, the older statement comes first.
+// Returns the visible ones, sharpest first. Of two that tie, the older statement comes first.
 pub fn sharpest(board: Board, rules: Rules) -> List<Division> {
   claim every entry in result {
     is_real(entry, rules)
       and 0 <= Int(entry.statement) < board.statement_count
+      and board.is_visible(Int(entry.statement))
       and entry.tallies == tallies_of(board.on(Int(entry.statement)))
   }
 
   // No division is missed.
   claim every index in 0..board.statement_count {
-    if is_divided(board.opinions_on(index).map(own => own.tally), rules) {
+    if board.is_visible(index)
+        and is_divided(board.opinions_on(index).map(own => own.tally), rules) {
       any entry in result { Int(entry.statement) == index }
     }
   }
@@ -40,20 +42,18 @@ pub fn sharpest(board: Board, rules: Rules) -> List<Division> {
     }
   }
 
-  sharpnesses = List.filled_by(board.statement_count, index => {
-    firmest_sides(board.on(index), rules).sharpness()
-  })
-
+  visible = board.statuses.visible
+  sharpnesses = visible.map(index => firmest_sides(board.on(index), rules).sharpness())
   divided = largest_first(sharpnesses, least_majority)
 
-  found = divided.map(index => division(StatementId(index), board.on(index), rules))
+  found = divided.map(at => division(StatementId(visible[at]), board.on(visible[at]), rules))
   prove every at, index in divided {
-    Int(found[at].statement) == index and found[at].sharpness == sharpnesses[index]
+    Int(found[at].statement) == visible[index] and found[at].sharpness == sharpnesses[index]
   }
 
-  prove every index in 0..board.statement_count {
+  prove every at, index in visible {
     if is_divided(board.opinions_on(index).map(own => own.tally), rules) {
-      sharpnesses[index] >= least_majority
+      sharpnesses[at] >= least_majority
     }
   }
 

@@ -74,18 +74,21 @@ table decide(has_enough_votes: Bool, has_enough_support: Bool) -> Verdict {
   true  | true  => :common_ground
 }
 
-// Returns every statement, best supported first. Of two that tie, the older comes first.
+// Returns every visible statement, best supported first. Of two that tie, the older comes first.
 pub fn rank(board: Board, rules: Rules) -> List<Standing> {
-  claim result.size == board.statement_count
+  claim result.size == board.statuses.visible.size
   claim every entry in result { is_backed(entry, rules) }
   claim every entry in result {
     is_sound(entry, rules)
       and 0 <= Int(entry.statement) < board.statement_count
+      and board.is_visible(Int(entry.statement))
       and entry.tallies == tallies_of(board.on(Int(entry.statement)))
   }
 
   claim every index in 0..board.statement_count {
-    any entry in result { Int(entry.statement) == index }
+    if board.is_visible(index) {
+      any entry in result { Int(entry.statement) == index }
+    }
   }
 
   claim every later, second in result {
@@ -95,12 +98,13 @@ pub fn rank(board: Board, rules: Rules) -> List<Standing> {
     }
   }
 
-  supports = List.filled_by(board.statement_count, index => least_support(board.on(index)))
+  visible = board.statuses.visible
+  supports = visible.map(index => least_support(board.on(index)))
   order = largest_first(supports, 0)
-  standings = order.map(index => standing(StatementId(index), board.on(index), rules))
+  standings = order.map(at => standing(StatementId(visible[at]), board.on(visible[at]), rules))
   prove every share in supports { share >= 0 }
   prove every at, index in order {
-    Int(standings[at].statement) == index and standings[at].support == supports[index]
+    Int(standings[at].statement) == visible[index] and standings[at].support == supports[index]
   }
 
   standings

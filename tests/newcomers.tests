@@ -1,12 +1,7 @@
 // What people with no group are shown.
 
 import common_ground { Consultation, ParticipantId, Rules, StatementId, Tally, Vote }
-
-fn with_statements(count: Size) -> Consultation {
-  var consultation = Consultation.new(2)
-  for _ in 0..count { _ = consultation.add_statement() }
-  consultation
-}
+import ./samples { with_statements }
 
 // Adds someone with no group, who casts the same vote on each of these statements.
 fn add_voter(

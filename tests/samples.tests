@@ -23,3 +23,10 @@ pub fn consultation_with(group_count: Size, tallies: [List<Tally>]) -> Consultat
 
   consultation
 }
+
+// It has two groups.
+pub fn with_statements(count: Size) -> Consultation {
+  var consultation = Consultation.new(2)
+  for _ in 0..count { _ = consultation.add_statement() }
+  consultation
+}
