@@ -252,7 +252,7 @@ pub fn Consultation.hide(edit self, statement: StatementId) fails Problem {
     @statuses() == (old self).statuses().with_item_at(Int(statement), :hidden)
   }
 
-  @board.set_status(@column(statement), :hidden)
+  totals.set_status(edit @board, edit @agenda, @column(statement), :hidden)
 }
 
 // Makes a hidden statement visible again, with its original age.
@@ -264,7 +264,7 @@ pub fn Consultation.restore(edit self, statement: StatementId) fails Problem {
     @statuses() == (old self).statuses().with_item_at(Int(statement), :visible)
   }
 
-  @board.set_status(@column(statement), :visible)
+  totals.set_status(edit @board, edit @agenda, @column(statement), :visible)
 }
 
 // Pass none for someone who has no group yet. Their votes are kept, but aren't in any tally.
@@ -488,8 +488,8 @@ pub fn Consultation.findings(self, rules: Rules = Rules {}) -> Findings {
   }
 }
 
-// Returns the statement where this participant's vote would help most, or none if they've voted on
-// them all.
+// Returns the visible statement where this participant's vote would help most, or none if they've
+// voted on them all.
 pub fn Consultation.next_statement(
   self,
   participant: ParticipantId,
@@ -498,9 +498,7 @@ pub fn Consultation.next_statement(
   claim terminates
   claim fails == not 0 <= Int(participant) < @participant_count()
   claim if fails { fails :unknown_participant(participant) }
-  claim if succeeds {
-    may_show(@matrix, @statement_count(), Int(participant), result)
-  }
+  claim if succeeds { may_show(@matrix, @board.statuses, Int(participant), result) }
 
   // The oldest opening statement that's due comes first.
   claim if succeeds {
@@ -520,15 +518,15 @@ pub fn Consultation.next_statement(
   // an opening statement or a division is due to them.
   claim if succeeds and result is some(statement) and @is_free_newcomer(Int(participant), rules) {
     every other in 0..@statement_count() {
-      if @vote_at(Int(participant), other) is none {
+      if @is_left_for(Int(participant), other) {
         @matrix.voters_by_hand(Int(statement)) <= @matrix.voters_by_hand(other)
       }
     }
   }
 
   row = @row(participant)
-  opening_count = opening.count(@statement_count(), @rosters, rules)
-  if opening.first_due(@matrix, row, opening_count) is some(column) { return StatementId(column) }
+  openers = opening.statements(@board.statuses.visible, @rosters, rules)
+  if opening.first_due(@matrix, row, openers) is some(column) { return StatementId(column) }
 
   group = @rosters.group_of(row)
   if @proposal(row, group, rules) is some(column) { return StatementId(column) }
@@ -538,6 +536,11 @@ pub fn Consultation.next_statement(
   StatementId(try routing.most_useful(@board, group, rules, column => own.is_unseen(column)))
 }
 
+// It's visible, and the participant hasn't voted on it.
+pub spec fn Consultation.is_left_for(self, participant: Int, statement: Int) -> Bool {
+  @is_visible(statement) and @vote_at(participant, statement) is none
+}
+
 // It's an opening statement that the participant hasn't seen, and nobody has a group.
 pub spec fn Consultation.is_opening_due(
   self,
@@ -545,22 +548,22 @@ pub spec fn Consultation.is_opening_due(
   participant: Int,
   rules: Rules,
 ) -> Bool {
-  statement < rules.opening_statements
-    and @vote_at(participant, statement) is none
+  @board.statuses.visible_before(statement) < rules.opening_statements
+    and @is_left_for(participant, statement)
     and every group in @groups() { group is none }
 }
 
 // The participant has no group, and no opening statement or division is due to them.
 pub spec fn Consultation.is_free_newcomer(self, participant: Int, rules: Rules) -> Bool {
   @groups().get(participant) is some(none) and every statement in 0..@statement_count() {
-    if @vote_at(participant, statement) is none {
+    if @is_left_for(participant, statement) {
       not @is_opening_due(statement, participant, rules)
         and divisions.sharpness_of(@board.opinions_on(statement), rules) <= 50
     }
   }
 }
 
-// No other statement that the participant hasn't seen is more useful, or as useful and older.
+// No other statement that's left for the participant is more useful, or as useful and older.
 pub spec fn Consultation.is_most_useful(
   self,
   statement: Int,
@@ -569,7 +572,7 @@ pub spec fn Consultation.is_most_useful(
 ) -> Bool {
   group = @groups().get(participant) else return false
   every other in 0..@statement_count() {
-    if @vote_at(participant, other) is none {
+    if @is_left_for(participant, other) {
       routing.is_preferred(@board, group, rules, statement, other)
     }
   }
@@ -580,9 +583,7 @@ fn Consultation.proposal(self, row: Size, group: Int?, rules: Rules) -> Size? {
   proved require row < @participant_count() and group == @groups()[row]
 
   claim if result is some(column) {
-    column < @statement_count()
-      and @vote_at(row, column) is none
-      and @is_most_useful(column, row, rules)
+    @is_left_for(row, column) and @is_most_useful(column, row, rules)
   }
 
   if rules != @agenda.rules { return none }
@@ -601,9 +602,7 @@ pub fn Consultation.next_statements(self, rules: Rules = Rules {}) -> List<State
   claim terminates
   claim result == round.suggestions(@board, @matrix, @rosters, rules)
   claim result.size == @participant_count()
-  claim every participant, next in result {
-    may_show(@matrix, @statement_count(), participant, next)
-  }
+  claim every participant, next in result { may_show(@matrix, @board.statuses, participant, next) }
 
   proof totals.nobody_counts_twice(@board, @matrix, @rosters)
   round.suggestions(@board, @matrix, @rosters, rules)

@@ -8,3 +8,14 @@ test "the agenda answers for the prepared rules, even after a new clustering" {
   consultation.regroup(2, [group])
   expect consultation.proposal(0, group, rules) == Int(unseen)
 }
+
+test "the agenda answers past a hidden statement, and for it once it's restored" {
+  group = each(0, none)
+  var consultation = Consultation.new(1)
+  (junk, real) = (consultation.add_statement(), consultation.add_statement())
+  _ = consultation.add_participant(group)
+  consultation.hide(junk)
+  expect consultation.proposal(0, group, Rules {}) == Int(real)
+  consultation.restore(junk)
+  expect consultation.proposal(0, group, Rules {}) == Int(junk)
+}

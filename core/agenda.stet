@@ -2,15 +2,19 @@
 
 import ./board { Board, run_of }
 import ./divisions { Sides, are_firmest, firmest_sides }
-import ./keys { Keys, order_of }
+import ./keys { Keys, large_rank, order_of }
 import ./opinion { Opinion, are_countable }
 import ./ranking { Rules }
 import ./rosters { is_group, roster_for }
 import ./routing {
-  has_veto, is_preferred, is_veto, member_need, member_priority, newcomer_need, newcomer_priority,
-  rules_out,
+  Priority, has_veto, is_preferred, is_veto, member_need, member_priority, newcomer_need,
+  newcomer_priority, rules_out,
 }
 import ./tile { Tile, lanes, word_in }
+
+// A statement that isn't visible has this priority. It comes after any other, and the keys never
+// choose a rank so large. Nothing else about that statement is kept current.
+const shelved = Priority { tier: 1, rank: large_rank }
 
 // There's a veto for each opinion on the board. The last two lists have an item for each statement.
 pub type Agenda {
@@ -24,9 +28,27 @@ pub type Agenda {
 // Nothing that the agenda keeps is stale.
 pub spec fn Agenda.follows(self, board: Board) -> Bool {
   @has_shape(board.statement_count, board.group_count)
-    and every statement in 0..board.statement_count {
-      @is_current(statement, board.opinions_on(statement), board.voters_on(statement))
-    }
+    and every statement in 0..board.statement_count { @follows_on(statement, board) }
+}
+
+pub spec fn Agenda.follows_all_but(self, statement: Int, board: Board) -> Bool {
+  statement < board.statement_count
+    and @has_shape(board.statement_count, board.group_count)
+    and every other in 0..board.statement_count { other == statement or @follows_on(other, board) }
+}
+
+spec fn Agenda.follows_on(self, statement: Int, board: Board) -> Bool {
+  if board.is_visible(statement) {
+    @is_current(statement, board.opinions_on(statement), board.voters_on(statement))
+  } else {
+    @is_shelved(statement, board.group_count + 1)
+  }
+}
+
+spec fn Agenda.is_shelved(self, statement: Int, roster_count: Int) -> Bool {
+  every roster in 0..roster_count {
+    @keys.order_at(roster, statement) == order_of(shelved.tier, shelved.rank)
+  }
 }
 
 spec fn Agenda.has_shape(self, statement_count: Int, group_count: Int) -> Bool {
@@ -101,49 +123,86 @@ pub fn Agenda.new(board: Board, rules: Rules) -> Agenda {
 // Adds the first of the board's statements that it doesn't have yet.
 pub fn Agenda.add_statement(edit self, board: Board) {
   proved require @sides.size < board.statement_count and @has_shape(@sides.size, board.group_count)
-  proved require every done in 0..@sides.size {
-    @is_current(done, board.opinions_on(done), board.voters_on(done))
-  }
-
-  proved require are_countable(board.opinions_on(@sides.size))
+  proved require every done in 0..@sides.size { @follows_on(done, board) }
 
   claim @has_shape(old @sides.size + 1, board.group_count)
-  claim every done in 0..@sides.size {
-    @is_current(done, board.opinions_on(done), board.voters_on(done))
-  }
+  claim every done in 0..@sides.size { @follows_on(done, board) }
 
   statement = @sides.size
-  opinions = board.on(statement)
   @keys.add_statement()
-  add_vetoes(edit @vetoes, statement, opinions, @rules)
+  @vetoes.grow_by(board.group_count, false)
   @is_ruled_out.push(false)
-  @sides.push(firmest_sides(opinions, @rules))
+  @sides.push(Sides {})
+  @work_out(statement, board)
+  proof others_stay_current(self, old self, statement, board)
+}
+
+// Call this whenever a statement's status has changed.
+pub fn Agenda.refresh(edit self, statement: Size, board: Board) {
+  proved require @follows_all_but(statement, board)
+
+  claim @follows(board)
+
+  @work_out(statement, board)
+  proof others_stay_current(self, old self, statement, board)
+}
+
+inline fn Agenda.work_out(edit self, statement: Size, board: Board) {
+  proved require statement < @sides.size <= board.statement_count
+  proved require @has_shape(@sides.size, board.group_count)
+
+  claim @has_shape(old @sides.size, board.group_count)
+  claim @follows_on(statement, board) and @keeps_others(old self, statement, board.group_count)
+
+  if board.statuses.all[statement] is not :visible {
+    @shelve(statement, board.group_count)
+    return
+  }
+
+  opinions = board.on(statement)
+  set_vetoes(edit @vetoes, @sides.size, statement, opinions, @rules)
   @update_every_group(statement, opinions)
+  @sides[statement] = firmest_sides(opinions, @rules)
   @keys.set(
     roster_for(none),
     statement,
     newcomer_priority(@sides[statement], board.voters[statement]),
   )
-  proof others_stay_current(self, old self, statement, board)
 }
 
-inline fn add_vetoes(edit vetoes: List<Bool>, _statement: Size, opinions: [Opinion], rules: Rules) {
-  proved require vetoes.size == _statement * opinions.size
+fn Agenda.shelve(edit self, statement: Size, group_count: Size) {
+  proved require statement < @sides.size and @has_shape(@sides.size, group_count)
 
-  claim vetoes.size == (_statement + 1) * opinions.size
-  claim run_of(vetoes, _statement, opinions.size) == opinions.map(own => is_veto(own.tally, rules))
-  claim every other in 0.._statement {
-    run_of(vetoes, other, opinions.size) == run_of(old vetoes, other, opinions.size)
-  }
+  claim @has_shape(@sides.size, group_count) and @keeps_others(old self, statement, group_count)
+  claim @is_shelved(statement, group_count + 1)
 
-  for group, own in opinions {
-    invariant vetoes == old vetoes + opinions[..group].map(done => is_veto(done.tally, rules))
+  for roster in 0..group_count + 1 {
+    invariant @is_shelved(statement, roster)
 
-    vetoes.push(rules_out(own.tally, rules))
+    @keys.set(roster, statement, shelved)
   }
 }
 
-// Call this whenever a group's opinion of a statement has changed.
+inline fn set_vetoes(
+  edit vetoes: [Bool],
+  _statement_count: Size,
+  statement: Size,
+  opinions: [Opinion],
+  rules: Rules,
+) {
+  proved require statement < _statement_count and vetoes.size == _statement_count * opinions.size
+
+  claim run_of(vetoes, statement, opinions.size) == opinions.map(own => is_veto(own.tally, rules))
+  claim every other in 0.._statement_count {
+    other == statement
+      or run_of(vetoes, other, opinions.size) == run_of(old vetoes, other, opinions.size)
+  }
+
+  start = statement * opinions.size
+  for group, own in opinions { vetoes[start + group] = rules_out(own.tally, rules) }
+}
+
+// Call this whenever a group's opinion of a visible statement has changed.
 pub inline fn Agenda.update(
   edit self,
   statement: Size,
@@ -151,17 +210,14 @@ pub inline fn Agenda.update(
   before: Opinion,
   board: Board,
 ) {
-  proved require statement < board.statement_count and group < board.group_count
+  proved require board.is_visible(statement) and group < board.group_count
   proved require are_countable(board.opinions_on(statement))
-  proved require @has_shape(board.statement_count, board.group_count)
+  proved require @follows_all_but(statement, board)
   proved require @is_current(
     statement,
     board.opinions_on(statement).with_item_at(group, before),
     board.voters_on(statement),
   )
-  proved require every other in 0..board.statement_count {
-    other == statement or @is_current(other, board.opinions_on(other), board.voters_on(other))
-  }
 
   claim @follows(board)
 
@@ -179,14 +235,10 @@ pub inline fn Agenda.update(
   proof others_stay_current(self, old self, statement, board)
 }
 
-// Call this whenever a statement has gained a voter.
+// Call this whenever a visible statement has gained a voter.
 pub inline fn Agenda.update_voters(edit self, statement: Size, _before: u32, board: Board) {
-  proved require statement < board.statement_count
-  proved require @has_shape(board.statement_count, board.group_count)
+  proved require board.is_visible(statement) and @follows_all_but(statement, board)
   proved require @is_current(statement, board.opinions_on(statement), _before)
-  proved require every other in 0..board.statement_count {
-    other == statement or @is_current(other, board.opinions_on(other), board.voters_on(other))
-  }
 
   claim @follows(board)
 
@@ -249,8 +301,8 @@ fn Agenda.update_every_group(edit self, statement: Size, opinions: [Opinion]) {
   }
 }
 
-// Returns the most useful statement among those whose words have none of `mask`'s bits. Returns
-// none if there's no such statement, or if ranks are too large for the keys to say which it is.
+// Returns the most useful visible statement among those whose words have none of `mask`'s bits.
+// Returns none if there's no such statement, or if ranks are too large for the keys to say which.
 pub fn Agenda.most_useful(self, group: Int?, words: [Tile], mask: u32) -> Size? {
   proved require is_group(group, @keys.roster_count() - 1) and @keys.roster_count() >= 1
   proved require (words.size - 1) * lanes < @keys.statement_count
@@ -258,9 +310,12 @@ pub fn Agenda.most_useful(self, group: Int?, words: [Tile], mask: u32) -> Size? 
   claim every board: Board {
     if @follows(board) and result is some(chosen) {
       chosen < board.statement_count
+        and board.is_visible(chosen)
         and word_in(words, chosen) & mask == 0
         and every other in 0..board.statement_count {
-          word_in(words, other) & mask != 0 or is_preferred(board, group, @rules, chosen, other)
+          if board.is_visible(other) and word_in(words, other) & mask == 0 {
+            is_preferred(board, group, @rules, chosen, other)
+          }
         }
     }
   }
@@ -273,9 +328,6 @@ proof fn others_stay_current(agenda: Agenda, former: Agenda, statement: Int, boa
     former.sides.size <= board.statement_count
 
   claim every other in 0..former.sides.size {
-    (opinions, voters) = (board.opinions_on(other), board.voters_on(other))
-    if other != statement and former.is_current(other, opinions, voters) {
-      agenda.is_current(other, opinions, voters)
-    }
+    if other != statement and former.follows_on(other, board) { agenda.follows_on(other, board) }
   }
 }

@@ -6,14 +6,22 @@ import ./packed { Matrix }
 import ./ranking { Rules }
 import ./rosters { Rosters, is_group }
 import ./routing { Queue }
+import ./statuses { Statuses }
 import ./votes { StatementId, max_count }
 
-// A suggestion has to be unseen, and there has to be one while any statement is unseen.
-pub spec fn may_show(matrix: Matrix, columns: Int, row: Int, suggestion: StatementId?) -> Bool {
+// A suggestion has to be visible and unseen, and there has to be one while any statement is both.
+pub spec fn may_show(
+  matrix: Matrix,
+  statuses: Statuses,
+  row: Int,
+  suggestion: StatementId?,
+) -> Bool {
   if suggestion is some(statement) {
-    0 <= Int(statement) < columns and matrix.vote_at(row, Int(statement)) is none
+    statuses.is_visible(Int(statement)) and matrix.vote_at(row, Int(statement)) is none
   } else {
-    every column in 0..columns { matrix.vote_at(row, column) is not none }
+    every column in 0..statuses.all.size {
+      if statuses.is_visible(column) { matrix.vote_at(row, column) is not none }
+    }
   }
 }
 
@@ -27,19 +35,28 @@ pub fn suggestions(
   proved require board.is_countable()
 
   claim result.size == matrix.rows
-  claim every row, next in result { may_show(matrix, board.statement_count, row, next) }
+  claim every row, next in result { may_show(matrix, board.statuses, row, next) }
 
   var next = List<StatementId?>.filled(matrix.rows, none)
-  opening_count = opening.count(board.statement_count, rosters, rules)
-  suggest(Queue.for_newcomers(board, rules), matrix, rosters, none, edit next, opening_count)
+  openers = opening.statements(board.statuses.visible, rosters, rules)
+  suggest(
+    Queue.for_newcomers(board, rules),
+    board.statuses,
+    matrix,
+    rosters,
+    none,
+    edit next,
+    openers,
+  )
 
   is_ruled_out = routing.ruled_out(board, rules)
   for group in 0..board.group_count {
     invariant every row, own in rosters.groups() {
-      if is_group(own, group) { may_show(matrix, board.statement_count, row, next[row]) }
+      if is_group(own, group) { may_show(matrix, board.statuses, row, next[row]) }
     }
 
-    suggest(Queue.for_group(board, is_ruled_out, group, rules), matrix, rosters, group, edit next)
+    queue = Queue.for_group(board, is_ruled_out, group, rules)
+    suggest(queue, board.statuses, matrix, rosters, group, edit next)
   }
 
   next
@@ -49,36 +66,40 @@ pub fn suggestions(
 // go through the queue, so nobody is spread over those.
 fn suggest(
   take queue: Queue,
+  statuses: Statuses,
   matrix: Matrix,
   rosters: Rosters,
   group: Int?,
   edit next: [StatementId?],
-  opening_count: Size = 0,
+  openers: [Size] = [],
 ) {
   proved require rosters.groups().size == matrix.rows and next.size == matrix.rows
   proved require is_group(group, rosters.group_count()) and queue.has_ranks_up_to(max_count)
-  proved require opening_count <= queue.statement_count()
+  proved require queue.statement_count() == statuses.visible.size
+  proved require every opener in openers { statuses.is_visible(opener) }
 
-  spec columns = (old queue).statement_count()
   claim every row, own in rosters.groups() {
     if own == group {
-      may_show(matrix, columns, row, next[row])
+      may_show(matrix, statuses, row, next[row])
     } else {
       next[row] == (old next)[row]
     }
   }
 
   members = rosters.members_of(group)
+  visible = statuses.visible[..]
   for position in 0..members.count() {
     invariant queue.has_ranks_up_to(max_count + position)
-    invariant every row in members.items()[..position] { may_show(matrix, columns, row, next[row]) }
+    invariant every row in members.items()[..position] {
+      may_show(matrix, statuses, row, next[row])
+    }
 
     invariant every row, own in rosters.groups() { own == group or next[row] == (old next)[row] }
 
     row = members.at(position)
     votes = matrix.row(row)
-    choice = opening.first_due(matrix, row, opening_count)
-      else queue.suggest(column => votes.is_unseen(column))
+    choice = opening.first_due(matrix, row, openers)
+      else queue.suggest(at => votes.is_unseen(visible[at])).map(at => visible[at])
     next[row] = choice.map(column => StatementId(column))
   }
 }

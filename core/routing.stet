@@ -121,28 +121,31 @@ pub fn rules_out(tally: Tally, rules: Rules) -> Bool {
   (votes >= rules.min_votes) & is_surely_over(votes - tally.agree, votes, 100 - rules.min_support)
 }
 
-// Returns the most useful statement that's unseen, for any rules. A tie goes to the oldest.
+// Returns the most useful visible statement that's unseen, for any rules. A tie goes to the oldest.
 pub fn most_useful(board: Board, group: Int?, rules: Rules, is_unseen: fn(Size) -> Bool) -> Size? {
   proved require is_group(group, board.group_count) and board.is_countable()
 
-  claim if result is some(chosen) { chosen < board.statement_count and is_unseen(chosen) }
+  claim if result is some(chosen) { board.is_visible(chosen) and is_unseen(chosen) }
   claim every other in 0..board.statement_count {
-    if is_unseen(other) {
+    if board.is_visible(other) and is_unseen(other) {
       result is some(chosen) and is_preferred(board, group, rules, chosen, other)
     }
   }
 
+  visible = board.statuses.visible
   var best: Entry? = none
 
   // The newest statements tend to have the fewest votes, so most others can then be passed over.
-  for index in reverse 0..board.statement_count {
+  for at, index in reverse visible {
     invariant if best is some(leader) {
-      index <= leader.index < board.statement_count
+      board.is_visible(leader.index)
+        and (every older in 0..at { visible[older] < leader.index })
         and is_unseen(leader.index)
         and leader.priority.is_for(board, leader.index, group, rules)
     }
 
-    invariant every other in index..board.statement_count {
+    invariant every done in at..visible.size {
+      other = visible[done]
       if is_unseen(other) {
         best is some(leader) and is_preferred(board, group, rules, leader.index, other)
       }
@@ -172,6 +175,8 @@ type Entry { priority: Priority, index: Size }
 // the entries before `front_end` are tied for the lead. Most members are given one of them.
 //
 // A statement that only lacks votes has a quota. Once its rank reaches that, it drops a tier.
+//
+// A queue only has the visible statements, and knows each by its position among them.
 pub type Queue { entries: List<Entry>, quotas: List<Int?>, divisions: Size, front_end: Size }
   claim @quotas.size == @entries.size
   claim @divisions <= @entries.size and @front_end <= @entries.size
@@ -186,25 +191,27 @@ pub spec fn Queue.has_ranks_up_to(self, limit: Int) -> Bool {
   every entry in @entries { entry.priority.rank <= limit }
 }
 
-// Whether each statement is ruled out. A round works this out once, for all of its groups.
+// Whether each visible statement is ruled out. A round works this out once, for all of its groups.
 pub fn ruled_out(board: Board, rules: Rules) -> List<Bool> {
-  claim result.size == board.statement_count
+  claim result.size == board.statuses.visible.size
 
-  List.filled_by(board.statement_count, index => is_vetoed(board.on(index), rules))
+  board.statuses.visible.map(index => is_vetoed(board.on(index), rules))
 }
 
 pub fn Queue.for_group(board: Board, is_ruled_out: [Bool], group: Size, rules: Rules) -> Queue {
   proved require group < board.group_count and board.is_countable()
-  proved require is_ruled_out.size == board.statement_count
+  proved require is_ruled_out.size == board.statuses.visible.size
 
-  claim result.statement_count() == board.statement_count and result.has_ranks_up_to(max_count)
+  claim result.statement_count() == board.statuses.visible.size
+  claim result.has_ranks_up_to(max_count)
 
-  ranked = List.filled_by(board.statement_count, index => {
-    member_priority(board.on(index)[group], is_ruled_out[index], rules)
+  visible = board.statuses.visible
+  ranked = List.filled_by(visible.size, index => {
+    member_priority(board.on(visible[index])[group], is_ruled_out[index], rules)
   })
 
-  quotas = List<Int?>.filled_by(board.statement_count, index => {
-    own = board.on(index)[group].tally
+  quotas = List<Int?>.filled_by(visible.size, index => {
+    own = board.on(visible[index])[group].tally
     if only_lacks_votes(own, is_ruled_out[index], rules) { rules.min_votes } else { none }
   })
 
@@ -214,9 +221,10 @@ pub fn Queue.for_group(board: Board, is_ruled_out: [Bool], group: Size, rules: R
 pub fn Queue.for_newcomers(board: Board, rules: Rules) -> Queue {
   proved require board.is_countable()
 
-  claim result.statement_count() == board.statement_count and result.has_ranks_up_to(max_count)
+  claim result.statement_count() == board.statuses.visible.size
+  claim result.has_ranks_up_to(max_count)
 
-  ranked = List.filled_by(board.statement_count, index => priority(board, index, none, rules))
+  ranked = board.statuses.visible.map(index => priority(board, index, none, rules))
   Queue.new(ranked, List<Int?>.filled(ranked.size, none), ranked.count(each => each.tier == 0))
 }
 

@@ -14,6 +14,12 @@ pub spec fn Statuses.is_visible(self, statement: Int) -> Bool {
   @all.get(statement) is some(:visible)
 }
 
+// How many visible statements are older than this one.
+pub spec fn Statuses.visible_before(self, statement: Int) -> Int {
+  opaque
+  range_list(0, statement).count(older => @is_visible(older))
+}
+
 pub fn Statuses.new() -> Statuses {
   claim result.all == []
 

@@ -5,6 +5,7 @@ import ./board { Board }
 import ./opinion { Opinion, votes_in }
 import ./packed { Matrix, has_column, later_columns_are_blank }
 import ./rosters { Rosters, is_group }
+import ./statuses { Status }
 import ./votes { Vote, max_count }
 
 // Every running total is what a count by hand would give.
@@ -27,6 +28,19 @@ pub spec fn voters_are_exact(board: Board, matrix: Matrix) -> Bool {
   }
 }
 
+pub fn set_status(edit board: Board, edit agenda: Agenda, column: Size, status: Status) {
+  proved require agenda.follows(board) and column < board.statement_count
+
+  claim agenda.follows(board)
+  claim board.statuses.all == (old board).statuses.all.with_item_at(column, status)
+  claim every each in 0..board.statement_count {
+    board.opinions_on(each) == (old board).opinions_on(each)
+  }
+
+  board.set_status(column, status)
+  agenda.refresh(column, board)
+}
+
 // Counts someone's first vote on a statement, whether or not they have a group.
 pub inline fn add_voter(edit board: Board, edit agenda: Agenda, column: Size) {
   proved require agenda.follows(board) and column < board.statement_count
@@ -36,7 +50,7 @@ pub inline fn add_voter(edit board: Board, edit agenda: Agenda, column: Size) {
 
   former = board.voters[column]
   board.add_voter(column)
-  agenda.update_voters(column, former, board)
+  if board.statuses.all[column] is :visible { agenda.update_voters(column, former, board) }
 }
 
 // Takes one vote out of a running total, and puts another in.
@@ -57,7 +71,7 @@ pub inline fn adjust(
   claim board.is_adjusted(old board, column, group, before, after)
 
   former = board.adjust(column, group, before, after)
-  agenda.update(column, group, former, board)
+  if board.statuses.all[column] is :visible { agenda.update(column, group, former, board) }
 }
 
 // Takes one participant's votes out of one group's totals, and puts them in another's.

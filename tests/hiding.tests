@@ -1,5 +1,5 @@
-import common_ground { Consultation, StatementId }
-import ./samples { tally, with_statements }
+import common_ground { Consultation, Rules, StatementId }
+import ./samples { add_voter, show_newcomer, tally, with_statements }
 
 // Everyone agrees with 0, the groups are opposed on 1, and nobody has seen 2.
 fn shared_and_divided() -> Consultation {
@@ -22,18 +22,20 @@ test "a hidden statement is left out until it's restored" {
   expect hidden.ranking.map(entry => entry.statement) == [2]
   expect hidden.common_ground == [] and hidden.divisions == []
   expect consultation.tallies() == tallies
+  expect show_newcomer(edit consultation) == [2]
 
   consultation.restore(0)
   consultation.restore(1)
   restored = consultation.findings()
   expect restored.common_ground.map(entry => (entry.statement, entry.support)) == [(0, 83.33)]
   expect restored.divisions.map(entry => (entry.statement, entry.sharpness)) == [(1, 83.33)]
+  expect show_newcomer(edit consultation) == [1, 2, 0]
 }
 
 test "a hidden statement takes votes, and they follow their owners" {
   var consultation = with_statements(1)
   (a, b) = (consultation.add_participant(0), consultation.add_participant(1))
-  _ = consultation.add_participant(0)
+  c = consultation.add_participant(0)
   consultation.vote(a, 0, :agree)
   for _ in 0..2 { consultation.hide(0) }
   consultation.vote(a, 0, :disagree)
@@ -44,9 +46,22 @@ test "a hidden statement takes votes, and they follow their owners" {
   expect consultation.status_of(0) == :hidden and consultation.vote_of(a, 0) == :disagree
   expect consultation.tallies()[0] == tallies
   expect consultation.findings().ranking == []
+  expect consultation.next_statement(c) is none and consultation.next_statements()[Int(c)] is none
 
   consultation.restore(0)
   expect consultation.findings().ranking is [only] and only.tallies == tallies
+  expect consultation.next_statement(c) == 0 and consultation.next_statements()[Int(c)] == 0
+}
+
+test "the opening statements are the oldest visible ones" {
+  rules = Rules { opening_statements: 2 }
+  var consultation = with_statements(5)
+  consultation.prepare_for(each(rules, Rules {}))
+  add_voter(edit consultation, [0, 1, 2, 3])
+  consultation.hide(0)
+  expect show_newcomer(edit consultation, rules) == [1, 2, 4, 3]
+  consultation.restore(0)
+  expect show_newcomer(edit consultation, rules) == [0, 1, 4, 2, 3]
 }
 
 test "restoring a visible statement changes nothing" {

@@ -1,30 +1,7 @@
 // What people with no group are shown.
 
-import common_ground { Consultation, ParticipantId, Rules, StatementId, Tally, Vote }
-import ./samples { with_statements }
-
-// Adds someone with no group, who casts the same vote on each of these statements.
-fn add_voter(
-  edit consultation: Consultation,
-  statements: [StatementId],
-  vote: Vote = :agree,
-) -> ignorable ParticipantId {
-  participant = consultation.add_participant(none)
-  for statement in statements { consultation.vote(participant, statement, vote) }
-  participant
-}
-
-// Adds someone with no group, who votes on up to 20 statements as they're shown.
-fn show_newcomer(edit consultation: Consultation, rules: Rules = Rules {}) -> List<Int> {
-  participant = consultation.add_participant(none)
-  var shown = List<Int>()
-  while shown.size < 20 and consultation.next_statement(participant, rules) is some(statement) {
-    shown.push(Int(statement))
-    consultation.vote(participant, statement, :agree)
-  }
-
-  shown
-}
+import common_ground { Consultation, Rules, Tally }
+import ./samples { add_voter, show_newcomer, with_statements }
 
 fn numbers(from: Size, to: Size) -> List<Int> { List.filled_by(to - from, index => from + index) }
 

@@ -1,12 +1,15 @@
 // The package's first way of reaching each answer, kept to check the fast one. It counts every vote
 // for each question, remembers nothing, and only borrows the package's types.
 
-import common_ground { Division, Findings, Percent, Rules, Standing, StatementId, Tally, Vote }
+import common_ground {
+  Division, Findings, Percent, Rules, Standing, StatementId, Status, Tally, Vote,
+}
 
 // `rosters` has each group's members, in the order that a round of suggestions serves them.
 pub data PlainConsultation {
   group_count: Size,
   statement_count: Size = 0,
+  statuses: List<Status> = [],
   groups: List<Int?> = [],
   ballots: List<List<Vote?>> = [],
   rosters: Map<Int?, List<Int>> = Map(),
@@ -14,6 +17,7 @@ pub data PlainConsultation {
 
 pub fn PlainConsultation.add_statement(edit self) {
   @statement_count += 1
+  @statuses.push(:visible)
   for edit ballot in @ballots { ballot.push(none) }
 }
 
@@ -61,20 +65,26 @@ pub fn PlainConsultation.findings(self, rules: Rules) -> Findings {
   tallies = @tallies()
   ranking = List
     .filled_by(tallies.size, index => standing(index, tallies[index], rules))
+    .filter(entry => @is_visible(Int(entry.statement)))
     .sorted_by(entry => -entry.support)
   common_ground = ranking.filter(entry => entry.verdict is :common_ground)
-  Findings { ranking, common_ground, divisions: divisions(tallies, rules) }
+  divided = divisions(tallies, rules).filter(entry => @is_visible(Int(entry.statement)))
+  Findings { ranking, common_ground, divisions: divided }
 }
+
+fn PlainConsultation.is_visible(self, index: Int) -> Bool { @statuses[index] is :visible }
 
 fn PlainConsultation.opening_due(self, participant: Int, rules: Rules) -> StatementId? {
   if @groups.any(group => group is not none) { return none }
-  oldest_unseen = try @ballots[participant].find(none)
-  if oldest_unseen < rules.opening_statements { StatementId(oldest_unseen) } else { none }
+  visible = List.filled_by(@statement_count, index => index).filter(index => @is_visible(index))
+  openers = visible.first_items(rules.opening_statements)
+  StatementId(try openers.first_where(index => @ballots[participant][index] is none))
 }
 
 pub fn PlainConsultation.next_statement(self, participant: Int, rules: Rules) -> StatementId? {
   if @opening_due(participant, rules) is some(statement) { return statement }
   queue = queue_for(@tallies(), @voters(), @groups[participant], rules)
+    .filter(entry => @is_visible(entry.index))
   StatementId((try queue.first_where(entry => @ballots[participant][entry.index] is none)).index)
 }
 
@@ -83,7 +93,9 @@ pub fn PlainConsultation.next_statements(self, rules: Rules) -> List<StatementId
   var next = List<StatementId?>.filled(@groups.size, none)
   for group, members in @rosters {
     if members.is_empty() { continue }
-    var queue = queue_for(tallies, @voters(), group, rules), to_come = List.filled(tallies.size, 0)
+    var queue =
+      queue_for(tallies, @voters(), group, rules).filter(entry => @is_visible(entry.index))
+    var to_come = List.filled(tallies.size, 0)
     for member in members {
       next[member] = @opening_due(member, rules)
       if next[member] is not none { continue }

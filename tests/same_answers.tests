@@ -56,6 +56,17 @@ fn Pair.regroup(edit self, group_count: Size, moving: F64) {
   @slow.regroup(group_count, groups)
 }
 
+fn Pair.moderate(edit self) {
+  which = @rng.below(@slow.statement_count)
+  if @rng.chance(0.5) {
+    @fast.hide(StatementId(which))
+    @slow.statuses[which] = :hidden
+  } else {
+    @fast.restore(StatementId(which))
+    @slow.statuses[which] = :visible
+  }
+}
+
 fn Pair.any_group(edit self, group_count: Size) -> Int? {
   if @rng.chance(0.15) { none } else { @rng.below(group_count) }
 }
@@ -69,6 +80,7 @@ fn Pair.any_rules(edit self) -> Rules {
 }
 
 fn Pair.expect_same(self, rules: Rules) {
+  for which, status in @slow.statuses { expect @fast.status_of(StatementId(which)) == status }
   expect @fast.tallies() == @slow.tallies()
   expect @fast.findings(rules) == @slow.findings(rules)
   expect @fast.next_statements(rules) == @slow.next_statements(rules)
@@ -158,4 +170,39 @@ test "a consultation where hardly anyone has a group gets the plain version's an
       else => pair.vote_on_next(who, rules)
     }
   }
+}
+
+// The plain version remembers nothing of a statement's having been hidden, so nor may the package.
+test "a moderated consultation gets the plain version's answers" (seed: u32) {
+  set_time_limit(120s)
+
+  var pair = Pair.new(seed, 2, [1, 3, 6, 8, 20, 70][seed % 6])
+  (rules, has_groups) = (pair.any_rules(), pair.rng.chance(0.7))
+  if pair.rng.chance(0.7) { pair.fast.prepare_for(rules) }
+  voters = 1 + pair.rng.below(50)
+  for _ in 0..voters {
+    who = pair.add_participant(if has_groups { pair.any_group(2) } else { none })
+    for _ in 0..6 {
+      pair.vote(who, pair.rng.below(1 + pair.rng.below(pair.slow.statement_count)))
+    }
+  }
+
+  // Enough later arrivals have the earlier votes compacted.
+  for _ in 0..if pair.rng.chance(0.3) { 150 } else { 0 } { _ = pair.add_participant(none) }
+
+  for _ in 0..60 {
+    who = pair.rng.below(voters)
+    match pair.rng.below(16) {
+      0 => pair.add_statement()
+      1 if has_groups => pair.move_to(who, pair.any_group(pair.slow.group_count))
+      2 if has_groups => pair.regroup(1 + pair.rng.below(4), pair.rng.float().powi(3))
+      3 => pair.expect_same(rules)
+      4..=6 => pair.vote(who, pair.rng.below(pair.slow.statement_count))
+      7..=10 => pair.moderate()
+      else => pair.vote_on_next(who, rules)
+    }
+  }
+
+  pair.expect_same(rules)
+  pair.expect_same_ballots()
 }

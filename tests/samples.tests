@@ -1,4 +1,4 @@
-import common_ground { Consultation, ParticipantId, Tally, Vote }
+import common_ground { Consultation, ParticipantId, Rules, StatementId, Tally, Vote }
 
 pub fn tally(agree: u32, disagree: u32, pass: u32 = 0) -> Tally { Tally { agree, disagree, pass } }
 
@@ -29,4 +29,27 @@ pub fn with_statements(count: Size) -> Consultation {
   var consultation = Consultation.new(2)
   for _ in 0..count { _ = consultation.add_statement() }
   consultation
+}
+
+// Adds someone with no group, who casts the same vote on each of these statements.
+pub fn add_voter(
+  edit consultation: Consultation,
+  statements: [StatementId],
+  vote: Vote = :agree,
+) -> ignorable ParticipantId {
+  participant = consultation.add_participant(none)
+  for statement in statements { consultation.vote(participant, statement, vote) }
+  participant
+}
+
+// Adds someone with no group, who votes on up to 20 statements as they're shown.
+pub fn show_newcomer(edit consultation: Consultation, rules: Rules = Rules {}) -> List<Int> {
+  participant = consultation.add_participant(none)
+  var shown = List<Int>()
+  while shown.size < 20 and consultation.next_statement(participant, rules) is some(statement) {
+    shown.push(Int(statement))
+    consultation.vote(participant, statement, :agree)
+  }
+
+  shown
 }
