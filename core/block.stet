@@ -127,6 +127,39 @@ inline fn replace_bits(edit word: u32, mask: u32, bits: u32) -> u32 {
   replace(edit word, (word & ~mask) | bits)
 }
 
+// Empties one column into another, apart from the rows that already have a vote there.
+pub fn Block.merge(edit self, from: Size, into: Size) {
+  proved require from != into
+
+  claim @is_merge_of(old self, from, into)
+
+  moving = @word(from)
+  if moving == 0 { return }
+  _ = @replace(from, u32.max_value(), 0)
+  _ = @replace(into, u32.max_value(), filled_in(@word(into), moving))
+}
+
+pub spec fn Block.is_merge_of(self, former: Block, from: Int, into: Int) -> Bool {
+  @word_at(from) == 0
+    and @word_at(into) == filled_in(former.word_at(into), former.word_at(from))
+    and (every other: Size {
+      other == from or other == into or @word_at(other) == former.word_at(other)
+    })
+    and every columns: Size {
+      if from < columns and into < columns and former.fits(columns) { @fits(columns) }
+    }
+}
+
+// Each row has its vote from `word`, or else the one from `fallback`.
+fn filled_in(word: u32, fallback: u32) -> u32 {
+  claim every row in 0..block_rows {
+    vote_in(result, row) == (vote_in(word, row) else vote_in(fallback, row))
+  }
+
+  taken = word | word.rotate_left(block_rows)
+  word | (fallback & ~taken)
+}
+
 pub inline fn Block.with_tiles<R: Owned>(self, use: fn([Tile]) -> R) -> R {
   match self {
     :dense(tiles) => use(tiles)

@@ -8,7 +8,7 @@ import ./block { Block, block_rows, overwritten, vote_in }
 import ./tile { Tile, lanes, lanes_with, word_in }
 import ./counter { Counter, cast_by_group }
 import ./rosters { Rosters }
-import ./votes { Vote, max_count }
+import ./votes { Tally, Vote, max_count }
 
 const low_half: u32 = 1
 const high_half: u32 = 1 << block_rows
@@ -120,6 +120,28 @@ pub fn Matrix.set(edit self, row: Size, column: Size, vote: Vote) -> ignorable V
   decode(before, row)
 }
 
+// Empties one column into another. A row that has a vote in both keeps the one in `into`.
+pub fn Matrix.merge(edit self, from: Size, into: Size) {
+  proved require from != into
+
+  claim @is_merge_of(old self, from, into)
+  claim every columns: Size {
+    if from < columns and into < columns and (old self).fits(columns) { @fits(columns) }
+  }
+
+  for edit block in @blocks { block.merge(from, into) }
+}
+
+pub spec fn Matrix.is_merge_of(self, former: Matrix, from: Int, into: Int) -> Bool {
+  @rows == former.rows and every row in 0..@rows {
+    @vote_at(row, from) is none
+      and @vote_at(row, into) == (former.vote_at(row, into) else former.vote_at(row, from))
+      and every other: Size {
+        other == from or other == into or @vote_at(row, other) == former.vote_at(row, other)
+      }
+  }
+}
+
 // Returns each of a row's votes, with its column.
 pub fn Matrix.votes_of(self, row: Size) -> List<(Size, Vote)> {
   require row < @rows
@@ -202,6 +224,28 @@ pub fn Matrix.count(self, columns: Size, rosters: Rosters) -> Counter {
   }
 
   counter
+}
+
+// Counts one column. Returns each group's tally, and how many rows have a vote, in a group or not.
+pub fn Matrix.count_column(self, column: Size, rosters: Rosters) -> (List<Tally>, u32) {
+  proved require rosters.groups().size == @rows
+
+  claim result.0.size == rosters.group_count() and result.1 == @voters_by_hand(column)
+  claim every group, tally in result.0 {
+    every kind: Vote {
+      tally.of(kind) == @by_hand(rosters, @rows, column, group, kind)
+    }
+  }
+
+  var tallies = List.filled(rosters.group_count(), Tally {}), voters = u32(0)
+  for row in 0..@rows {
+    vote = @get(row, column) else continue
+    voters += 1
+    group = rosters.group_of(row) else continue
+    tallies[group] = tallies[group].replacing(none, vote)
+  }
+
+  (tallies, voters)
 }
 
 // Goes through the rows below `end` one at a time, and counts a group's votes of one kind.

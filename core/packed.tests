@@ -133,3 +133,24 @@ test "only the latest blocks stay dense" {
   for _ in 0..(busy_blocks + 3) * block_rows { matrix.set(matrix.add_row(), 99, :agree) }
   expect matrix.blocks.count(each => each is :sparse(_)) == 3
 }
+
+test "a merge fills the gaps in one column from another, and empties that one" {
+  var (matrix, grid) = random_votes(each(0, 1, 16, 17, 200), 20)
+  for edit votes in grid { votes.grow_to(200, none) }
+  (from, into) = each((0, 1), (19, 3), (3, 31), (3, 32), (3, 199), (199, 3))
+  matrix.merge(from, into)
+  for edit votes in grid {
+    (votes[into], votes[from]) = (votes[into] else votes[from], none)
+  }
+
+  expect_same(matrix, grid, 200)
+}
+
+test "one column's count has the voters with no group, but not in its tallies" {
+  (matrix, grid) = random_votes(each(0, 17, 200), 3)
+  var rosters = Rosters.new(2)
+  for row in 0..matrix.rows { rosters.add(dealt(row, 2)) }
+  (tallies, voters) = matrix.count_column(1, rosters)
+  expect tallies == plain_tallies(grid, 3, 2)[2..4]
+  expect voters == grid.count(votes => votes[1] is not none)
+}
