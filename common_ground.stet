@@ -17,7 +17,7 @@ import ./core/rosters { Rosters, is_group }
 import ./core/round { may_show }
 import ./core/routing
 import ./core/share
-import ./core/statuses { Statuses }
+import ./core/statuses { Statuses, is_change }
 import ./core/tile
 import ./core/totals
 import ./core/votes
@@ -58,6 +58,8 @@ pub type Problem =
   | bad_min_votes(Int)
   | bad_min_support(Percent)
   | bad_opening_statements(Int)
+  | already_merged(StatementId, StatementId)  // The second is the one that it now stands for.
+  | merge_into_itself(StatementId)
 
 Problem is Shown {
   fn text(self) -> Text {
@@ -75,6 +77,8 @@ Problem is Shown {
         "the required support must be above 0% and below 100%, not {support}%"
       :bad_opening_statements(count) =>
         "the number of opening statements must be at least 0, not {count}"
+      :already_merged(id, kept) => "statement {id} is already merged into {kept}"
+      :merge_into_itself(id) => "statement {id} can't be merged into itself"
     }
   }
 }
@@ -105,15 +109,21 @@ pub type Consultation { matrix: Matrix, rosters: Rosters, board: Board, agenda: 
   claim @matrix.fits(@board.statement_count) and @agenda.follows(@board)
   // The running totals never drift from the stored votes.
   claim totals.are_exact(@board, @matrix, @rosters) and totals.voters_are_exact(@board, @matrix)
+  // A merged statement has no votes of its own, so none is listed twice.
+  claim every statement, status in @board.statuses.all {
+    if status is :merged(_) {
+      every row in 0..@matrix.rows { @matrix.vote_at(row, statement) is none }
+    }
+  }
   // Each call changes only what it's for.
-  claim every pub method except [vote] { @keeps_votes_of(old self) }
+  claim every pub method except [vote, merge] { @keeps_votes_of(old self) }
   claim every pub method except [add_participant, move_to, regroup] {
     @groups() == (old self).groups()
   }
   claim every pub method except [add_statement] {
     @statement_count() == (old self).statement_count()
   }
-  claim every pub method except [add_statement, hide, restore] {
+  claim every pub method except [add_statement, hide, restore, merge] {
     @statuses() == (old self).statuses()
   }
   claim every pub method except [regroup] { @group_count() == (old self).group_count() }
@@ -123,7 +133,7 @@ pub type Consultation { matrix: Matrix, rosters: Rosters, board: Board, agenda: 
     if fails { identical(self, old self) }
   }
 
-// What `vote_of` returns.
+// What `vote_of` returns, for a statement that isn't merged. A merged one has no votes of its own.
 pub spec fn Consultation.vote_at(self, participant: Int, statement: Int) -> Vote? {
   @matrix.vote_at(participant, statement)
 }
@@ -136,6 +146,11 @@ pub spec fn Consultation.statuses(self) -> [Status] { @board.statuses.all }
 
 pub spec fn Consultation.is_visible(self, statement: Int) -> Bool {
   @statuses().get(statement) is some(:visible)
+}
+
+// The statement that a vote by this id is on.
+pub spec fn Consultation.stands_for(self, statement: StatementId) -> Int {
+  if @statuses().get(Int(statement)) is some(:merged(kept)) { Int(kept) } else { Int(statement) }
 }
 
 // There's a tally for each group, and it's what going through the participants one at a time would
@@ -212,6 +227,7 @@ pub proof fn preparation_changes_no_answer(
     one.group_of(participant) == other.group_of(participant)
   }
 
+  claim if one.has_statement(statement) { one.status_of(statement) == other.status_of(statement) }
   claim if one.has_participant(participant) and one.has_statement(statement) {
     one.vote_of(participant, statement) == other.vote_of(participant, statement)
   }
@@ -246,25 +262,79 @@ pub fn Consultation.status_of(self, statement: StatementId) -> Status fails Prob
 // Takes a statement out of the findings and suggestions. It keeps its votes, and can get more.
 pub fn Consultation.hide(edit self, statement: StatementId) fails Problem {
   claim terminates
-  claim succeeds == @has_statement(statement)
-  claim (fails :unknown_statement(statement)) == not @has_statement(statement)
-  claim if succeeds {
-    @statuses() == (old self).statuses().with_item_at(Int(statement), :hidden)
+  claim match (old self).statuses().get(Int(statement)) {
+    none => fails :unknown_statement(statement)
+    some(:merged(other)) => fails :already_merged(statement, other)
+    else => succeeds and @statuses() == (old self).statuses().with_item_at(Int(statement), :hidden)
   }
 
-  totals.set_status(edit @board, edit @agenda, @column(statement), :hidden)
+  column = @column(statement)
+  @check_unmerged(column)
+  totals.set_status(edit @board, edit @agenda, column, :hidden)
 }
 
 // Makes a hidden statement visible again, with its original age.
 pub fn Consultation.restore(edit self, statement: StatementId) fails Problem {
   claim terminates
-  claim succeeds == @has_statement(statement)
-  claim (fails :unknown_statement(statement)) == not @has_statement(statement)
-  claim if succeeds {
-    @statuses() == (old self).statuses().with_item_at(Int(statement), :visible)
+  claim match (old self).statuses().get(Int(statement)) {
+    none => fails :unknown_statement(statement)
+    some(:merged(other)) => fails :already_merged(statement, other)
+    else => succeeds and @statuses() == (old self).statuses().with_item_at(Int(statement), :visible)
   }
 
-  totals.set_status(edit @board, edit @agenda, @column(statement), :visible)
+  column = @column(statement)
+  @check_unmerged(column)
+  totals.set_status(edit @board, edit @agenda, column, :visible)
+}
+
+// Moves a duplicate's votes to the kept statement, for good. Whoever voted on both keeps their vote
+// on the kept one. From then on, a vote that's cast or read by either id is on the kept one.
+pub fn Consultation.merge(edit self, duplicate: StatementId, kept: StatementId) fails Problem {
+  spec former = (old self).statuses()
+  claim terminates
+  claim match (former.get(Int(duplicate)), former.get(Int(kept))) {
+    (none, _) => fails :unknown_statement(duplicate)
+    (_, none) => fails :unknown_statement(kept)
+    (some(:merged(other)), _) => fails :already_merged(duplicate, other)
+    (_, some(:merged(other))) => fails :already_merged(kept, other)
+    else => if duplicate == kept { fails :merge_into_itself(kept) } else { succeeds }
+  }
+
+  claim if succeeds {
+    is_change(@statuses(), former, Int(duplicate), :merged(kept))
+  }
+
+  claim if succeeds {
+    every who in 0..@participant_count() {
+      @vote_at(who, Int(kept))
+        == ((old self).vote_at(who, Int(kept)) else (old self).vote_at(who, Int(duplicate)))
+    }
+  }
+
+  // Nobody loses their say, is given one that they never had, or is counted twice.
+  claim if succeeds {
+    every who in 0..@participant_count() {
+      had_voted = (old self).vote_at(who, Int(kept)) is not none
+        or (old self).vote_at(who, Int(duplicate)) is not none
+      (@vote_at(who, Int(kept)) is not none) == had_voted and @vote_at(who, Int(duplicate)) is none
+    }
+  }
+
+  claim every who in 0..@participant_count() {
+    every which in 0..@statement_count() {
+      which == Int(duplicate)
+        or which == Int(kept)
+        or @vote_at(who, which) == (old self).vote_at(who, which)
+    }
+  }
+
+  (from, into) = (@column(duplicate), @column(kept))
+  @check_unmerged(from)
+  @check_unmerged(into)
+  if from == into { fail :merge_into_itself(kept) }
+
+  totals.merge_votes(edit @matrix, edit @board, edit @agenda, @rosters, from, into)
+  totals.set_status(edit @board, edit @agenda, from, :merged(kept))
 }
 
 // Pass none for someone who has no group yet. Their votes are kept, but aren't in any tally.
@@ -308,15 +378,15 @@ pub simd fn Consultation.vote(
   claim succeeds == (@has_participant(participant) and @has_statement(statement))
   claim (fails :unknown_participant(participant)) == not @has_participant(participant)
   claim if fails and @has_participant(participant) { fails :unknown_statement(statement) }
-  claim if succeeds { @vote_at(Int(participant), Int(statement)) == vote }
+  claim if succeeds { @vote_at(Int(participant), @stands_for(statement)) == vote }
   claim every who in 0..@participant_count() {
     every which in 0..@statement_count() {
-      who == Int(participant) and which == Int(statement)
+      who == Int(participant) and which == @stands_for(statement)
         or @vote_at(who, which) == (old self).vote_at(who, which)
     }
   }
 
-  (row, column) = (@row(participant), @column(statement))
+  (row, column) = (@row(participant), @board.statuses.resolve(@column(statement)))
   spec start = self
   proof totals.votes_can_be_taken_out(row, @board, @matrix, @rosters)
   before = @matrix.set(row, column, vote)
@@ -338,9 +408,9 @@ pub fn Consultation.vote_of(self, participant: ParticipantId, statement: Stateme
   claim succeeds == (@has_participant(participant) and @has_statement(statement))
   claim (fails :unknown_participant(participant)) == not @has_participant(participant)
   claim if fails and @has_participant(participant) { fails :unknown_statement(statement) }
-  claim if succeeds { result == @vote_at(Int(participant), Int(statement)) }
+  claim if succeeds { result == @vote_at(Int(participant), @stands_for(statement)) }
 
-  @matrix.get(@row(participant), @column(statement))
+  @matrix.get(@row(participant), @board.statuses.resolve(@column(statement)))
 }
 
 pub fn Consultation.group_of(self, participant: ParticipantId) -> Int? fails Problem {
@@ -426,6 +496,11 @@ pub fn Consultation.tallies(self) -> List<List<Tally>> {
   claim result.size == @statement_count()
   claim every statement, groups in result { @are_exact(groups, statement) }
   claim every statement, groups in result { groups == tallies_of(@board.on(statement)) }
+  claim every statement, groups in result {
+    if @statuses()[statement] is :merged(_) {
+      every tally in groups { tally == Tally {} }
+    }
+  }
 
   // The count that `regroup` made is good until a vote or a move changes a tally.
   if @board.is_as_counted {
@@ -626,6 +701,14 @@ fn Consultation.column(self, statement: StatementId) -> Size {
   column = Int(statement)
   if not 0 <= column < @statement_count() { fail Problem.unknown_statement(statement) }
   column
+}
+
+fn Consultation.check_unmerged(self, column: Size) {
+  proved require column < @statement_count()
+
+  if @board.statuses.all[column] is :merged(kept) {
+    fail Problem.already_merged(StatementId(column), kept)
+  }
 }
 
 fn check_group(group: Int?, group_count: Int) {

@@ -137,7 +137,7 @@ pub fn Agenda.add_statement(edit self, board: Board) {
   proof others_stay_current(self, old self, statement, board)
 }
 
-// Call this whenever a statement's status has changed.
+// Call this whenever a statement's status has changed, or it has been counted again.
 pub fn Agenda.refresh(edit self, statement: Size, board: Board) {
   proved require @follows_all_but(statement, board)
 

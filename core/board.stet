@@ -2,7 +2,7 @@
 
 import ./counter { Counter }
 import ./opinion { Opinion, are_countable, votes_in }
-import ./statuses { Status, Statuses }
+import ./statuses { Status, Statuses, is_change }
 import ./votes { Tally, Vote, max_count }
 
 // It has each statement's opinions in turn, one for each group. `voters` has how many participants
@@ -87,11 +87,40 @@ pub fn Board.add_statement(edit self) {
 }
 
 pub fn Board.set_status(edit self, statement: Size, status: Status) {
-  proved require statement < @statement_count
+  proved require @statuses.can_set(statement, status)
 
+  claim is_change(@statuses.all, old @statuses.all, statement, status)
   claim every each in 0..@statement_count { @opinions_on(each) == (old self).opinions_on(each) }
 
   @statuses.set(statement, status)
+}
+
+// Replaces a statement's totals with those of a new count.
+pub fn Board.set_count(edit self, statement: Size, tallies: [Tally], voters: u32) {
+  proved require statement < @statement_count and tallies.size == @group_count
+
+  claim @has_new_count(old self, statement, tallies, voters)
+
+  start = statement * @group_count
+  for group, tally in tallies { @opinions[start + group] = Opinion.new(tally) }
+  @voters[statement] = voters
+}
+
+// One statement has these totals, and the others' are as they were.
+pub spec fn Board.has_new_count(
+  self,
+  former: Board,
+  statement: Int,
+  tallies: [Tally],
+  voters: u32,
+) -> Bool {
+  @opinions_on(statement).map(own => own.tally) == tallies
+    and @voters_on(statement) == voters
+    and every other in 0..@statement_count {
+      other == statement
+        or @opinions_on(other) == former.opinions_on(other)
+          and @voters_on(other) == former.voters_on(other)
+    }
 }
 
 pub inline fn Board.add_voter(edit self, statement: Size) {

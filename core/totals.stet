@@ -5,8 +5,8 @@ import ./board { Board }
 import ./opinion { Opinion, votes_in }
 import ./packed { Matrix, has_column, later_columns_are_blank }
 import ./rosters { Rosters, is_group }
-import ./statuses { Status }
-import ./votes { Vote, max_count }
+import ./statuses { Status, is_change }
+import ./votes { Tally, Vote, max_count }
 
 // Every running total is what a count by hand would give.
 pub spec fn are_exact(board: Board, matrix: Matrix, rosters: Rosters) -> Bool {
@@ -29,15 +29,49 @@ pub spec fn voters_are_exact(board: Board, matrix: Matrix) -> Bool {
 }
 
 pub fn set_status(edit board: Board, edit agenda: Agenda, column: Size, status: Status) {
-  proved require agenda.follows(board) and column < board.statement_count
+  proved require agenda.follows(board) and board.statuses.can_set(column, status)
 
   claim agenda.follows(board)
-  claim board.statuses.all == (old board).statuses.all.with_item_at(column, status)
+  claim is_change(board.statuses.all, (old board).statuses.all, column, status)
   claim every each in 0..board.statement_count {
     board.opinions_on(each) == (old board).opinions_on(each)
   }
 
   board.set_status(column, status)
+  agenda.refresh(column, board)
+}
+
+// Moves a duplicate's votes to the kept column, and brings the totals of both up to date.
+pub fn merge_votes(
+  edit matrix: Matrix,
+  edit board: Board,
+  edit agenda: Agenda,
+  rosters: Rosters,
+  from: Size,
+  into: Size,
+) {
+  proved require from != into and from < board.statement_count and into < board.statement_count
+  proved require rosters.groups().size == matrix.rows and rosters.group_count() == board.group_count
+  proved require agenda.follows(board) and matrix.fits(board.statement_count)
+  proved require are_exact(board, matrix, rosters) and voters_are_exact(board, matrix)
+
+  claim matrix.is_merge_of(old matrix, from, into)
+  claim agenda.follows(board) and matrix.fits(board.statement_count)
+  claim are_exact(board, matrix, rosters) and voters_are_exact(board, matrix)
+
+  matrix.merge(from, into)
+  (tallies, voters) = matrix.count_column(into, rosters)
+  set_count(edit board, edit agenda, into, tallies, voters)
+  set_count(edit board, edit agenda, from, List.filled(tallies.size, Tally {}), 0)
+}
+
+fn set_count(edit board: Board, edit agenda: Agenda, column: Size, tallies: [Tally], voters: u32) {
+  proved require agenda.follows(board) and column < board.statement_count
+  proved require tallies.size == board.group_count
+
+  claim agenda.follows(board) and board.has_new_count(old board, column, tallies, voters)
+
+  board.set_count(column, tallies, voters)
   agenda.refresh(column, board)
 }
 

@@ -27,6 +27,26 @@ pub fn PlainConsultation.add_participant(edit self, group: Int?) {
   @ballots.push(List<Vote?>.filled(@statement_count, none))
 }
 
+pub fn PlainConsultation.merge(edit self, duplicate: Int, kept: Int) {
+  @statuses[duplicate] = :merged(StatementId(kept))
+  for edit ballot in @ballots {
+    if ballot[kept] is none { ballot[kept] = ballot[duplicate] }
+    ballot[duplicate] = none
+  }
+}
+
+// Follows each merge in turn.
+pub fn PlainConsultation.stands_for(self, index: Int) -> Int {
+  var last = index
+  while @statuses[last] is :merged(kept) { last = Int(kept) }
+  last
+}
+
+pub fn PlainConsultation.status_of(self, index: Int) -> Status {
+  kept = @stands_for(index)
+  if kept == index { @statuses[index] } else { :merged(StatementId(kept)) }
+}
+
 pub fn PlainConsultation.move_to(edit self, participant: Int, group: Int?) {
   if group == @groups[participant] { return }
   edit from = @rosters.get_or_insert(@groups[participant], [])

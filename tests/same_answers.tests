@@ -32,7 +32,7 @@ fn Pair.vote(edit self, who: Int, which: Int) {
   leaning = (which >> ((@slow.groups[who] else who) % 3)) & 1
   vote = Vote.all[if @rng.chance(0.85) { leaning } else { @rng.below(3) }]
   @fast.vote(ParticipantId(who), StatementId(which), vote)
-  @slow.ballots[who][which] = vote
+  @slow.ballots[who][@slow.stands_for(which)] = vote
 }
 
 fn Pair.vote_on_next(edit self, who: Int, rules: Rules) {
@@ -57,8 +57,12 @@ fn Pair.regroup(edit self, group_count: Size, moving: F64) {
 }
 
 fn Pair.moderate(edit self) {
-  which = @rng.below(@slow.statement_count)
-  if @rng.chance(0.5) {
+  which = @slow.stands_for(@rng.below(@slow.statement_count))
+  other = @slow.stands_for(@rng.below(@slow.statement_count))
+  if which != other and @rng.chance(0.3) {
+    @fast.merge(StatementId(which), StatementId(other))
+    @slow.merge(which, other)
+  } else if @rng.chance(0.5) {
     @fast.hide(StatementId(which))
     @slow.statuses[which] = :hidden
   } else {
@@ -80,7 +84,10 @@ fn Pair.any_rules(edit self) -> Rules {
 }
 
 fn Pair.expect_same(self, rules: Rules) {
-  for which, status in @slow.statuses { expect @fast.status_of(StatementId(which)) == status }
+  for which in 0..@slow.statement_count {
+    expect @fast.status_of(StatementId(which)) == @slow.status_of(which)
+  }
+
   expect @fast.tallies() == @slow.tallies()
   expect @fast.findings(rules) == @slow.findings(rules)
   expect @fast.next_statements(rules) == @slow.next_statements(rules)
@@ -89,7 +96,8 @@ fn Pair.expect_same(self, rules: Rules) {
 fn Pair.expect_same_ballots(self) {
   for who, ballot in @slow.ballots {
     expect @fast.group_of(ParticipantId(who)) == @slow.groups[who]
-    for which, vote in ballot {
+    for which in 0..ballot.size {
+      vote = ballot[@slow.stands_for(which)]
       expect @fast.vote_of(ParticipantId(who), StatementId(which)) == vote
     }
   }
