@@ -16,18 +16,22 @@ const camps = [0, 0, 0, 0, 0, 0, 0, 0, 0, 0, 1, 1, 1, 1, 1, 1, 2, 2, 2, 3]
 // This came from a plain version of the package, which recounted every vote for each answer.
 const full_size_digest: u64 = 13_149_093_868_566_673_352
 
+// Each statement comes with `junk` others, which are hidden at once.
 data Load {
   runs: Size = 1,
   residents: Size = 20_000,
   statements: Size = 1_000,
   rules: Rules = Rules {},
+  junk: Size = 0,
 }
 
 data WrongAnswers {}
 data Usage {}
 
 Usage is Shown {
-  fn text(self) -> Text { "usage: live [RUNS [RESIDENTS [STATEMENTS [MIN_VOTES]]]]" }
+  fn text(self) -> Text {
+    "usage: live [RUNS [RESIDENTS [STATEMENTS [MIN_VOTES [JUNK]]]]]"
+  }
 }
 
 fn main() {
@@ -47,6 +51,7 @@ fn parse_load() -> Load? {
       1 => load.residents = number
       2 => load.statements = number
       3 if number >= 1 => load.rules = Rules { min_votes: number }
+      4 => load.junk = number
       else => return none
     }
   }
@@ -73,7 +78,11 @@ fn play(load: Load, seed: Int) -> u64 {
   first = min(first_statements, load.statements)
   for arrival in 1..=load.residents {
     due = first + (load.statements - first) * arrival / load.residents
-    while town.appeal.size < due { town.propose() }
+    while town.appeal.size < due * (1 + load.junk) {
+      for _ in 0..load.junk { town.consultation.hide(town.propose()) }
+      _ = town.propose()
+    }
+
     town.arrive()
     if arrival % arrivals_per_reading == 0 {
       town.change_votes()
@@ -87,12 +96,12 @@ fn play(load: Load, seed: Int) -> u64 {
 }
 
 // A fifth of the statements appeal to every camp.
-fn Town.propose(edit self) {
-  _ = @consultation.add_statement()
+fn Town.propose(edit self) -> StatementId {
   least = if @rng.chance(0.2) { 180 } else { 0 }
   var appeal = [u8(0); 4]
   for edit chance in appeal { chance = u8(least + @rng.below(256 - least)) }
   @appeal.push(appeal)
+  @consultation.add_statement()
 }
 
 fn Town.arrive(edit self) {
