@@ -9,10 +9,10 @@ import ./votes { Vote }
 
 pub const block_rows = 16
 
-// A dense block ends with the last tile that has a vote.
+// A dense block ends with the last tile that has had a vote.
 pub type Block = dense(List<Tile>) | sparse(Sparse)
 
-// Only the words that have a vote, in order. Most people see few of the statements, so this is
+// Only the words that have had a vote, in order. Most people see few of the statements, so this is
 // usually a fraction of the size.
 pub type Sparse { pub readonly layout: Layout, pub readonly words: List<u32> }
   claim @words.size == @layout.size
@@ -135,6 +135,7 @@ pub fn Block.merge(edit self, from: Size, into: Size) {
 
   moving = @word(from)
   if moving == 0 { return }
+  @make_room_for(into)
   _ = @replace(from, u32.max_value(), 0)
   _ = @replace(into, u32.max_value(), filled_in(@word(into), moving))
 }
@@ -148,6 +149,40 @@ pub spec fn Block.is_merge_of(self, former: Block, from: Int, into: Int) -> Bool
     and every columns: Size {
       if from < columns and into < columns and former.fits(columns) { @fits(columns) }
     }
+}
+
+// Gives a column a word, as cheaply as it can. A merge may reach every block, so making each one
+// dense, as a new vote does, would take many times the memory.
+fn Block.make_room_for(edit self, column: Size) {
+  claim @is_edit_of(old self, column, (old self).word_at(column))
+
+  needed = column / lanes + 1
+  if self is :dense(tiles) and needed > 2 * tiles.size { self = :sparse(Sparse.of(tiles)) }
+  match edit self {
+    :dense(tiles) => {
+      tiles.reserve_exact(max(needed - tiles.size, 0))
+      tiles.grow_to(needed, blank)
+    }
+    :sparse(sparse) => sparse.make_room_for(column)
+  }
+}
+
+fn Sparse.make_room_for(edit self, column: Size) {
+  claim every each: Size { @word_at(each) == (old self).word_at(each) }
+  claim every each: Size {
+    @layout.has(each) == (each == column or (old @layout).has(each))
+  }
+
+  if @layout.position(column) is not none { return }
+  @words.reserve_exact(1)
+  @words.insert(@layout.add(column), 0)
+}
+
+simd fn Sparse.of(tiles: [Tile]) -> Sparse {
+  claim every column: Size { result.word_at(column) == word_in(tiles, column) }
+  claim every column: Size { result.layout.has(column) == (word_in(tiles, column) != 0) }
+
+  Sparse.gathered(tiles, Layout.of(tiles))
 }
 
 // Each row has its vote from `word`, or else the one from `fallback`.

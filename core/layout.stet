@@ -91,6 +91,27 @@ pub fn Layout.position(self, column: Size) -> Size? {
   stretch.start + (stretch.present & (bit - 1)).count_ones()
 }
 
+// Gives a place to one more column, and returns it. The later columns' words move up by one.
+pub fn Layout.add(edit self, column: Size) -> Size {
+  proved require not @has(column) and @size < 1 << 56
+
+  claim @size == old @size + 1 and result == @place(column) and result < @size
+  claim every other: Size { @has(other) == (other == column or (old self).has(other)) }
+  claim every other: Size {
+    former = (old self).place(other)
+    if (old self).has(other) { @place(other) == former + Int(former >= result) }
+  }
+
+  (number, bit) = (column / stretch_columns, u64(1) << (column % stretch_columns))
+  @stretches.reserve_exact(max(number + 1 - @stretches.size, 0))
+  @stretches.grow_to(number + 1, Stretch { present: 0, start: @size })
+  own = @stretches[number]
+  @stretches[number].present |= bit
+  for later in number + 1..@stretches.size { @stretches[later].start += 1 }
+  @size += 1
+  own.start + (own.present & (bit - 1)).count_ones()
+}
+
 // Visits each column that has a word, with that word's position. It has been through the columns
 // below `passed`, and `left` has those that remain in the last stretch that it `opened`.
 pub type Walk {

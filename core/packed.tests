@@ -134,15 +134,20 @@ test "only the latest blocks stay dense" {
   expect matrix.blocks.count(each => each is :sparse(_)) == 3
 }
 
-test "a merge fills the gaps in one column from another, and empties that one" {
-  var (matrix, grid) = random_votes(each(0, 1, 16, 17, 200), 20)
-  for edit votes in grid { votes.grow_to(200, none) }
-  (from, into) = each((0, 1), (19, 3), (3, 31), (3, 32), (3, 199), (199, 3))
+fn merge_both(edit matrix: Matrix, edit grid: Grid, from: Size, into: Size) {
+  require from != into
+
   matrix.merge(from, into)
   for edit votes in grid {
     (votes[into], votes[from]) = (votes[into] else votes[from], none)
   }
+}
 
+test "a merge fills the gaps in one column from another, and empties that one" {
+  var (matrix, grid) = random_votes(each(0, 1, 16, 17, 200), 20)
+  for edit votes in grid { votes.grow_to(200, none) }
+  (from, into) = each((0, 1), (19, 3), (3, 31), (3, 32), (3, 199), (199, 3))
+  merge_both(edit matrix, edit grid, from, into)
   expect_same(matrix, grid, 200)
 }
 
@@ -153,4 +158,23 @@ test "one column's count has the voters with no group, but not in its tallies" {
   (tallies, voters) = matrix.count_column(1, rosters)
   expect tallies == plain_tallies(grid, 3, 2)[2..4]
   expect voters == grid.count(votes => votes[1] is not none)
+}
+
+test "a merge keeps a sparse block sparse, and doesn't stretch a short dense one" {
+  (from, into) = each((9, 2), (9, 0), (2, 5), (9, 63), (2, 64), (70, 5), (70, 127), (9, 199))
+  is_dense = each(true, false)
+  var matrix = Matrix.new(), grid = List.filled(block_rows, List<Vote?>.filled(200, none))
+  for row in 0..block_rows {
+    _ = matrix.add_row()
+    for bit, column in [2, 9, 40, 70] {
+      if (row >> bit) & 1 == 0 { continue }
+      grid[row][column] = Vote.all[(row + bit) % 3]
+      matrix.set(row, column, Vote.all[(row + bit) % 3])
+    }
+  }
+
+  if not is_dense { matrix.blocks[0].compact() }
+  merge_both(edit matrix, edit grid, from, into)
+  expect (matrix.blocks[0] is :dense(_)) == (is_dense and into != 199)
+  expect_same(matrix, grid, 200)
 }
