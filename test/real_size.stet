@@ -41,6 +41,24 @@ fn main() {
   if consultation.tallies() != plain_tallies(residents, statements) {
     fail Mismatch { what: "tallies after regrouping" }
   }
+
+  if statements >= 2 { check_merge(edit consultation, edit residents) }
+}
+
+// Merges the oldest statement into the newest.
+fn check_merge(edit consultation: Consultation, edit residents: [Resident]) {
+  statements = consultation.statement_count()
+  kept = statements - 1
+  timed("hide", () => consultation.hide(0))
+  timed("merge", () => consultation.merge(0, StatementId(kept)))
+  for edit resident in residents {
+    if resident.votes[kept] is none { resident.votes[kept] = resident.votes[0] }
+    resident.votes[0] = none
+  }
+
+  if consultation.tallies() != plain_tallies(residents, statements) {
+    fail Mismatch { what: "tallies after merging" }
+  }
 }
 
 fn sizes() -> (Size, Size)? {

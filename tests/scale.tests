@@ -49,3 +49,25 @@ test "suggestions before the first clustering cope with the same sizes" {
 
   expect consultation.next_statements(rules).count(next => next == last) == participants
 }
+
+test "hiding and merging cope with the same sizes" {
+  (groups, statements, participants) = each((100_000, 4, 3), (2, 100_000, 100_000))
+  var consultation = Consultation.new(groups)
+  for index in 0..statements {
+    statement = consultation.add_statement()
+    if index < statements - 2 { consultation.hide(statement) }
+  }
+
+  // Every suggestion has to get past all the hidden statements, which have the fewest votes.
+  (group, last) = (each(0, none), StatementId(statements - 1))
+  for _ in 0..participants {
+    consultation.vote(consultation.add_participant(group), 0, :agree)
+  }
+
+  consultation.merge(0, 1)
+  consultation.restore(1)
+  consultation.merge(StatementId(statements - 2), 1)
+  expect consultation.findings().ranking.map(entry => entry.statement) == [1, last]
+  expect consultation.next_statement(0) == last
+  expect consultation.next_statements().count(next => next == last) == participants
+}
