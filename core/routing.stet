@@ -132,25 +132,24 @@ pub fn most_useful(board: Board, group: Int?, rules: Rules, is_unseen: fn(Size) 
     }
   }
 
-  visible = board.statuses.visible
   var best: Entry? = none
 
   // The newest statements tend to have the fewest votes, so most others can then be passed over.
-  for at, index in reverse visible {
+  for index in reverse 0..board.statement_count {
     invariant if best is some(leader) {
-      board.is_visible(leader.index)
-        and (every older in 0..at { visible[older] < leader.index })
+      index <= leader.index
+        and board.is_visible(leader.index)
         and is_unseen(leader.index)
         and leader.priority.is_for(board, leader.index, group, rules)
     }
 
-    invariant every done in at..visible.size {
-      other = visible[done]
-      if is_unseen(other) {
+    invariant every other in index..board.statement_count {
+      if board.is_visible(other) and is_unseen(other) {
         best is some(leader) and is_preferred(board, group, rules, leader.index, other)
       }
     }
 
+    if board.statuses.all[index] is not :visible { continue }
     opinions = board.on(index)
     if group is some(own)
         and best is some(leader)
