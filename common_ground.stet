@@ -600,7 +600,7 @@ pub fn Consultation.next_statement(
   }
 
   row = @row(participant)
-  openers = opening.statements(@board.statuses.visible, @rosters, rules)
+  openers = opening.statements(@board.statuses, @rosters, rules)
   if opening.first_due(@matrix, row, openers) is some(column) { return StatementId(column) }
 
   group = @rosters.group_of(row)

@@ -54,6 +54,8 @@ pub fn sharpest(board: Board, rules: Rules) -> List<Division> {
   prove every at, index in visible {
     if is_divided(board.opinions_on(index).map(own => own.tally), rules) {
       sharpnesses[at] >= least_majority
+        and divided.has(at)
+        and any entry in found { Int(entry.statement) == index }
     }
   }
 

@@ -102,14 +102,79 @@ pub fn Layout.add(edit self, column: Size) -> Size {
     if (old self).has(other) { @place(other) == former + Int(former >= result) }
   }
 
-  (number, bit) = (column / stretch_columns, u64(1) << (column % stretch_columns))
-  @stretches.reserve_exact(max(number + 1 - @stretches.size, 0))
-  @stretches.grow_to(number + 1, Stretch { present: 0, start: @size })
+  (number, k) = (column / stretch_columns, column % stretch_columns)
+  @widen(number + 1)
   own = @stretches[number]
-  @stretches[number].present |= bit
-  for later in number + 1..@stretches.size { @stretches[later].start += 1 }
+  proof masking_below(own.present, k)
+  at = own.start + (own.present & ((u64(1) << k) - 1)).count_ones()
+
+  spec former = self
+  add_word(edit @stretches, @size, number, k)
   @size += 1
-  own.start + (own.present & (bit - 1)).count_ones()
+  proof setting_a_bit(@stretches[number].present, own.present, k, k)
+  prove @has(column) and at == @place(column)
+  proof place_is_in_range(self, column)
+  prove every other: Size { @has(other) == (other == column or former.has(other)) }
+  prove every other: Size {
+    if former.has(other) { @place(other) == former.place(other) + Int(other > column) }
+  } by {
+    setting_a_bit(@stretches[number].present, own.present, k, other % stretch_columns)
+  }
+
+  prove every other: Size {
+    if former.has(other) { (former.place(other) >= at) == (other > column) }
+  } by {
+    places_rise(self, other, column)
+    places_rise(self, column, other)
+  }
+
+  at
+}
+
+fn Layout.widen(edit self, count: Size) {
+  claim @stretches.size >= count
+  claim every column: Size {
+    @has(column) == (old self).has(column)
+      and if @has(column) { @place(column) == (old self).place(column) }
+  }
+
+  @stretches.reserve_exact(max(count - @stretches.size, 0))
+  @stretches.grow_to(count, Stretch { present: 0, start: @size })
+}
+
+fn add_word(edit stretches: [Stretch], _size: Size, number: Size, k: Size) {
+  proved require number < stretches.size and k < stretch_columns and _size < 1 << 56
+  proved require are_in_order(stretches, _size) and not has_bit(stretches[number].present, k)
+
+  claim are_in_order(stretches, _size + 1)
+  claim has_gained_bit(stretches[number].present, (old stretches)[number].present, k)
+  claim every each, own in stretches {
+    own.start == (old stretches)[each].start + Int(each > number)
+      and (each == number or own.present == (old stretches)[each].present)
+  }
+
+  for later in number + 1..stretches.size {
+    invariant every each, own in stretches {
+      own.start == (old stretches)[each].start + Int(number < each < later)
+        and own.present == (old stretches)[each].present
+    }
+
+    stretches[later].start += 1
+  }
+
+  spec former = stretches[number].present
+  stretches[number].present |= u64(1) << k
+  proof setting_a_bit(stretches[number].present, former, k, stretch_columns)
+  proof all_ones(former)
+  proof all_ones(stretches[number].present)
+  prove every each, own in stretches {
+    own.end() == (old stretches)[each].end() + Int(each >= number)
+  }
+}
+
+spec fn has_gained_bit(mask: u64, former: u64, bit: Int) -> Bool {
+  not has_bit(former, bit)
+    and every k in 0..64 { has_bit(mask, k) == (k == bit or has_bit(former, k)) }
 }
 
 // Visits each column that has a word, with that word's position. It has been through the columns
@@ -257,4 +322,13 @@ proof fn passing_a_one(mask: u64, from: Int, to: Int) {
   require 0 <= from < to, has_bit(mask, from)
 
   claim ones_below(mask, to) > ones_below(mask, from)
+}
+
+proof fn setting_a_bit(mask: u64, former: u64, bit: Int, end: Int) {
+  require 0 <= bit, 0 <= end <= 64, has_gained_bit(mask, former, bit)
+  decreases end
+
+  claim ones_below(mask, end) == ones_below(former, end) + Int(bit < end)
+
+  if end > 0 { setting_a_bit(mask, former, bit, end - 1) }
 }

@@ -107,6 +107,10 @@ pub fn rank(board: Board, rules: Rules) -> List<Standing> {
     Int(standings[at].statement) == visible[index] and standings[at].support == supports[index]
   }
 
+  prove every at, index in visible {
+    order.has(at) and any entry in standings { Int(entry.statement) == index }
+  }
+
   standings
 }
 

@@ -6,7 +6,7 @@ import ./packed { Matrix }
 import ./ranking { Rules }
 import ./rosters { Rosters, is_group }
 import ./routing { Queue }
-import ./statuses { Statuses }
+import ./statuses { Statuses, are_oldest_first }
 import ./votes { StatementId, max_count }
 
 // A suggestion has to be visible and unseen, and there has to be one while any statement is both.
@@ -38,7 +38,7 @@ pub fn suggestions(
   claim every row, next in result { may_show(matrix, board.statuses, row, next) }
 
   var next = List<StatementId?>.filled(matrix.rows, none)
-  openers = opening.statements(board.statuses.visible, rosters, rules)
+  openers = opening.statements(board.statuses, rosters, rules)
   suggest(
     Queue.for_newcomers(board, rules),
     board.statuses,
@@ -75,7 +75,7 @@ fn suggest(
 ) {
   proved require rosters.groups().size == matrix.rows and next.size == matrix.rows
   proved require is_group(group, rosters.group_count()) and queue.has_ranks_up_to(max_count)
-  proved require queue.statement_count() == statuses.visible.size
+  proved require queue.statement_count() == statuses.visible.size and are_oldest_first(openers)
   proved require every opener in openers { statuses.is_visible(opener) }
 
   claim every row, own in rosters.groups() {
@@ -90,6 +90,7 @@ fn suggest(
   visible = statuses.visible[..]
   for position in 0..members.count() {
     invariant queue.has_ranks_up_to(max_count + position)
+      and queue.statement_count() == visible.size
     invariant every row in members.items()[..position] {
       may_show(matrix, statuses, row, next[row])
     }
@@ -99,7 +100,7 @@ fn suggest(
     row = members.at(position)
     votes = matrix.row(row)
     choice = opening.first_due(matrix, row, openers)
-      else queue.suggest(at => votes.is_unseen(visible[at])).map(at => visible[at])
+      else queue.suggest(visible, column => votes.is_unseen(column))
     next[row] = choice.map(column => StatementId(column))
   }
 }

@@ -239,24 +239,24 @@ fn Queue.new(ranked: [Priority], take quotas: List<Int?>, divisions: Size) -> Qu
   Queue { entries, quotas, divisions, front_end: divisions }
 }
 
-// Returns the position of a statement that's unseen, and as useful as any other that is.
-pub fn Queue.suggest(edit self, is_unseen: fn(Size) -> Bool) -> Size? {
-  proved require @has_ranks_up_to((1 << 56) - 1)
+// Returns a visible statement that's unseen, and as useful as any other that is.
+pub fn Queue.suggest(edit self, visible: [Size], is_unseen: fn(Size) -> Bool) -> Size? {
+  proved require visible.size == @statement_count() and @has_ranks_up_to((1 << 56) - 1)
 
   claim every limit: Size {
     if (old self).has_ranks_up_to(limit) { @has_ranks_up_to(limit + 1) }
   }
 
   claim @statement_count() == (old self).statement_count()
-  claim if result is some(index) {
-    index < @statement_count() and is_unseen(index)
+  claim if result is some(statement) {
+    visible.has(statement) and is_unseen(statement)
   } else {
-    every index in 0..@statement_count() { not is_unseen(index) }
+    every index in 0..@statement_count() { not is_unseen(visible[index]) }
   }
 
-  at = try @entries.find_where(entry => is_unseen(entry.index))
+  at = try @entries.find_where(entry => is_unseen(visible[entry.index]))
   chosen = @entries[at].index
-  if at < @divisions { return chosen }
+  if at < @divisions { return visible[chosen] }
 
   if @front_end == @divisions { @front_end = @end_of_tie(@divisions) }
 
@@ -271,7 +271,7 @@ pub fn Queue.suggest(edit self, is_unseen: fn(Size) -> Bool) -> Size? {
   @entries[at].index = replace(edit @entries[last_tie].index, chosen)
   @entries[last_tie].priority.rank += 1
   if @quotas[chosen] == @entries[last_tie].priority.rank { @demote(last_tie) }
-  chosen
+  visible[chosen]
 }
 
 // Moves an entry back to its place in the second tier, passing a whole tie with each swap.

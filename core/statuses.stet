@@ -9,12 +9,16 @@ pub type Status = visible | hidden | merged(StatementId)
 pub type Statuses { pub readonly all: List<Status> = [], pub readonly visible: List<Size> = [] }
   claim every statement in @visible { @is_visible(statement) }
   claim every statement, status in @all { status is not :visible or @visible.has(statement) }
-  claim every later, statement in @visible {
-    every earlier in 0..later { @visible[earlier] < statement }
-  }
+  claim are_oldest_first(@visible)
   claim every status in @all {
     if status is :merged(kept) { @is_unmerged(Int(kept)) }
   }
+
+pub spec fn are_oldest_first(statements: [Size]) -> Bool {
+  every later, statement in statements {
+    every earlier in 0..later { statements[earlier] < statement }
+  }
+}
 
 pub spec fn Statuses.is_visible(self, statement: Int) -> Bool {
   @all.get(statement) is some(:visible)
@@ -82,5 +86,23 @@ pub spec fn is_change(all: [Status], former: [Status], statement: Int, status: S
   all.size == former.size and every each, was in former {
     follows = status is :merged(_) and was is :merged(kept) and Int(kept) == statement
     all[each] == if each == statement or follows { status } else { was }
+  }
+}
+
+// If just the first `count` in the list are older than a statement, a count by hand finds that
+// many.
+pub proof fn counting_the_visible(statuses: Statuses, statement: Int, count: Int) {
+  require statement >= 0, 0 <= count <= statuses.visible.size
+  require every at, listed in statuses.visible { (listed < statement) == (at < count) }
+  decreases statement
+
+  claim statuses.visible_before(statement) == count
+
+  if statement > 0 {
+    if count > 0 and statuses.visible[count - 1] == statement - 1 {
+      counting_the_visible(statuses, statement - 1, count - 1)
+    } else {
+      counting_the_visible(statuses, statement - 1, count)
+    }
   }
 }

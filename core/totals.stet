@@ -63,6 +63,8 @@ pub fn merge_votes(
   (tallies, voters) = matrix.count_column(into, rosters)
   set_count(edit board, edit agenda, into, tallies, voters)
   set_count(edit board, edit agenda, from, List.filled(tallies.size, Tally {}), 0)
+  proof merging_columns(from, into, old matrix, matrix, rosters)
+  prove are_exact_on(into, board, matrix, rosters) and are_exact_on(from, board, matrix, rosters)
 }
 
 fn set_count(edit board: Board, edit agenda: Agenda, column: Size, tallies: [Tally], voters: u32) {
@@ -337,6 +339,50 @@ pub proof fn adding_a_column(column: Size, matrix: Matrix, rosters: Rosters) {
       matrix.by_hand(rosters, matrix.rows, column, group, kind) == 0
     }
   }
+}
+
+// A merge leaves nothing to count in the duplicate's column, and changes no unrelated count.
+proof fn merging_columns(from: Int, into: Int, former: Matrix, matrix: Matrix, rosters: Rosters) {
+  require matrix.is_merge_of(former, from, into)
+
+  claim matrix.voters_by_hand(from) == 0
+  claim every group: Size {
+    every kind: Vote { matrix.by_hand(rosters, matrix.rows, from, group, kind) == 0 }
+  }
+
+  claim every column: Size {
+    if column != from and column != into { counts_match(column, former, rosters, matrix, rosters) }
+  } by {
+    same_votes_count_the_same(column, former, rosters, matrix, rosters)
+  }
+}
+
+pub spec fn counts_match(
+  column: Int,
+  one: Matrix,
+  rosters: Rosters,
+  other: Matrix,
+  other_rosters: Rosters,
+) -> Bool {
+  one.voters_by_hand(column) == other.voters_by_hand(column) and every group: Size {
+    every kind: Vote {
+      one.by_hand(rosters, one.rows, column, group, kind)
+        == other.by_hand(other_rosters, other.rows, column, group, kind)
+    }
+  }
+}
+
+pub proof fn same_votes_count_the_same(
+  column: Int,
+  one: Matrix,
+  rosters: Rosters,
+  other: Matrix,
+  other_rosters: Rosters,
+) {
+  require one.rows == other.rows, rosters.groups() == other_rosters.groups()
+  require every row in 0..one.rows { one.vote_at(row, column) == other.vote_at(row, column) }
+
+  claim counts_match(column, one, rosters, other, other_rosters)
 }
 
 // Exact totals have each of a row's votes, so taking one out can't leave a count below zero.
