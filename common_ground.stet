@@ -287,6 +287,66 @@ pub fn Consultation.restore(edit self, statement: StatementId) fails Problem {
   totals.set_status(edit @board, edit @agenda, column, :visible)
 }
 
+// So hiding loses nothing. The tallies only depend on the votes and the groups, and not on what's
+// hidden or ever was. What the findings say of a visible statement only depends on its tallies.
+pub proof fn hiding_loses_nothing(one: Consultation, other: Consultation, rules: Rules) {
+  require one.statement_count() == other.statement_count(), one.keeps_votes_of(other)
+  require one.group_count() == other.group_count(), one.groups() == other.groups()
+
+  claim if one.tallies() returns first and other.tallies() returns second { first == second }
+  claim say_the_same(one.findings(rules), other.findings(rules)) by {
+    same_tallies_say_the_same(one.findings(rules), other.findings(rules), rules)
+  }
+
+  prove every column in 0..one.statement_count() {
+    tallies_of(one.board.on(column)) == tallies_of(other.board.on(column))
+  } by {
+    totals.same_votes_count_the_same(column, one.matrix, one.rosters, other.matrix, other.rosters)
+    prove every group, own in one.board.opinions_on(column) {
+      twin = other.board.opinions_on(column)[group]
+      own.tally.of(:agree) == twin.tally.of(:agree)
+        and own.tally.of(:disagree) == twin.tally.of(:disagree)
+        and own.tally.of(:pass) == twin.tally.of(:pass)
+    }
+  }
+}
+
+// A statement that's in both has the same support, verdict and sharpness in each.
+pub spec fn say_the_same(one: Findings, other: Findings) -> Bool {
+  (every first in one.ranking {
+    every second in other.ranking {
+      if first.statement == second.statement {
+        first.support == second.support and first.verdict == second.verdict
+      }
+    }
+  })
+    and every first in one.divisions {
+      every second in other.divisions {
+        if first.statement == second.statement { first.sharpness == second.sharpness }
+      }
+    }
+}
+
+proof fn same_tallies_say_the_same(one: Findings, other: Findings, rules: Rules) {
+  require every entry in one.ranking { ranking.is_sound(entry, rules) }
+  require every entry in other.ranking { ranking.is_sound(entry, rules) }
+  require every entry in one.divisions { divisions.is_real(entry, rules) }
+  require every entry in other.divisions { divisions.is_real(entry, rules) }
+  require every first in one.ranking {
+    every second in other.ranking {
+      first.statement != second.statement or first.tallies == second.tallies
+    }
+  }
+
+  require every first in one.divisions {
+    every second in other.divisions {
+      first.statement != second.statement or first.tallies == second.tallies
+    }
+  }
+
+  claim say_the_same(one, other)
+}
+
 // Moves a duplicate's votes to the kept statement, for good. Whoever voted on both keeps their vote
 // on the kept one. From then on, a vote that's cast or read by either id is on the kept one.
 pub fn Consultation.merge(edit self, duplicate: StatementId, kept: StatementId) fails Problem {
