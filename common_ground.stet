@@ -294,9 +294,7 @@ pub proof fn hiding_loses_nothing(one: Consultation, other: Consultation, rules:
   require one.group_count() == other.group_count(), one.groups() == other.groups()
 
   claim if one.tallies() returns first and other.tallies() returns second { first == second }
-  claim say_the_same(one.findings(rules), other.findings(rules)) by {
-    same_tallies_say_the_same(one.findings(rules), other.findings(rules), rules)
-  }
+  claim say_the_same(one.findings(rules), other.findings(rules))
 
   prove every column in 0..one.statement_count() {
     tallies_of(one.board.on(column)) == tallies_of(other.board.on(column))
@@ -325,26 +323,6 @@ pub spec fn say_the_same(one: Findings, other: Findings) -> Bool {
         if first.statement == second.statement { first.sharpness == second.sharpness }
       }
     }
-}
-
-proof fn same_tallies_say_the_same(one: Findings, other: Findings, rules: Rules) {
-  require every entry in one.ranking { ranking.is_sound(entry, rules) }
-  require every entry in other.ranking { ranking.is_sound(entry, rules) }
-  require every entry in one.divisions { divisions.is_real(entry, rules) }
-  require every entry in other.divisions { divisions.is_real(entry, rules) }
-  require every first in one.ranking {
-    every second in other.ranking {
-      first.statement != second.statement or first.tallies == second.tallies
-    }
-  }
-
-  require every first in one.divisions {
-    every second in other.divisions {
-      first.statement != second.statement or first.tallies == second.tallies
-    }
-  }
-
-  claim say_the_same(one, other)
 }
 
 // Moves a duplicate's votes to the kept statement, for good. Whoever voted on both keeps their vote

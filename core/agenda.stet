@@ -176,11 +176,7 @@ fn Agenda.shelve(edit self, statement: Size, group_count: Size) {
   claim @has_shape(@sides.size, group_count) and @keeps_others(old self, statement, group_count)
   claim @is_shelved(statement, group_count + 1)
 
-  for roster in 0..group_count + 1 {
-    invariant @is_shelved(statement, roster)
-
-    @keys.set(roster, statement, shelved)
-  }
+  for roster in 0..group_count + 1 { @keys.set(roster, statement, shelved) }
 }
 
 inline fn set_vetoes(

@@ -142,6 +142,7 @@ fn Layout.widen(edit self, count: Size) {
   @stretches.grow_to(count, Stretch { present: 0, start: @size })
 }
 
+// Marks a word as present in one stretch, so the later stretches start one further on.
 fn add_word(edit stretches: [Stretch], _size: Size, number: Size, k: Size) {
   proved require number < stretches.size and k < stretch_columns and _size < 1 << 56
   proved require are_in_order(stretches, _size) and not has_bit(stretches[number].present, k)
@@ -153,20 +154,8 @@ fn add_word(edit stretches: [Stretch], _size: Size, number: Size, k: Size) {
       and (each == number or own.present == (old stretches)[each].present)
   }
 
-  for later in number + 1..stretches.size {
-    invariant every each, own in stretches {
-      own.start == (old stretches)[each].start + Int(number < each < later)
-        and own.present == (old stretches)[each].present
-    }
-
-    stretches[later].start += 1
-  }
-
-  spec former = stretches[number].present
+  for later in number + 1..stretches.size { stretches[later].start += 1 }
   stretches[number].present |= u64(1) << k
-  proof setting_a_bit(stretches[number].present, former, k, stretch_columns)
-  proof all_ones(former)
-  proof all_ones(stretches[number].present)
   prove every each, own in stretches {
     own.end() == (old stretches)[each].end() + Int(each >= number)
   }

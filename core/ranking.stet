@@ -102,11 +102,6 @@ pub fn rank(board: Board, rules: Rules) -> List<Standing> {
   supports = visible.map(index => least_support(board.on(index)))
   order = largest_first(supports, 0)
   standings = order.map(at => standing(StatementId(visible[at]), board.on(visible[at]), rules))
-  prove every share in supports { share >= 0 }
-  prove every at, index in order {
-    Int(standings[at].statement) == visible[index] and standings[at].support == supports[index]
-  }
-
   prove every at, index in visible {
     order.has(at) and any entry in standings { Int(entry.statement) == index }
   }

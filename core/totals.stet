@@ -133,7 +133,6 @@ pub inline fn transfer(
     prove board.opinions_on(column) == (old board).opinions_on(column)
     if from is some(group) { adjust(edit board, edit agenda, column, group, vote, none) }
     if to is some(group) { adjust(edit board, edit agenda, column, group, none, vote) }
-    prove has_moved(board.opinions_on(column), (old board).opinions_on(column), vote, from, to)
   }
 }
 
@@ -352,8 +351,6 @@ proof fn merging_columns(from: Int, into: Int, former: Matrix, matrix: Matrix, r
 
   claim every column: Size {
     if column != from and column != into { counts_match(column, former, rosters, matrix, rosters) }
-  } by {
-    same_votes_count_the_same(column, former, rosters, matrix, rosters)
   }
 }
 

@@ -44,6 +44,8 @@ proof fn counting_by_partners(rows: u32, word: u32) {
   counting_by_halves(rows, word)
   (yes, no) = (word & rows, (word >> block_rows) & rows)
   partners = word.rotate_left(block_rows)
+
+  // A vote to agree or disagree is a bit whose partner is clear.
   prove word & rows & (partners ^ u32.max_value()) == yes & ~no
   prove word & (rows <<% block_rows) & (partners ^ u32.max_value()) == (no & ~yes) <<% block_rows
   shifting_keeps_ones(no & ~yes)
