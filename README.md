@@ -53,9 +53,10 @@ demo/main.stet simulates 3,000 residents debating a night market. Build and run 
 | `vote(participant, statement, vote)` | Records a vote, in place of any earlier one. |
 | `vote_of(participant, statement)`, `group_of(participant)` | Read them back. |
 | `move_to(participant, group)`, `regroup(group_count, groups)` | Change one participant's group, or everyone's. Their votes follow them. The package doesn't do the clustering. |
+| `hide(statement)`, `restore(statement)`, `merge(duplicate, kept)`, `status_of(statement)` | Deal with junk and repeats. See "Moderating". |
 | `tallies()` | Counts agreement, disagreement and passes, indexed by statement and then by group. |
 | `findings(rules)` | Returns `ranking`, `common_ground` and `divisions`. |
-| `next_statement(participant, rules)` | Returns a statement, or none if they've voted on them all. |
+| `next_statement(participant, rules)` | Returns a visible statement, or none if they've voted on them all. |
 | `next_statements(rules)` | The same for everyone at once. Each suggestion counts as a vote to come, so a group is spread over the statements that need it. So are those with no group, once they've seen the opening statements or divisions. |
 | `prepare_for(rules)` | Makes `next_statement` fastest for your rules, in place of the defaults. Call it once. It changes no answer. |
 
@@ -64,6 +65,22 @@ An unknown id or group fails with a `Problem`, and changes nothing. So does a pa
 (`:too_few_groups`) or more than `max_groups()` (`:too_many_groups`). That limit keeps a clustering
 within about 3 GB, and is 66,052 groups if there are 1,000 statements. It's never below the present
 number of groups.
+
+## Moderating
+`status_of` says whether a statement is `:visible`, as a new one is, `:hidden` or `:merged(kept)`. Only
+the visible ones are suggested or appear in the findings. Ids never change, and `statement_count()` and
+`tallies()` cover all three kinds.
+
+- **`hide`** keeps a statement's votes. They stay in the tallies and follow their owners, and it can
+  get more. **`restore`** makes it visible again, with its original age. Doing either twice is harmless.
+- **`merge(duplicate, kept)`** is for good. Whoever voted only on the duplicate now has that vote on the
+  kept statement, and whoever voted on both keeps their vote on the kept one, even a pass. Either may
+  be hidden, and the kept one stays as it was.
+- The duplicate's tallies are then zero, and `vote` and `vote_of` take its id to mean the kept
+  statement. If that's later merged into a third, both stand for the third.
+
+These three calls fail with the first of these problems, naming the duplicate before the kept
+statement: `:unknown_statement(id)`, `:already_merged(id, kept)` and `:merge_into_itself(id)`.
 
 ## Rules
 `rules` is optional. Take settings from outside with
@@ -81,6 +98,8 @@ none. You can write out rules of your own, as in `Rules { min_votes: 15 }`, but 
 out of range panics.
 
 ## How it decides
+All of this is about the visible statements only.
+
 - **Support** is the share of a group's votes that agree, lowered to allow for the sample's size. It's
   the low end of a Wilson interval of two standard errors (about 95%). So 7 of 10 gives 39.13%, and
   700 of 1,000 gives 67.02%. A pass is a vote, and an unseen statement isn't.
@@ -109,7 +128,8 @@ all come back later, and 185 MB if they're all added before anyone votes.
 test/live.stet plays a live consultation: 20,000 residents, up to 1,000 statements, about 660,000
 suggestions and votes, 1,000 readings of the findings and 40 new clusterings. On one core of a recent
 Xeon it takes about 0.1 s and 2.1 MB, or a third longer without AVX-512. With other rules and no
-`prepare_for`, it takes about 25 times as long.
+`prepare_for`, it takes about 25 times as long. With 1,000 hidden statements as well, it takes about a
+fifth longer.
 
 These are single calls, with four groups, and votes on over a quarter of all statements:
 
@@ -122,6 +142,12 @@ These are single calls, with four groups, and votes on over a quarter of all sta
 | `next_statement` | 0.002 ms | 0.13 ms |
 | `next_statements` | 2 ms | 170 ms |
 | `regroup`, however many move | 1 ms | 80 ms |
+| `hide` | 0.003 ms | 0.004 ms |
+| `merge` | 0.1 ms | 1 ms |
+
+A merge takes longer if the kept statement is much newer than any that the duplicate's voters have seen,
+since it has to make room for their votes. The worst that we measured took about as long as two
+clusterings.
 
 To import many votes, add each owner with no group, followed by their votes, and `regroup` at the end.
 That counts them all at once, instead of adjusting the totals for each.
@@ -136,38 +162,51 @@ These are proved for any series of calls, all the way down to the packed bits an
 - Every tally is what counting the participants one at a time would give. That goes for `tallies`,
   and for the running totals behind the findings and suggestions, so the two always agree.
 - A vote replaces that participant's earlier one on the statement, and changes no other. No other
-  call changes a vote.
+  call changes a vote, apart from `merge`.
 - A new participant or statement starts with no votes, and an unseen statement adds to no count.
 - `move_to` and `regroup` put people in just the groups that were asked for, and their votes are then
   counted there.
 - The votes of someone with no group are in no tally, and so in no finding.
 
+**Hiding and merging**
+- No hidden or merged statement is suggested, singly or in a round, or is in any finding.
+- Hiding loses nothing. The same votes and groups give the same tallies, whatever is hidden or ever
+  was, and give a visible statement the same support, verdict and sharpness.
+- After a merge, each person has their own vote on the kept statement, or else the one that they had on
+  the duplicate, or else none. No vote on another statement changes.
+- A merged statement's tallies stay at zero. It stands for one that isn't merged, and a vote that's cast
+  or read by its id is on that one.
+- `hide`, `restore` and `merge` change just the statuses that "Moderating" says. No other call changes
+  one, and a new statement is visible.
+
 **Refusals**
 - A call on a consultation is refused exactly when it names an unknown id or group, gives `regroup`
-  too few groups, too many or a list of the wrong size, or would add too many participants. Its
-  `Problem` says which, and has the id, group or number of groups at fault. Too few groups are named
-  before anything else. A refused call changes nothing.
+  too few groups, too many or a list of the wrong size, would add too many participants, would hide,
+  restore or merge a merged statement, or would merge one into itself. Its `Problem` says which, and
+  has the id, group or number of groups at fault. Too few groups are named before anything else, and
+  a moderator's problems come in the order above. A refused call changes nothing.
 - `make_rules` returns just the settings that it was given, or names the first that's out of range.
 
 **Findings**
-- The ranking has every statement once, in order of its weakest group's support.
-- A statement is called common ground exactly when every group has enough votes and reaches the
-  required support. In plain counts, at least that share of each group's voters then agreed.
+- The ranking has every visible statement once, in order of its weakest group's support.
+- A visible statement is called common ground exactly when every group has enough votes and reaches
+  the required support. In plain counts, at least that share of each group's voters then agreed.
   Otherwise its verdict says which is lacking.
 - The allowance for small samples never raises a share. Its answer passes the Wilson test, and 0.01%
   more wouldn't.
 - Each division has two groups with enough votes, where most voters in one agreed and most in the
-  other disagreed. It's as sharp as those two make it, and no other two are sharper. No division is
-  missed or repeated, and the sharpest come first.
+  other disagreed. It's as sharp as those two make it, and no other two are sharper. No visible
+  division is missed or repeated, and the sharpest come first.
 - In the ranking and the divisions, a tie goes to the older statement.
 
 **Suggestions**
 - Neither `next_statement` nor `next_statements` suggests a statement that the participant has voted
-  on, and both suggest one as long as any is left.
+  on, and both suggest one as long as a visible one is left.
 - `next_statement` gives the oldest opening statement that's due. Failing that, it gives the most
   useful one, as "How it decides" has it, and the oldest in a tie.
-- If someone has no group, and no opening statement or division is due to them, then none that they
-  haven't seen has fewer voters, counted one at a time, than the one that `next_statement` gives.
+- If someone has no group, and no opening statement or division is due to them, then no visible
+  statement that they haven't seen has fewer voters, counted one at a time, than the one that
+  `next_statement` gives.
 - `prepare_for` changes no answer, and no other call undoes it.
 
 **No call panics, and none loops forever.**
@@ -185,8 +224,8 @@ Only tested, against plain versions and examples:
 - Which of the unseen statements `next_statements` picks, and so how it spreads people over them, and
   that it starts with the opening statements.
 - Which group an entry names when several tie.
-- That the shortcuts are taken at all: that old blocks are stored sparsely, and that the vector scan
-  for `next_statement` finds an answer itself.
+- That the shortcuts are taken at all: that old blocks are stored sparsely, even after a merge, and
+  that the vector scan for `next_statement` finds an answer itself.
 - That every call copes with 100,000 groups, statements or participants. Times and memory are only
   measured by hand.
 
