@@ -66,7 +66,7 @@ pub fn suggestions(
 // go through the queue, so nobody is spread over those.
 fn suggest(
   take queue: Queue,
-  statuses: Statuses,
+  _statuses: Statuses,
   matrix: Matrix,
   rosters: Rosters,
   group: Int?,
@@ -75,32 +75,30 @@ fn suggest(
 ) {
   proved require rosters.groups().size == matrix.rows and next.size == matrix.rows
   proved require is_group(group, rosters.group_count()) and queue.has_ranks_up_to(max_count)
-  proved require queue.statement_count() == statuses.visible.size and are_oldest_first(openers)
-  proved require every opener in openers { statuses.is_visible(opener) }
+  proved require queue.has_just_the_visible(_statuses) and are_oldest_first(openers)
+  proved require every opener in openers { _statuses.is_visible(opener) }
 
   claim every row, own in rosters.groups() {
     if own == group {
-      may_show(matrix, statuses, row, next[row])
+      may_show(matrix, _statuses, row, next[row])
     } else {
       next[row] == (old next)[row]
     }
   }
 
   members = rosters.members_of(group)
-  visible = statuses.visible[..]
   for position in 0..members.count() {
-    invariant queue.has_ranks_up_to(max_count + position)
-      and queue.statement_count() == visible.size
+    invariant queue.has_ranks_up_to(max_count + position) and queue.has_just_the_visible(_statuses)
     invariant every row in members.items()[..position] {
-      may_show(matrix, statuses, row, next[row])
+      may_show(matrix, _statuses, row, next[row])
     }
 
     invariant every row, own in rosters.groups() { own == group or next[row] == (old next)[row] }
 
     row = members.at(position)
     votes = matrix.row(row)
-    choice = opening.first_due(matrix, row, openers)
-      else queue.suggest(visible, column => votes.is_unseen(column))
+    choice =
+      opening.first_due(matrix, row, openers) else queue.suggest(column => votes.is_unseen(column))
     next[row] = choice.map(column => StatementId(column))
   }
 }

@@ -6,6 +6,7 @@ import ./opinion { Opinion, are_countable }
 import ./ranking { Rules, support }
 import ./rosters { is_group }
 import ./share { clears, is_surely_over }
+import ./statuses { Statuses }
 import ./votes { Tally, max_count }
 
 type Tier = Int where 0 <= it <= 1
@@ -174,89 +175,94 @@ type Entry { priority: Priority, index: Size }
 // the entries before `front_end` are tied for the lead. Most members are given one of them.
 //
 // A statement that only lacks votes has a quota. Once its rank reaches that, it drops a tier.
-//
-// A queue only has the visible statements, and knows each by its position among them.
 pub type Queue { entries: List<Entry>, quotas: List<Int?>, divisions: Size, front_end: Size }
-  claim @quotas.size == @entries.size
   claim @divisions <= @entries.size and @front_end <= @entries.size
-  claim every entry in @entries { entry.index < @entries.size }
-  claim every index in 0..@entries.size {
-    any entry in @entries { entry.index == index }
-  }
+  claim every entry in @entries { entry.index < @quotas.size }
 
-pub spec fn Queue.statement_count(self) -> Int { @entries.size }
+pub spec fn Queue.has(self, index: Int) -> Bool {
+  any entry in @entries { entry.index == index }
+}
+
+pub spec fn Queue.has_just_the_visible(self, statuses: Statuses) -> Bool {
+  every index: Size { @has(index) == statuses.is_visible(index) }
+}
 
 pub spec fn Queue.has_ranks_up_to(self, limit: Int) -> Bool {
   every entry in @entries { entry.priority.rank <= limit }
 }
 
-// Whether each visible statement is ruled out. A round works this out once, for all of its groups.
+// Whether each statement is ruled out. A round works this out once, for all of its groups.
 pub fn ruled_out(board: Board, rules: Rules) -> List<Bool> {
-  claim result.size == board.statuses.visible.size
+  claim result.size == board.statement_count
 
-  board.statuses.visible.map(index => is_vetoed(board.on(index), rules))
+  List.filled_by(board.statement_count, index => is_vetoed(board.on(index), rules))
 }
 
 pub fn Queue.for_group(board: Board, is_ruled_out: [Bool], group: Size, rules: Rules) -> Queue {
   proved require group < board.group_count and board.is_countable()
-  proved require is_ruled_out.size == board.statuses.visible.size
+  proved require is_ruled_out.size == board.statement_count
 
-  claim result.statement_count() == board.statuses.visible.size
-  claim result.has_ranks_up_to(max_count)
+  claim result.has_just_the_visible(board.statuses) and result.has_ranks_up_to(max_count)
 
   visible = board.statuses.visible
-  ranked = List.filled_by(visible.size, index => {
-    member_priority(board.on(visible[index])[group], is_ruled_out[index], rules)
-  })
-
-  quotas = List<Int?>.filled_by(visible.size, index => {
-    own = board.on(visible[index])[group].tally
+  ranked = visible.map(index => member_priority(board.on(index)[group], is_ruled_out[index], rules))
+  quotas = List<Int?>.filled_by(board.statement_count, index => {
+    own = board.on(index)[group].tally
     if only_lacks_votes(own, is_ruled_out[index], rules) { rules.min_votes } else { none }
   })
 
-  Queue.new(ranked, quotas, 0)
+  Queue.new(visible, ranked, quotas, 0)
 }
 
 pub fn Queue.for_newcomers(board: Board, rules: Rules) -> Queue {
   proved require board.is_countable()
 
-  claim result.statement_count() == board.statuses.visible.size
-  claim result.has_ranks_up_to(max_count)
+  claim result.has_just_the_visible(board.statuses) and result.has_ranks_up_to(max_count)
 
-  ranked = board.statuses.visible.map(index => priority(board, index, none, rules))
-  Queue.new(ranked, List<Int?>.filled(ranked.size, none), ranked.count(each => each.tier == 0))
+  visible = board.statuses.visible
+  ranked = visible.map(index => priority(board, index, none, rules))
+  quotas = List<Int?>.filled(board.statement_count, none)
+  Queue.new(visible, ranked, quotas, ranked.count(each => each.tier == 0))
 }
 
-fn Queue.new(ranked: [Priority], take quotas: List<Int?>, divisions: Size) -> Queue {
-  require quotas.size == ranked.size, divisions <= ranked.size
+// `ranked` has an item for each visible statement, and `quotas` has one for every statement.
+fn Queue.new(
+  visible: [Size],
+  ranked: [Priority],
+  take quotas: List<Int?>,
+  divisions: Size,
+) -> Queue {
+  require visible.size == ranked.size, divisions <= ranked.size
+  proved require every index in visible { index < quotas.size }
 
-  claim result.statement_count() == ranked.size
+  claim every index: Size { result.has(index) == visible.has(index) }
   claim if every each in ranked { each.rank <= max_count } { result.has_ranks_up_to(max_count) }
 
-  var entries = List.filled_by(ranked.size, index => Entry { priority: ranked[index], index })
+  var entries =
+    List.filled_by(ranked.size, at => Entry { priority: ranked[at], index: visible[at] })
   tier_size = (ranked.max_by(each => each.rank)?.rank else 0) + 1
   entries.sort_by_int(entry => entry.priority.tier * tier_size + entry.priority.rank)
   Queue { entries, quotas, divisions, front_end: divisions }
 }
 
-// Returns a visible statement that's unseen, and as useful as any other that is.
-pub fn Queue.suggest(edit self, visible: [Size], is_unseen: fn(Size) -> Bool) -> Size? {
-  proved require visible.size == @statement_count() and @has_ranks_up_to((1 << 56) - 1)
+// Returns the position of a statement that's unseen, and as useful as any other that is.
+pub fn Queue.suggest(edit self, is_unseen: fn(Size) -> Bool) -> Size? {
+  proved require @has_ranks_up_to((1 << 56) - 1)
 
   claim every limit: Size {
     if (old self).has_ranks_up_to(limit) { @has_ranks_up_to(limit + 1) }
   }
 
-  claim @statement_count() == (old self).statement_count()
-  claim if result is some(statement) {
-    visible.has(statement) and is_unseen(statement)
+  claim every index: Size { @has(index) == (old self).has(index) }
+  claim if result is some(index) {
+    @has(index) and is_unseen(index)
   } else {
-    every index in 0..@statement_count() { not is_unseen(visible[index]) }
+    every index: Size { not @has(index) or not is_unseen(index) }
   }
 
-  at = try @entries.find_where(entry => is_unseen(visible[entry.index]))
+  at = try @entries.find_where(entry => is_unseen(entry.index))
   chosen = @entries[at].index
-  if at < @divisions { return visible[chosen] }
+  if at < @divisions { return chosen }
 
   if @front_end == @divisions { @front_end = @end_of_tie(@divisions) }
 
@@ -271,14 +277,14 @@ pub fn Queue.suggest(edit self, visible: [Size], is_unseen: fn(Size) -> Bool) ->
   @entries[at].index = replace(edit @entries[last_tie].index, chosen)
   @entries[last_tie].priority.rank += 1
   if @quotas[chosen] == @entries[last_tie].priority.rank { @demote(last_tie) }
-  visible[chosen]
+  chosen
 }
 
 // Moves an entry back to its place in the second tier, passing a whole tie with each swap.
 fn Queue.demote(edit self, from: Size) {
   require from < @entries.size
 
-  claim @statement_count() == (old self).statement_count()
+  claim every index: Size { @has(index) == (old self).has(index) }
   claim every limit: Size {
     if (old self).has_ranks_up_to(limit) { @has_ranks_up_to(limit) }
   }

@@ -1,6 +1,8 @@
 type Small = Int where 0 <= it < 3
 type Quota = Int where 1 <= it < 5
 
+fn all_visible(count: Size) -> List<Size> { List.filled_by(count, index => index) }
+
 // Bit i of a participant's mask says whether they've seen statement i.
 test "a queue suggests what a full search would" (
   starts: [(Tier, Small); 8],
@@ -8,11 +10,11 @@ test "a queue suggests what a full search would" (
   seen_masks: List<u8>,
 ) {
   var plain = starts.map(((tier, rank)) => Priority { tier, rank })
-  var queue = Queue.new(plain, quotas.map(quota => quota.map(votes => Int(votes))), 0)
-  visible = List<Size>.filled_by(8, index => index)
+  var queue =
+    Queue.new(all_visible(8), plain, quotas.map(quota => quota.map(votes => Int(votes))), 0)
   for seen in seen_masks {
-    unseen = visible.filter(index => (seen >> index) & 1 == 0)
-    if queue.suggest(visible, index => unseen.has(index)) is some(chosen) {
+    unseen = List.filled_by(8, index => index).filter(index => (seen >> index) & 1 == 0)
+    if queue.suggest(index => unseen.has(index)) is some(chosen) {
       expect unseen.has(chosen) and unseen.all(other => plain[chosen] <= plain[other])
       plain[chosen].rank += 1
       if quotas[chosen] == plain[chosen].rank { plain[chosen].tier = 1 }
@@ -41,11 +43,11 @@ test "a statement only lacks votes if the missing ones can't leave it open" {
 test "a statement that reaches its quota passes a long tie in one step" {
   count = 400_000
   quotas = List<Int?>.filled_by(count, index => if index % 2 == 0 { 1 } else { none })
-  var queue = Queue.new(List.filled(count, Priority { tier: 0, rank: 0 }), quotas, 0)
-  visible = List<Size>.filled_by(count, index => index)
+  var queue =
+    Queue.new(all_visible(count), List.filled(count, Priority { tier: 0, rank: 0 }), quotas, 0)
   var sent = List.filled(count, 0)
   for _ in 0..count + count / 2 {
-    sent[queue.suggest(visible, _ => true) else panic("nothing has been seen")] += 1
+    sent[queue.suggest(_ => true) else panic("nothing has been seen")] += 1
   }
 
   expect sent == List.filled_by(count, index => 1 + index % 2)
