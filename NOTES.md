@@ -1,7 +1,12 @@
 # Notes
 
 ## Open questions
-None.
+The ticket on featuring doesn't mention hiding or merging. Are these the right choices?
+- Should hiding the featured statement stop the featuring? For now it only pauses it: the statement
+  is still reported as featured, and nobody is shown it until it's restored. A hidden statement can
+  be featured on the same terms.
+- Should featuring follow a merge? For now it does, as votes do: merging the featured statement
+  features the kept one, and so does featuring a duplicate's id.
 
 ## Rules that must always hold
 1. Every tally is what I'd get by counting the votes by hand.
@@ -12,8 +17,8 @@ None.
 5. Visible statements are ranked by the group that supports them least, and none is left out.
 6. I'm never shown a statement that I've voted on, and I'm shown one as long as a visible one is left.
 7. A refused call changes nothing, and no call panics.
-8. If I have no group, and no opening statement or division is due to me, then when I ask for a
-   statement, no visible one that I haven't seen has fewer voters than the one I get.
+8. If I have no group, and no featured statement, opening statement or division is due to me, then
+   when I ask for a statement, no visible one that I haven't seen has fewer voters than the one I get.
 9. While I have no group, my votes count toward no group's tally or support.
 10. No numbers that are offered to `make_rules`, or for a new clustering, can stop the program.
 11. I'm never shown a hidden or merged statement, and no finding has one.
@@ -21,8 +26,17 @@ None.
     votes would give had it never been hidden.
 13. After a merge, I have exactly one vote on the kept statement if I voted on either, and none if I
     voted on neither. My votes on unrelated statements don't change.
+14. Featuring a statement, or stopping, changes no vote, tally or finding.
+15. Once featuring stops, I'm shown just what the same votes would give me had nothing ever been
+    featured.
 
 ## Other rules
+- The featured statement is due to everyone who hasn't voted on it, as long as it's visible. It goes
+  ahead of every rule below about what's shown, singly or in a round, however many people get it.
+  It doesn't change which statements are the opening ones.
+- At most one statement is featured, and none at first. Only featuring, stopping and merging change
+  which. Featuring it again, or stopping when there's none, succeeds and changes nothing. Featuring
+  is refused only for an unknown statement.
 - Ties in the ranking, among divisions and in `next_statement` go to the older statement, and ties
   between groups go to the lower number. `next_statements` breaks ties in no promised order, but
   the same calls always give the same answers.
@@ -52,7 +66,7 @@ None.
   a visible one, succeeds and changes nothing.
 - A merge is for good, and leaves the kept statement visible or hidden, as it was. Whoever voted on
   both keeps their vote on the kept one, even a pass. The duplicate's tallies are zero.
-- A duplicate's id stands for the kept statement when a vote is cast or read. If that one is merged
-  in turn, both stand for the third, and are reported as merged into it.
+- A duplicate's id stands for the kept statement when a vote is cast or read, or it's featured. If
+  that one is merged in turn, both stand for the third, and are reported as merged into it.
 - Hiding, restoring and merging refuse an unknown statement first, then one that's already merged, and
   then a merge into itself. Within each, the duplicate is named before the kept statement.
