@@ -104,7 +104,13 @@ pub fn make_rules(min_votes: Int, min_support: Percent, opening_statements: Int)
 }
 
 // The votes in one consultation. Its opinion groups are numbered from 0.
-pub type Consultation { matrix: Matrix, rosters: Rosters, board: Board, agenda: Agenda }
+pub type Consultation {
+  matrix: Matrix,
+  rosters: Rosters,
+  board: Board,
+  agenda: Agenda,
+  featured_column: Size? = none,
+}
   claim @rosters.groups().size == @matrix.rows and @rosters.group_count() == @board.group_count
   claim @matrix.fits(@board.statement_count) and @agenda.follows(@board)
   // The running totals never drift from the stored votes.
@@ -115,6 +121,7 @@ pub type Consultation { matrix: Matrix, rosters: Rosters, board: Board, agenda: 
       every row in 0..@matrix.rows { @matrix.vote_at(row, statement) is none }
     }
   }
+  claim if @featured_column is some(column) { @board.statuses.is_unmerged(column) }
   // Each call changes only what it's for.
   claim every pub method except [vote, merge] { @keeps_votes_of(old self) }
   claim every pub method except [add_participant, move_to, regroup] {
@@ -128,6 +135,9 @@ pub type Consultation { matrix: Matrix, rosters: Rosters, board: Board, agenda: 
   }
   claim every pub method except [regroup] { @group_count() == (old self).group_count() }
   claim every pub method except [prepare_for] { @agenda.rules == old @agenda.rules }
+  claim every pub method except [feature, stop_featuring, merge] {
+    @featured() == (old self).featured()
+  }
   // A refused call changes nothing.
   claim every pub method {
     if fails { identical(self, old self) }
@@ -184,6 +194,7 @@ pub fn Consultation.new(group_count: GroupCount) -> Consultation {
   claim terminates
   claim result.group_count() == group_count
   claim result.participant_count() == 0 and result.statement_count() == 0
+  claim result.featured() is none
 
   board = Board.new(Counter.new(0, group_count), [], Statuses.new())
   agenda = Agenda.new(board, Rules {})
@@ -203,6 +214,7 @@ pub spec fn Consultation.differs_only_in_preparation(self, other: Consultation) 
   identical(@matrix, other.matrix)
     and identical(@rosters, other.rosters)
     and identical(@board, other.board)
+    and @featured_column == other.featured_column
 }
 
 // So `prepare_for` changes no answer, whichever rules are asked about.
@@ -215,6 +227,7 @@ pub proof fn preparation_changes_no_answer(
 ) {
   require one.differs_only_in_preparation(other)
 
+  claim one.featured() == other.featured()
   claim one.tallies() == other.tallies()
   claim one.findings(rules) == other.findings(rules)
   claim one.next_statements(rules) == other.next_statements(rules)
@@ -326,7 +339,8 @@ pub spec fn say_the_same(one: Findings, other: Findings) -> Bool {
 }
 
 // Moves a duplicate's votes to the kept statement, for good. Whoever voted on both keeps their vote
-// on the kept one. From then on, a vote that's cast or read by either id is on the kept one.
+// on the kept one. From then on, a vote that's cast or read by either id is on the kept one. If the
+// duplicate was featured, the kept one now is.
 pub fn Consultation.merge(edit self, duplicate: StatementId, kept: StatementId) fails Problem {
   spec former = (old self).statuses()
   claim terminates
@@ -366,6 +380,10 @@ pub fn Consultation.merge(edit self, duplicate: StatementId, kept: StatementId) 
     }
   }
 
+  claim if succeeds {
+    @featured() == if (old self).featured() == duplicate { kept } else { (old self).featured() }
+  }
+
   (from, into) = (@column(duplicate), @column(kept))
   @check_unmerged(from)
   @check_unmerged(into)
@@ -373,6 +391,27 @@ pub fn Consultation.merge(edit self, duplicate: StatementId, kept: StatementId) 
 
   totals.merge_votes(edit @matrix, edit @board, edit @agenda, @rosters, from, into)
   totals.set_status(edit @board, edit @agenda, from, :merged(kept))
+  if @featured_column == from { @featured_column = into }
+}
+
+// The statement that's featured, if any. It may be hidden, but is never a merged one.
+pub fn Consultation.featured(self) -> StatementId? { StatementId(try @featured_column) }
+
+// Features a statement, in place of any other. A duplicate's id stands for the kept statement.
+pub fn Consultation.feature(edit self, statement: StatementId) fails Problem {
+  claim terminates
+  claim succeeds == @has_statement(statement)
+  claim if fails { fails :unknown_statement(statement) }
+  claim if succeeds { @featured() == StatementId(@stands_for(statement)) }
+
+  @featured_column = @board.statuses.resolve(@column(statement))
+}
+
+pub fn Consultation.stop_featuring(edit self) {
+  claim terminates
+  claim @featured() is none
+
+  @featured_column = none
 }
 
 // Pass none for someone who has no group yet. Their votes are kept, but aren't in any tally.
