@@ -9,6 +9,7 @@ import ./core/agenda { Agenda }
 import ./core/board { Board }
 import ./core/counter { Counter }
 import ./core/divisions
+import ./core/featuring
 import ./core/opening
 import ./core/opinion { tallies_of }
 import ./core/packed { Matrix }
@@ -121,7 +122,7 @@ pub type Consultation {
       every row in 0..@matrix.rows { @matrix.vote_at(row, statement) is none }
     }
   }
-  claim if @featured_column is some(column) { @board.statuses.is_unmerged(column) }
+  claim featuring.can_feature(@featured_column, @board.statuses)
   // Each call changes only what it's for.
   claim every pub method except [vote, merge] { @keeps_votes_of(old self) }
   claim every pub method except [add_participant, move_to, regroup] {
@@ -397,7 +398,8 @@ pub fn Consultation.merge(edit self, duplicate: StatementId, kept: StatementId) 
 // The statement that's featured, if any. It may be hidden, but is never a merged one.
 pub fn Consultation.featured(self) -> StatementId? { StatementId(try @featured_column) }
 
-// Features a statement, in place of any other. A duplicate's id stands for the kept statement.
+// Features a statement, in place of any other. While it's visible, it's suggested first to everyone
+// who hasn't voted on it. A duplicate's id stands for the kept statement.
 pub fn Consultation.feature(edit self, statement: StatementId) fails Problem {
   claim terminates
   claim succeeds == @has_statement(statement)
@@ -641,7 +643,7 @@ pub fn Consultation.findings(self, rules: Rules = Rules {}) -> Findings {
 }
 
 // Returns the visible statement where this participant's vote would help most, or none if they've
-// voted on them all.
+// voted on them all. The featured statement comes before any other.
 pub fn Consultation.next_statement(
   self,
   participant: ParticipantId,
@@ -652,8 +654,10 @@ pub fn Consultation.next_statement(
   claim if fails { fails :unknown_participant(participant) }
   claim if succeeds { may_show(@matrix, @board.statuses, Int(participant), result) }
 
-  // The oldest opening statement that's due comes first.
-  claim if succeeds {
+  // The featured statement comes first if it's due, and then the oldest opening statement that is.
+  spec gets_featured = @is_featured_due(Int(participant))
+  claim if succeeds and gets_featured { result == @featured() }
+  claim if succeeds and not gets_featured {
     every due in 0..@statement_count() {
       if @is_opening_due(due, Int(participant), rules) {
         result is some(statement) and Int(statement) <= due
@@ -661,13 +665,13 @@ pub fn Consultation.next_statement(
     }
   }
 
-  claim if succeeds and result is some(statement) {
+  claim if succeeds and not gets_featured and result is some(statement) {
     @is_opening_due(Int(statement), Int(participant), rules)
       or @is_most_useful(Int(statement), Int(participant), rules)
   }
 
   // Someone with no group is never sent past a statement that fewer people have voted on, unless
-  // an opening statement or a division is due to them.
+  // the featured statement, an opening statement or a division is due to them.
   claim if succeeds and result is some(statement) and @is_free_newcomer(Int(participant), rules) {
     every other in 0..@statement_count() {
       if @is_left_for(Int(participant), other) {
@@ -677,6 +681,10 @@ pub fn Consultation.next_statement(
   }
 
   row = @row(participant)
+  if featuring.due(@featured_column, @board.statuses, @matrix, row) is some(column) {
+    return StatementId(column)
+  }
+
   openers = opening.statements(@board.statuses, @rosters, rules)
   if opening.first_due(@matrix, row, openers) is some(column) { return StatementId(column) }
 
@@ -693,6 +701,11 @@ pub spec fn Consultation.is_left_for(self, participant: Int, statement: Int) -> 
   @is_visible(statement) and @vote_at(participant, statement) is none
 }
 
+// A statement is featured, and it's left for the participant.
+pub spec fn Consultation.is_featured_due(self, participant: Int) -> Bool {
+  @featured() is some(statement) and @is_left_for(participant, Int(statement))
+}
+
 // It's an opening statement that the participant hasn't seen, and nobody has a group.
 pub spec fn Consultation.is_opening_due(
   self,
@@ -705,8 +718,9 @@ pub spec fn Consultation.is_opening_due(
     and every group in @groups() { group is none }
 }
 
-// The participant has no group, and no opening statement or division is due to them.
+// The participant has no group, and no featured or opening statement or division is due to them.
 pub spec fn Consultation.is_free_newcomer(self, participant: Int, rules: Rules) -> Bool {
+  if @is_featured_due(participant) { return false }
   @groups().get(participant) is some(none) and every statement in 0..@statement_count() {
     if @is_left_for(participant, statement) {
       not @is_opening_due(statement, participant, rules)
@@ -749,15 +763,18 @@ fn Consultation.proposal(self, row: Size, group: Int?, rules: Rules) -> Size? {
 }
 
 // Returns a statement for each participant, in order, as for a round of reminders. It spreads
-// a group's members over the statements that need them.
+// a group's members over the statements that need them, apart from those who get the featured one.
 pub fn Consultation.next_statements(self, rules: Rules = Rules {}) -> List<StatementId?> {
   claim terminates
-  claim result == round.suggestions(@board, @matrix, @rosters, rules)
+  claim result == round.suggestions(@board, @matrix, @rosters, @featured_column, rules)
   claim result.size == @participant_count()
   claim every participant, next in result { may_show(@matrix, @board.statuses, participant, next) }
+  claim every participant, next in result {
+    if @is_featured_due(participant) { next == @featured() }
+  }
 
   proof totals.nobody_counts_twice(@board, @matrix, @rosters)
-  round.suggestions(@board, @matrix, @rosters, rules)
+  round.suggestions(@board, @matrix, @rosters, @featured_column, rules)
 }
 
 pub spec fn Consultation.has_participant(self, participant: ParticipantId) -> Bool {

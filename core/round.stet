@@ -1,6 +1,7 @@
 // Suggests a statement to everyone at once.
 
 import ./board { Board }
+import ./featuring { can_feature }
 import ./opening
 import ./packed { Matrix }
 import ./ranking { Rules }
@@ -25,17 +26,33 @@ pub spec fn may_show(
   }
 }
 
+// It may be shown, and it's the featured statement if that may be.
+spec fn is_fit(
+  matrix: Matrix,
+  statuses: Statuses,
+  featured: Size?,
+  row: Int,
+  suggestion: StatementId?,
+) -> Bool {
+  if featured is some(column) and may_show(matrix, statuses, row, StatementId(column)) {
+    suggestion == StatementId(column)
+  } else {
+    may_show(matrix, statuses, row, suggestion)
+  }
+}
+
 pub fn suggestions(
   board: Board,
   matrix: Matrix,
   rosters: Rosters,
+  featured: Size?,
   rules: Rules,
 ) -> List<StatementId?> {
   proved require rosters.groups().size == matrix.rows and rosters.group_count() == board.group_count
-  proved require board.is_countable()
+  proved require board.is_countable() and can_feature(featured, board.statuses)
 
   claim result.size == matrix.rows
-  claim every row, next in result { may_show(matrix, board.statuses, row, next) }
+  claim every row, next in result { is_fit(matrix, board.statuses, featured, row, next) }
 
   var next = List<StatementId?>.filled(matrix.rows, none)
   openers = opening.statements(board.statuses, rosters, rules)
@@ -44,6 +61,7 @@ pub fn suggestions(
     board.statuses,
     matrix,
     rosters,
+    featured,
     none,
     edit next,
     openers,
@@ -52,35 +70,37 @@ pub fn suggestions(
   is_ruled_out = routing.ruled_out(board, rules)
   for group in 0..board.group_count {
     invariant every row, own in rosters.groups() {
-      if is_group(own, group) { may_show(matrix, board.statuses, row, next[row]) }
+      if is_group(own, group) { is_fit(matrix, board.statuses, featured, row, next[row]) }
     }
 
     queue = Queue.for_group(board, is_ruled_out, group, rules)
-    suggest(queue, board.statuses, matrix, rosters, group, edit next)
+    suggest(queue, board.statuses, matrix, rosters, featured, group, edit next)
   }
 
   next
 }
 
-// Fills in the entries of `next` that belong to this group's members. An opening statement doesn't
-// go through the queue, so nobody is spread over those.
+// Fills in the entries of `next` that belong to this group's members. A featured or opening
+// statement doesn't go through the queue, so nobody is spread over those.
 fn suggest(
   take queue: Queue,
-  _statuses: Statuses,
+  statuses: Statuses,
   matrix: Matrix,
   rosters: Rosters,
+  featured: Size?,
   group: Int?,
   edit next: [StatementId?],
   openers: [Size] = [],
 ) {
   proved require rosters.groups().size == matrix.rows and next.size == matrix.rows
   proved require is_group(group, rosters.group_count()) and queue.has_ranks_up_to(max_count)
-  proved require queue.has_just_the_visible(_statuses) and are_oldest_first(openers)
-  proved require every opener in openers { _statuses.is_visible(opener) }
+  proved require queue.has_just_the_visible(statuses) and are_oldest_first(openers)
+  proved require every opener in openers { statuses.is_visible(opener) }
+  proved require can_feature(featured, statuses)
 
   claim every row, own in rosters.groups() {
     if own == group {
-      may_show(matrix, _statuses, row, next[row])
+      is_fit(matrix, statuses, featured, row, next[row])
     } else {
       next[row] == (old next)[row]
     }
@@ -88,17 +108,18 @@ fn suggest(
 
   members = rosters.members_of(group)
   for position in 0..members.count() {
-    invariant queue.has_ranks_up_to(max_count + position) and queue.has_just_the_visible(_statuses)
+    invariant queue.has_ranks_up_to(max_count + position) and queue.has_just_the_visible(statuses)
     invariant every row in members.items()[..position] {
-      may_show(matrix, _statuses, row, next[row])
+      is_fit(matrix, statuses, featured, row, next[row])
     }
 
     invariant every row, own in rosters.groups() { own == group or next[row] == (old next)[row] }
 
     row = members.at(position)
     votes = matrix.row(row)
-    choice =
-      opening.first_due(matrix, row, openers) else queue.suggest(column => votes.is_unseen(column))
+    choice = featuring.due(featured, statuses, matrix, row)
+      else opening.first_due(matrix, row, openers)
+      else queue.suggest(column => votes.is_unseen(column))
     next[row] = choice.map(column => StatementId(column))
   }
 }

@@ -1,17 +1,5 @@
-import common_ground { Consultation, Rules, StatementId }
-import ./samples { add_voter, show_newcomer, tally, with_statements }
-
-// Everyone agrees with 0, the groups are opposed on 1, and nobody has seen 2.
-fn shared_and_divided() -> Consultation {
-  var consultation = with_statements(3)
-  for index in 0..40 {
-    member = consultation.add_participant(index % 2)
-    consultation.vote(member, 0, :agree)
-    consultation.vote(member, 1, if index % 2 == 0 { :agree } else { :disagree })
-  }
-
-  consultation
-}
+import common_ground { Rules, StatementId }
+import ./samples { add_voter, shared_and_divided, show_newcomer, tally, with_statements }
 
 test "a hidden statement is left out until it's restored" {
   var consultation = shared_and_divided()

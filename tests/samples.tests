@@ -31,6 +31,18 @@ pub fn with_statements(count: Size) -> Consultation {
   consultation
 }
 
+// Everyone agrees with 0, the groups are opposed on 1, and nobody has seen 2.
+pub fn shared_and_divided() -> Consultation {
+  var consultation = with_statements(3)
+  for index in 0..40 {
+    member = consultation.add_participant(index % 2)
+    consultation.vote(member, 0, :agree)
+    consultation.vote(member, 1, if index % 2 == 0 { :agree } else { :disagree })
+  }
+
+  consultation
+}
+
 // Adds someone with no group, who casts the same vote on each of these statements.
 pub fn add_voter(
   edit consultation: Consultation,
