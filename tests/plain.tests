@@ -10,6 +10,7 @@ pub data PlainConsultation {
   group_count: Size,
   statement_count: Size = 0,
   statuses: List<Status> = [],
+  featured_id: Int? = none,
   groups: List<Int?> = [],
   ballots: List<List<Vote?>> = [],
   rosters: Map<Int?, List<Int>> = Map(),
@@ -45,6 +46,11 @@ pub fn PlainConsultation.stands_for(self, index: Int) -> Int {
 pub fn PlainConsultation.status_of(self, index: Int) -> Status {
   kept = @stands_for(index)
   if kept == index { @statuses[index] } else { :merged(StatementId(kept)) }
+}
+
+// What the id that was featured now stands for.
+pub fn PlainConsultation.featured(self) -> StatementId? {
+  StatementId(@stands_for(try @featured_id))
 }
 
 pub fn PlainConsultation.move_to(edit self, participant: Int, group: Int?) {
@@ -94,6 +100,11 @@ pub fn PlainConsultation.findings(self, rules: Rules) -> Findings {
 
 fn PlainConsultation.is_visible(self, index: Int) -> Bool { @statuses[index] is :visible }
 
+fn PlainConsultation.featured_due(self, participant: Int) -> StatementId? {
+  index = Int(try @featured())
+  if @is_visible(index) and @ballots[participant][index] is none { @featured() } else { none }
+}
+
 fn PlainConsultation.opening_due(self, participant: Int, rules: Rules) -> StatementId? {
   if @groups.any(group => group is not none) { return none }
   visible = List.filled_by(@statement_count, index => index).filter(index => @is_visible(index))
@@ -102,6 +113,7 @@ fn PlainConsultation.opening_due(self, participant: Int, rules: Rules) -> Statem
 }
 
 pub fn PlainConsultation.next_statement(self, participant: Int, rules: Rules) -> StatementId? {
+  if @featured_due(participant) is some(statement) { return statement }
   if @opening_due(participant, rules) is some(statement) { return statement }
   queue = queue_for(@tallies(), @voters(), @groups[participant], rules)
     .filter(entry => @is_visible(entry.index))
@@ -117,7 +129,7 @@ pub fn PlainConsultation.next_statements(self, rules: Rules) -> List<StatementId
       queue_for(tallies, @voters(), group, rules).filter(entry => @is_visible(entry.index))
     var to_come = List.filled(tallies.size, 0)
     for member in members {
-      next[member] = @opening_due(member, rules)
+      next[member] = @featured_due(member) else @opening_due(member, rules)
       if next[member] is not none { continue }
       at = queue.find_where(entry => @ballots[member][entry.index] is none) else continue
       chosen = queue[at]

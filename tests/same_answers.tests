@@ -71,6 +71,16 @@ fn Pair.moderate(edit self) {
   }
 }
 
+fn Pair.feature(edit self, which: Int) {
+  @fast.feature(StatementId(which))
+  @slow.featured_id = which
+}
+
+fn Pair.stop_featuring(edit self) {
+  @fast.stop_featuring()
+  @slow.featured_id = none
+}
+
 fn Pair.any_group(edit self, group_count: Size) -> Int? {
   if @rng.chance(0.15) { none } else { @rng.below(group_count) }
 }
@@ -88,6 +98,7 @@ fn Pair.expect_same(self, rules: Rules) {
     expect @fast.status_of(StatementId(which)) == @slow.status_of(which)
   }
 
+  expect @fast.featured() == @slow.featured()
   expect @fast.tallies() == @slow.tallies()
   expect @fast.findings(rules) == @slow.findings(rules)
   expect @fast.next_statements(rules) == @slow.next_statements(rules)
@@ -211,6 +222,47 @@ test "a moderated consultation gets the plain version's answers" (seed: u32) {
     }
   }
 
+  pair.expect_same(rules)
+  pair.expect_same_ballots()
+}
+
+// The plain version remembers nothing of a statement's having been featured, so nor may the
+// package.
+test "a consultation with featured statements gets the plain version's answers" (seed: u32) {
+  set_time_limit(120s)
+
+  var pair = Pair.new(seed, 2, [1, 3, 6, 8, 20, 70][seed % 6])
+  (rules, has_groups) = (pair.any_rules(), pair.rng.chance(0.7))
+  if pair.rng.chance(0.7) { pair.fast.prepare_for(rules) }
+  voters = 1 + pair.rng.below(50)
+  for _ in 0..voters {
+    who = pair.add_participant(if has_groups { pair.any_group(2) } else { none })
+    for _ in 0..pair.rng.below(6) {
+      pair.vote(who, pair.rng.below(min(6, pair.slow.statement_count)))
+    }
+  }
+
+  // Enough later arrivals have the earlier votes compacted.
+  for _ in 0..if pair.rng.chance(0.3) { 150 } else { 0 } { _ = pair.add_participant(none) }
+
+  for _ in 0..60 {
+    who = pair.rng.below(voters)
+    match pair.rng.below(20) {
+      0 => pair.add_statement()
+      1 => _ = pair.add_participant(none)
+      2 if has_groups => pair.move_to(who, pair.any_group(pair.slow.group_count))
+      3 if has_groups => pair.regroup(1 + pair.rng.below(4), pair.rng.float().powi(3))
+      4 => pair.fast.prepare_for(if pair.rng.chance(0.6) { rules } else { Rules {} })
+      5 | 6 => pair.expect_same(rules)
+      7..=9 => pair.moderate()
+      10..=12 => pair.feature(pair.rng.below(pair.slow.statement_count))
+      13 => pair.stop_featuring()
+      else => pair.vote_on_next(who, rules)
+    }
+  }
+
+  pair.expect_same(rules)
+  pair.stop_featuring()
   pair.expect_same(rules)
   pair.expect_same_ballots()
 }
