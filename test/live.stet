@@ -16,13 +16,15 @@ const camps = [0, 0, 0, 0, 0, 0, 0, 0, 0, 0, 1, 1, 1, 1, 1, 1, 2, 2, 2, 3]
 // This came from a plain version of the package, which recounted every vote for each answer.
 const full_size_digest: u64 = 13_149_093_868_566_673_352
 
-// Each statement comes with `junk` others, which are hidden at once.
+// Each statement comes with `junk` others, which are hidden at once. The newest statement is
+// featured after every `feature_every` arrivals, or never if that's 0.
 data Load {
   runs: Size = 1,
   residents: Size = 20_000,
   statements: Size = 1_000,
   rules: Rules = Rules {},
   junk: Size = 0,
+  feature_every: Size = 0,
 }
 
 data WrongAnswers {}
@@ -30,7 +32,7 @@ data Usage {}
 
 Usage is Shown {
   fn text(self) -> Text {
-    "usage: live [RUNS [RESIDENTS [STATEMENTS [MIN_VOTES [JUNK]]]]]"
+    "usage: live [RUNS [RESIDENTS [STATEMENTS [MIN_VOTES [JUNK [FEATURE_EVERY]]]]]]"
   }
 }
 
@@ -52,6 +54,7 @@ fn parse_load() -> Load? {
       2 => load.statements = number
       3 if number >= 1 => load.rules = Rules { min_votes: number }
       4 => load.junk = number
+      5 => load.feature_every = number
       else => return none
     }
   }
@@ -81,6 +84,10 @@ fn play(load: Load, seed: Int) -> u64 {
     while town.appeal.size < due * (1 + load.junk) {
       for _ in 0..load.junk { town.consultation.hide(town.propose()) }
       _ = town.propose()
+    }
+
+    if load.feature_every > 0 and arrival % load.feature_every == 0 and due > 0 {
+      town.consultation.feature(StatementId(town.appeal.size - 1))
     }
 
     town.arrive()

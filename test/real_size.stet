@@ -42,7 +42,25 @@ fn main() {
     fail Mismatch { what: "tallies after regrouping" }
   }
 
+  if statements >= 1 { check_featuring(edit consultation, residents) }
   if statements >= 2 { check_merge(edit consultation, edit residents) }
+}
+
+// Features the oldest statement for one round.
+fn check_featuring(edit consultation: Consultation, residents: [Resident]) {
+  before = consultation.next_statements()
+  timed("feature", () => consultation.feature(0))
+  next = timed("featured round", () => consultation.next_statements())
+  for index, resident in residents {
+    check_suggestion(resident, next[index])
+    if resident.votes[0] is not none { continue }
+    if next[index] != 0 or consultation.next_statement(ParticipantId(index)) != 0 {
+      fail Mismatch { what: "a suggestion while featuring" }
+    }
+  }
+
+  consultation.stop_featuring()
+  if consultation.next_statements() != before { fail Mismatch { what: "a round after featuring" } }
 }
 
 // Merges the oldest statement into the newest.
