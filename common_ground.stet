@@ -405,15 +405,31 @@ pub fn Consultation.feature(edit self, statement: StatementId) fails Problem {
   claim succeeds == @has_statement(statement)
   claim if fails { fails :unknown_statement(statement) }
   claim if succeeds { @featured() == StatementId(@stands_for(statement)) }
+  claim @differs_only_in_featuring(old self)
 
   @featured_column = @board.statuses.resolve(@column(statement))
 }
 
 pub fn Consultation.stop_featuring(edit self) {
   claim terminates
-  claim @featured() is none
+  claim @featured() is none and @differs_only_in_featuring(old self)
 
   @featured_column = none
+}
+
+pub spec fn Consultation.differs_only_in_featuring(self, other: Consultation) -> Bool {
+  identical(@matrix, other.matrix)
+    and identical(@rosters, other.rosters)
+    and identical(@board, other.board)
+    and identical(@agenda, other.agenda)
+}
+
+// So featuring a statement, or stopping, changes no tally or finding.
+pub proof fn featuring_changes_no_finding(one: Consultation, other: Consultation, rules: Rules) {
+  require one.differs_only_in_featuring(other)
+
+  claim one.tallies() == other.tallies()
+  claim one.findings(rules) == other.findings(rules)
 }
 
 // Pass none for someone who has no group yet. Their votes are kept, but aren't in any tally.
