@@ -770,6 +770,7 @@ fn Consultation.proposal(self, row: Size, group: Int?, rules: Rules) -> Size? {
 
   if rules != @agenda.rules { return none }
   @matrix.row(row).with_tiles((words, mask) => {
+    // The agenda only sees bits, so this says what they mean.
     prove every column in 0..@statement_count() {
       (tile.word_in(words, column) & mask == 0) == (@vote_at(row, column) is none)
     }
