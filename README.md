@@ -54,6 +54,7 @@ demo/main.stet simulates 3,000 residents debating a night market. Build and run 
 | `vote_of(participant, statement)`, `group_of(participant)` | Read them back. |
 | `move_to(participant, group)`, `regroup(group_count, groups)` | Change one participant's group, or everyone's. Their votes follow them. The package doesn't do the clustering. |
 | `hide(statement)`, `restore(statement)`, `merge(duplicate, kept)`, `status_of(statement)` | Deal with junk and repeats. See "Moderating". |
+| `feature(statement)`, `stop_featuring()`, `featured()` | Bring one statement forward. See "Featuring". |
 | `tallies()` | Counts agreement, disagreement and passes, indexed by statement and then by group. |
 | `findings(rules)` | Returns `ranking`, `common_ground` and `divisions`. |
 | `next_statement(participant, rules)` | Returns a visible statement, or none if they've voted on them all. |
@@ -82,6 +83,19 @@ the visible ones are suggested or appear in the findings. Ids never change, and 
 These three calls fail with the first of these problems, naming the duplicate before the kept
 statement: `:unknown_statement(id)`, `:already_merged(id, kept)` and `:merge_into_itself(id)`.
 
+## Featuring
+To get as many answers as possible on one statement, call **`feature(statement)`**. It's then suggested
+first to everyone who hasn't voted on it, in any group or none, whatever the rules. A round gives it to
+all of them. It doesn't change which statements are the opening ones.
+
+- One statement is featured at a time, so featuring another replaces it. **`featured()`** says which,
+  or returns none, and **`stop_featuring()`** ends it. Featuring or stopping twice is harmless.
+- A hidden statement can be or stay featured, but nobody is shown it until it's restored.
+- If the featured statement is merged, the kept one is featured in its place. `feature` takes a
+  duplicate's id to mean the kept statement too.
+
+`feature` only fails with `:unknown_statement(id)`.
+
 ## Rules
 `rules` is optional. Take settings from outside with
 `make_rules(min_votes, min_support, opening_statements)`, as above. It returns the rules, or fails
@@ -98,7 +112,7 @@ none. You can write out rules of your own, as in `Rules { min_votes: 15 }`, but 
 out of range panics.
 
 ## How it decides
-All of this is about the visible statements only.
+All of this is about the visible statements only. A featured one comes before any other suggestion.
 
 - **Support** is the share of a group's votes that agree, lowered to allow for the sample's size. It's
   the low end of a Wilson interval of two standard errors (about 95%). So 7 of 10 gives 39.13%, and
@@ -129,7 +143,7 @@ test/live.stet plays a live consultation: 20,000 residents, up to 1,000 statemen
 suggestions and votes, 1,000 readings of the findings and 40 new clusterings. On one core of a recent
 Xeon it takes about 0.1 s and 2.1 MB, or a third longer without AVX-512. With other rules and no
 `prepare_for`, it takes about 25 times as long. With 1,000 hidden statements as well, it takes about a
-fifth longer.
+fifth longer. With a featured statement, it takes the same time as without.
 
 These are single calls, with four groups, and votes on over a quarter of all statements:
 
@@ -179,6 +193,15 @@ These are proved for any series of calls, all the way down to the packed bits an
 - `hide`, `restore` and `merge` change just the statuses that "Moderating" says. No other call changes
   one, and a new statement is visible.
 
+**Featuring**
+- While the featured statement is visible, everyone who hasn't voted on it gets it, singly and in a
+  round, under any rules.
+- Featuring a statement, or stopping, changes no vote, tally or finding.
+- Once featuring stops, everyone is shown just what the same votes and other calls would have given
+  had nothing ever been featured. proved.stet shows this a call at a time.
+- None is featured at first. `feature`, `stop_featuring` and `merge` change which one is as
+  "Featuring" says, and no other call does.
+
 **Refusals**
 - A call on a consultation is refused exactly when it names an unknown id or group, gives `regroup`
   too few groups, too many or a list of the wrong size, would add too many participants, would hide,
@@ -202,11 +225,11 @@ These are proved for any series of calls, all the way down to the packed bits an
 **Suggestions**
 - Neither `next_statement` nor `next_statements` suggests a statement that the participant has voted
   on, and both suggest one as long as a visible one is left.
-- `next_statement` gives the oldest opening statement that's due. Failing that, it gives the most
-  useful one, as "How it decides" has it, and the oldest in a tie.
-- If someone has no group, and no opening statement or division is due to them, then no visible
-  statement that they haven't seen has fewer voters, counted one at a time, than the one that
-  `next_statement` gives.
+- Unless the featured statement is due, `next_statement` gives the oldest opening statement that is.
+  Failing that, it gives the most useful one, as "How it decides" has it, and the oldest in a tie.
+- If someone has no group, and no featured statement, opening statement or division is due to them,
+  then no visible statement that they haven't seen has fewer voters, counted one at a time, than the
+  one that `next_statement` gives.
 - `prepare_for` changes no answer, and no other call undoes it.
 
 **No call panics, and none loops forever.**
@@ -221,8 +244,8 @@ Where the proofs stop:
   first `stet add` and `stet prove` can each take a minute or so.
 
 Only tested, against plain versions and examples:
-- Which of the unseen statements `next_statements` picks, and so how it spreads people over them, and
-  that it starts with the opening statements.
+- Which of the unseen statements `next_statements` picks when the featured one isn't due, and so how
+  it spreads people over them, and that it starts with the opening statements.
 - Which group an entry names when several tie.
 - That the shortcuts are taken at all: that old blocks are stored sparsely, even after a merge, and
   that the vector scan for `next_statement` finds an answer itself.
