@@ -63,9 +63,9 @@ demo/main.stet simulates 3,000 residents debating a night market. Build and run 
 
 An unknown id or group fails with a `Problem`, and changes nothing. So does a participant past
 `max_participants`, which is 4,294,967,280, and a clustering with fewer than 1 group
-(`:too_few_groups`) or more than `max_groups()` (`:too_many_groups`). That limit keeps a clustering
-within about 3 GB, and is 66,052 groups if there are 1,000 statements. It's never below the present
-number of groups.
+(`:too_few_groups`) or more than `max_groups()` (`:too_many_groups`). That limit is 66,052 groups if
+there are 1,000 statements, and a clustering of that size needs about 3 GB to spare. It isn't a cap on
+memory: each new statement takes more, and a clustering may always keep the present number of groups.
 
 ## Moderating
 `status_of` says whether a statement is `:visible`, as a new one is, `:hidden` or `:merged(kept)`. Only
@@ -198,16 +198,19 @@ These are proved for any series of calls, all the way down to the packed bits an
   round, under any rules.
 - Featuring a statement, or stopping, changes no vote, tally or finding.
 - Once featuring stops, everyone is shown just what the same votes and other calls would have given
-  had nothing ever been featured. proved.stet shows this a call at a time.
+  had nothing ever been featured.
 - None is featured at first. `feature`, `stop_featuring` and `merge` change which one is as
   "Featuring" says, and no other call does.
 
 **Refusals**
-- A call on a consultation is refused exactly when it names an unknown id or group, gives `regroup`
-  too few groups, too many or a list of the wrong size, would add too many participants, would hide,
-  restore or merge a merged statement, or would merge one into itself. Its `Problem` says which, and
-  has the id, group or number of groups at fault. Too few groups are named before anything else, and
-  a moderator's problems come in the order above. A refused call changes nothing.
+- A refused call changes nothing.
+- A call on a consultation is refused exactly when it:
+  - names an unknown participant, statement or group
+  - gives `regroup` too few groups, too many, or a list of the wrong size
+  - would add too many participants
+  - would hide, restore or merge a merged statement, or merge one into itself
+- Its `Problem` says which, and has any id, group or number of groups that's at fault. `regroup` names
+  too few groups before anything else, and a moderator's problems come in the order in "Moderating".
 - `make_rules` returns just the settings that it was given, or names the first that's out of range.
 
 **Findings**
@@ -215,8 +218,8 @@ These are proved for any series of calls, all the way down to the packed bits an
 - A visible statement is called common ground exactly when every group has enough votes and reaches
   the required support. In plain counts, at least that share of each group's voters then agreed.
   Otherwise its verdict says which is lacking.
-- The allowance for small samples never raises a share. Its answer passes the Wilson test, and 0.01%
-  more wouldn't.
+- The allowance for small samples never raises a share. It gives the low end of the Wilson interval,
+  rounded down to 0.01%.
 - Each division has two groups with enough votes, where most voters in one agreed and most in the
   other disagreed. It's as sharp as those two make it, and no other two are sharper. No visible
   division is missed or repeated, and the sharpest come first.
@@ -225,27 +228,31 @@ These are proved for any series of calls, all the way down to the packed bits an
 **Suggestions**
 - Neither `next_statement` nor `next_statements` suggests a statement that the participant has voted
   on, and both suggest one as long as a visible one is left.
-- Unless the featured statement is due, `next_statement` gives the oldest opening statement that is.
-  Failing that, it gives the most useful one, as "How it decides" has it, and the oldest in a tie.
-- If someone has no group, and no featured statement, opening statement or division is due to them,
-  then no visible statement that they haven't seen has fewer voters, counted one at a time, than the
-  one that `next_statement` gives.
-- `prepare_for` changes no answer, and no other call undoes it.
+- Of the visible statements that someone hasn't voted on, `next_statement` gives the featured one.
+  Failing that, it gives the oldest opening statement, if nobody has a group. Failing that, it chooses
+  as "How it decides" says, and takes the oldest in a tie.
+- Once someone with no group has no featured statement, opening statement or division left to see,
+  `next_statement` gives them the visible, unseen one that the fewest people have voted on.
+- Every answer is the same just after `prepare_for` as just before. The consultation stays prepared
+  for those rules until you call it again.
 
 **No call panics, and none loops forever.**
 
 Where the proofs stop:
-- They assume that memory doesn't run out, as it would if you started a consultation with billions of
-  groups, or had less to spare than a clustering within the limit takes.
+- They assume that there's enough memory. Very many groups can use it up and stop the program,
+  since `new` has no limit on them, and `regroup`'s limit allows several GB.
 - They rely on what Stet's own library claims, such as that its sort is right.
+- That featuring leaves no trace is proved for a list of calls in proved.stet, which is kept by hand.
+  It misses none today.
 - Writing out `Rules` with values out of range, or starting a consultation with fewer than 1 group,
   panics in your code, before the call begins.
 - The proof against panics rests on most of the others, so your machine works through them too. The
-  first `stet add` and `stet prove` can each take a minute or so.
+  first `stet add` and `stet prove` can each take a minute or two.
 
 Only tested, against plain versions and examples:
-- Which of the unseen statements `next_statements` picks when the featured one isn't due, and so how
-  it spreads people over them, and that it starts with the opening statements.
+- Which unseen statement a round (`next_statements`) picks for someone who doesn't get the featured
+  one. That includes putting the opening statements or divisions first, and spreading people over
+  the rest.
 - Which group an entry names when several tie.
 - That the shortcuts are taken at all: that old blocks are stored sparsely, even after a merge, and
   that the vector scan for `next_statement` finds an answer itself.
