@@ -40,3 +40,55 @@ These are gaps that README.md or NOTES.md names, and that could hurt a user.
    NOTES.md has this rule, but README.md doesn't warn that a clustering's empty groups should be dropped.
 4. **Starting a consultation with 0 groups, or 3 billion, stops the program.** The owner has left this
    as it is, since no vote is at stake yet. A program that holds other consultations does have some.
+
+## 2027-01-08, at 0684d6a: no bug found
+This looked where the review above didn't, mostly from Python, through a library that adds the package.
+
+- **Support:** every count of agreement out of 1 to 1,000 votes (501,500 cases) matched Wilson's closed
+  formula, worked to 60 digits. So did the verdicts.
+- **The same votes by two roads,** in 500 consultations with up to 17 groups. One imported them and then
+  clustered. The other shuffled, changed and repeated them, split them over duplicates, and then moved
+  people, hid, merged and restored. The tallies, findings and single suggestions were the same.
+- **One change at a time,** in the same 500. Renumbering the groups changed no support or single
+  suggestion, swapping agree with disagree kept each division, stricter rules added no common ground,
+  and editing a copy left the original alone.
+- **Planted answers:** 20 shared and 20 divisive statements among 200, with 3,000 people who each follow
+  60 suggestions. Ten runs singly and ten in rounds found them all, and no false common ground. Two
+  extra divisions came from chance samples in the smallest group, and met the rule.
+- **Where the storage changes form:** around 65,536 participants and groups, and around 2^21 votes on a
+  statement, where the fast search gives up. The answers were right.
+- **Heavy moderation:** with 100,000 people, a chain of 4,999 merges took 8 s and left each with one vote.
+  With 20,000, hiding 100,000 statements took 1 s, and merging as many took 19 s.
+- **Other builds:** the tests pass as Wasm, as JavaScript and optimized, and `stet release` passes. The
+  demo builds for ARM Linux, but I didn't run it there. Rules that are read from JSON are refused if
+  they're out of range, with no panic.
+
+### For the owner to decide
+Each of these follows the written rules, or could fairly be wanted. The four above still stand.
+
+5. **A merge can make common ground of something that everyone last disagreed with.** Twenty in each of
+   two groups agree with statement 0, and later all disagree with its duplicate, 1. `merge(1, 0)` leaves
+   common ground at 83.33%, and `merge(0, 1)` leaves 0%. The kept statement's vote wins, as its ticket
+   asked, but the newer votes are gone for good, and the moderator isn't told that any conflicted.
+6. **Divisions can keep people with no group from every other statement.** Take 40 divisions and 10 new
+   statements, and let 3,000 newcomers each vote on 30 suggestions before the next clustering. All get
+   the same 30, and nobody sees a new one. That's the harm that was mended for the time before the first
+   clustering. Should there be a limit on how many divisions come first?
+7. **Hidden junk takes memory, most of all with featuring.** Let 100,000 people each vote on 30 of 200
+   statements, then add and hide 100,000 more: 38 MB. Add one real statement, feature it, and let each
+   cast one more suggested vote: 2.5 GB, against 460 MB without the featuring. A clustering frees none
+   of it, and takes 1.4 s in place of 0.02 s. README.md says that late votes cost memory, but not that
+   whoever can post statements decides how much.
+8. **README.md's example uses its own rules without `prepare_for`,** which can cost far more than the 25
+   times that README.md measured. With 1,000 statements, 30,000 suggestions and votes by groups' members
+   take about 5 ms when prepared. Otherwise they take 0.4 s with 4 groups, and 16 s with 368. Changing
+   only `opening_statements` costs as much, even when everyone has a group.
+9. **A consultation can't be saved as it is.** A caller's record that holds one can't be written as JSON,
+   though findings and rules can. To survive a restart, a caller has to store the votes and replay
+   them, which README.md doesn't mention.
+10. **With `:too_few_votes`, `weakest_group` may not be the group that lacks votes.** With 9 of 9 agreeing
+    in group 0, and 75 of 100 in group 1, it names group 1, which has the least support. A caller that
+    shows the two together would ask the wrong group for more votes.
+11. **The high end of an interval is in effect rounded up to 0.01%,** which NOTES.md doesn't say. With 105
+    of 198 agreeing it's 59.994%, but the statement isn't ruled out at 60%, and is still suggested
+    first. With 104 it's ruled out. This only costs a few votes.
