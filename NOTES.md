@@ -1,12 +1,7 @@
 # Notes
 
 ## Open questions
-The ticket on featuring doesn't mention hiding or merging. Are these the right choices?
-- Should hiding the featured statement stop the featuring? For now it only pauses it: the statement
-  is still reported as featured, and nobody is shown it until it's restored. A hidden statement can
-  be featured on the same terms.
-- Should featuring follow a merge? For now it does, as votes do: merging the featured statement
-  features the kept one, and so does featuring a duplicate's id.
+None.
 
 ## Rules that must always hold
 1. Every tally is what I'd get by counting the votes by hand.
