@@ -1,9 +1,7 @@
 // What people with no group are shown.
 
 import common_ground { Consultation, Rules, Tally }
-import ./samples { add_voter, show_newcomer, with_statements }
-
-fn numbers(from: Size, to: Size) -> List<Int> { List.filled_by(to - from, index => from + index) }
+import ./samples { add_voter, numbers, show_newcomer, with_statements }
 
 test "every statement is shown before the first clustering" {
   var consultation = with_statements(200)

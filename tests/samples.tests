@@ -2,6 +2,10 @@ import common_ground { Consultation, ParticipantId, Rules, StatementId, Tally, V
 
 pub fn tally(agree: u32, disagree: u32, pass: u32 = 0) -> Tally { Tally { agree, disagree, pass } }
 
+pub fn numbers(from: Size, to: Size) -> List<Int> {
+  List.filled_by(to - from, index => from + index)
+}
+
 // Builds a consultation that has these tallies, by statement and then by group. Every vote has its
 // own voter.
 pub fn consultation_with(group_count: Size, tallies: [List<Tally>]) -> Consultation {
@@ -54,11 +58,16 @@ pub fn add_voter(
   participant
 }
 
-// Adds someone with no group, who votes on up to 20 statements as they're shown.
-pub fn show_newcomer(edit consultation: Consultation, rules: Rules = Rules {}) -> List<Int> {
+// Adds someone with no group, who votes on up to `patience` statements as they're shown.
+pub fn show_newcomer(
+  edit consultation: Consultation,
+  rules: Rules = Rules {},
+  patience: Size = 20,
+) -> List<Int> {
   participant = consultation.add_participant(none)
   var shown = List<Int>()
-  while shown.size < 20 and consultation.next_statement(participant, rules) is some(statement) {
+  while shown.size < patience
+      and consultation.next_statement(participant, rules) is some(statement) {
     shown.push(Int(statement))
     consultation.vote(participant, statement, :agree)
   }
