@@ -687,7 +687,7 @@ pub fn Consultation.next_statement(
   }
 
   // Someone with no group is never sent past a statement that fewer people have voted on, unless
-  // the featured statement, an opening statement or a division is due to them.
+  // the featured statement, an opening statement or a leading division is due to them.
   claim if succeeds and result is some(statement) and @is_free_newcomer(Int(participant), rules) {
     every other in 0..@statement_count() {
       if @is_left_for(Int(participant), other) {
@@ -734,13 +734,13 @@ pub spec fn Consultation.is_opening_due(
     and every group in @groups() { group is none }
 }
 
-// The participant has no group, and no featured or opening statement or division is due to them.
+// The participant has no group, and no featured or opening statement or leading division is due.
 pub spec fn Consultation.is_free_newcomer(self, participant: Int, rules: Rules) -> Bool {
   if @is_featured_due(participant) { return false }
   @groups().get(participant) is some(none) and every statement in 0..@statement_count() {
     if @is_left_for(participant, statement) {
       not @is_opening_due(statement, participant, rules)
-        and divisions.sharpness_of(@board.opinions_on(statement), rules) <= 50
+        and not divisions.is_leading(@board, statement, rules)
     }
   }
 }

@@ -62,6 +62,31 @@ pub fn sharpest(board: Board, rules: Rules) -> List<Division> {
   found
 }
 
+// It's a visible division, and fewer go ahead of it than there are opening statements.
+pub spec fn is_leading(board: Board, statement: Int, rules: Rules) -> Bool {
+  is_division(board, statement, rules)
+    and count_ahead(board, statement, rules) < rules.opening_statements
+}
+
+pub spec fn is_division(board: Board, statement: Int, rules: Rules) -> Bool {
+  board.is_visible(statement) and sharpness_on(board, statement, rules) > 50
+}
+
+pub spec fn count_ahead(board: Board, statement: Int, rules: Rules) -> Int {
+  opaque
+  range_list(0, board.statement_count).count(other => is_ahead(board, rules, other, statement))
+}
+
+// One statement is visible, and is sharper than another, or as sharp and older.
+pub spec fn is_ahead(board: Board, rules: Rules, one: Int, other: Int) -> Bool {
+  board.is_visible(one)
+    and goes_before(sharpness_on(board, one, rules), one, sharpness_on(board, other, rules), other)
+}
+
+pub spec fn sharpness_on(board: Board, statement: Int, rules: Rules) -> Percent {
+  sharpness_of(board.opinions_on(statement), rules)
+}
+
 fn division(statement: StatementId, opinions: [Opinion], rules: Rules) -> Division {
   require opinions.size >= 1
 

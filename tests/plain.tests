@@ -112,21 +112,27 @@ fn PlainConsultation.opening_due(self, participant: Int, rules: Rules) -> Statem
   StatementId(try openers.first_where(index => @ballots[participant][index] is none))
 }
 
+fn PlainConsultation.leading_divisions(self, rules: Rules) -> List<Int> {
+  @findings(rules).divisions
+    .first_items(rules.opening_statements)
+    .map(entry => Int(entry.statement))
+}
+
 pub fn PlainConsultation.next_statement(self, participant: Int, rules: Rules) -> StatementId? {
   if @featured_due(participant) is some(statement) { return statement }
   if @opening_due(participant, rules) is some(statement) { return statement }
-  queue = queue_for(@tallies(), @voters(), @groups[participant], rules)
+  queue = queue_for(@tallies(), @voters(), @leading_divisions(rules), @groups[participant], rules)
     .filter(entry => @is_visible(entry.index))
   StatementId((try queue.first_where(entry => @ballots[participant][entry.index] is none)).index)
 }
 
 pub fn PlainConsultation.next_statements(self, rules: Rules) -> List<StatementId?> {
-  tallies = @tallies()
+  (tallies, leading) = (@tallies(), @leading_divisions(rules))
   var next = List<StatementId?>.filled(@groups.size, none)
   for group, members in @rosters {
     if members.is_empty() { continue }
     var queue =
-      queue_for(tallies, @voters(), group, rules).filter(entry => @is_visible(entry.index))
+      queue_for(tallies, @voters(), leading, group, rules).filter(entry => @is_visible(entry.index))
     var to_come = List.filled(tallies.size, 0)
     for member in members {
       next[member] = @featured_due(member) else @opening_due(member, rules)
@@ -211,15 +217,20 @@ fn majority(tallies: [Tally], rules: Rules, side: fn(Tally) -> Int) -> (Size, Pe
 pub data Entry { priority: (Int, Int), index: Int }
 
 // Every statement, most useful first.
-pub fn queue_for(tallies: [List<Tally>], voters: [Int], group: Int?, rules: Rules) -> List<Entry> {
-  divided = divisions(tallies, rules).map(entry => Int(entry.statement))
+pub fn queue_for(
+  tallies: [List<Tally>],
+  voters: [Int],
+  leading: [Int],
+  group: Int?,
+  rules: Rules,
+) -> List<Entry> {
   List
     .filled_by(tallies.size, index => {
       groups = tallies[index]
       priority = if group is some(own) {
         (Int(not is_open(groups, own, rules)), Int(groups[own].votes()))
       } else {
-        (divided.find(index) else divided.size, voters[index])
+        (leading.find(index) else leading.size, voters[index])
       }
 
       Entry { priority, index }

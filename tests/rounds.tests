@@ -73,7 +73,9 @@ test "a round sends nobody with no group past a statement that will have fewer v
   firsts = if grouped == 0 {
     statements.filter(statement => Int(statement) < rules.opening_statements)
   } else {
-    consultation.findings(rules).divisions.map(entry => entry.statement)
+    consultation.findings(rules).divisions
+      .first_items(rules.opening_statements)
+      .map(entry => entry.statement)
   }
 
   unseen = List.filled_by(60, index => {

@@ -266,3 +266,30 @@ test "a consultation with featured statements gets the plain version's answers" 
   pair.expect_same(rules)
   pair.expect_same_ballots()
 }
+
+// The members go on voting, so the divisions keep changing places.
+test "people with no group get the plain version's answers among many divisions" (seed: u32) {
+  set_time_limit(120s)
+
+  var pair = Pair.new(seed, 2, [6, 20, 40][seed % 3])
+  rules = Rules { min_votes: 3, opening_statements: pair.rng.below(6) }
+  if pair.rng.chance(0.7) { pair.fast.prepare_for(rules) }
+  for member in 0..20 {
+    _ = pair.add_participant(member % 2)
+    for which in 0..pair.slow.statement_count {
+      if pair.rng.chance(0.9) { pair.vote(member, which) }
+    }
+  }
+
+  newcomers = List.filled_by(4, _ => pair.add_participant(none))
+  for _ in 0..50 {
+    match pair.rng.below(16) {
+      0 => pair.add_statement()
+      1 => pair.moderate()
+      2 => pair.move_to(pair.rng.below(20), pair.any_group(2))
+      3 => pair.expect_same(rules)
+      4..=7 => pair.vote(pair.rng.below(20), pair.rng.below(pair.slow.statement_count))
+      else => pair.vote_on_next(newcomers[pair.rng.below(newcomers.size)], rules)
+    }
+  }
+}
