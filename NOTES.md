@@ -12,8 +12,9 @@ None.
 5. Visible statements are ranked by the group that supports them least, and none is left out.
 6. I'm never shown a statement that I've voted on, and I'm shown one as long as a visible one is left.
 7. A refused call changes nothing, and no call panics.
-8. If I have no group, and no featured statement, opening statement or division is due to me, then
-   when I ask for a statement, no visible one that I haven't seen has fewer voters than the one I get.
+8. If I have no group, and no featured statement, opening statement or leading division is due to me,
+   then when I ask for a statement, no visible one that I haven't seen has fewer voters than the one
+   I get.
 9. While I have no group, my votes count toward no group's tally or support.
 10. No numbers that are offered to `make_rules`, or for a new clustering, can stop the program.
 11. I'm never shown a hidden or merged statement, and no finding has one.
@@ -42,11 +43,14 @@ None.
   been sent to it, provided that no way for the missing votes to fall would leave it open.
 - While nobody has a group, everyone is shown their unseen opening statements first, oldest first.
   Those are the oldest visible ones. That applies again if everyone loses their group.
-- After those or the divisions, someone with no group is shown the visible statement with the fewest
-  voters, with a group or without. Their votes have no effect on what a group's members are shown.
-- A round doesn't spread people with no group over the opening statements or the divisions. Beyond
-  those, each suggestion to one of them counts as a vote to come for the others, and a suggestion to
-  a group's member doesn't.
+- The leading divisions are the first in the findings at that moment, as many as the setting for opening
+  statements. They're the same for everyone, so voting on one doesn't bring another forward.
+- After the opening statements or leading divisions, someone with no group is shown the visible statement
+  with the fewest voters, with a group or without. Their votes have no effect on what a group's members
+  are shown.
+- A round doesn't spread people with no group over the opening statements or the leading divisions.
+  Beyond those, each suggestion to one of them counts as a vote to come for the others, and a suggestion
+  to a group's member doesn't.
 - `make_rules` names the first setting at fault, in the order votes, support, opening statements.
 - A clustering is refused for too few groups before anything else, and for too many only if nothing
   else is wrong with it.

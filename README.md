@@ -58,7 +58,7 @@ demo/main.stet simulates 3,000 residents debating a night market. Build and run 
 | `tallies()` | Counts agreement, disagreement and passes, indexed by statement and then by group. |
 | `findings(rules)` | Returns `ranking`, `common_ground` and `divisions`. |
 | `next_statement(participant, rules)` | Returns a visible statement, or none if they've voted on them all. |
-| `next_statements(rules)` | The same for everyone at once. Each suggestion counts as a vote to come, so a group is spread over the statements that need it. So are those with no group, once they've seen the opening statements or divisions. |
+| `next_statements(rules)` | The same for everyone at once. Each suggestion counts as a vote to come, so a group is spread over the statements that need it. So are those with no group, once they've seen the opening statements or leading divisions. |
 | `prepare_for(rules)` | Makes `next_statement` fastest for your rules, in place of the defaults. Call it once. It changes no answer. |
 
 An unknown id or group fails with a `Problem`, and changes nothing. So does a participant past
@@ -125,11 +125,13 @@ All of this is about the visible statements only. A featured one comes before an
 - **The next statement** is an unseen one where the participant's group is short of votes, or hasn't
   shown enough support for something that no group has ruled out. Failing that, it's any unseen one.
   Either way, it's the one with the fewest votes from their group.
-- **Someone with no group** gets the sharpest divisions first, since those help to place them. While
-  nobody has a group, they get the opening statements first instead, oldest first, so that a clustering
-  has some that everyone has answered. Those are the oldest `opening_statements`, or all if there are
-  fewer. After either, they get the unseen statement that the fewest participants have voted on, with
-  a group or without. Their votes are in no tally or finding, and don't affect what a group is shown.
+- **Someone with no group** gets the **leading divisions** first, since those help to place them. They're
+  the first `opening_statements` in the findings' `divisions` at that moment, or all if there are fewer,
+  and are the same for everyone. While nobody has a group, they get the opening statements first
+  instead, oldest first, so that a clustering has some that everyone has answered. Those are the oldest
+  `opening_statements`, or all if there are fewer. After either, they get the unseen statement that the
+  fewest participants have voted on, with a group or without, whether or not it's a division. Their
+  votes are in no tally or finding, and don't affect what a group is shown.
 
 ## Speed
 `tallies` and `regroup` total the votes with SIMD bit counts. Each vote then adjusts a running total
@@ -143,7 +145,8 @@ test/live.stet plays a live consultation: 20,000 residents, up to 1,000 statemen
 suggestions and votes, 1,000 readings of the findings and 40 new clusterings. On one core of a recent
 Xeon it takes about 0.1 s and 2.1 MB, or a third longer without AVX-512. With other rules and no
 `prepare_for`, it takes about 25 times as long. With 1,000 hidden statements as well, it takes about a
-fifth longer. With a featured statement, it takes the same time as without.
+fifth longer. With a featured statement, it takes the same time as without. Once there are divisions, a
+suggestion for someone with no group takes about twice as long as one for a group's member.
 
 These are single calls, with four groups, and votes on over a quarter of all statements:
 
@@ -231,8 +234,9 @@ These are proved for any series of calls, all the way down to the packed bits an
 - Of the visible statements that someone hasn't voted on, `next_statement` gives the featured one.
   Failing that, it gives the oldest opening statement, if nobody has a group. Failing that, it chooses
   as "How it decides" says, and takes the oldest in a tie.
-- Once someone with no group has no featured statement, opening statement or division left to see,
+- Once someone with no group has no featured statement, opening statement or leading division left to see,
   `next_statement` gives them the visible, unseen one that the fewest people have voted on.
+- The leading divisions are just the first `opening_statements` of those in the findings.
 - Every answer is the same just after `prepare_for` as just before. The consultation stays prepared
   for those rules until you call it again.
 
@@ -251,8 +255,8 @@ Where the proofs stop:
 
 Only tested, against plain versions and examples:
 - Which unseen statement a round (`next_statements`) picks for someone who doesn't get the featured
-  one. That includes putting the opening statements or divisions first, and spreading people over
-  the rest.
+  one. That includes putting the opening statements or leading divisions first, and spreading people
+  over the rest.
 - Which group an entry names when several tie.
 - That the shortcuts are taken at all: that old blocks are stored sparsely, even after a merge, and
   that the vector scan for `next_statement` finds an answer itself.

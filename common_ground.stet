@@ -245,6 +245,23 @@ pub proof fn preparation_changes_no_answer(
   claim if one.has_participant(participant) and one.has_statement(statement) {
     one.vote_of(participant, statement) == other.vote_of(participant, statement)
   }
+
+  spec row = Int(participant)
+  prove every column in 0..one.statement_count() {
+    one.is_leading_due(column, row, rules) == other.is_leading_due(column, row, rules)
+      and one.is_opening_due(column, row, rules) == other.is_opening_due(column, row, rules)
+  }
+
+  if one.next_statement(participant, rules) returns some(first)
+      and other.next_statement(participant, rules) returns some(second) {
+    prove first == second by {
+      cases one.is_featured_due(row)
+      cases one.is_opening_due(Int(first), row, rules)
+        or one.is_opening_due(Int(second), row, rules)
+      cases one.is_leading_due(Int(first), row, rules)
+        or one.is_leading_due(Int(second), row, rules)
+    }
+  }
 }
 
 pub fn Consultation.group_count(self) -> Size { @board.group_count }
@@ -676,13 +693,29 @@ pub fn Consultation.next_statement(
   claim if succeeds and not gets_featured {
     every due in 0..@statement_count() {
       if @is_opening_due(due, Int(participant), rules) {
-        result is some(statement) and Int(statement) <= due
+        result is some(statement)
+          and Int(statement) <= due
+          and @is_opening_due(Int(statement), Int(participant), rules)
+      }
+    }
+  }
+
+  // Then comes the first leading division that's due.
+  claim if succeeds
+      and not gets_featured
+      and result is some(statement)
+      and not @is_opening_due(Int(statement), Int(participant), rules) {
+    every due in 0..@statement_count() {
+      if @is_leading_due(due, Int(participant), rules) {
+        @is_leading_due(Int(statement), Int(participant), rules)
+          and not divisions.is_ahead(@board, rules, due, Int(statement))
       }
     }
   }
 
   claim if succeeds and not gets_featured and result is some(statement) {
     @is_opening_due(Int(statement), Int(participant), rules)
+      or @is_leading_due(Int(statement), Int(participant), rules)
       or @is_most_useful(Int(statement), Int(participant), rules)
   }
 
@@ -705,6 +738,7 @@ pub fn Consultation.next_statement(
   if opening.first_due(@matrix, row, openers) is some(column) { return StatementId(column) }
 
   group = @rosters.group_of(row)
+  if group is none and @leading_due(row, rules) is some(column) { return StatementId(column) }
   if @proposal(row, group, rules) is some(column) { return StatementId(column) }
 
   proof totals.nobody_counts_twice(@board, @matrix, @rosters)
@@ -734,13 +768,25 @@ pub spec fn Consultation.is_opening_due(
     and every group in @groups() { group is none }
 }
 
+// It's a leading division that the participant hasn't seen, and they have no group.
+pub spec fn Consultation.is_leading_due(
+  self,
+  statement: Int,
+  participant: Int,
+  rules: Rules,
+) -> Bool {
+  divisions.is_leading(@board, statement, rules)
+    and @is_left_for(participant, statement)
+    and @groups().get(participant) is some(none)
+}
+
 // The participant has no group, and no featured or opening statement or leading division is due.
 pub spec fn Consultation.is_free_newcomer(self, participant: Int, rules: Rules) -> Bool {
   if @is_featured_due(participant) { return false }
   @groups().get(participant) is some(none) and every statement in 0..@statement_count() {
     if @is_left_for(participant, statement) {
       not @is_opening_due(statement, participant, rules)
-        and not divisions.is_leading(@board, statement, rules)
+        and not @is_leading_due(statement, participant, rules)
     }
   }
 }
@@ -758,6 +804,43 @@ pub spec fn Consultation.is_most_useful(
       routing.is_preferred(@board, group, rules, statement, other)
     }
   }
+}
+
+// The first of the leading divisions that this row hasn't seen.
+fn Consultation.leading_due(self, row: Size, rules: Rules) -> Size? {
+  proved require row < @participant_count() and @groups()[row] is none
+
+  claim if result is some(column) { @is_leading_due(column, row, rules) }
+  claim every due in 0..@statement_count() {
+    if @is_leading_due(due, row, rules) {
+      result is some(column) and not divisions.is_ahead(@board, rules, due, column)
+    }
+  }
+
+  // There are no divisions until people have groups, which saves looking.
+  if @rosters.nobody_has_a_group() {
+    prove every column in 0..@statement_count() {
+      divisions.sharpness_on(@board, column, rules) == 50
+    } by {
+      totals.no_group_has_votes(column, @board, @matrix, @rosters)
+      prove divisions.are_firmest(divisions.Sides {}, @board.opinions_on(column), rules)
+    }
+
+    return none
+  }
+
+  own = @matrix.row(row)
+  if rules != @agenda.rules {
+    return divisions.leading(@board, rules).first_where(column => own.is_unseen(column))
+  }
+
+  own.with_tiles((words, mask) => {
+    prove every column in 0..@statement_count() {
+      (tile.word_in(words, column) & mask == 0) == (@vote_at(row, column) is none)
+    }
+
+    @agenda.first_leading(words, mask)
+  })
 }
 
 // The agenda's choice, if it can make one.

@@ -1,14 +1,14 @@
 // Keeps every statement's priority ready, for one set of rules.
 
 import ./board { Board, run_of }
-import ./divisions { Sides, are_firmest, firmest_sides }
+import ./divisions { Sides, are_firmest, count_ahead, firmest_sides, is_ahead, is_leading }
 import ./keys { Keys, large_rank, order_of }
 import ./opinion { Opinion, are_countable }
 import ./ranking { Rules }
 import ./rosters { is_group, roster_for }
 import ./routing {
-  Priority, has_veto, is_preferred, is_veto, member_need, member_priority, newcomer_need,
-  newcomer_priority, rules_out,
+  Priority, division_priority, has_veto, is_preferred, is_veto, member_need, member_priority,
+  newcomer_need, newcomer_priority, rules_out,
 }
 import ./tile { Tile, lanes, word_in }
 
@@ -17,9 +17,11 @@ import ./tile { Tile, lanes, word_in }
 const shelved = Priority { tier: 1, rank: large_rank }
 
 // There's a veto for each opinion on the board. The last two lists have an item for each statement.
+// `by_sharpness` is a second order, just for people with no group, which starts with the divisions.
 pub type Agenda {
   pub readonly rules: Rules,
   keys: Keys,
+  by_sharpness: Keys,
   vetoes: List<Bool> = [],
   is_ruled_out: List<Bool> = [],
   sides: List<Sides> = [],
@@ -46,14 +48,17 @@ spec fn Agenda.follows_on(self, statement: Int, board: Board) -> Bool {
 }
 
 spec fn Agenda.is_shelved(self, statement: Int, roster_count: Int) -> Bool {
-  every roster in 0..roster_count {
-    @keys.order_at(roster, statement) == order_of(shelved.tier, shelved.rank)
-  }
+  @by_sharpness.order_at(0, statement) == order_of(shelved.tier, shelved.rank)
+    and every roster in 0..roster_count {
+      @keys.order_at(roster, statement) == order_of(shelved.tier, shelved.rank)
+    }
 }
 
 spec fn Agenda.has_shape(self, statement_count: Int, group_count: Int) -> Bool {
   @keys.statement_count == statement_count
     and @keys.roster_count() == group_count + 1
+    and @by_sharpness.statement_count == statement_count
+    and @by_sharpness.roster_count() == 1
     and @vetoes.size == statement_count * group_count
     and @is_ruled_out.size == statement_count
     and @sides.size == statement_count
@@ -80,7 +85,8 @@ spec fn Agenda.serves_members(self, statement: Int, opinions: [Opinion]) -> Bool
 spec fn Agenda.serves_newcomers(self, statement: Int, opinions: [Opinion], voters: u32) -> Bool {
   @sides.get(statement) is some(sides)
     and are_firmest(sides, opinions, @rules)
-    and @keys.order_at(0, statement) == order_for(newcomer_need(opinions, voters, @rules))
+    and @keys.order_at(0, statement) == order_for(newcomer_need(voters))
+    and @by_sharpness.order_at(0, statement) == 10_000 - sides.sharpness().units
 }
 
 spec fn order_for(need: (Int, Int)) -> Int {
@@ -100,6 +106,7 @@ spec fn Agenda.agrees_on(self, statement: Int, former: Agenda, group_count: Int)
     and run_of(@vetoes, statement, group_count) == run_of(former.vetoes, statement, group_count)
     and @is_ruled_out.get(statement) == former.is_ruled_out.get(statement)
     and @sides.get(statement) == former.sides.get(statement)
+    and @by_sharpness.order_at(0, statement) == former.by_sharpness.order_at(0, statement)
     and every roster in 0..=group_count {
       @keys.order_at(roster, statement) == former.keys.order_at(roster, statement)
     }
@@ -110,7 +117,7 @@ pub fn Agenda.new(board: Board, rules: Rules) -> Agenda {
 
   claim result.rules == rules and result.follows(board)
 
-  var agenda = Agenda { rules, keys: Keys.new(board.group_count) }
+  var agenda = Agenda { rules, keys: Keys.new(board.group_count), by_sharpness: Keys.new(0) }
   for statement in 0..board.statement_count {
     invariant agenda.has_shape(statement, board.group_count)
 
@@ -130,6 +137,7 @@ pub fn Agenda.add_statement(edit self, board: Board) {
 
   statement = @sides.size
   @keys.add_statement()
+  @by_sharpness.add_statement()
   @vetoes.grow_by(board.group_count, false)
   @is_ruled_out.push(false)
   @sides.push(Sides {})
@@ -163,11 +171,8 @@ inline fn Agenda.work_out(edit self, statement: Size, board: Board) {
   set_vetoes(edit @vetoes, @sides.size, statement, opinions, @rules)
   @update_every_group(statement, opinions)
   @sides[statement] = firmest_sides(opinions, @rules)
-  @keys.set(
-    roster_for(none),
-    statement,
-    newcomer_priority(@sides[statement], board.voters[statement]),
-  )
+  @by_sharpness.set(roster_for(none), statement, division_priority(@sides[statement]))
+  @keys.set(roster_for(none), statement, newcomer_priority(board.voters[statement]))
 }
 
 fn Agenda.shelve(edit self, statement: Size, group_count: Size) {
@@ -177,6 +182,7 @@ fn Agenda.shelve(edit self, statement: Size, group_count: Size) {
   claim @is_shelved(statement, group_count + 1)
 
   for roster in 0..group_count + 1 { @keys.set(roster, statement, shelved) }
+  @by_sharpness.set(roster_for(none), statement, shelved)
 }
 
 inline fn set_vetoes(
@@ -221,11 +227,7 @@ pub inline fn Agenda.update(
   @update_members(statement, group, before, opinions)
   @sides[statement].update(before, opinions[group], opinions, @rules)
   prove are_firmest(@sides[statement], opinions, @rules)
-  @keys.set(
-    roster_for(none),
-    statement,
-    newcomer_priority(@sides[statement], board.voters[statement]),
-  )
+  @by_sharpness.set(roster_for(none), statement, division_priority(@sides[statement]))
   prove @is_current(statement, opinions, board.voters_on(statement))
   prove @keeps_others(old self, statement, board.group_count)
   proof others_stay_current(self, old self, statement, board)
@@ -238,11 +240,7 @@ pub inline fn Agenda.update_voters(edit self, statement: Size, _before: u32, boa
 
   claim @follows(board)
 
-  @keys.set(
-    roster_for(none),
-    statement,
-    newcomer_priority(@sides[statement], board.voters[statement]),
-  )
+  @keys.set(roster_for(none), statement, newcomer_priority(board.voters[statement]))
   proof others_stay_current(self, old self, statement, board)
 }
 
@@ -262,6 +260,7 @@ inline fn Agenda.update_members(
 
   claim @has_shape(@sides.size, opinions.size) and @keeps_others(old self, statement, opinions.size)
   claim @has_vetoes(statement, opinions) and @serves_members(statement, opinions)
+  claim @keys.order_at(0, statement) == (old @keys).order_at(0, statement)
 
   after = opinions[group]
   vetoes = rules_out(after.tally, @rules)
@@ -284,6 +283,7 @@ fn Agenda.update_every_group(edit self, statement: Size, opinions: [Opinion]) {
 
   claim @has_shape(@sides.size, opinions.size) and @keeps_others(old self, statement, opinions.size)
   claim @serves_members(statement, opinions)
+  claim @keys.order_at(0, statement) == (old @keys).order_at(0, statement)
 
   is_ruled_out = @vetoes[statement * opinions.size..][..opinions.size].has(true)
   prove is_ruled_out == has_veto(opinions, @rules)
@@ -295,6 +295,52 @@ fn Agenda.update_every_group(edit self, statement: Size, opinions: [Opinion]) {
 
     @keys.set(roster_for(group), statement, member_priority(own, is_ruled_out, @rules))
   }
+}
+
+// Returns the first leading division among those whose words have none of `mask`'s bits.
+pub fn Agenda.first_leading(self, words: [Tile], mask: u32) -> Size? {
+  proved require @by_sharpness.roster_count() == 1 and @by_sharpness.statement_count == @sides.size
+  proved require (words.size - 1) * lanes < @sides.size
+
+  claim every board: Board {
+    if @follows(board) and result is some(chosen) {
+      is_leading(board, chosen, @rules) and word_in(words, chosen) & mask == 0
+    }
+  }
+
+  claim every board: Board {
+    every other in 0..board.statement_count {
+      if @follows(board)
+          and is_leading(board, other, @rules)
+          and word_in(words, other) & mask == 0 {
+        result is some(chosen) and not is_ahead(board, @rules, other, chosen)
+      }
+    }
+  }
+
+  // If the sharpest of them doesn't lead, then no other does.
+  sharpest = try @by_sharpness.first_unseen(roster_for(none), words, mask)
+  if not @sides[sharpest].are_divided() { return none }
+  ahead = @by_sharpness.count_before(roster_for(none), sharpest)
+  prove every board: Board {
+    if @follows(board) { ahead == count_ahead(board, sharpest, @rules) }
+  } by {
+    if @follows(board) { keys_count_the_same(self, board, sharpest) }
+  }
+
+  prove every board: Board {
+    every other in 0..board.statement_count {
+      if @follows(board)
+          and is_leading(board, other, @rules)
+          and word_in(words, other) & mask == 0 {
+        ahead <= count_ahead(board, other, @rules)
+      }
+    }
+  } by {
+    divisions.more_are_ahead_further_back(board, sharpest, @rules)
+  }
+
+  if ahead < @rules.opening_statements { sharpest } else { none }
 }
 
 // Returns the most useful visible statement among those whose words have none of `mask`'s bits.
@@ -325,5 +371,17 @@ proof fn others_stay_current(agenda: Agenda, former: Agenda, statement: Int, boa
 
   claim every other in 0..former.sides.size {
     if other != statement and former.follows_on(other, board) { agenda.follows_on(other, board) }
+  }
+}
+
+proof fn keys_count_the_same(agenda: Agenda, board: Board, statement: Int) {
+  require agenda.follows(board), board.is_visible(statement)
+
+  claim count_ahead(board, statement, agenda.rules)
+    == agenda.by_sharpness.before_by_hand(0, statement, board.statement_count)
+
+  prove every other in 0..board.statement_count {
+    agenda.by_sharpness.is_before(0, other, statement)
+      == is_ahead(board, agenda.rules, other, statement)
   }
 }

@@ -30,6 +30,25 @@ test "the fewest votes come first, and then the oldest, on each side of a span's
   }
 }
 
+test "a division's place counts the sharper ones, and older ties, on each side of a span's edge" {
+  order = [span + 1, 3, 5, span - 1, span, 2 * span, 4]
+  board = board_of(2 * span + 1, 2, (statement, group) => {
+    votes: u32 = if statement == span + 1 { 40 } else if statement == 4 { 20 } else { 30 }
+    if group == 1 and order.has(statement) {
+      Tally { disagree: votes }
+    } else {
+      Tally { agree: votes }
+    }
+  })
+
+  opening_statements = each(0..=order.size + 1)
+  agenda = Agenda.new(board, Rules { opening_statements })
+  for shown in 0..=order.size {
+    expect agenda.first_leading(words_with(order[..shown]), 1)
+      == order.first_items(opening_statements).get(shown)
+  }
+}
+
 test "a rank that's too large for a key is left to the full search" {
   board = board_with([u32.max_value(), large_rank + 1, large_rank, large_rank - 1])
   (agenda, group) = (Agenda.new(board, Rules {}), each(0, none))

@@ -42,24 +42,65 @@ pub fn sharpest(board: Board, rules: Rules) -> List<Division> {
     }
   }
 
-  visible = board.statuses.visible
-  sharpnesses = visible.map(index => firmest_sides(board.on(index), rules).sharpness())
-  divided = largest_first(sharpnesses, least_majority)
-
-  found = divided.map(at => division(StatementId(visible[at]), board.on(visible[at]), rules))
-  prove every at, index in divided {
-    Int(found[at].statement) == visible[index] and found[at].sharpness == sharpnesses[index]
+  // The leading divisions are the first ones here, and there are no others.
+  claim every at, entry in result {
+    is_leading(board, Int(entry.statement), rules) == (at < rules.opening_statements)
   }
 
-  prove every at, index in visible {
-    if is_divided(board.opinions_on(index).map(own => own.tally), rules) {
-      sharpnesses[at] >= least_majority
-        and divided.has(at)
-        and any entry in found { Int(entry.statement) == index }
+  claim every index in 0..board.statement_count {
+    if is_leading(board, index, rules) {
+      any entry in result { Int(entry.statement) == index }
     }
   }
 
+  divided = in_order(board, rules)
+  proof the_first_ones_lead(divided, board, rules)
+  found = divided.map(index => division(StatementId(index), board.on(index), rules))
+  prove every at, index in divided {
+    Int(found[at].statement) == index and found[at].sharpness == sharpness_on(board, index, rules)
+  }
+
   found
+}
+
+fn in_order(board: Board, rules: Rules) -> List<Size> {
+  claim are_in_order(result, board, rules) and are_the_divisions(result, board, rules)
+
+  visible = board.statuses.visible
+  sharpnesses = visible.map(index => firmest_sides(board.on(index), rules).sharpness())
+  prove every at, index in visible { sharpnesses[at] == sharpness_on(board, index, rules) }
+  places = largest_first(sharpnesses, least_majority)
+  divided = places.map(at => visible[at])
+  prove every at, place in places { divided[at] == visible[place] }
+  prove every at, index in visible {
+    if is_division(board, index, rules) { places.has(at) and divided.has(index) }
+  }
+
+  divided
+}
+
+pub spec fn are_in_order(statements: [Size], board: Board, rules: Rules) -> Bool {
+  every later, second in statements {
+    every earlier in 0..later { is_ahead(board, rules, statements[earlier], second) }
+  }
+}
+
+spec fn are_the_divisions(statements: [Size], board: Board, rules: Rules) -> Bool {
+  every statement: Size {
+    statements.has(statement) == is_division(board, statement, rules)
+  }
+}
+
+// The divisions that come first for people with no group, since a vote on a sharp one says the most
+// about which group they belong in.
+pub fn leading(board: Board, rules: Rules) -> List<Size> {
+  claim are_in_order(result, board, rules)
+  claim every statement: Size { result.has(statement) == is_leading(board, statement, rules) }
+
+  var divided = in_order(board, rules)
+  proof the_first_ones_lead(divided, board, rules)
+  divided.truncate(rules.opening_statements)
+  divided
 }
 
 // It's a visible division, and fewer go ahead of it than there are opening statements.
@@ -240,4 +281,39 @@ pub spec fn is_real(entry: Division, rules: Rules) -> Bool {
     and every one in entry.tallies {
       every other in entry.tallies { contrast(one, other, rules) <= entry.sharpness }
     }
+}
+
+proof fn the_first_ones_lead(divided: [Size], board: Board, rules: Rules) {
+  require are_in_order(divided, board, rules), are_the_divisions(divided, board, rules)
+
+  claim every at, statement in divided { count_ahead(board, statement, rules) == at } by {
+    counting_those_ahead(divided, at, board, rules)
+  }
+}
+
+proof fn counting_those_ahead(divided: [Size], at: Int, board: Board, rules: Rules) {
+  require are_in_order(divided, board, rules), are_the_divisions(divided, board, rules)
+  require 0 <= at < divided.size
+  decreases at
+
+  claim count_ahead(board, divided[at], rules) == at
+
+  if at > 0 {
+    counting_those_ahead(divided, at - 1, board, rules)
+    count_differs_at(
+      range_list(0, board.statement_count),
+      divided[at - 1],
+      other => is_ahead(board, rules, other, divided[at]),
+      other => is_ahead(board, rules, other, divided[at - 1]),
+    )
+  }
+}
+
+// So if a division doesn't lead, nor does any that's behind it.
+pub proof fn more_are_ahead_further_back(board: Board, statement: Int, rules: Rules) {
+  claim every later in 0..board.statement_count {
+    if is_ahead(board, rules, statement, later) {
+      count_ahead(board, statement, rules) <= count_ahead(board, later, rules)
+    }
+  }
 }

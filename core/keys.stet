@@ -3,6 +3,7 @@
 // From the top, a key has a bit for the tier, 21 for the rank and 10 for the statement's place in
 // its span. So the least of a span's keys names its most useful statement, and the oldest in a tie.
 
+import masks
 import ./routing { Priority }
 import ./tile { Tile, lanes, word_in }
 
@@ -101,6 +102,12 @@ pub fn Keys.first_unseen(self, roster: Size, words: [Tile], mask: u32) -> Size? 
       }
   }
 
+  claim if result is none {
+    every other in 0..@statement_count {
+      if word_in(words, other) & mask == 0 { @order_at(roster, other) >= large_rank }
+    }
+  }
+
   keys = @lists[roster]
   var best = no_key, best_start = 0
   for number in 0..keys.size.ceil_div(span_tiles) {
@@ -126,6 +133,62 @@ pub fn Keys.first_unseen(self, roster: Size, words: [Tile], mask: u32) -> Size? 
 
   if (best / span) & large_rank == large_rank { return none }
   best_start * lanes + best % span
+}
+
+// How many statements come before this one, seen or not.
+pub simd fn Keys.count_before(self, roster: Size, statement: Size) -> Size {
+  proved require roster < @roster_count() and statement < @statement_count
+  proved require is_precise(@order_at(roster, statement))
+
+  claim result == @before_by_hand(roster, statement, @statement_count)
+
+  (keys, at) = (@lists[roster], statement / lanes)
+  own = keys[at][statement % lanes]
+
+  // Every tie in an earlier tile comes before it, and none in a later one does.
+  first_tie = own / span * span
+  proof counting_by_key(self, roster, statement, 0, at, first_tie + span)
+  proof counting_by_key(self, roster, statement, at, at + 1, own)
+  proof counting_by_key(self, roster, statement, at + 1, keys.size, first_tie)
+  proof spare_lanes_come_last(self, roster, statement, keys.size * lanes)
+  count_below(keys[..at], first_tie + span)
+    + count_below(keys[at..at + 1], own)
+    + count_below(keys[at + 1..], first_tie)
+}
+
+// The same, one at a time, among the statements below `end`.
+pub spec fn Keys.before_by_hand(self, roster: Int, statement: Int, end: Int) -> Int {
+  range_list(0, end).count(other => @is_before(roster, other, statement))
+}
+
+pub spec fn Keys.is_before(self, roster: Int, one: Int, other: Int) -> Bool {
+  (order, other_order) = (@order_at(roster, one), @order_at(roster, other))
+  order < other_order or order == other_order and one < other
+}
+
+inline fn count_below(keys: [Tile], limit: u32) -> Size {
+  claim result == below_by_hand(keys, limit) and result <= keys.size * lanes
+
+  var count: Size = 0
+  for at, tile in keys {
+    invariant count == below_by_hand(keys[..at], limit) and count <= at * lanes
+
+    count += lanes_below(tile, limit)
+  }
+
+  count
+}
+
+spec fn below_by_hand(keys: [Tile], limit: Int) -> Int {
+  keys.sum(tile => range_list(0, lanes).count(k => tile[k] < limit))
+}
+
+inline fn lanes_below(tile: Tile, limit: u32) -> Size {
+  claim result == range_list(0, lanes).count(k => tile[k] < limit)
+
+  var key = [u32(0); lanes]
+  for k in 0..lanes { key[k] = tile[k] }
+  masks.bitmask_x16(k => key[k] < limit).count_ones()
 }
 
 inline fn least_in_span(keys: [Tile], words: [Tile], start: Size, mask: u32) -> u32 {
@@ -220,4 +283,50 @@ simd fn least_unseen(keys: [Tile], words: [Tile], mask: u32) -> u32 {
   }
 
   overall
+}
+
+// Where the keys below a limit are just those that come before a statement, the two counts agree.
+proof fn counting_by_key(keys: Keys, roster: Int, statement: Int, from: Int, to: Int, limit: Int) {
+  require 0 <= roster < keys.roster_count(), 0 <= from <= to <= keys.lists[roster].size
+  require every other in from * lanes..to * lanes {
+    (word_in(keys.lists[roster], other) < limit) == keys.is_before(roster, other, statement)
+  }
+
+  decreases to
+
+  claim keys.before_by_hand(roster, statement, to * lanes)
+    == keys.before_by_hand(roster, statement, from * lanes)
+      + below_by_hand(keys.lists[roster][from..to], limit)
+
+  if to > from {
+    counting_by_key(keys, roster, statement, from, to - 1, limit)
+    counting_a_tile(keys, roster, statement, to - 1, lanes, limit)
+  }
+}
+
+proof fn counting_a_tile(keys: Keys, roster: Int, statement: Int, at: Int, end: Int, limit: Int) {
+  require 0 <= roster < keys.roster_count(), 0 <= at < keys.lists[roster].size, 0 <= end <= lanes
+  require every other in at * lanes..(at + 1) * lanes {
+    (word_in(keys.lists[roster], other) < limit) == keys.is_before(roster, other, statement)
+  }
+
+  decreases end
+
+  spec tile = keys.lists[roster][at]
+  claim keys.before_by_hand(roster, statement, at * lanes + end)
+    == keys.before_by_hand(roster, statement, at * lanes)
+      + range_list(0, end).count(k => tile[k] < limit)
+
+  if end > 0 { counting_a_tile(keys, roster, statement, at, end - 1, limit) }
+}
+
+proof fn spare_lanes_come_last(keys: Keys, roster: Int, statement: Int, end: Int) {
+  require 0 <= roster < keys.roster_count()
+  require 0 <= statement < keys.statement_count <= end <= keys.lists[roster].size * lanes
+  decreases end
+
+  claim keys.before_by_hand(roster, statement, end)
+    == keys.before_by_hand(roster, statement, keys.statement_count)
+
+  if end > keys.statement_count { spare_lanes_come_last(keys, roster, statement, end - 1) }
 }

@@ -11,7 +11,7 @@ const index_limit = 1 << 48
 
 // What every group has to reach. A pass counts as a vote, but not as support. No sample can vouch
 // for 100%, so asking for that is refused. While nobody has a group, everyone starts with the
-// oldest `opening_statements`.
+// oldest `opening_statements`. Later, those with no group start with as many divisions.
 pub data Rules { min_votes: Int = 10, min_support: Percent = 60, opening_statements: Int = 10 }
   where min_votes >= 1, 0 < min_support < 100, opening_statements >= 0
 

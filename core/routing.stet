@@ -1,7 +1,7 @@
 // Decides which statement a participant could most usefully be shown next.
 
 import ./board { Board }
-import ./divisions { Sides, are_firmest, firmest_sides, sharpness_of }
+import ./divisions { Sides, firmest_sides }
 import ./opinion { Opinion, are_countable }
 import ./ranking { Rules, support }
 import ./rosters { is_group }
@@ -11,18 +11,17 @@ import ./votes { Tally, max_count }
 
 type Tier = Int where 0 <= it <= 1
 
-// A vote is most useful in the lowest tier, and there at the lowest rank. A division's rank is how
-// far its sharpness is from 100%, and any other statement's is its number of votes: those of the
-// participant's group, or everyone's if they have none.
+// A vote is most useful in the lowest tier, and there at the lowest rank. A statement's rank is its
+// number of votes: those of the participant's group, or everyone's if they have none.
 pub data Priority { tier: Tier, rank: Size }
 
 pub Priority is Ordered
 
 // The tier and the rank that README.md gives a statement, for someone in this group or in none.
+// The featured statement, the opening ones and the leading divisions come before any of this.
 pub spec fn need_for(board: Board, statement: Int, group: Int?, rules: Rules) -> (Int, Int) {
-  opinions = board.opinions_on(statement)
-  index = group else return newcomer_need(opinions, board.voters_on(statement), rules)
-  member_need(opinions, index, rules)
+  index = group else return newcomer_need(board.voters_on(statement))
+  member_need(board.opinions_on(statement), index, rules)
 }
 
 pub spec fn member_need(opinions: [Opinion], group: Int, rules: Rules) -> (Int, Int) {
@@ -36,14 +35,7 @@ pub spec fn member_need(opinions: [Opinion], group: Int, rules: Rules) -> (Int, 
   (if is_open { 0 } else { 1 }, Int(own.votes()))
 }
 
-pub spec fn newcomer_need(opinions: [Opinion], voters: u32, rules: Rules) -> (Int, Int) {
-  opaque
-
-  claim 0 <= result.0 <= 1 and result.1 >= 0
-
-  sharpness = sharpness_of(opinions, rules)
-  if sharpness > 50 { (0, 10_000 - sharpness.units) } else { (1, Int(voters)) }
-}
+pub spec fn newcomer_need(voters: u32) -> (Int, Int) { (1, Int(voters)) }
 
 pub spec fn has_veto(opinions: [Opinion], rules: Rules) -> Bool {
   any own in opinions { is_veto(own.tally, rules) }
@@ -81,18 +73,19 @@ pub inline fn priority(board: Board, statement: Size, group: Int?, rules: Rules)
 
   claim result.is_for(board, statement, group, rules) and result.rank <= max_count
 
+  own = group else return newcomer_priority(board.voters[statement])
   opinions = board.on(statement)
-  own = group else return newcomer_priority(firmest_sides(opinions, rules), board.voters[statement])
   member_priority(opinions[own], is_vetoed(opinions, rules), rules)
 }
 
-// A vote on a sharp division says the most about which group a newcomer belongs in.
-pub fn newcomer_priority(sides: Sides, voters: u32) -> Priority {
+// A division's rank is how far its sharpness is from 100%.
+pub fn division_priority(sides: Sides) -> Priority {
   proved require sides.are_in_range()
 
-  (tier, bluntness) = (Int(not sides.are_divided()), (100 - sides.sharpness()).units)
-  Priority { tier, rank: [bluntness, Int(voters)][tier] }
+  Priority { tier: 0, rank: (100 - sides.sharpness()).units }
 }
+
+pub fn newcomer_priority(voters: u32) -> Priority { Priority { tier: 1, rank: voters } }
 
 // A statement comes first if the findings are waiting on this group. Either it's short of votes, or
 // it hasn't shown enough support for a statement that could still become common ground.
@@ -171,8 +164,8 @@ type Entry { priority: Priority, index: Size }
 
 // Serves a whole group from one count. Each suggestion counts as a vote to come, or else every
 // member would be sent to the same statement. The entries stay sorted, most useful first. They may
-// start with some divisions, which keep their order however many votes they get. After those,
-// the entries before `front_end` are tied for the lead. Most members are given one of them.
+// start with the leading divisions, which keep their order however many votes they get. After
+// those, the entries before `front_end` are tied for the lead. Most members are given one of them.
 //
 // A statement that only lacks votes has a quota. Once its rank reaches that, it drops a tier.
 pub type Queue { entries: List<Entry>, quotas: List<Int?>, divisions: Size, front_end: Size }
@@ -220,7 +213,14 @@ pub fn Queue.for_newcomers(board: Board, rules: Rules) -> Queue {
   claim result.has_just_the_visible(board.statuses) and result.has_ranks_up_to(max_count)
 
   visible = board.statuses.visible
-  ranked = visible.map(index => priority(board, index, none, rules))
+  var priorities = board.voters.map(voters => newcomer_priority(voters))
+  for index in divisions.leading(board, rules) {
+    invariant every each in priorities { each.rank <= max_count }
+
+    priorities[index] = division_priority(firmest_sides(board.on(index), rules))
+  }
+
+  ranked = visible.map(index => priorities[index])
   quotas = List<Int?>.filled(board.statement_count, none)
   Queue.new(visible, ranked, quotas, ranked.count(each => each.tier == 0))
 }

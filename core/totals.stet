@@ -399,6 +399,15 @@ pub proof fn votes_can_be_taken_out(row: Size, board: Board, matrix: Matrix, ros
   nobody_counts_twice(board, matrix, rosters)
 }
 
+pub proof fn no_group_has_votes(column: Int, board: Board, matrix: Matrix, rosters: Rosters) {
+  require are_exact_on(column, board, matrix, rosters)
+  require every group in rosters.groups() { group is none }
+
+  claim every own in board.opinions_on(column) { own.votes() == 0 }
+
+  votes_are_of_members(column, board.opinions_on(column).size, board, matrix, rosters)
+}
+
 // All the groups together have no more votes on a statement than there are participants.
 pub proof fn nobody_counts_twice(board: Board, matrix: Matrix, rosters: Rosters) {
   require are_exact(board, matrix, rosters)
