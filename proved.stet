@@ -1,8 +1,24 @@
-// Proves that featuring leaves no trace, by following two consultations that get the same calls,
-// except that one never features anything. `feature` and `stop_featuring` claim to change nothing
-// else, so this has the remaining calls, and the end.
+// Claims about several calls together.
 
-import ./common_ground { Consultation, ParticipantId, Rules, StatementId, Vote }
+import ./common_ground { Consultation, ParticipantId, Problem, Rules, StatementId, Vote }
+
+// Whoever asks before merging is told of every vote that the merge then overrules, and of no other.
+pub fn ask_and_merge(edit consultation: Consultation, duplicate: StatementId, kept: StatementId) -> Size fails Problem {
+  claim if succeeds {
+    result == range_list(0, consultation.participant_count()).count(who => {
+      own = (old consultation).vote_at(who, Int(duplicate))
+      own is not none and consultation.vote_at(who, Int(kept)) != own
+    })
+  }
+
+  conflicts = consultation.merge_conflicts(duplicate, kept)
+  consultation.merge(duplicate, kept)
+  conflicts
+}
+
+// The rest proves that featuring leaves no trace, by following two consultations that get the same
+// calls, except that one never features anything. `feature` and `stop_featuring` claim to change
+// nothing else, so this has the remaining calls, and the end.
 
 // Every call that edits a consultation, apart from those two and `regroup`.
 pub type Call =
