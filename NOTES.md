@@ -25,6 +25,8 @@ None.
 14. Featuring a statement, or stopping, changes no vote, tally or finding.
 15. Once featuring stops, I'm shown just what the same votes would give me had nothing ever been
     featured.
+16. A merge's conflicts are exactly the number of people whose vote on the duplicate would give way
+    to a different one.
 
 ## Other rules
 - The featured statement is due to everyone who hasn't voted on it, as long as it's visible. It goes

@@ -54,6 +54,7 @@ demo/main.stet simulates 3,000 residents debating a night market. Build and run 
 | `vote_of(participant, statement)`, `group_of(participant)` | Read them back. |
 | `move_to(participant, group)`, `regroup(group_count, groups)` | Change one participant's group, or everyone's. Their votes follow them. The package doesn't do the clustering. |
 | `hide(statement)`, `restore(statement)`, `merge(duplicate, kept)`, `status_of(statement)` | Deal with junk and repeats. See "Moderating". |
+| `merge_conflicts(duplicate, kept)` | Counts the votes that a merge would overrule. Ask before you merge. |
 | `feature(statement)`, `stop_featuring()`, `featured()` | Bring one statement forward. See "Featuring". |
 | `tallies()` | Counts agreement, disagreement and passes, indexed by statement and then by group. |
 | `findings(rules)` | Returns `ranking`, `common_ground` and `divisions`. |
@@ -77,10 +78,14 @@ the visible ones are suggested or appear in the findings. Ids never change, and 
 - **`merge(duplicate, kept)`** is for good. Whoever voted only on the duplicate now has that vote on the
   kept statement, and whoever voted on both keeps their vote on the kept one, even a pass. Either may
   be hidden, and the kept one stays as it was.
-- The duplicate's tallies are then zero, and `vote` and `vote_of` take its id to mean the kept
-  statement. If that's later merged into a third, both stand for the third.
+- **Ask `merge_conflicts(duplicate, kept)` first,** since the vote on the kept statement wins even when
+  it's the older one. It says how many participants, with a group or without, have voted on both and
+  voted differently. A pass is a vote. If there are many, the two probably don't say the same thing.
+  Asking changes nothing.
+- After a merge, the duplicate's tallies are zero, and `vote` and `vote_of` take its id to mean the
+  kept statement. If that's later merged into a third, both stand for the third.
 
-These three calls fail with the first of these problems, naming the duplicate before the kept
+These four calls fail with the first of these problems, naming the duplicate before the kept
 statement: `:unknown_statement(id)`, `:already_merged(id, kept)` and `:merge_into_itself(id)`.
 
 ## Featuring
@@ -191,6 +196,8 @@ These are proved for any series of calls, all the way down to the packed bits an
   was, and give a visible statement the same support, verdict and sharpness.
 - After a merge, each person has their own vote on the kept statement, or else the one that they had on
   the duplicate, or else none. No vote on another statement changes.
+- A merge's conflicts are exactly the number of people whose vote on the duplicate would give way to
+  a different one. Asking changes nothing, and is refused just as that merge would be.
 - A merged statement's tallies stay at zero. It stands for one that isn't merged, and a vote that's cast
   or read by its id is on that one.
 - `hide`, `restore` and `merge` change just the statuses that "Moderating" says. No other call changes
@@ -211,7 +218,8 @@ These are proved for any series of calls, all the way down to the packed bits an
   - names an unknown participant, statement or group
   - gives `regroup` too few groups, too many, or a list of the wrong size
   - would add too many participants
-  - would hide, restore or merge a merged statement, or merge one into itself
+  - would hide, restore or merge a merged statement, or merge one into itself, or asks for the conflicts
+    of such a merge
 - Its `Problem` says which, and has any id, group or number of groups that's at fault. `regroup` names
   too few groups before anything else, and a moderator's problems come in the order in "Moderating".
 - `make_rules` returns just the settings that it was given, or names the first that's out of range.

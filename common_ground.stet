@@ -360,18 +360,15 @@ pub spec fn say_the_same(one: Findings, other: Findings) -> Bool {
 // on the kept one. From then on, a vote that's cast or read by either id is on the kept one. If the
 // duplicate was featured, the kept one now is.
 pub fn Consultation.merge(edit self, duplicate: StatementId, kept: StatementId) fails Problem {
-  spec former = (old self).statuses()
   claim terminates
-  claim match (former.get(Int(duplicate)), former.get(Int(kept))) {
-    (none, _) => fails :unknown_statement(duplicate)
-    (_, none) => fails :unknown_statement(kept)
-    (some(:merged(other)), _) => fails :already_merged(duplicate, other)
-    (_, some(:merged(other))) => fails :already_merged(kept, other)
-    else => if duplicate == kept { fails :merge_into_itself(kept) } else { succeeds }
+  claim if (old self).merge_problem(duplicate, kept) is some(problem) {
+    fails problem
+  } else {
+    succeeds
   }
 
   claim if succeeds {
-    is_change(@statuses(), former, Int(duplicate), :merged(kept))
+    is_change(@statuses(), (old self).statuses(), Int(duplicate), :merged(kept))
   }
 
   claim if succeeds {
@@ -402,14 +399,40 @@ pub fn Consultation.merge(edit self, duplicate: StatementId, kept: StatementId) 
     @featured() == if (old self).featured() == duplicate { kept } else { (old self).featured() }
   }
 
-  (from, into) = (@column(duplicate), @column(kept))
-  @check_unmerged(from)
-  @check_unmerged(into)
-  if from == into { fail :merge_into_itself(kept) }
-
+  (from, into) = @columns_to_merge(duplicate, kept)
   totals.merge_votes(edit @matrix, edit @board, edit @agenda, @rosters, from, into)
   totals.set_status(edit @board, edit @agenda, from, :merged(kept))
   if @featured_column == from { @featured_column = into }
+}
+
+// How many participants, with a group or without, have voted on both statements and voted
+// differently. A merge would discard their votes on the duplicate. It's refused as that merge would
+// be.
+pub fn Consultation.merge_conflicts(self, duplicate: StatementId, kept: StatementId) -> Size
+    fails Problem {
+  claim terminates
+  claim if @merge_problem(duplicate, kept) is some(problem) { fails problem } else { succeeds }
+  claim if succeeds {
+    result == @matrix.conflicts_by_hand(Int(duplicate), Int(kept))
+  }
+
+  (from, into) = @columns_to_merge(duplicate, kept)
+  @matrix.count_conflicts(from, into)
+}
+
+// Why a merge is refused, if it is.
+pub spec fn Consultation.merge_problem(
+  self,
+  duplicate: StatementId,
+  kept: StatementId,
+) -> Problem? {
+  match (@statuses().get(Int(duplicate)), @statuses().get(Int(kept))) {
+    (none, _) => :unknown_statement(duplicate)
+    (_, none) => :unknown_statement(kept)
+    (some(:merged(other)), _) => :already_merged(duplicate, other)
+    (_, some(:merged(other))) => :already_merged(kept, other)
+    else => if duplicate == kept { :merge_into_itself(kept) } else { none }
+  }
 }
 
 // The statement that's featured, if any. It may be hidden, but is never a merged one.
@@ -895,6 +918,14 @@ fn Consultation.column(self, statement: StatementId) -> Size {
   column = Int(statement)
   if not 0 <= column < @statement_count() { fail Problem.unknown_statement(statement) }
   column
+}
+
+fn Consultation.columns_to_merge(self, duplicate: StatementId, kept: StatementId) -> (Size, Size) {
+  (from, into) = (@column(duplicate), @column(kept))
+  @check_unmerged(from)
+  @check_unmerged(into)
+  if from == into { fail Problem.merge_into_itself(kept) }
+  (from, into)
 }
 
 fn Consultation.check_unmerged(self, column: Size) {

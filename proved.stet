@@ -3,7 +3,11 @@
 import ./common_ground { Consultation, ParticipantId, Problem, Rules, StatementId, Vote }
 
 // Whoever asks before merging is told of every vote that the merge then overrules, and of no other.
-pub fn ask_and_merge(edit consultation: Consultation, duplicate: StatementId, kept: StatementId) -> Size fails Problem {
+pub fn ask_and_merge(
+  edit consultation: Consultation,
+  duplicate: StatementId,
+  kept: StatementId,
+) -> Size fails Problem {
   claim if succeeds {
     result == range_list(0, consultation.participant_count()).count(who => {
       own = (old consultation).vote_at(who, Int(duplicate))

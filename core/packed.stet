@@ -248,6 +248,27 @@ pub fn Matrix.count_column(self, column: Size, rosters: Rosters) -> (List<Tally>
   (tallies, voters)
 }
 
+// Counts the rows that have a vote in both columns, and not the same one.
+pub fn Matrix.count_conflicts(self, one: Size, other: Size) -> Size {
+  claim result == @conflicts_by_hand(one, other)
+
+  var conflicts: Size = 0
+  for row in 0..@rows {
+    if @get(row, one) is some(first) and @get(row, other) is some(second) and first != second {
+      conflicts += 1
+    }
+  }
+
+  conflicts
+}
+
+pub spec fn Matrix.conflicts_by_hand(self, one: Int, other: Int) -> Int {
+  range_list(0, @rows).count(row => {
+    (first, second) = (@vote_at(row, one), @vote_at(row, other))
+    first is not none and second is not none and first != second
+  })
+}
+
 // Goes through the rows below `end` one at a time, and counts a group's votes of one kind.
 pub spec fn Matrix.by_hand(
   self,

@@ -68,6 +68,15 @@ fn check_merge(edit consultation: Consultation, edit residents: [Resident]) {
   statements = consultation.statement_count()
   kept = statements - 1
   timed("hide", () => consultation.hide(0))
+  conflicts = residents.count(resident => {
+    resident.votes[0] is some(one) and resident.votes[kept] is some(other) and one != other
+  })
+
+  if timed("merge_conflicts", () => consultation.merge_conflicts(0, StatementId(kept)))
+      != conflicts {
+    fail Mismatch { what: "conflicts" }
+  }
+
   timed("merge", () => consultation.merge(0, StatementId(kept)))
   for edit resident in residents {
     if resident.votes[kept] is none { resident.votes[kept] = resident.votes[0] }

@@ -14,7 +14,8 @@ test "a merge that would discard everyone's disagreement has a conflict for each
   expect consultation.tallies() == tallies
 
   consultation.merge(1, 0)
-  expect consultation.findings().common_ground.map(entry => (entry.statement, entry.support)) == [(0, 83.33)]
+  expect consultation.findings().common_ground.map(entry => (entry.statement, entry.support))
+    == [(0, 83.33)]
 }
 
 fn five_voters() -> Consultation {

@@ -37,7 +37,9 @@ pub fn PlainConsultation.merge(edit self, duplicate: Int, kept: Int) {
 }
 
 pub fn PlainConsultation.merge_conflicts(self, duplicate: Int, kept: Int) -> Int {
-  @ballots.count(ballot => ballot[duplicate] is some(one) and ballot[kept] is some(other) and one != other)
+  @ballots.count(
+    ballot => ballot[duplicate] is some(one) and ballot[kept] is some(other) and one != other
+  )
 }
 
 // Follows each merge in turn.

@@ -60,7 +60,8 @@ fn Pair.moderate(edit self) {
   which = @slow.stands_for(@rng.below(@slow.statement_count))
   other = @slow.stands_for(@rng.below(@slow.statement_count))
   if which != other and @rng.chance(0.3) {
-    expect @fast.merge_conflicts(StatementId(which), StatementId(other)) == @slow.merge_conflicts(which, other)
+    expect @fast.merge_conflicts(StatementId(which), StatementId(other))
+      == @slow.merge_conflicts(which, other)
     @fast.merge(StatementId(which), StatementId(other))
     @slow.merge(which, other)
   } else if @rng.chance(0.5) {
