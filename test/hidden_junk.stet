@@ -1,0 +1,35 @@
+// Checks that votes which come after 100,000 hidden statements take little memory.
+
+import common_ground { Consultation, ParticipantId, StatementId }
+import unix
+
+const people = 100_000
+const max_megabytes = 200
+
+data WrongFindings {}
+data TooMuchMemory { megabytes: Int }
+
+fn main() {
+  for is_featured in [true, false] { play(is_featured) }
+
+  :ok(_, _, peak) = Process.resource_usage() else panic("can't read the peak memory")
+  megabytes = peak / 1_000_000
+  Console.print("{megabytes} MB")
+  if megabytes >= max_megabytes { fail TooMuchMemory { megabytes } }
+}
+
+fn play(is_featured: Bool) {
+  var consultation = Consultation.new(4)
+  for _ in 0..200 { _ = consultation.add_statement() }
+  for person in 0..people {
+    consultation.vote(consultation.add_participant(person % 4), StatementId(person % 200), :agree)
+  }
+
+  for _ in 0..100_000 { consultation.hide(consultation.add_statement()) }
+  proposal = consultation.add_statement()
+  if is_featured { consultation.feature(proposal) }
+  for person in 0..people { consultation.vote(ParticipantId(person), proposal, :agree) }
+
+  shared = consultation.findings().common_ground.map(entry => (entry.statement, entry.support))
+  if shared != [(100_200, 99.98)] { fail WrongFindings {} }
+}
