@@ -1,3 +1,4 @@
+import bytes
 import random
 import ./votes { Tally }
 
@@ -177,4 +178,34 @@ test "a merge keeps a sparse block sparse, and doesn't stretch a short dense one
   merge_both(edit matrix, edit grid, from, into)
   expect (matrix.blocks[0] is :dense(_)) == (is_dense and into != 199)
   expect_same(matrix, grid, 200)
+}
+
+// The newest column may creep on, double or leap. A merge can cost a block as much as a vote does.
+test "a block's memory depends on its votes, however far apart their columns are" (seed: u32) {
+  var rng = random.new(seed)
+  var matrix = Matrix.new()
+  var changes = List<Int>()
+  var columns: List<Size> = [0]
+  for _ in 0..30 {
+    (newest, older) = (columns[columns.size - 1], columns[rng.below(columns.size)])
+    column = newest + 1 + rng.below([20, min(newest + 1, 50_000), 50_000][seed % 3])
+    columns.push(column)
+    match rng.below(4) {
+      0 => {
+        for _ in 0..3 * block_rows { matrix.set(matrix.add_row(), older, :agree) }
+        changes.grow_by(3, 1)
+      }
+      1 => matrix.merge(older, column)
+      else => {
+        for row in 0..matrix.rows by block_rows { matrix.set(row, column, :pass) }
+      }
+    }
+
+    for number in 0..changes.size {
+      changes[number] += 1
+      if number + busy_blocks >= changes.size { continue }
+      taken = bytes.memory_size(matrix.blocks[number]) else panic("a block is plain data")
+      expect taken <= 4_300 + 64 * changes[number]
+    }
+  }
 }

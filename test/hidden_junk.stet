@@ -6,11 +6,14 @@ import unix
 const people = 100_000
 const max_megabytes = 200
 
+// How everyone comes to agree with the statement that follows the junk.
+type Road = featured | not_featured | merging | joining_late
+
 data WrongFindings {}
 data TooMuchMemory { megabytes: Int }
 
 fn main() {
-  for is_featured in [true, false] { play(is_featured) }
+  for road in Road.all { play(road) }
 
   :ok(_, _, peak) = Process.resource_usage() else panic("can't read the peak memory")
   megabytes = peak / 1_000_000
@@ -18,17 +21,24 @@ fn main() {
   if megabytes >= max_megabytes { fail TooMuchMemory { megabytes } }
 }
 
-fn play(is_featured: Bool) {
+fn play(road: Road) {
   var consultation = Consultation.new(4)
   for _ in 0..200 { _ = consultation.add_statement() }
-  for person in 0..people {
+  for person in 0..if road is :joining_late { 0 } else { people } {
     consultation.vote(consultation.add_participant(person % 4), StatementId(person % 200), :agree)
   }
 
   for _ in 0..100_000 { consultation.hide(consultation.add_statement()) }
   proposal = consultation.add_statement()
-  if is_featured { consultation.feature(proposal) }
-  for person in 0..people { consultation.vote(ParticipantId(person), proposal, :agree) }
+  if road is :featured { consultation.feature(proposal) }
+  if road is :merging {
+    for duplicate in 0..200 { consultation.merge(StatementId(duplicate), proposal) }
+  } else {
+    for person in 0..people {
+      if road is :joining_late { _ = consultation.add_participant(person % 4) }
+      consultation.vote(ParticipantId(person), proposal, :agree)
+    }
+  }
 
   shared = consultation.findings().common_ground.map(entry => (entry.statement, entry.support))
   if shared != [(100_200, 99.98)] { fail WrongFindings {} }
