@@ -27,6 +27,7 @@ None.
     featured.
 16. A merge's conflicts are exactly the number of people whose vote on the duplicate would give way
     to a different one.
+17. However many statements others post, my vote takes no more than a small, fixed amount of memory.
 
 ## Other rules
 - The featured statement is due to everyone who hasn't voted on it, as long as it's visible. It goes

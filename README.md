@@ -142,9 +142,11 @@ All of this is about the visible statements only. A featured one comes before an
 `tallies` and `regroup` total the votes with SIMD bit counts. Each vote then adjusts a running total
 and that statement's priorities, so `findings` and the suggestions never wait for a count.
 
-Votes take two bits each. Most unseen statements take less, but only if people vote soon after
-they're added. So 100,000 people who each vote on 30 of 5,000 statements take 25 MB, or 130 MB if they
-all come back later, and 185 MB if they're all added before anyone votes.
+Votes take two bits each where they're close together. However many statements lie between them, they
+take at most about 64 bytes a vote and 260 a participant, or twice that with room to grow. A vote that a
+merge moves counts again. So 100,000 people who each vote on 30 of 5,000 statements take 29 MB, or 130 MB
+if they all come back later, and 150 MB if they're all added before anyone votes. With four groups, a
+statement takes about 300 bytes, hidden or not.
 
 test/live.stet plays a live consultation: 20,000 residents, up to 1,000 statements, about 660,000
 suggestions and votes, 1,000 readings of the findings and 40 new clusterings. On one core of a recent
@@ -268,8 +270,10 @@ Only tested, against plain versions and examples:
 - Which group an entry names when several tie.
 - That the shortcuts are taken at all: that old blocks are stored sparsely, even after a merge, and
   that the vector scan for `next_statement` finds an answer itself.
-- That every call copes with 100,000 groups, statements or participants. Times and memory are only
-  measured by hand.
+- That a vote's memory doesn't grow with the number of statements. test/hidden_junk.stet checks that
+  100,000 people can vote after 100,000 hidden statements in under 200 MB.
+- That every call copes with 100,000 groups, statements or participants. Times, and the other figures
+  for memory, are only measured by hand.
 
 The tests cover the proved rules too, and test/real_size.stet checks the built code's tallies at
 10,000 × 1,000. After changing a proof, run slow/importer.sh, which checks that the proofs still pass

@@ -3,11 +3,16 @@
 // A vote sets its row's bit in the word's low half to agree, in its high half to disagree, and in
 // both to pass. With neither, the statement is unseen.
 
-import ./layout { Layout, places_rise }
+import ./layout { Layout, column_limit, places_rise }
 import ./tile { Tile, blank, lanes, word_in }
 import ./votes { Vote }
 
 pub const block_rows = 16
+
+// A dense block takes room for unseen statements too, and anyone can post those. So to reach a new
+// page of columns, it needs as many words with a vote as there are tiles before that page.
+const page_tiles = 64
+const page_columns = page_tiles * lanes
 
 // A dense block ends with the last tile that has had a vote.
 pub type Block = dense(List<Tile>) | sparse(Sparse)
@@ -64,8 +69,17 @@ pub fn Block.word(self, column: Size) -> u32 {
   }
 }
 
-// Replaces the bits under a mask, and returns the word as it was.
-pub inline fn Block.replace(edit self, column: Size, mask: u32, bits: u32) -> u32 {
+// Replaces the bits under a mask, and returns the word as it was. A busy block may be dense however
+// few votes it has.
+pub inline fn Block.replace(
+  edit self,
+  column: Size,
+  mask: u32,
+  bits: u32,
+  is_busy: Bool = false,
+) -> u32 {
+  proved require column < column_limit
+
   claim result == (old self).word_at(column)
   claim @is_edit_of(old self, column, overwritten(result, mask, bits))
 
@@ -73,7 +87,7 @@ pub inline fn Block.replace(edit self, column: Size, mask: u32, bits: u32) -> u3
     return replace_in_tiles(edit tiles, column, mask, bits)
   }
 
-  @replace_elsewhere(column, mask, bits)
+  @replace_elsewhere(column, mask, bits, is_busy)
 }
 
 // The block has this word in this column, and is otherwise as it was.
@@ -85,30 +99,59 @@ pub spec fn Block.is_edit_of(self, former: Block, column: Int, word: u32) -> Boo
     }
 }
 
-fn Block.replace_elsewhere(edit self, column: Size, mask: u32, bits: u32) -> u32 {
+fn Block.replace_elsewhere(edit self, column: Size, mask: u32, bits: u32, is_busy: Bool) -> u32 {
+  proved require column < column_limit
+
   claim result == (old self).word_at(column)
   claim @is_edit_of(old self, column, overwritten(result, mask, bits))
 
-  if edit self is :sparse(sparse) and sparse.layout.position(column) is some(at) {
-    prove every other: Size {
-      if other != column and sparse.layout.has(other) { sparse.layout.place(other) != at }
-    } by {
-      places_rise(sparse.layout, column, other)
-    }
-
-    return replace_bits(edit sparse.words[at], mask, bits)
-  }
-
   // Someone who has come back for a new statement is likely to go on, which is faster when dense.
-  var tiles = match replace(edit self, :dense([])) {
-    :dense(own) => own
-    :sparse(sparse) => sparse.expanded()
+  is_dense = is_busy or @can_be_dense(column)
+  match self {
+    :dense(tiles) if not is_dense => self = :sparse(Sparse.of(tiles))
+    :sparse(sparse) if is_dense and sparse.layout.position(column) is none =>
+      self = :dense(sparse.expanded())
+    else => {}
   }
 
-  tiles.grow_to(column / lanes + 1, blank)
-  before = replace_in_tiles(edit tiles, column, mask, bits)
-  self = :dense(tiles)
-  before
+  match edit self {
+    :dense(tiles) => {
+      tiles.grow_to(column / lanes + 1, blank)
+      replace_in_tiles(edit tiles, column, mask, bits)
+    }
+    :sparse(sparse) => sparse.replace(column, mask, bits)
+  }
+}
+
+// Whether the block has enough votes to be dense, if it also has to reach this column.
+simd fn Block.can_be_dense(self, column: Size) -> Bool {
+  page = column / page_columns
+  match self {
+    :dense(tiles) => page * page_tiles < tiles.size or page * page_tiles <= Layout.of(tiles).size
+    :sparse(sparse) =>
+      max(page, (sparse.layout.width() - 1) / page_columns) * page_tiles <= sparse.layout.size
+  }
+}
+
+fn Sparse.replace(edit self, column: Size, mask: u32, bits: u32) -> u32 {
+  proved require column < column_limit
+
+  claim result == (old self).word_at(column) and @word_at(column) == overwritten(result, mask, bits)
+  claim every other: Size {
+    other == column
+      or @word_at(other) == (old self).word_at(other)
+        and @layout.has(other) == (old @layout).has(other)
+  }
+
+  at = @make_room_for(column)
+  prove every other: Size {
+    if other != column and @layout.has(other) { @layout.place(other) != at }
+  } by {
+    places_rise(@layout, column, other)
+    places_rise(@layout, other, column)
+  }
+
+  replace_bits(edit @words[at], mask, bits)
 }
 
 inline fn replace_in_tiles(edit tiles: [Tile], column: Size, mask: u32, bits: u32) -> u32 {
@@ -129,7 +172,7 @@ inline fn replace_bits(edit word: u32, mask: u32, bits: u32) -> u32 {
 
 // Empties one column into another, apart from the rows that already have a vote there.
 pub fn Block.merge(edit self, from: Size, into: Size) {
-  proved require from != into
+  proved require from != into and from < column_limit and into < column_limit
 
   claim @is_merge_of(old self, from, into)
 
@@ -154,28 +197,40 @@ pub spec fn Block.is_merge_of(self, former: Block, from: Int, into: Int) -> Bool
 // Gives a column a word, as cheaply as it can. A merge may reach every block, so making each one
 // dense, as a new vote does, would take many times the memory.
 fn Block.make_room_for(edit self, column: Size) {
+  proved require column < column_limit
+
   claim @is_edit_of(old self, column, (old self).word_at(column))
 
   needed = column / lanes + 1
-  if self is :dense(tiles) and needed > 2 * tiles.size { self = :sparse(Sparse.of(tiles)) }
+  if self is :dense(tiles) and (needed > 2 * tiles.size or not @can_be_dense(column)) {
+    self = :sparse(Sparse.of(tiles))
+  }
+
   match edit self {
     :dense(tiles) => {
       tiles.reserve_exact(max(needed - tiles.size, 0))
       tiles.grow_to(needed, blank)
     }
-    :sparse(sparse) => sparse.make_room_for(column)
+    :sparse(sparse) => _ = sparse.make_room_for(column)
   }
 }
 
-fn Sparse.make_room_for(edit self, column: Size) {
+// Returns where the column's word is.
+fn Sparse.make_room_for(edit self, column: Size) -> Size {
+  proved require column < column_limit
+
+  claim result == @layout.place(column) and result < @words.size
   claim every each: Size { @word_at(each) == (old self).word_at(each) }
   claim every each: Size {
     @layout.has(each) == (each == column or (old @layout).has(each))
   }
 
-  if @layout.position(column) is not none { return }
+  if @layout.position(column) is some(at) { return at }
+
+  at = @layout.add(column)
   @words.reserve_exact(1)
-  @words.insert(@layout.add(column), 0)
+  @words.insert(at, 0)
+  at
 }
 
 simd fn Sparse.of(tiles: [Tile]) -> Sparse {

@@ -7,6 +7,7 @@ import masks
 import ./block { Block, block_rows, overwritten, vote_in }
 import ./tile { Tile, lanes, lanes_with, word_in }
 import ./counter { Counter, cast_by_group }
+import ./layout { column_limit }
 import ./rosters { Rosters }
 import ./votes { Tally, Vote, max_count }
 
@@ -102,6 +103,7 @@ pub inline fn Row.with_tiles<R: Owned>(self, use: fn([Tile], u32) -> R) -> R {
 // Records a vote, and returns the one that it replaces.
 pub fn Matrix.set(edit self, row: Size, column: Size, vote: Vote) -> ignorable Vote? {
   require row < @rows
+  proved require column < column_limit
 
   claim result == (old self).vote_at(row, column) and @vote_at(row, column) == vote
   claim every other_row in 0..@rows {
@@ -115,14 +117,16 @@ pub fn Matrix.set(edit self, row: Size, column: Size, vote: Vote) -> ignorable V
     if column < columns and (old self).fits(columns) { @fits(columns) }
   }
 
-  before = @blocks[row / block_rows].replace(column, row_mask(row), encode(vote, row))
+  number = row / block_rows
+  is_busy = number >= @blocks.size - busy_blocks
+  before = @blocks[number].replace(column, row_mask(row), encode(vote, row), is_busy)
   proof overwriting_a_row(before, row, vote)
   decode(before, row)
 }
 
 // Empties one column into another. A row that has a vote in both keeps the one in `into`.
 pub fn Matrix.merge(edit self, from: Size, into: Size) {
-  proved require from != into
+  proved require from != into and from < column_limit and into < column_limit
 
   claim @is_merge_of(old self, from, into)
   claim every columns: Size {

@@ -180,6 +180,37 @@ test "a merge keeps a sparse block sparse, and doesn't stretch a short dense one
   expect_same(matrix, grid, 200)
 }
 
+test "an older block only becomes dense over a gap once it has the votes for that" {
+  var matrix = Matrix.new()
+  for _ in 0..(busy_blocks + 1) * block_rows { _ = matrix.add_row() }
+  for row in [0, block_rows] { matrix.set(row, 2_000, :agree) }
+  expect matrix.blocks[0] is :sparse(_) and matrix.blocks[1] is :dense(_)
+
+  for column in 0..64 { matrix.set(0, column, :pass) }
+  expect matrix.blocks[0] is :dense(_)
+  matrix.set(0, 2_048, :pass)
+  expect matrix.blocks[0] is :sparse(_)
+}
+
+test "votes and merges are kept across wide gaps, as blocks change form" {
+  set_time_limit(120s)
+
+  (columns, spacing) = (2_200, each(1, 13, 64, 199))
+  var rng = random.new(spacing), matrix = Matrix.new(), grid = Grid()
+  for _ in 0..(busy_blocks + 2) * block_rows {
+    _ = matrix.add_row()
+    grid.push(List<Vote?>.filled(columns, none))
+  }
+
+  for step in 1..=600 {
+    (row, column) = (rng.below(3 * block_rows), rng.below(columns) / spacing * spacing)
+    (other, vote) = (rng.below(columns), Vote.all[rng.below(3)])
+    expect matrix.set(row, column, vote) == replace(edit grid[row][column], vote)
+    if step % 20 == 0 and other != column { merge_both(edit matrix, edit grid, column, other) }
+    if step == 60 or step == 600 { expect_same(matrix, grid, columns) }
+  }
+}
+
 // The newest column may creep on, double or leap. A merge can cost a block as much as a vote does.
 test "a block's memory depends on its votes, however far apart their columns are" (seed: u32) {
   var rng = random.new(seed)
