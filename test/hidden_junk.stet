@@ -1,24 +1,18 @@
 // Checks that votes which come after 100,000 hidden statements take little memory.
 
 import common_ground { Consultation, ParticipantId, StatementId }
-import unix
+import ./support/memory
 
 const people = 100_000
-const max_megabytes = 200
 
 // How everyone comes to agree with the statement that follows the junk.
 type Road = featured | not_featured | merging | joining_late
 
 data WrongFindings {}
-data TooMuchMemory { megabytes: Int }
 
 fn main() {
   for road in Road.all { play(road) }
-
-  :ok(_, _, peak) = Process.resource_usage() else panic("can't read the peak memory")
-  megabytes = peak / 1_000_000
-  Console.print("{megabytes} MB")
-  if megabytes >= max_megabytes { fail TooMuchMemory { megabytes } }
+  memory.check_peak_is_under(200)
 }
 
 fn play(road: Road) {

@@ -1,6 +1,7 @@
 import common_ground { Consultation, ParticipantId, StatementId, Tally, Vote }
 import random
 import ./model { Model }
+import ./samples { with_statements }
 
 test "a changed vote replaces the earlier one" {
   var consultation = Consultation.new(2)
@@ -158,9 +159,36 @@ test "a clustering with enough groups to fill the memory is refused" {
 }
 
 test "the room for groups depends on the number of statements" {
-  var consultation = Consultation.new(2)
-  for _ in 0..1_000 { _ = consultation.add_statement() }
-  expect consultation.max_groups() == 66_052
+  (statements, limit) = each(
+    (0, 10_000),
+    (10, 10_000),
+    (1_000, 10_000),
+    (1_661, 10_000),
+    (1_662, 9_998),
+    (5_000, 3_344),
+    (100_000, 167),
+  )
+  expect with_statements(statements).max_groups() == limit
+}
+
+test "a clustering into over 10,000 groups is refused, once nothing else is wrong with it" {
+  var consultation = with_statements(1_000)
+  consultation.vote(consultation.add_participant(0), 0, :agree)
+  (tallies, count) = (consultation.tallies(), each(10_001, 66_052))
+  expect consultation.regroup(count, []) fails :not_one_group_each
+  expect consultation.regroup(count, [-1]) fails :unknown_group(-1)
+  expect consultation.regroup(count, [1]) fails :too_many_groups(count)
+  expect consultation.group_count() == 2 and consultation.group_of(0) == 0
+  expect consultation.tallies() == tallies
+}
+
+test "a clustering may keep the present number of groups, or have fewer" {
+  var consultation = Consultation.new(20_000)
+  expect consultation.max_groups() == 20_000
+  expect consultation.regroup(20_001, []) fails :too_many_groups(20_001)
+  consultation.regroup(20_000, [])
+  consultation.regroup(15_000, [])
+  expect consultation.max_groups() == 15_000
 }
 
 test "the tallies after a new clustering follow each later change" {
