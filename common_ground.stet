@@ -613,6 +613,9 @@ pub fn Consultation.regroup(edit self, group_count: Int, groups: [Int?]) fails P
 
   claim if succeeds { @group_count() == group_count and @groups() == groups }
 
+  // It never adds groups that would make over 2^24 tallies, which take about 1 GB to count again.
+  claim @group_count() <= (old self).group_count() or @group_count() * @statement_count() <= 1 << 24
+
   if group_count < 1 { fail :too_few_groups(group_count) }
   if groups.size != @participant_count() { fail :not_one_group_each }
   for group in groups { check_group(group, group_count) }

@@ -4,7 +4,7 @@ import common_ground { Consultation }
 import ./support/memory
 
 fn main() {
-  cluster_twice(1_000)
+  for statements in [0, 10, 1_000, 1_661, 5_000, 100_000] { cluster_twice(statements) }
   memory.check_peak_is_under(2_000)
 }
 
