@@ -64,9 +64,14 @@ demo/main.stet simulates 3,000 residents debating a night market. Build and run 
 
 An unknown id or group fails with a `Problem`, and changes nothing. So does a participant past
 `max_participants`, which is 4,294,967,280, and a clustering with fewer than 1 group
-(`:too_few_groups`) or more than `max_groups()` (`:too_many_groups`). That limit is 66,052 groups if
-there are 1,000 statements, and a clustering of that size needs about 3 GB to spare. It isn't a cap on
-memory: each new statement takes more, and a clustering may always keep the present number of groups.
+(`:too_few_groups`) or more than `max_groups()` (`:too_many_groups`).
+
+That limit is the smaller of 10,000 and 16,777,216 ÷ (statements + 16), rounded down. So it's 10,000 up
+to 1,661 statements, 3,344 with 5,000, and 167 with 100,000. At the limit, the first clustering needs up
+to 0.7 GB, and the program peaks at about 1.1 GB during each later one. With 1,000 statements, those are
+0.4 and 0.6 GB. It isn't a cap on memory, since a clustering may always keep the present number of
+groups, or have fewer. Each later statement adds about 21 bytes for each group, which is 210 KB with
+10,000 groups, and three times that during a clustering.
 
 ## Moderating
 `status_of` says whether a statement is `:visible`, as a new one is, `:hidden` or `:merged(kept)`. Only
@@ -253,8 +258,8 @@ These are proved for any series of calls, all the way down to the packed bits an
 **No call panics, and none loops forever.**
 
 Where the proofs stop:
-- They assume that there's enough memory. Very many groups can use it up and stop the program,
-  since `new` has no limit on them, and `regroup`'s limit allows several GB.
+- They assume that there's enough memory. Very many groups or statements can use it up and stop the
+  program, since `new` has no limit on groups, and `add_statement` has none on statements.
 - They rely on what Stet's own library claims, such as that its sort is right.
 - That featuring leaves no trace is proved for a list of calls in proved.stet, which is kept by hand.
   It misses none today.
@@ -272,6 +277,7 @@ Only tested, against plain versions and examples:
   that the vector scan for `next_statement` finds an answer itself.
 - That a vote's memory doesn't grow with the number of statements. test/hidden_junk.stet checks that
   100,000 people can vote after 100,000 hidden statements in under 200 MB.
+- That two clusterings at the limit fit in 2 GB, with up to 100,000 statements (test/most_groups.stet).
 - That every call copes with 100,000 groups, statements or participants. Times, and the other figures
   for memory, are only measured by hand.
 

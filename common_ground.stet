@@ -43,9 +43,12 @@ pub type GroupCount = Size where it >= 1
 pub const max_participants: Int = packed.max_rows
 
 // Running out of memory would stop the program, so a clustering may only ask for this many tallies,
-// which take about 3 GB. A group has one for each statement, and its overhead is worth a few more.
-const max_tallies = 1 << 26
+// which take about 1 GB. A group has one for each statement, and its overhead is worth a few more.
+const max_tallies = 1 << 24
 const group_overhead = 16
+
+// The most groups that a number from outside may ask for, however few statements there are.
+const max_group_count = 10_000
 
 // Why a call was refused. A refused call changes nothing.
 pub type Problem =
@@ -588,10 +591,11 @@ pub simd fn Consultation.move_to(edit self, participant: ParticipantId, group: I
 pub fn Consultation.max_groups(self) -> Size {
   claim every count: Size {
     (count <= result)
-      == (count <= @group_count() or count * (@statement_count() + 16) <= 67_108_864)
+      == (count <= @group_count()
+        or count <= 10_000 and count * (@statement_count() + 16) <= 16_777_216)
   }
 
-  max(@group_count(), max_tallies / (@statement_count() + group_overhead))
+  max(@group_count(), min(max_group_count, max_tallies / (@statement_count() + group_overhead)))
 }
 
 // Takes the result of a new clustering, which has an entry for each participant, in order.
@@ -622,10 +626,7 @@ pub fn Consultation.regroup(edit self, group_count: Int, groups: [Int?]) fails P
   if group_count > @max_groups() { fail :too_many_groups(group_count) }
 
   @rosters.regroup(group_count, groups)
-  @board =
-    Board.new(@matrix.count(@board.statement_count, @rosters), @board.voters, @board.statuses)
-  proof totals.nobody_counts_twice(@board, @matrix, @rosters)
-  @agenda = Agenda.new(@board, @agenda.rules)
+  totals.recount(edit @board, edit @agenda, @matrix, @rosters)
 }
 
 // Counts every vote. The result is indexed by statement, and then by group.

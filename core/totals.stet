@@ -28,6 +28,20 @@ pub spec fn voters_are_exact(board: Board, matrix: Matrix) -> Bool {
   }
 }
 
+// Counts every vote again, for new groups.
+pub fn recount(edit board: Board, edit agenda: Agenda, matrix: Matrix, rosters: Rosters) {
+  proved require rosters.groups().size == matrix.rows and rosters.group_count() >= 1
+  proved require matrix.fits(board.statement_count)
+
+  claim are_exact(board, matrix, rosters) and board.group_count == rosters.group_count()
+  claim agenda.follows(board) and agenda.rules == (old agenda).rules
+  claim board.voters == (old board).voters and identical(board.statuses, (old board).statuses)
+
+  board = Board.new(matrix.count(board.statement_count, rosters), board.voters, board.statuses)
+  proof nobody_counts_twice(board, matrix, rosters)
+  agenda = Agenda.new(board, agenda.rules)
+}
+
 pub fn set_status(edit board: Board, edit agenda: Agenda, column: Size, status: Status) {
   proved require agenda.follows(board) and board.statuses.can_set(column, status)
 
