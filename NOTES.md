@@ -1,7 +1,9 @@
 # Notes
 
 ## Open questions
-None.
+- Should statements be limited when there are very many groups? A clustering may always keep the present
+  number of groups, and nothing limits statements. So with 10,000 groups, 3,500 statements take a
+  clustering past 2 GB, which is an exception to rule 10.
 
 ## Rules that must always hold
 1. Every tally is what I'd get by counting the votes by hand.
@@ -16,7 +18,8 @@ None.
    then when I ask for a statement, no visible one that I haven't seen has fewer voters than the one
    I get.
 9. While I have no group, my votes count toward no group's tally or support.
-10. No numbers that are offered to `make_rules`, or for a new clustering, can stop the program.
+10. No numbers that are offered to `make_rules` or `make_consultation`, or for a new clustering, can
+    stop the program.
 11. I'm never shown a hidden or merged statement, and no finding has one.
 12. Hiding loses nothing: once a statement is restored, the tallies and findings are what the same
     votes would give had it never been hidden.

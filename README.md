@@ -48,7 +48,7 @@ demo/main.stet simulates 3,000 residents debating a night market. Build and run 
 ## Calls
 | `Consultation.` | What it does |
 |-|-|
-| `new(group_count)` | Starts an empty consultation. |
+| `new(group_count)` | Starts an empty consultation. For a number from outside, see below. |
 | `add_statement()`, `add_participant(group)` | Return ids that count from 0. You keep the texts and names. With `none` as the group, a participant's votes are kept but not tallied. |
 | `vote(participant, statement, vote)` | Records a vote, in place of any earlier one. |
 | `vote_of(participant, statement)`, `group_of(participant)` | Read them back. |
@@ -61,6 +61,10 @@ demo/main.stet simulates 3,000 residents debating a night market. Build and run 
 | `next_statement(participant, rules)` | Returns a visible statement, or none if they've voted on them all. |
 | `next_statements(rules)` | The same for everyone at once. Each suggestion counts as a vote to come, so a group is spread over the statements that need it. So are those with no group, once they've seen the opening statements or leading divisions. |
 | `prepare_for(rules)` | Makes `next_statement` fastest for your rules, in place of the defaults. Call it once. It changes no answer. |
+
+If the number of groups comes from outside, start with **`make_consultation(group_count)`**. It returns an
+empty consultation, or fails with `:too_few_groups(count)` below 1 or `:too_many_groups(count)` above
+10,000. `new` doesn't check, so a bad number there can stop the program.
 
 An unknown id or group fails with a `Problem`, and changes nothing. So does a participant past
 `max_participants`, which is 4,294,967,280, and a clustering with fewer than 1 group
@@ -230,6 +234,7 @@ These are proved for any series of calls, all the way down to the packed bits an
 - Its `Problem` says which, and has any id, group or number of groups that's at fault. `regroup` names
   too few groups before anything else, and a moderator's problems come in the order in "Moderating".
 - `make_rules` returns just the settings that it was given, or names the first that's out of range.
+- `make_consultation` gives an empty consultation for 1 to 10,000 groups, and refuses any other number.
 
 **Findings**
 - The ranking has every visible statement once, in order of its weakest group's support.
@@ -263,8 +268,8 @@ Where the proofs stop:
 - They rely on what Stet's own library claims, such as that its sort is right.
 - That featuring leaves no trace is proved for a list of calls in proved.stet, which is kept by hand.
   It misses none today.
-- Writing out `Rules` with values out of range, or starting a consultation with fewer than 1 group,
-  panics in your code, before the call begins.
+- Writing out `Rules` with values out of range, or calling `new` with fewer than 1 group, panics in
+  your code, before the call begins.
 - The proof against panics rests on most of the others, so your machine works through them too. The
   first `stet add` and `stet prove` can each take a minute or two.
 

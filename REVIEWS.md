@@ -1,4 +1,5 @@
 # Reviews
+Gaps 2, 4, 5, 6 and 7 below have since been mended, and the owner has kept 1 as it is.
 
 ## 2027-01-08, at 24bd008: no bug found
 All of this went through built programs that add the package, as a user's would.

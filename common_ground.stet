@@ -205,6 +205,26 @@ pub fn Consultation.new(group_count: GroupCount) -> Consultation {
   Consultation { matrix: Matrix.new(), rosters: Rosters.new(group_count), board, agenda }
 }
 
+// Starts a consultation with a number of groups that comes from outside, or refuses that number.
+pub fn make_consultation(group_count: Int) -> Consultation fails Problem {
+  claim terminates
+  claim if group_count < 1 {
+    fails :too_few_groups(group_count)
+  } else if group_count > 10_000 {
+    fails :too_many_groups(group_count)
+  } else {
+    succeeds and result.group_count() == group_count
+  }
+
+  claim if succeeds {
+    result.participant_count() == 0 and result.statement_count() == 0 and result.featured() is none
+  }
+
+  if group_count < 1 { fail :too_few_groups(group_count) }
+  if group_count > max_group_count { fail :too_many_groups(group_count) }
+  Consultation.new(group_count)
+}
+
 // Makes `next_statement` fastest for these rules, in place of the defaults. It changes no answer.
 pub fn Consultation.prepare_for(edit self, rules: Rules) {
   claim terminates
