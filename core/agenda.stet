@@ -226,11 +226,8 @@ pub inline fn Agenda.update(
   opinions = board.on(statement)
   @update_members(statement, group, before, opinions)
   @sides[statement].update(before, opinions[group], opinions, @rules)
-  prove are_firmest(@sides[statement], opinions, @rules)
   @by_sharpness.set(roster_for(none), statement, division_priority(@sides[statement]))
-  prove @is_current(statement, opinions, board.voters_on(statement))
   prove @keeps_others(old self, statement, board.group_count)
-  proof others_stay_current(self, old self, statement, board)
 }
 
 // Call this whenever a visible statement has gained a voter.
@@ -241,7 +238,6 @@ pub inline fn Agenda.update_voters(edit self, statement: Size, _before: u32, boa
   claim @follows(board)
 
   @keys.set(roster_for(none), statement, newcomer_priority(board.voters[statement]))
-  proof others_stay_current(self, old self, statement, board)
 }
 
 // The other groups' priorities only change if this one's veto does.

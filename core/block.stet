@@ -148,7 +148,6 @@ fn Sparse.replace(edit self, column: Size, mask: u32, bits: u32) -> u32 {
     if other != column and @layout.has(other) { @layout.place(other) != at }
   } by {
     places_rise(@layout, column, other)
-    places_rise(@layout, other, column)
   }
 
   replace_bits(edit @words[at], mask, bits)

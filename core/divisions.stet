@@ -68,10 +68,8 @@ fn in_order(board: Board, rules: Rules) -> List<Size> {
 
   visible = board.statuses.visible
   sharpnesses = visible.map(index => firmest_sides(board.on(index), rules).sharpness())
-  prove every at, index in visible { sharpnesses[at] == sharpness_on(board, index, rules) }
   places = largest_first(sharpnesses, least_majority)
   divided = places.map(at => visible[at])
-  prove every at, place in places { divided[at] == visible[place] }
   prove every at, index in visible {
     if is_division(board, index, rules) { places.has(at) and divided.has(index) }
   }

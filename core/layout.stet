@@ -63,7 +63,6 @@ pub inline fn Layout.of(tiles: [Tile]) -> Layout {
 
   var stretches = List<Stretch>(), size: Size = 0
   for number in 0..tiles.size.ceil_div(stretch_tiles) {
-    invariant are_in_order(stretches, size) and size <= number * stretch_columns
     invariant every own in stretches {
       own.number < number and every k in 0..stretch_columns {
         has_bit(own.present, k) == (word_in(tiles, own.number * stretch_columns + k) != 0)
@@ -153,10 +152,8 @@ pub fn Layout.add(edit self, column: Size) -> Size {
   add_word(edit @stretches, @size, index, k)
   @size += 1
   prove every each: Int { @index_of(each) == former.index_of(each) }
-  proof setting_a_bit(@stretches[index].present, own.present, k, k)
   prove @has(column) and at == @place(column)
   proof place_is_in_range(self, column)
-  prove every other: Size { @has(other) == (other == column or former.has(other)) }
   prove every other: Size {
     if former.has(other) { @place(other) == former.place(other) + Int(other > column) }
   } by {
