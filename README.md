@@ -121,6 +121,8 @@ with the first of these problems, which holds the value at fault.
 | `min_support` | 60% | above 0% and below 100% | `:bad_min_support` |
 | `opening_statements` | 10 | at least 0 | `:bad_opening_statements` |
 
+`opening_statements` is also the number of leading divisions (see "How it decides").
+
 The support is a `Percent`, which has two decimal places. `Percent.read(text)` makes one, or returns
 none. You can write out rules of your own, as in `Rules { min_votes: 15 }`, but there a value that's
 out of range panics.
@@ -162,7 +164,7 @@ suggestions and votes, 1,000 readings of the findings and 40 new clusterings. On
 Xeon it takes about 0.1 s and 2.1 MB, or a third longer without AVX-512. With other rules and no
 `prepare_for`, it takes about 25 times as long. With 1,000 hidden statements as well, it takes about a
 fifth longer. With a featured statement, it takes the same time as without. Once there are divisions, a
-suggestion for someone with no group takes about twice as long as one for a group's member.
+suggestion for someone with no group takes two or three times as long as one for a group's member.
 
 These are single calls, with four groups, and votes on over a quarter of all statements:
 
@@ -177,6 +179,7 @@ These are single calls, with four groups, and votes on over a quarter of all sta
 | `regroup`, however many move | 1 ms | 80 ms |
 | `hide` | 0.003 ms | 0.004 ms |
 | `merge` | 0.1 ms | 1 ms |
+| `merge_conflicts` | 0.1 ms | 2 ms |
 
 A merge takes longer if the kept statement is much newer than any that the duplicate's voters have seen,
 since it has to make room for their votes. The worst that we measured took about as long as two
