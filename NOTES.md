@@ -1,10 +1,5 @@
 # Notes
 
-## Open questions
-- Should statements be limited when there are very many groups? A clustering may always keep the present
-  number of groups, and nothing limits statements. So with 10,000 groups, 3,500 statements take a
-  clustering past 2 GB, which is an exception to rule 10.
-
 ## Rules that must always hold
 1. Every tally is what I'd get by counting the votes by hand.
 2. If I change my vote, only the new one counts, and nobody else's vote changes.
@@ -19,7 +14,8 @@
    I get.
 9. While I have no group, my votes count toward no group's tally or support.
 10. No numbers that are offered to `make_rules` or `make_consultation`, or for a new clustering, can
-    stop the program.
+    stop the program. The one exception is that a clustering may always keep the present number of
+    groups, or have fewer, and statements are unlimited, so that clustering can run out of memory.
 11. I'm never shown a hidden or merged statement, and no finding has one.
 12. Hiding loses nothing: once a statement is restored, the tallies and findings are what the same
     votes would give had it never been hidden.
@@ -44,7 +40,8 @@
   the same calls always give the same answers.
 - A statement that's short of both votes and support has the verdict `:too_few_votes`.
 - A group has ruled a statement out when it has enough votes, and even the high end of its interval
-  is below the required support.
+  is below the required support. The high end is rounded up to 0.01%, so 105 of 198 (59.994%) isn't
+  ruled out at 60%.
 - In `next_statements`, a statement that's short of votes stops coming first once enough members have
   been sent to it, provided that no way for the missing votes to fall would leave it open.
 - While nobody has a group, everyone is shown their unseen opening statements first, oldest first.
