@@ -54,3 +54,15 @@ test "asking for conflicts is refused as the merge would be" {
   expect consultation.merge_conflicts(1, 3) fails :unknown_statement(3)
   expect consultation.merge_conflicts(-1, 3) fails :unknown_statement(-1)
 }
+
+test "conflicts follow an earlier merge, and a vote that's cast by its duplicate's id" {
+  var consultation = with_statements(3)
+  a = consultation.add_participant(0)
+  consultation.vote(a, 0, :agree)
+  consultation.vote(a, 2, :disagree)
+  expect consultation.merge_conflicts(1, 2) == 0
+  consultation.merge(0, 1)
+  expect consultation.merge_conflicts(1, 2) == 1
+  consultation.vote(a, 0, :disagree)
+  expect consultation.merge_conflicts(1, 2) == 0
+}

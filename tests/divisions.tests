@@ -38,3 +38,10 @@ test "a side needs enough votes, and a majority that its sample can vouch for" {
   expect consultation.findings(Rules { min_votes: 1 }).divisions.map(entry => Int(entry.statement))
     == [1]
 }
+
+test "with a low required support, a statement can be both common ground and a division" {
+  consultation = consultation_with(2, [[tally(100, 0), tally(30, 70)]])
+  findings = consultation.findings(Rules { min_support: 20 })
+  expect findings.common_ground.map(entry => entry.support) == [21.74]
+  expect findings.divisions.map(entry => entry.sharpness) == [60.21]
+}

@@ -86,3 +86,20 @@ test "ten days of new statements and nightly clusterings find all the common gro
   expect consultation.tallies().count(groups => groups.all(tally => tally.votes() == 0)) == 0
   expect consultation.findings().common_ground.size == 20
 }
+
+test "a division that a merge makes comes first, singly and in a round" {
+  var consultation = with_statements(3)
+  for _ in 0..20 {
+    consultation.vote(consultation.add_participant(0), 1, :agree)
+    consultation.vote(consultation.add_participant(1), 2, :disagree)
+  }
+
+  c = consultation.add_participant(none)
+  expect consultation.findings().divisions == []
+  expect consultation.next_statement(c) == 0 and consultation.next_statements()[Int(c)] == 0
+
+  consultation.merge(2, 1)
+  expect consultation.findings().divisions.map(entry => (entry.statement, entry.sharpness))
+    == [(1, 83.33)]
+  expect consultation.next_statement(c) == 1 and consultation.next_statements()[Int(c)] == 1
+}

@@ -57,3 +57,22 @@ test "a consultation with no statements finds nothing" {
   findings = Consultation.new(2).findings()
   expect findings.ranking.is_empty() and findings.common_ground.is_empty()
 }
+
+test "a clustering's empty group blocks common ground until it's dropped" {
+  var consultation = consultation_with(2, [[tally(10, 0), tally(10, 0)]])
+  groups = List<Int?>.filled_by(20, member => member / 10)
+  before = consultation.findings()
+  expect before.common_ground.map(entry => entry.support) == [71.42]
+
+  consultation.regroup(3, groups)
+  entry = consultation.findings().ranking[0]
+  expect entry.verdict == :too_few_votes and entry.support == 0 and entry.weakest_group == 2
+
+  consultation.regroup(2, groups)
+  expect consultation.findings() == before
+}
+
+test "the weakest group has the least support, and may not be the one that lacks votes" {
+  entry = only_standing([tally(9, 0), tally(75, 25)])
+  expect entry.verdict == :too_few_votes and entry.support == 65.49 and entry.weakest_group == 1
+}

@@ -1,4 +1,4 @@
-import common_ground { Consultation, ParticipantId, Tally }
+import common_ground { Consultation, ParticipantId, StatementId, Tally }
 import ./samples { consultation_with, tally }
 
 // The statements that a new participant is shown, if they pass on each one.
@@ -88,4 +88,11 @@ test "a round sends a statement that's only short of votes no more than it needs
   latecomers = List.filled_by(50, _ => consultation.add_participant(0))
   next = consultation.next_statements()
   expect latecomers.count(member => next[Int(member)] == undecided) == 50
+}
+
+// The high end of 105 out of 198 is 59.994%.
+test "an interval's high end is rounded up before it can rule a statement out" {
+  (contested, first) = each((tally(105, 93), 0), (tally(104, 94), 1))
+  var consultation = consultation_with(1, [[contested], [tally(20, 0)]])
+  expect consultation.next_statement(consultation.add_participant(0)) == StatementId(first)
 }

@@ -207,3 +207,11 @@ test "the tallies after a new clustering follow each later change" {
   consultation.move_to(mei, none)
   expect consultation.tallies() == [[Tally {}], [Tally {}]]
 }
+
+test "hidden and merged statements still count against the room for groups" {
+  var consultation = with_statements(1_662)
+  expect consultation.max_groups() == 9_998
+  for index in 0..1_000 { consultation.hide(StatementId(index)) }
+  consultation.merge(1_001, 1_002)
+  expect consultation.max_groups() == 9_998
+}
