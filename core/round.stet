@@ -1,6 +1,7 @@
 // Suggests a statement to everyone at once.
 
 import ./board { Board }
+import ./divisions
 import ./featuring { can_feature }
 import ./opening
 import ./packed { Matrix }
@@ -56,16 +57,9 @@ pub fn suggestions(
 
   var next = List<StatementId?>.filled(matrix.rows, none)
   openers = opening.statements(board.statuses, rosters, rules)
-  suggest(
-    Queue.for_newcomers(board, rules),
-    board.statuses,
-    matrix,
-    rosters,
-    featured,
-    none,
-    edit next,
-    openers,
-  )
+  leading = divisions.leading(board, rules)
+  rest = Queue.for_newcomers(board, leading)
+  suggest(rest, board.statuses, matrix, rosters, featured, none, edit next, openers, leading)
 
   is_ruled_out = routing.ruled_out(board, rules)
   for group in 0..board.group_count {
@@ -80,8 +74,9 @@ pub fn suggestions(
   next
 }
 
-// Fills in the entries of `next` that belong to this group's members. A featured or opening
-// statement doesn't go through the queue, so nobody is spread over those.
+// Fills in the entries of `next` that belong to this group's members. Each gets the featured
+// statement, or else an opening one, or else a leading division, or else one of the rest. Only the
+// rest go through the queue, so people are only spread over those.
 fn suggest(
   take queue: Queue,
   statuses: Statuses,
@@ -91,11 +86,13 @@ fn suggest(
   group: Int?,
   edit next: [StatementId?],
   openers: [Size] = [],
+  leading: [Size] = [],
 ) {
   proved require rosters.groups().size == matrix.rows and next.size == matrix.rows
   proved require is_group(group, rosters.group_count()) and queue.has_ranks_up_to(max_count)
-  proved require queue.has_just_the_visible(statuses) and are_oldest_first(openers)
+  proved require queue.has_the_rest(statuses, leading) and are_oldest_first(openers)
   proved require every opener in openers { statuses.is_visible(opener) }
+  proved require every column in leading { statuses.is_visible(column) }
   proved require can_feature(featured, statuses)
 
   claim every row, own in rosters.groups() {
@@ -108,7 +105,7 @@ fn suggest(
 
   members = rosters.members_of(group)
   for position in 0..members.count() {
-    invariant queue.has_ranks_up_to(max_count + position) and queue.has_just_the_visible(statuses)
+    invariant queue.has_ranks_up_to(max_count + position) and queue.has_the_rest(statuses, leading)
     invariant every row in members.items()[..position] {
       is_fit(matrix, statuses, featured, row, next[row])
     }
@@ -119,6 +116,7 @@ fn suggest(
     votes = matrix.row(row)
     choice = featuring.due(featured, statuses, matrix, row)
       else opening.first_due(matrix, row, openers)
+      else leading.first_where(column => votes.is_unseen(column))
       else queue.suggest(column => votes.is_unseen(column))
     next[row] = choice.map(column => StatementId(column))
   }

@@ -1,7 +1,7 @@
 // Decides which statement a participant could most usefully be shown next.
 
 import ./board { Board }
-import ./divisions { Sides, firmest_sides }
+import ./divisions { Sides }
 import ./opinion { Opinion, are_countable }
 import ./ranking { Rules, support }
 import ./rosters { is_group }
@@ -163,21 +163,23 @@ pub fn most_useful(board: Board, group: Int?, rules: Rules, is_unseen: fn(Size) 
 type Entry { priority: Priority, index: Size }
 
 // Serves a whole group from one count. Each suggestion counts as a vote to come, or else every
-// member would be sent to the same statement. The entries stay sorted, most useful first. They may
-// start with the leading divisions, which keep their order however many votes they get. After
-// those, the entries before `front_end` are tied for the lead. Most members are given one of them.
+// member would be sent to the same statement. The entries stay sorted, most useful first. Those
+// before `front_end` are tied for the lead, and most members are given one of them.
 //
 // A statement that only lacks votes has a quota. Once its rank reaches that, it drops a tier.
-pub type Queue { entries: List<Entry>, quotas: List<Int?>, divisions: Size, front_end: Size }
-  claim @divisions <= @entries.size and @front_end <= @entries.size
+pub type Queue { entries: List<Entry>, quotas: List<Int?>, front_end: Size = 0 }
+  claim @front_end <= @entries.size
   claim every entry in @entries { entry.index < @quotas.size }
 
 pub spec fn Queue.has(self, index: Int) -> Bool {
   any entry in @entries { entry.index == index }
 }
 
-pub spec fn Queue.has_just_the_visible(self, statuses: Statuses) -> Bool {
-  every index: Size { @has(index) == statuses.is_visible(index) }
+// It has every visible statement but the leading divisions, and no other.
+pub spec fn Queue.has_the_rest(self, statuses: Statuses, leading: [Size]) -> Bool {
+  every index: Size {
+    @has(index) == (statuses.is_visible(index) and not leading.has(index))
+  }
 }
 
 pub spec fn Queue.has_ranks_up_to(self, limit: Int) -> Bool {
@@ -195,7 +197,7 @@ pub fn Queue.for_group(board: Board, is_ruled_out: [Bool], group: Size, rules: R
   proved require group < board.group_count and board.is_countable()
   proved require is_ruled_out.size == board.statement_count
 
-  claim result.has_just_the_visible(board.statuses) and result.has_ranks_up_to(max_count)
+  claim result.has_the_rest(board.statuses, []) and result.has_ranks_up_to(max_count)
 
   visible = board.statuses.visible
   ranked = visible.map(index => member_priority(board.on(index)[group], is_ruled_out[index], rules))
@@ -204,45 +206,35 @@ pub fn Queue.for_group(board: Board, is_ruled_out: [Bool], group: Size, rules: R
     if only_lacks_votes(own, is_ruled_out[index], rules) { rules.min_votes } else { none }
   })
 
-  Queue.new(visible, ranked, quotas, 0)
+  Queue.new(visible, ranked, quotas)
 }
 
-pub fn Queue.for_newcomers(board: Board, rules: Rules) -> Queue {
-  proved require board.is_countable()
+// The leading divisions are served ahead of this queue, so it leaves them out.
+pub fn Queue.for_newcomers(board: Board, leading: [Size]) -> Queue {
+  proved require every index in leading { board.is_visible(index) }
 
-  claim result.has_just_the_visible(board.statuses) and result.has_ranks_up_to(max_count)
+  claim result.has_the_rest(board.statuses, leading) and result.has_ranks_up_to(max_count)
 
-  visible = board.statuses.visible
-  var priorities = board.voters.map(voters => newcomer_priority(voters))
-  for index in divisions.leading(board, rules) {
-    invariant every each in priorities { each.rank <= max_count }
-
-    priorities[index] = division_priority(firmest_sides(board.on(index), rules))
-  }
-
-  ranked = visible.map(index => priorities[index])
-  quotas = List<Int?>.filled(board.statement_count, none)
-  Queue.new(visible, ranked, quotas, ranked.count(each => each.tier == 0))
+  var is_leading = List.filled(board.statement_count, false)
+  for index in leading { is_leading[index] = true }
+  rest = board.statuses.visible.filter(index => not is_leading[index])
+  ranked = rest.map(index => newcomer_priority(board.voters[index]))
+  Queue.new(rest, ranked, List<Int?>.filled(board.statement_count, none))
 }
 
-// `ranked` has an item for each visible statement, and `quotas` has one for every statement.
-fn Queue.new(
-  visible: [Size],
-  ranked: [Priority],
-  take quotas: List<Int?>,
-  divisions: Size,
-) -> Queue {
-  require visible.size == ranked.size, divisions <= ranked.size
-  proved require every index in visible { index < quotas.size }
+// `ranked` has an item for each of `statements`, and `quotas` has one for every statement there is.
+fn Queue.new(statements: [Size], ranked: [Priority], take quotas: List<Int?>) -> Queue {
+  require statements.size == ranked.size
+  proved require every index in statements { index < quotas.size }
 
-  claim every index: Size { result.has(index) == visible.has(index) }
+  claim every index: Size { result.has(index) == statements.has(index) }
   claim if every each in ranked { each.rank <= max_count } { result.has_ranks_up_to(max_count) }
 
   var entries =
-    List.filled_by(ranked.size, at => Entry { priority: ranked[at], index: visible[at] })
+    List.filled_by(ranked.size, at => Entry { priority: ranked[at], index: statements[at] })
   tier_size = (ranked.max_by(each => each.rank)?.rank else 0) + 1
   entries.sort_by_int(entry => entry.priority.tier * tier_size + entry.priority.rank)
-  Queue { entries, quotas, divisions, front_end: divisions }
+  Queue { entries, quotas }
 }
 
 // Returns the position of a statement that's unseen, and as useful as any other that is.
@@ -262,9 +254,7 @@ pub fn Queue.suggest(edit self, is_unseen: fn(Size) -> Bool) -> Size? {
 
   at = try @entries.find_where(entry => is_unseen(entry.index))
   chosen = @entries[at].index
-  if at < @divisions { return chosen }
-
-  if @front_end == @divisions { @front_end = @end_of_tie(@divisions) }
+  if @front_end == 0 { @front_end = @end_of_tie(0) }
 
   // Behind all that it ties with, the entry can gain a vote and still be in order.
   last_tie = if at < @front_end {

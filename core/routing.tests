@@ -10,8 +10,7 @@ test "a queue suggests what a full search would" (
   seen_masks: List<u8>,
 ) {
   var plain = starts.map(((tier, rank)) => Priority { tier, rank })
-  var queue =
-    Queue.new(all_visible(8), plain, quotas.map(quota => quota.map(votes => Int(votes))), 0)
+  var queue = Queue.new(all_visible(8), plain, quotas.map(quota => quota.map(votes => Int(votes))))
   for seen in seen_masks {
     unseen = List.filled_by(8, index => index).filter(index => (seen >> index) & 1 == 0)
     if queue.suggest(index => unseen.has(index)) is some(chosen) {
@@ -44,7 +43,7 @@ test "a statement that reaches its quota passes a long tie in one step" {
   count = 400_000
   quotas = List<Int?>.filled_by(count, index => if index % 2 == 0 { 1 } else { none })
   var queue =
-    Queue.new(all_visible(count), List.filled(count, Priority { tier: 0, rank: 0 }), quotas, 0)
+    Queue.new(all_visible(count), List.filled(count, Priority { tier: 0, rank: 0 }), quotas)
   var sent = List.filled(count, 0)
   for _ in 0..count + count / 2 {
     sent[queue.suggest(_ => true) else panic("nothing has been seen")] += 1
