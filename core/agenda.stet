@@ -1,27 +1,35 @@
-// Keeps every statement's priority ready, for one set of rules.
+// Keeps the answers to `next_statement` ready, for one set of rules. `first_leading` finds a
+// leading division, and `most_useful` chooses among the rest. The featured statement and the
+// opening ones come before either, and need no preparing.
 
 import ./board { Board, run_of }
 import ./divisions { Sides, are_firmest, count_ahead, firmest_sides, is_ahead, is_leading }
-import ./keys { Keys, large_rank, order_of }
+import ./keys { Keys, Order, last_order }
 import ./opinion { Opinion, are_countable }
 import ./ranking { Rules }
-import ./rosters { is_group, roster_for }
+import ./rosters { is_group }
 import ./routing {
-  Priority, division_priority, has_veto, is_preferred, is_veto, member_need, member_priority,
-  newcomer_need, newcomer_priority, rules_out,
+  Priority, has_veto, is_preferred, is_veto, member_need, member_priority, newcomer_need,
+  newcomer_priority, rules_out,
 }
 import ./tile { Tile, lanes, word_in }
 
-// A statement that isn't visible has this priority. It comes after any other, and the keys never
-// choose a rank so large. Nothing else about that statement is kept current.
-const shelved = Priority { tier: 1, rank: large_rank }
+// A priority's order has a bit for the tier, above this many for the rank.
+const rank_bits = 21
+
+// An order has this for any rank that's too large for it to hold.
+const large_rank = (1 << rank_bits) - 1
+
+// A statement that isn't visible has this order in all the keys, so it's never chosen. Nothing else
+// about that statement is kept current.
+const shelved = last_order
 
 // There's a veto for each opinion on the board. The last two lists have an item for each statement.
-// `by_sharpness` is a second order, just for people with no group, which starts with the divisions.
 pub type Agenda {
   pub readonly rules: Rules,
-  keys: Keys,
-  by_sharpness: Keys,
+  by_sharpness: Keys = Keys.new(),   // This starts with the leading divisions.
+  for_newcomers: Keys = Keys.new(),  // This is by priority, for people with no group.
+  for_groups: List<Keys>,            // These are by priority, for each group's members.
   vetoes: List<Bool> = [],
   is_ruled_out: List<Bool> = [],
   sides: List<Sides> = [],
@@ -43,22 +51,21 @@ spec fn Agenda.follows_on(self, statement: Int, board: Board) -> Bool {
   if board.is_visible(statement) {
     @is_current(statement, board.opinions_on(statement), board.voters_on(statement))
   } else {
-    @is_shelved(statement, board.group_count + 1)
+    @is_shelved(statement)
   }
 }
 
-spec fn Agenda.is_shelved(self, statement: Int, roster_count: Int) -> Bool {
-  @by_sharpness.order_at(0, statement) == order_of(shelved.tier, shelved.rank)
-    and every roster in 0..roster_count {
-      @keys.order_at(roster, statement) == order_of(shelved.tier, shelved.rank)
-    }
+spec fn Agenda.is_shelved(self, statement: Int) -> Bool {
+  @by_sharpness.order_at(statement) == shelved
+    and @for_newcomers.order_at(statement) == shelved
+    and every keys in @for_groups { keys.order_at(statement) == shelved }
 }
 
 spec fn Agenda.has_shape(self, statement_count: Int, group_count: Int) -> Bool {
-  @keys.statement_count == statement_count
-    and @keys.roster_count() == group_count + 1
-    and @by_sharpness.statement_count == statement_count
-    and @by_sharpness.roster_count() == 1
+  @by_sharpness.statement_count == statement_count
+    and @for_newcomers.statement_count == statement_count
+    and @for_groups.size == group_count
+    and (every keys in @for_groups { keys.statement_count == statement_count })
     and @vetoes.size == statement_count * group_count
     and @is_ruled_out.size == statement_count
     and @sides.size == statement_count
@@ -78,20 +85,38 @@ spec fn Agenda.has_vetoes(self, statement: Int, opinions: [Opinion]) -> Bool {
 
 spec fn Agenda.serves_members(self, statement: Int, opinions: [Opinion]) -> Bool {
   @is_ruled_out.get(statement) == has_veto(opinions, @rules) and every group in 0..opinions.size {
-    @keys.order_at(group + 1, statement) == order_for(member_need(opinions, group, @rules))
+    @order_in(group, statement) == order_for(member_need(opinions, group, @rules))
   }
 }
 
 spec fn Agenda.serves_newcomers(self, statement: Int, opinions: [Opinion], voters: u32) -> Bool {
   @sides.get(statement) is some(sides)
     and are_firmest(sides, opinions, @rules)
-    and @keys.order_at(0, statement) == order_for(newcomer_need(voters))
-    and @by_sharpness.order_at(0, statement) == 10_000 - sides.sharpness().units
+    and @for_newcomers.order_at(statement) == order_for(newcomer_need(voters))
+    and @by_sharpness.order_at(statement) == 10_000 - sides.sharpness().units
+}
+
+spec fn Agenda.order_in(self, group: Int, statement: Int) -> Int {
+  keys = @for_groups.get(group) else return 0
+  keys.order_at(statement)
 }
 
 spec fn order_for(need: (Int, Int)) -> Int {
   (tier, rank) = need
-  order_of(tier, rank)
+  tier * (1 << rank_bits) + min(rank, large_rank)
+}
+
+inline fn priority_order(priority: Priority) -> Order {
+  claim result == order_for((priority.tier, priority.rank))
+
+  (priority.tier << rank_bits) + min(priority.rank, large_rank)
+}
+
+// The sharper a statement is, the earlier it comes.
+inline fn sharpness_order(sides: Sides) -> Order {
+  proved require sides.are_in_range()
+
+  (100 - sides.sharpness()).units
 }
 
 // All that it kept about the other statements is as it was.
@@ -106,9 +131,10 @@ spec fn Agenda.agrees_on(self, statement: Int, former: Agenda, group_count: Int)
     and run_of(@vetoes, statement, group_count) == run_of(former.vetoes, statement, group_count)
     and @is_ruled_out.get(statement) == former.is_ruled_out.get(statement)
     and @sides.get(statement) == former.sides.get(statement)
-    and @by_sharpness.order_at(0, statement) == former.by_sharpness.order_at(0, statement)
-    and every roster in 0..=group_count {
-      @keys.order_at(roster, statement) == former.keys.order_at(roster, statement)
+    and @by_sharpness.order_at(statement) == former.by_sharpness.order_at(statement)
+    and @for_newcomers.order_at(statement) == former.for_newcomers.order_at(statement)
+    and every group in 0..group_count {
+      @order_in(group, statement) == former.order_in(group, statement)
     }
 }
 
@@ -117,7 +143,7 @@ pub fn Agenda.new(board: Board, rules: Rules) -> Agenda {
 
   claim result.rules == rules and result.follows(board)
 
-  var agenda = Agenda { rules, keys: Keys.new(board.group_count), by_sharpness: Keys.new(0) }
+  var agenda = Agenda { rules, for_groups: List.filled(board.group_count, Keys.new()) }
   for statement in 0..board.statement_count {
     invariant agenda.has_shape(statement, board.group_count)
 
@@ -136,8 +162,9 @@ pub fn Agenda.add_statement(edit self, board: Board) {
   claim every done in 0..@sides.size { @follows_on(done, board) }
 
   statement = @sides.size
-  @keys.add_statement()
-  @by_sharpness.add_statement()
+  @by_sharpness.add_statement(statement)
+  @for_newcomers.add_statement(statement)
+  for edit keys in @for_groups { keys.add_statement(statement) }
   @vetoes.grow_by(board.group_count, false)
   @is_ruled_out.push(false)
   @sides.push(Sides {})
@@ -171,18 +198,19 @@ inline fn Agenda.work_out(edit self, statement: Size, board: Board) {
   set_vetoes(edit @vetoes, @sides.size, statement, opinions, @rules)
   @update_every_group(statement, opinions)
   @sides[statement] = firmest_sides(opinions, @rules)
-  @by_sharpness.set(roster_for(none), statement, division_priority(@sides[statement]))
-  @keys.set(roster_for(none), statement, newcomer_priority(board.voters[statement]))
+  @by_sharpness.set(statement, sharpness_order(@sides[statement]))
+  @for_newcomers.set(statement, priority_order(newcomer_priority(board.voters[statement])))
 }
 
 fn Agenda.shelve(edit self, statement: Size, group_count: Size) {
   proved require statement < @sides.size and @has_shape(@sides.size, group_count)
 
   claim @has_shape(@sides.size, group_count) and @keeps_others(old self, statement, group_count)
-  claim @is_shelved(statement, group_count + 1)
+  claim @is_shelved(statement)
 
-  for roster in 0..group_count + 1 { @keys.set(roster, statement, shelved) }
-  @by_sharpness.set(roster_for(none), statement, shelved)
+  @by_sharpness.set(statement, shelved)
+  @for_newcomers.set(statement, shelved)
+  for group in 0..group_count { @for_groups[group].set(statement, shelved) }
 }
 
 inline fn set_vetoes(
@@ -226,7 +254,7 @@ pub inline fn Agenda.update(
   opinions = board.on(statement)
   @update_members(statement, group, before, opinions)
   @sides[statement].update(before, opinions[group], opinions, @rules)
-  @by_sharpness.set(roster_for(none), statement, division_priority(@sides[statement]))
+  @by_sharpness.set(statement, sharpness_order(@sides[statement]))
   prove @keeps_others(old self, statement, board.group_count)
 }
 
@@ -237,7 +265,7 @@ pub inline fn Agenda.update_voters(edit self, statement: Size, _before: u32, boa
 
   claim @follows(board)
 
-  @keys.set(roster_for(none), statement, newcomer_priority(board.voters[statement]))
+  @for_newcomers.set(statement, priority_order(newcomer_priority(board.voters[statement])))
 }
 
 // The other groups' priorities only change if this one's veto does.
@@ -256,18 +284,15 @@ inline fn Agenda.update_members(
 
   claim @has_shape(@sides.size, opinions.size) and @keeps_others(old self, statement, opinions.size)
   claim @has_vetoes(statement, opinions) and @serves_members(statement, opinions)
-  claim @keys.order_at(0, statement) == (old @keys).order_at(0, statement)
+  claim @for_newcomers.order_at(statement) == (old @for_newcomers).order_at(statement)
 
   after = opinions[group]
   vetoes = rules_out(after.tally, @rules)
   proof board.editing_a_run(@vetoes, @sides.size, opinions.size, statement, group, vetoes)
   if replace(edit @vetoes[statement * opinions.size + group], vetoes) == vetoes {
     prove has_veto(opinions, @rules) == has_veto(opinions.with_item_at(group, _before), @rules)
-    @keys.set(
-      roster_for(group),
-      statement,
-      member_priority(after, @is_ruled_out[statement], @rules),
-    )
+    priority = member_priority(after, @is_ruled_out[statement], @rules)
+    @for_groups[group].set(statement, priority_order(priority))
   } else {
     @update_every_group(statement, opinions)
   }
@@ -279,23 +304,23 @@ fn Agenda.update_every_group(edit self, statement: Size, opinions: [Opinion]) {
 
   claim @has_shape(@sides.size, opinions.size) and @keeps_others(old self, statement, opinions.size)
   claim @serves_members(statement, opinions)
-  claim @keys.order_at(0, statement) == (old @keys).order_at(0, statement)
+  claim @for_newcomers.order_at(statement) == (old @for_newcomers).order_at(statement)
 
   is_ruled_out = @vetoes[statement * opinions.size..][..opinions.size].has(true)
   prove is_ruled_out == has_veto(opinions, @rules)
   @is_ruled_out[statement] = is_ruled_out
   for group, own in opinions {
     invariant every done in 0..group {
-      @keys.order_at(done + 1, statement) == order_for(member_need(opinions, done, @rules))
+      @order_in(done, statement) == order_for(member_need(opinions, done, @rules))
     }
 
-    @keys.set(roster_for(group), statement, member_priority(own, is_ruled_out, @rules))
+    @for_groups[group].set(statement, priority_order(member_priority(own, is_ruled_out, @rules)))
   }
 }
 
 // Returns the first leading division among those whose words have none of `mask`'s bits.
 pub fn Agenda.first_leading(self, words: [Tile], mask: u32) -> Size? {
-  proved require @by_sharpness.roster_count() == 1 and @by_sharpness.statement_count == @sides.size
+  proved require @by_sharpness.statement_count == @sides.size
   proved require (words.size - 1) * lanes < @sides.size
 
   claim every board: Board {
@@ -315,9 +340,9 @@ pub fn Agenda.first_leading(self, words: [Tile], mask: u32) -> Size? {
   }
 
   // If the sharpest of them doesn't lead, then no other does.
-  sharpest = try @by_sharpness.first_unseen(roster_for(none), words, mask)
+  (sharpest, _) = try @by_sharpness.first_unseen(words, mask)
   if not @sides[sharpest].are_divided() { return none }
-  ahead = @by_sharpness.count_before(roster_for(none), sharpest)
+  ahead = @by_sharpness.count_before(sharpest)
   prove every board: Board {
     if @follows(board) { ahead == count_ahead(board, sharpest, @rules) }
   } by {
@@ -342,8 +367,8 @@ pub fn Agenda.first_leading(self, words: [Tile], mask: u32) -> Size? {
 // Returns the most useful visible statement among those whose words have none of `mask`'s bits.
 // Returns none if there's no such statement, or if ranks are too large for the keys to say which.
 pub fn Agenda.most_useful(self, group: Int?, words: [Tile], mask: u32) -> Size? {
-  proved require is_group(group, @keys.roster_count() - 1) and @keys.roster_count() >= 1
-  proved require (words.size - 1) * lanes < @keys.statement_count
+  proved require is_group(group, @for_groups.size) and @has_shape(@sides.size, @for_groups.size)
+  proved require (words.size - 1) * lanes < @sides.size
 
   claim every board: Board {
     if @follows(board) and result is some(chosen) {
@@ -358,7 +383,9 @@ pub fn Agenda.most_useful(self, group: Int?, words: [Tile], mask: u32) -> Size? 
     }
   }
 
-  @keys.first_unseen(roster_for(group), words, mask)
+  keys = if group is some(own) { @for_groups[own] } else { @for_newcomers }
+  (first, order) = try keys.first_unseen(words, mask)
+  if order & large_rank == large_rank { none } else { first }
 }
 
 proof fn others_stay_current(agenda: Agenda, former: Agenda, statement: Int, board: Board) {
@@ -374,10 +401,10 @@ proof fn keys_count_the_same(agenda: Agenda, board: Board, statement: Int) {
   require agenda.follows(board), board.is_visible(statement)
 
   claim count_ahead(board, statement, agenda.rules)
-    == agenda.by_sharpness.before_by_hand(0, statement, board.statement_count)
+    == agenda.by_sharpness.before_by_hand(statement, board.statement_count)
 
   prove every other in 0..board.statement_count {
-    agenda.by_sharpness.is_before(0, other, statement)
+    agenda.by_sharpness.is_before(other, statement)
       == is_ahead(board, agenda.rules, other, statement)
   }
 }

@@ -1,5 +1,5 @@
 import ./board { board_of }
-import ./keys { large_rank, span }
+import ./keys { span }
 import ./routing
 import ./votes { Tally }
 

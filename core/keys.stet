@@ -1,26 +1,28 @@
-// Keeps each statement's priorities as keys that vectors can compare.
+// Keeps the statements in one order, as keys that vectors can compare.
 //
-// From the top, a key has a bit for the tier, 21 for the rank and 10 for the statement's place in
-// its span. So the least of a span's keys names its most useful statement, and the oldest in a tie.
+// From the top, a key has 22 bits for the statement's order and 10 for its place in its span. So
+// the least of a span's keys names its first statement, and the oldest in a tie.
 
 import masks
-import ./routing { Priority }
 import ./tile { Tile, lanes, word_in }
 
 const span_bits = 10
 pub const span = 1 << span_bits
 const span_tiles = span / lanes
-const rank_bits = 21
 
-// A key has this for any rank that's too large for it to hold.
-pub const large_rank = (1 << rank_bits) - 1
+// A statement with a lower order comes earlier, and one with `last_order` is never chosen.
+pub const last_order = (1 << (32 - span_bits)) - 1
+pub type Order = Int where 0 <= it <= last_order
 
-// This is above any other key but one with a large rank, so it fills the spare lanes of a tile.
+// This has the last order, so it fills the spare lanes of a tile.
 const no_key = u32.max_value()
 
-// There's a list of keys for each roster.
-pub type Keys { pub readonly statement_count: Size = 0, lists: List<List<Tile>> }
-  claim every keys in @lists { are_well_formed(keys, @statement_count) }
+// Only proofs keep the count, since there may be thousands of these to add each statement to.
+pub type Keys {
+  pub readonly statement_count: ProofOnly<Size> = proof_only(0),
+  tiles: List<Tile> = [],
+}
+  claim are_well_formed(@tiles, @statement_count)
 
 spec fn are_well_formed(keys: [Tile], statement_count: Int) -> Bool {
   keys.size == (statement_count + lanes - 1) / lanes and every statement in 0..keys.size * lanes {
@@ -29,86 +31,61 @@ spec fn are_well_formed(keys: [Tile], statement_count: Int) -> Bool {
   }
 }
 
-pub spec fn Keys.roster_count(self) -> Int { @lists.size }
-
-// The tier and the rank in a statement's key.
-pub spec fn Keys.order_at(self, roster: Int, statement: Int) -> Int {
+pub spec fn Keys.order_at(self, statement: Int) -> Int {
   opaque
-  keys = @lists.get(roster) else return 0
-  word_in(keys, statement) / span
+  word_in(@tiles, statement) / span
 }
 
-pub spec fn order_of(tier: Int, rank: Int) -> Int {
-  tier * (1 << rank_bits) + min(rank, large_rank)
+pub fn Keys.new() -> Keys {
+  claim result.statement_count == 0
+
+  Keys {}
 }
 
-// The order says just what the rank is.
-pub spec fn is_precise(order: Int) -> Bool { order % (1 << rank_bits) != large_rank }
+pub inline fn Keys.add_statement(edit self, statement: Size) {
+  proved require statement == @statement_count and statement < 1 << 56
 
-pub fn Keys.new(group_count: Size) -> Keys {
-  claim result.roster_count() == group_count + 1 and result.statement_count == 0
+  claim @statement_count == old @statement_count + 1
+  claim every other in 0..old @statement_count { @order_at(other) == (old self).order_at(other) }
 
-  Keys { lists: List.filled(group_count + 1, List<Tile>()) }
+  if statement % lanes == 0 { @tiles.push([no_key; lanes]) }
+  @statement_count = proof_only(statement + 1)
 }
 
-pub fn Keys.add_statement(edit self) {
-  proved require @statement_count < 1 << 56
+pub inline fn Keys.set(edit self, statement: Size, order: Order) {
+  proved require statement < @statement_count
 
-  claim @roster_count() == (old self).roster_count()
-    and @statement_count == old @statement_count + 1
-  claim every roster in 0..@roster_count() {
-    every other in 0..old @statement_count {
-      @order_at(roster, other) == (old self).order_at(roster, other)
-    }
+  claim @order_at(statement) == order
+  claim every other in 0..@statement_count {
+    other == statement or @order_at(other) == (old self).order_at(other)
   }
 
-  if @statement_count % lanes == 0 {
-    for edit keys in @lists { keys.push([no_key; lanes]) }
-  }
-
-  @statement_count += 1
+  @tiles[statement / lanes][statement % lanes] = u32(order * span + statement % span)
 }
 
-pub inline fn Keys.set(edit self, roster: Size, statement: Size, priority: Priority) {
-  proved require roster < @roster_count() and statement < @statement_count
+// Returns the first statement and its order, among those whose words have none of `mask`'s bits.
+pub fn Keys.first_unseen(self, words: [Tile], mask: u32) -> (Size, Order)? {
+  proved require (words.size - 1) * lanes < @statement_count
 
-  claim @roster_count() == (old self).roster_count()
-  claim @order_at(roster, statement) == order_of(priority.tier, priority.rank)
-  claim every each in 0..@roster_count() {
-    every other in 0..@statement_count {
-      each == roster and other == statement
-        or @order_at(each, other) == (old self).order_at(each, other)
-    }
-  }
-
-  order = (priority.tier << rank_bits) + min(priority.rank, large_rank)
-  @lists[roster][statement / lanes][statement % lanes] = u32(order * span + statement % span)
-}
-
-// Returns the first statement in order, among those whose words have none of `mask`'s bits. Returns
-// none if there's no such statement, or if ranks are too large for the keys to say which it is.
-pub fn Keys.first_unseen(self, roster: Size, words: [Tile], mask: u32) -> Size? {
-  proved require roster < @roster_count() and (words.size - 1) * lanes < @statement_count
-
-  claim if result is some(chosen) {
-    order = @order_at(roster, chosen)
+  claim if result is some((chosen, order)) {
     chosen < @statement_count
       and word_in(words, chosen) & mask == 0
-      and is_precise(order)
+      and order == @order_at(chosen)
+      and order < last_order
       and every other in 0..@statement_count {
         if word_in(words, other) & mask == 0 {
-          order < @order_at(roster, other) or order == @order_at(roster, other) and chosen <= other
+          order < @order_at(other) or order == @order_at(other) and chosen <= other
         }
       }
   }
 
   claim if result is none {
     every other in 0..@statement_count {
-      if word_in(words, other) & mask == 0 { @order_at(roster, other) >= large_rank }
+      if word_in(words, other) & mask == 0 { @order_at(other) == last_order }
     }
   }
 
-  keys = @lists[roster]
+  keys = @tiles
   var best = no_key, best_start = 0
   for number in 0..keys.size.ceil_div(span_tiles) {
     spec chosen = best_start * lanes + best % span
@@ -131,38 +108,37 @@ pub fn Keys.first_unseen(self, roster: Size, words: [Tile], mask: u32) -> Size? 
     if key / span < best / span { (best, best_start) = (key, start) }
   }
 
-  if (best / span) & large_rank == large_rank { return none }
-  best_start * lanes + best % span
+  if best / span == last_order { return none }
+  (best_start * lanes + best % span, best / span)
 }
 
 // How many statements come before this one, seen or not.
-pub simd fn Keys.count_before(self, roster: Size, statement: Size) -> Size {
-  proved require roster < @roster_count() and statement < @statement_count
-  proved require is_precise(@order_at(roster, statement))
+pub simd fn Keys.count_before(self, statement: Size) -> Size {
+  proved require statement < @statement_count and @order_at(statement) < last_order
 
-  claim result == @before_by_hand(roster, statement, @statement_count)
+  claim result == @before_by_hand(statement, @statement_count)
 
-  (keys, at) = (@lists[roster], statement / lanes)
+  (keys, at) = (@tiles, statement / lanes)
   own = keys[at][statement % lanes]
 
   // Every tie in an earlier tile comes before it, and none in a later one does.
   first_tie = own / span * span
-  proof counting_by_key(self, roster, statement, 0, at, first_tie + span)
-  proof counting_by_key(self, roster, statement, at, at + 1, own)
-  proof counting_by_key(self, roster, statement, at + 1, keys.size, first_tie)
-  proof spare_lanes_come_last(self, roster, statement, keys.size * lanes)
+  proof counting_by_key(self, statement, 0, at, first_tie + span)
+  proof counting_by_key(self, statement, at, at + 1, own)
+  proof counting_by_key(self, statement, at + 1, keys.size, first_tie)
+  proof spare_lanes_come_last(self, statement, keys.size * lanes)
   count_below(keys[..at], first_tie + span)
     + count_below(keys[at..at + 1], own)
     + count_below(keys[at + 1..], first_tie)
 }
 
 // The same, one at a time, among the statements below `end`.
-pub spec fn Keys.before_by_hand(self, roster: Int, statement: Int, end: Int) -> Int {
-  range_list(0, end).count(other => @is_before(roster, other, statement))
+pub spec fn Keys.before_by_hand(self, statement: Int, end: Int) -> Int {
+  range_list(0, end).count(other => @is_before(other, statement))
 }
 
-pub spec fn Keys.is_before(self, roster: Int, one: Int, other: Int) -> Bool {
-  (order, other_order) = (@order_at(roster, one), @order_at(roster, other))
+pub spec fn Keys.is_before(self, one: Int, other: Int) -> Bool {
+  (order, other_order) = (@order_at(one), @order_at(other))
   order < other_order or order == other_order and one < other
 }
 
@@ -286,47 +262,43 @@ simd fn least_unseen(keys: [Tile], words: [Tile], mask: u32) -> u32 {
 }
 
 // Where the keys below a limit are just those that come before a statement, the two counts agree.
-proof fn counting_by_key(keys: Keys, roster: Int, statement: Int, from: Int, to: Int, limit: Int) {
-  require 0 <= roster < keys.roster_count(), 0 <= from <= to <= keys.lists[roster].size
+proof fn counting_by_key(keys: Keys, statement: Int, from: Int, to: Int, limit: Int) {
+  require 0 <= from <= to <= keys.tiles.size
   require every other in from * lanes..to * lanes {
-    (word_in(keys.lists[roster], other) < limit) == keys.is_before(roster, other, statement)
+    (word_in(keys.tiles, other) < limit) == keys.is_before(other, statement)
   }
 
   decreases to
 
-  claim keys.before_by_hand(roster, statement, to * lanes)
-    == keys.before_by_hand(roster, statement, from * lanes)
-      + below_by_hand(keys.lists[roster][from..to], limit)
+  claim keys.before_by_hand(statement, to * lanes)
+    == keys.before_by_hand(statement, from * lanes) + below_by_hand(keys.tiles[from..to], limit)
 
   if to > from {
-    counting_by_key(keys, roster, statement, from, to - 1, limit)
-    counting_a_tile(keys, roster, statement, to - 1, lanes, limit)
+    counting_by_key(keys, statement, from, to - 1, limit)
+    counting_a_tile(keys, statement, to - 1, lanes, limit)
   }
 }
 
-proof fn counting_a_tile(keys: Keys, roster: Int, statement: Int, at: Int, end: Int, limit: Int) {
-  require 0 <= roster < keys.roster_count(), 0 <= at < keys.lists[roster].size, 0 <= end <= lanes
+proof fn counting_a_tile(keys: Keys, statement: Int, at: Int, end: Int, limit: Int) {
+  require 0 <= at < keys.tiles.size, 0 <= end <= lanes
   require every other in at * lanes..(at + 1) * lanes {
-    (word_in(keys.lists[roster], other) < limit) == keys.is_before(roster, other, statement)
+    (word_in(keys.tiles, other) < limit) == keys.is_before(other, statement)
   }
 
   decreases end
 
-  spec tile = keys.lists[roster][at]
-  claim keys.before_by_hand(roster, statement, at * lanes + end)
-    == keys.before_by_hand(roster, statement, at * lanes)
-      + range_list(0, end).count(k => tile[k] < limit)
+  spec tile = keys.tiles[at]
+  claim keys.before_by_hand(statement, at * lanes + end)
+    == keys.before_by_hand(statement, at * lanes) + range_list(0, end).count(k => tile[k] < limit)
 
-  if end > 0 { counting_a_tile(keys, roster, statement, at, end - 1, limit) }
+  if end > 0 { counting_a_tile(keys, statement, at, end - 1, limit) }
 }
 
-proof fn spare_lanes_come_last(keys: Keys, roster: Int, statement: Int, end: Int) {
-  require 0 <= roster < keys.roster_count()
-  require 0 <= statement < keys.statement_count <= end <= keys.lists[roster].size * lanes
+proof fn spare_lanes_come_last(keys: Keys, statement: Int, end: Int) {
+  require 0 <= statement < keys.statement_count <= end <= keys.tiles.size * lanes
   decreases end
 
-  claim keys.before_by_hand(roster, statement, end)
-    == keys.before_by_hand(roster, statement, keys.statement_count)
+  claim keys.before_by_hand(statement, end) == keys.before_by_hand(statement, keys.statement_count)
 
-  if end > keys.statement_count { spare_lanes_come_last(keys, roster, statement, end - 1) }
+  if end > keys.statement_count { spare_lanes_come_last(keys, statement, end - 1) }
 }

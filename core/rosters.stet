@@ -139,7 +139,7 @@ pub fn Rosters.regroup(edit self, group_count: Size, groups: [Int?]) {
   @members.truncate(group_count + 1)
 }
 
-pub fn roster_for(group: Int?) -> Size {
+fn roster_for(group: Int?) -> Size {
   proved require is_group(group, 1 << 56)
 
   (group else -1) + 1

@@ -1,7 +1,6 @@
 // Decides which statement a participant could most usefully be shown next.
 
 import ./board { Board }
-import ./divisions { Sides }
 import ./opinion { Opinion, are_countable }
 import ./ranking { Rules, support }
 import ./rosters { is_group }
@@ -76,13 +75,6 @@ pub inline fn priority(board: Board, statement: Size, group: Int?, rules: Rules)
   own = group else return newcomer_priority(board.voters[statement])
   opinions = board.on(statement)
   member_priority(opinions[own], is_vetoed(opinions, rules), rules)
-}
-
-// A division's rank is how far its sharpness is from 100%.
-pub fn division_priority(sides: Sides) -> Priority {
-  proved require sides.are_in_range()
-
-  Priority { tier: 0, rank: (100 - sides.sharpness()).units }
 }
 
 pub fn newcomer_priority(voters: u32) -> Priority { Priority { tier: 1, rank: voters } }
