@@ -723,7 +723,8 @@ pub fn Consultation.findings(self, rules: Rules = Rules {}) -> Findings {
 }
 
 // Returns the visible statement where this participant's vote would help most, or none if they've
-// voted on them all. The featured statement comes before any other.
+// voted on them all. That's the featured statement, or else an opening one, or else a leading
+// division, or else the most useful of the rest.
 pub fn Consultation.next_statement(
   self,
   participant: ParticipantId,
@@ -777,20 +778,12 @@ pub fn Consultation.next_statement(
   }
 
   row = @row(participant)
-  if featuring.due(@featured_column, @board.statuses, @matrix, row) is some(column) {
-    return StatementId(column)
-  }
-
   openers = opening.statements(@board.statuses, @rosters, rules)
-  if opening.first_due(@matrix, row, openers) is some(column) { return StatementId(column) }
-
-  group = @rosters.group_of(row)
-  if group is none and @leading_due(row, rules) is some(column) { return StatementId(column) }
-  if @proposal(row, group, rules) is some(column) { return StatementId(column) }
-
-  proof totals.nobody_counts_twice(@board, @matrix, @rosters)
-  own = @matrix.row(row)
-  StatementId(try routing.most_useful(@board, group, rules, column => own.is_unseen(column)))
+  choice = featuring.due(@featured_column, @board.statuses, @matrix, row)
+    else opening.first_due(@matrix, row, openers)
+    else @leading_due(row, rules)
+    else @most_useful(row, rules)
+  StatementId(try choice)
 }
 
 // It's visible, and the participant hasn't voted on it.
@@ -853,9 +846,9 @@ pub spec fn Consultation.is_most_useful(
   }
 }
 
-// The first of the leading divisions that this row hasn't seen.
+// The first of the leading divisions that this row hasn't seen, unless it has a group.
 fn Consultation.leading_due(self, row: Size, rules: Rules) -> Size? {
-  proved require row < @participant_count() and @groups()[row] is none
+  proved require row < @participant_count()
 
   claim if result is some(column) { @is_leading_due(column, row, rules) }
   claim every due in 0..@statement_count() {
@@ -863,6 +856,8 @@ fn Consultation.leading_due(self, row: Size, rules: Rules) -> Size? {
       result is some(column) and not divisions.is_ahead(@board, rules, due, column)
     }
   }
+
+  if @rosters.group_of(row) is not none { return none }
 
   // There are no divisions until people have groups, which saves looking.
   if @rosters.nobody_has_a_group() {
@@ -890,8 +885,27 @@ fn Consultation.leading_due(self, row: Size, rules: Rules) -> Size? {
   })
 }
 
-// The agenda's choice, if it can make one.
-fn Consultation.proposal(self, row: Size, group: Int?, rules: Rules) -> Size? {
+// The most useful of the statements that are left for this row.
+inline fn Consultation.most_useful(self, row: Size, rules: Rules) -> Size? {
+  proved require row < @participant_count()
+
+  claim if result is some(column) {
+    @is_left_for(row, column) and @is_most_useful(column, row, rules)
+  } else {
+    every column in 0..@statement_count() { not @is_left_for(row, column) }
+  }
+
+  group = @rosters.group_of(row)
+  if @prepared_shortcut(row, group, rules) is some(column) { return column }
+
+  proof totals.nobody_counts_twice(@board, @matrix, @rosters)
+  own = @matrix.row(row)
+  routing.most_useful(@board, group, rules, column => own.is_unseen(column))
+}
+
+// The shortcut that `prepare_for` sets up. None only means that it can't say, as with other rules
+// or very many votes, so the full search then has to.
+fn Consultation.prepared_shortcut(self, row: Size, group: Int?, rules: Rules) -> Size? {
   proved require row < @participant_count() and group == @groups()[row]
 
   claim if result is some(column) {

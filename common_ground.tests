@@ -6,7 +6,7 @@ test "the agenda answers for the prepared rules, even after a new clustering" {
   (seen, unseen) = (consultation.add_statement(), consultation.add_statement())
   consultation.vote(consultation.add_participant(0), seen, :agree)
   consultation.regroup(2, [group])
-  expect consultation.proposal(0, group, rules) == Int(unseen)
+  expect consultation.prepared_shortcut(0, group, rules) == Int(unseen)
 }
 
 test "the agenda answers past a hidden statement, and for it once it's restored" {
@@ -15,7 +15,7 @@ test "the agenda answers past a hidden statement, and for it once it's restored"
   (junk, real) = (consultation.add_statement(), consultation.add_statement())
   _ = consultation.add_participant(group)
   consultation.hide(junk)
-  expect consultation.proposal(0, group, Rules {}) == Int(real)
+  expect consultation.prepared_shortcut(0, group, Rules {}) == Int(real)
   consultation.restore(junk)
-  expect consultation.proposal(0, group, Rules {}) == Int(junk)
+  expect consultation.prepared_shortcut(0, group, Rules {}) == Int(junk)
 }
