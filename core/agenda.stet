@@ -51,14 +51,14 @@ spec fn Agenda.follows_on(self, statement: Int, board: Board) -> Bool {
   if board.is_visible(statement) {
     @is_current(statement, board.opinions_on(statement), board.voters_on(statement))
   } else {
-    @is_shelved(statement)
+    @is_shelved(statement, board.group_count)
   }
 }
 
-spec fn Agenda.is_shelved(self, statement: Int) -> Bool {
+spec fn Agenda.is_shelved(self, statement: Int, group_count: Int) -> Bool {
   @by_sharpness.order_at(statement) == shelved
     and @for_newcomers.order_at(statement) == shelved
-    and every keys in @for_groups { keys.order_at(statement) == shelved }
+    and every group in 0..group_count { @order_in(group, statement) == shelved }
 }
 
 spec fn Agenda.has_shape(self, statement_count: Int, group_count: Int) -> Bool {
@@ -206,7 +206,7 @@ fn Agenda.shelve(edit self, statement: Size, group_count: Size) {
   proved require statement < @sides.size and @has_shape(@sides.size, group_count)
 
   claim @has_shape(@sides.size, group_count) and @keeps_others(old self, statement, group_count)
-  claim @is_shelved(statement)
+  claim @is_shelved(statement, group_count)
 
   @by_sharpness.set(statement, shelved)
   @for_newcomers.set(statement, shelved)

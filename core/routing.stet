@@ -208,7 +208,12 @@ pub fn Queue.for_newcomers(board: Board, leading: [Size]) -> Queue {
   claim result.has_the_rest(board.statuses, leading) and result.has_ranks_up_to(max_count)
 
   var is_leading = List.filled(board.statement_count, false)
-  for index in leading { is_leading[index] = true }
+  for at, index in leading {
+    invariant every each, is_marked in is_leading { is_marked == leading[..at].has(each) }
+
+    is_leading[index] = true
+  }
+
   rest = board.statuses.visible.filter(index => not is_leading[index])
   ranked = rest.map(index => newcomer_priority(board.voters[index]))
   Queue.new(rest, ranked, List<Int?>.filled(board.statement_count, none))
