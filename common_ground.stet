@@ -5,7 +5,7 @@ pub module
 // Every index, sum and contract in the package has to be proved safe.
 must not panic
 
-part consultation/terms
+part consultation/several_calls, consultation/terms
 
 import ./core/agenda { Agenda }
 import ./core/board { Board }
@@ -110,6 +110,9 @@ pub fn make_rules(min_votes: Int, min_support: Percent, opening_statements: Int)
 }
 
 // The votes in one consultation. Its opinion groups are numbered from 0.
+//
+// If you add a call that edits one, add it to `Call` in consultation/several_calls.stet too. That
+// list is kept by hand, and the proof that featuring leaves no trace only covers what's on it.
 pub type Consultation {
   matrix: Matrix,
   rosters: Rosters,
@@ -189,52 +192,6 @@ pub fn Consultation.prepare_for(edit self, rules: Rules) {
   @agenda = Agenda.new(@board, rules)
 }
 
-// So `prepare_for` changes no answer, whichever rules are asked about.
-pub proof fn preparation_changes_no_answer(
-  one: Consultation,
-  other: Consultation,
-  participant: ParticipantId,
-  statement: StatementId,
-  rules: Rules,
-) {
-  require one.differs_only_in_preparation(other)
-
-  claim one.featured() == other.featured()
-  claim one.tallies() == other.tallies()
-  claim one.findings(rules) == other.findings(rules)
-  claim one.next_statements(rules) == other.next_statements(rules)
-  claim if one.next_statement(participant, rules) returns first
-      and other.next_statement(participant, rules) returns second {
-    first == second
-  }
-
-  claim if one.has_participant(participant) {
-    one.group_of(participant) == other.group_of(participant)
-  }
-
-  claim if one.has_statement(statement) { one.status_of(statement) == other.status_of(statement) }
-  claim if one.has_participant(participant) and one.has_statement(statement) {
-    one.vote_of(participant, statement) == other.vote_of(participant, statement)
-  }
-
-  spec row = Int(participant)
-  prove every column in 0..one.statement_count() {
-    one.is_leading_due(column, row, rules) == other.is_leading_due(column, row, rules)
-      and one.is_opening_due(column, row, rules) == other.is_opening_due(column, row, rules)
-  }
-
-  if one.next_statement(participant, rules) returns some(first)
-      and other.next_statement(participant, rules) returns some(second) {
-    prove first == second by {
-      cases one.is_featured_due(row)
-      cases one.is_opening_due(Int(first), row, rules)
-        or one.is_opening_due(Int(second), row, rules)
-      cases one.is_leading_due(Int(first), row, rules)
-        or one.is_leading_due(Int(second), row, rules)
-    }
-  }
-}
-
 pub fn Consultation.group_count(self) -> Size { @board.group_count }
 pub fn Consultation.participant_count(self) -> Size { @matrix.rows }
 pub fn Consultation.statement_count(self) -> Size { @board.statement_count }
@@ -287,44 +244,6 @@ pub fn Consultation.restore(edit self, statement: StatementId) fails Problem {
   column = @column(statement)
   @check_unmerged(column)
   totals.set_status(edit @board, edit @agenda, column, :visible)
-}
-
-// So hiding loses nothing. The tallies only depend on the votes and the groups, and not on what's
-// hidden or ever was. What the findings say of a visible statement only depends on its tallies.
-pub proof fn hiding_loses_nothing(one: Consultation, other: Consultation, rules: Rules) {
-  require one.statement_count() == other.statement_count(), one.keeps_votes_of(other)
-  require one.group_count() == other.group_count(), one.groups() == other.groups()
-
-  claim if one.tallies() returns first and other.tallies() returns second { first == second }
-  claim say_the_same(one.findings(rules), other.findings(rules))
-
-  prove every column in 0..one.statement_count() {
-    tallies_of(one.board.on(column)) == tallies_of(other.board.on(column))
-  } by {
-    totals.same_votes_count_the_same(column, one.matrix, one.rosters, other.matrix, other.rosters)
-    prove every group, own in one.board.opinions_on(column) {
-      twin = other.board.opinions_on(column)[group]
-      own.tally.of(:agree) == twin.tally.of(:agree)
-        and own.tally.of(:disagree) == twin.tally.of(:disagree)
-        and own.tally.of(:pass) == twin.tally.of(:pass)
-    }
-  }
-}
-
-// A statement that's in both has the same support, verdict and sharpness in each.
-pub spec fn say_the_same(one: Findings, other: Findings) -> Bool {
-  (every first in one.ranking {
-    every second in other.ranking {
-      if first.statement == second.statement {
-        first.support == second.support and first.verdict == second.verdict
-      }
-    }
-  })
-    and every first in one.divisions {
-      every second in other.divisions {
-        if first.statement == second.statement { first.sharpness == second.sharpness }
-      }
-    }
 }
 
 // Moves a duplicate's votes to the kept statement, for good. Whoever voted on both keeps their vote
@@ -411,14 +330,6 @@ pub fn Consultation.stop_featuring(edit self) {
   claim @featured() is none and @differs_only_in_featuring(old self)
 
   @featured_column = none
-}
-
-// So featuring a statement, or stopping, changes no tally or finding.
-pub proof fn featuring_changes_no_finding(one: Consultation, other: Consultation, rules: Rules) {
-  require one.differs_only_in_featuring(other)
-
-  claim one.tallies() == other.tallies()
-  claim one.findings(rules) == other.findings(rules)
 }
 
 // Pass none for someone who has no group yet. Their votes are kept, but aren't in any tally.
