@@ -1,11 +1,16 @@
 // Finds the statements that opposing groups both support in a public consultation.
+//
+// This file has all the calls that the package offers, each with its claims. The rest of the module
+// is in consultation/: terms.stet defines the words in those claims, several_calls.stet has the
+// claims about several calls together, and helpers.stet has the private code. To read just the
+// calls, run `stet doc common_ground.stet`.
 
 pub module
 
 // Every index, sum and contract in the package has to be proved safe.
 must not panic
 
-part consultation/several_calls, consultation/terms
+part consultation/helpers, consultation/several_calls, consultation/terms
 
 import ./core/agenda { Agenda }
 import ./core/board { Board }
@@ -89,26 +94,6 @@ Problem is Shown {
   }
 }
 
-// Makes rules from settings that come from outside, or names the first one that's out of range.
-pub fn make_rules(min_votes: Int, min_support: Percent, opening_statements: Int) -> Rules
-    fails Problem {
-  claim terminates
-  claim if min_votes < 1 {
-    fails :bad_min_votes(min_votes)
-  } else if min_support <= 0 or min_support >= 100 {
-    fails :bad_min_support(min_support)
-  } else if opening_statements < 0 {
-    fails :bad_opening_statements(opening_statements)
-  } else {
-    succeeds and result == Rules { min_votes, min_support, opening_statements }
-  }
-
-  if min_votes < 1 { fail :bad_min_votes(min_votes) }
-  if not 0 < min_support < 100 { fail :bad_min_support(min_support) }
-  if opening_statements < 0 { fail :bad_opening_statements(opening_statements) }
-  Rules { min_votes, min_support, opening_statements }
-}
-
 // The votes in one consultation. Its opinion groups are numbered from 0.
 //
 // If you add a call that edits one, add it to `Call` in consultation/several_calls.stet too. That
@@ -152,6 +137,28 @@ pub type Consultation {
     if fails { identical(self, old self) }
   }
 
+// ---- Starting ----
+
+// Makes rules from settings that come from outside, or names the first one that's out of range.
+pub fn make_rules(min_votes: Int, min_support: Percent, opening_statements: Int) -> Rules
+    fails Problem {
+  claim terminates
+  claim if min_votes < 1 {
+    fails :bad_min_votes(min_votes)
+  } else if min_support <= 0 or min_support >= 100 {
+    fails :bad_min_support(min_support)
+  } else if opening_statements < 0 {
+    fails :bad_opening_statements(opening_statements)
+  } else {
+    succeeds and result == Rules { min_votes, min_support, opening_statements }
+  }
+
+  if min_votes < 1 { fail :bad_min_votes(min_votes) }
+  if not 0 < min_support < 100 { fail :bad_min_support(min_support) }
+  if opening_statements < 0 { fail :bad_opening_statements(opening_statements) }
+  Rules { min_votes, min_support, opening_statements }
+}
+
 pub fn Consultation.new(group_count: GroupCount) -> Consultation {
   claim terminates
   claim result.group_count() == group_count
@@ -192,6 +199,8 @@ pub fn Consultation.prepare_for(edit self, rules: Rules) {
   @agenda = Agenda.new(@board, rules)
 }
 
+// ---- Statements, participants and votes ----
+
 pub fn Consultation.group_count(self) -> Size { @board.group_count }
 pub fn Consultation.participant_count(self) -> Size { @matrix.rows }
 pub fn Consultation.statement_count(self) -> Size { @board.statement_count }
@@ -208,6 +217,164 @@ pub fn Consultation.add_statement(edit self) -> StatementId {
   @agenda.add_statement(@board)
   StatementId(column)
 }
+
+// Pass none for someone who has no group yet. Their votes are kept, but aren't in any tally.
+pub fn Consultation.add_participant(edit self, group: Int?) -> ParticipantId fails Problem {
+  claim terminates
+  claim succeeds
+    == (is_group(group, @group_count()) and (old self).participant_count() < 4_294_967_280)
+  claim if fails {
+    if group is some(index) and not is_group(group, @group_count()) {
+      fails :unknown_group(index)
+    } else {
+      fails :too_many_participants
+    }
+  }
+
+  claim if succeeds {
+    Int(result) == (old self).participant_count()
+      and @groups() == (old self).groups() + [group]
+      and every statement in 0..@statement_count() { @vote_at(Int(result), statement) is none }
+  }
+
+  check_group(group, @group_count())
+  if @participant_count() == max_participants { fail :too_many_participants }
+
+  spec former = self
+  @rosters.add(group)
+  row = @matrix.add_row()
+  proof totals.changing_one_row(row, former.matrix, former.rosters, @matrix, @rosters)
+  proof totals.changing_one_voter(row, former.matrix, @matrix)
+  ParticipantId(row)
+}
+
+// Records a vote, in place of any that this participant has already cast on the statement.
+pub simd fn Consultation.vote(
+  edit self,
+  participant: ParticipantId,
+  statement: StatementId,
+  vote: Vote,
+) fails Problem {
+  claim terminates
+  claim succeeds == (@has_participant(participant) and @has_statement(statement))
+  claim (fails :unknown_participant(participant)) == not @has_participant(participant)
+  claim if fails and @has_participant(participant) { fails :unknown_statement(statement) }
+  claim if succeeds { @vote_at(Int(participant), @stands_for(statement)) == vote }
+  claim every who in 0..@participant_count() {
+    every which in 0..@statement_count() {
+      who == Int(participant) and which == @stands_for(statement)
+        or @vote_at(who, which) == (old self).vote_at(who, which)
+    }
+  }
+
+  (row, column) = (@row(participant), @board.statuses.resolve(@column(statement)))
+  spec start = self
+  proof totals.votes_can_be_taken_out(row, @board, @matrix, @rosters)
+  before = @matrix.set(row, column, vote)
+  if before is none { totals.add_voter(edit @board, edit @agenda, column) }
+  proof totals.changing_one_voter(row, start.matrix, @matrix)
+
+  spec unadjusted = @board
+  if @rosters.group_of(row) is some(group) {
+    totals.adjust(edit @board, edit @agenda, column, group, before, vote)
+  }
+
+  proof totals.changing_a_vote(row, column, @rosters, unadjusted, start.matrix, @board, @matrix)
+}
+
+// Returns none if the participant hasn't voted on the statement.
+pub fn Consultation.vote_of(self, participant: ParticipantId, statement: StatementId) -> Vote?
+    fails Problem {
+  claim terminates
+  claim succeeds == (@has_participant(participant) and @has_statement(statement))
+  claim (fails :unknown_participant(participant)) == not @has_participant(participant)
+  claim if fails and @has_participant(participant) { fails :unknown_statement(statement) }
+  claim if succeeds { result == @vote_at(Int(participant), @stands_for(statement)) }
+
+  @matrix.get(@row(participant), @board.statuses.resolve(@column(statement)))
+}
+
+// ---- Groups ----
+
+pub fn Consultation.group_of(self, participant: ParticipantId) -> Int? fails Problem {
+  claim terminates
+  claim succeeds == @has_participant(participant)
+  claim if fails { fails :unknown_participant(participant) }
+  claim if succeeds { result == @groups()[Int(participant)] }
+
+  @rosters.group_of(@row(participant))
+}
+
+// Puts a participant in another group, or in none. Their votes go with them.
+pub simd fn Consultation.move_to(edit self, participant: ParticipantId, group: Int?) fails Problem {
+  claim terminates
+  claim succeeds == (@has_participant(participant) and is_group(group, @group_count()))
+  claim (fails :unknown_participant(participant)) == not @has_participant(participant)
+  claim if fails and @has_participant(participant) {
+    group is some(index) and fails :unknown_group(index)
+  }
+
+  claim if succeeds {
+    @groups() == (old self).groups().with_item_at(Int(participant), group)
+  }
+
+  row = @row(participant)
+  check_group(group, @group_count())
+  former = @rosters.group_of(row)
+  if group == former { return }
+
+  spec start = self
+  proof totals.votes_can_be_taken_out(row, @board, @matrix, @rosters)
+  @rosters.move(row, group)
+  proof packed.later_columns_are_blank(@matrix, @board.statement_count)
+  cast = @matrix.votes_of(row)
+  totals.transfer(edit @board, edit @agenda, cast, former, group)
+  proof totals.moving_a_row(row, cast, @matrix, start.board, start.rosters, @board, @rosters)
+}
+
+// The most groups that a new clustering may have. It can always keep the present number.
+pub fn Consultation.max_groups(self) -> Size {
+  claim every count: Size {
+    (count <= result)
+      == (count <= @group_count()
+        or count <= 10_000 and count * (@statement_count() + 16) <= 16_777_216)
+  }
+
+  max(@group_count(), min(max_group_count, max_tallies / (@statement_count() + group_overhead)))
+}
+
+// Takes the result of a new clustering, which has an entry for each participant, in order.
+pub fn Consultation.regroup(edit self, group_count: Int, groups: [Int?]) fails Problem {
+  claim terminates
+  claim succeeds
+    == (1 <= group_count <= (old self).max_groups()
+      and groups.size == @participant_count()
+      and every group in groups { is_group(group, group_count) })
+  claim (fails :too_few_groups(group_count)) == (group_count < 1)
+  claim (fails :not_one_group_each) == (group_count >= 1 and groups.size != @participant_count())
+  claim if fails and group_count >= 1 and groups.size == @participant_count() {
+    if every group in groups { is_group(group, group_count) } {
+      fails :too_many_groups(group_count)
+    } else {
+      fails :unknown_group(index) and groups.has(index) and not is_group(index, group_count)
+    }
+  }
+
+  claim if succeeds { @group_count() == group_count and @groups() == groups }
+
+  // It never adds groups that would make over 2^24 tallies, which take about 1 GB to count again.
+  claim @group_count() <= (old self).group_count() or @group_count() * @statement_count() <= 1 << 24
+
+  if group_count < 1 { fail :too_few_groups(group_count) }
+  if groups.size != @participant_count() { fail :not_one_group_each }
+  for group in groups { check_group(group, group_count) }
+  if group_count > @max_groups() { fail :too_many_groups(group_count) }
+
+  @rosters.regroup(group_count, groups)
+  totals.recount(edit @board, edit @agenda, @matrix, @rosters)
+}
+
+// ---- Moderating ----
 
 pub fn Consultation.status_of(self, statement: StatementId) -> Status fails Problem {
   claim terminates
@@ -310,6 +477,8 @@ pub fn Consultation.merge_conflicts(self, duplicate: StatementId, kept: Statemen
   @matrix.count_conflicts(from, into)
 }
 
+// ---- Featuring ----
+
 // The statement that's featured, if any. It may be hidden, but is never a merged one.
 pub fn Consultation.featured(self) -> StatementId? { StatementId(try @featured_column) }
 
@@ -332,159 +501,7 @@ pub fn Consultation.stop_featuring(edit self) {
   @featured_column = none
 }
 
-// Pass none for someone who has no group yet. Their votes are kept, but aren't in any tally.
-pub fn Consultation.add_participant(edit self, group: Int?) -> ParticipantId fails Problem {
-  claim terminates
-  claim succeeds
-    == (is_group(group, @group_count()) and (old self).participant_count() < 4_294_967_280)
-  claim if fails {
-    if group is some(index) and not is_group(group, @group_count()) {
-      fails :unknown_group(index)
-    } else {
-      fails :too_many_participants
-    }
-  }
-
-  claim if succeeds {
-    Int(result) == (old self).participant_count()
-      and @groups() == (old self).groups() + [group]
-      and every statement in 0..@statement_count() { @vote_at(Int(result), statement) is none }
-  }
-
-  check_group(group, @group_count())
-  if @participant_count() == max_participants { fail :too_many_participants }
-
-  spec former = self
-  @rosters.add(group)
-  row = @matrix.add_row()
-  proof totals.changing_one_row(row, former.matrix, former.rosters, @matrix, @rosters)
-  proof totals.changing_one_voter(row, former.matrix, @matrix)
-  ParticipantId(row)
-}
-
-// Records a vote, in place of any that this participant has already cast on the statement.
-pub simd fn Consultation.vote(
-  edit self,
-  participant: ParticipantId,
-  statement: StatementId,
-  vote: Vote,
-) fails Problem {
-  claim terminates
-  claim succeeds == (@has_participant(participant) and @has_statement(statement))
-  claim (fails :unknown_participant(participant)) == not @has_participant(participant)
-  claim if fails and @has_participant(participant) { fails :unknown_statement(statement) }
-  claim if succeeds { @vote_at(Int(participant), @stands_for(statement)) == vote }
-  claim every who in 0..@participant_count() {
-    every which in 0..@statement_count() {
-      who == Int(participant) and which == @stands_for(statement)
-        or @vote_at(who, which) == (old self).vote_at(who, which)
-    }
-  }
-
-  (row, column) = (@row(participant), @board.statuses.resolve(@column(statement)))
-  spec start = self
-  proof totals.votes_can_be_taken_out(row, @board, @matrix, @rosters)
-  before = @matrix.set(row, column, vote)
-  if before is none { totals.add_voter(edit @board, edit @agenda, column) }
-  proof totals.changing_one_voter(row, start.matrix, @matrix)
-
-  spec unadjusted = @board
-  if @rosters.group_of(row) is some(group) {
-    totals.adjust(edit @board, edit @agenda, column, group, before, vote)
-  }
-
-  proof totals.changing_a_vote(row, column, @rosters, unadjusted, start.matrix, @board, @matrix)
-}
-
-// Returns none if the participant hasn't voted on the statement.
-pub fn Consultation.vote_of(self, participant: ParticipantId, statement: StatementId) -> Vote?
-    fails Problem {
-  claim terminates
-  claim succeeds == (@has_participant(participant) and @has_statement(statement))
-  claim (fails :unknown_participant(participant)) == not @has_participant(participant)
-  claim if fails and @has_participant(participant) { fails :unknown_statement(statement) }
-  claim if succeeds { result == @vote_at(Int(participant), @stands_for(statement)) }
-
-  @matrix.get(@row(participant), @board.statuses.resolve(@column(statement)))
-}
-
-pub fn Consultation.group_of(self, participant: ParticipantId) -> Int? fails Problem {
-  claim terminates
-  claim succeeds == @has_participant(participant)
-  claim if fails { fails :unknown_participant(participant) }
-  claim if succeeds { result == @groups()[Int(participant)] }
-
-  @rosters.group_of(@row(participant))
-}
-
-// Puts a participant in another group, or in none. Their votes go with them.
-pub simd fn Consultation.move_to(edit self, participant: ParticipantId, group: Int?) fails Problem {
-  claim terminates
-  claim succeeds == (@has_participant(participant) and is_group(group, @group_count()))
-  claim (fails :unknown_participant(participant)) == not @has_participant(participant)
-  claim if fails and @has_participant(participant) {
-    group is some(index) and fails :unknown_group(index)
-  }
-
-  claim if succeeds {
-    @groups() == (old self).groups().with_item_at(Int(participant), group)
-  }
-
-  row = @row(participant)
-  check_group(group, @group_count())
-  former = @rosters.group_of(row)
-  if group == former { return }
-
-  spec start = self
-  proof totals.votes_can_be_taken_out(row, @board, @matrix, @rosters)
-  @rosters.move(row, group)
-  proof packed.later_columns_are_blank(@matrix, @board.statement_count)
-  cast = @matrix.votes_of(row)
-  totals.transfer(edit @board, edit @agenda, cast, former, group)
-  proof totals.moving_a_row(row, cast, @matrix, start.board, start.rosters, @board, @rosters)
-}
-
-// The most groups that a new clustering may have. It can always keep the present number.
-pub fn Consultation.max_groups(self) -> Size {
-  claim every count: Size {
-    (count <= result)
-      == (count <= @group_count()
-        or count <= 10_000 and count * (@statement_count() + 16) <= 16_777_216)
-  }
-
-  max(@group_count(), min(max_group_count, max_tallies / (@statement_count() + group_overhead)))
-}
-
-// Takes the result of a new clustering, which has an entry for each participant, in order.
-pub fn Consultation.regroup(edit self, group_count: Int, groups: [Int?]) fails Problem {
-  claim terminates
-  claim succeeds
-    == (1 <= group_count <= (old self).max_groups()
-      and groups.size == @participant_count()
-      and every group in groups { is_group(group, group_count) })
-  claim (fails :too_few_groups(group_count)) == (group_count < 1)
-  claim (fails :not_one_group_each) == (group_count >= 1 and groups.size != @participant_count())
-  claim if fails and group_count >= 1 and groups.size == @participant_count() {
-    if every group in groups { is_group(group, group_count) } {
-      fails :too_many_groups(group_count)
-    } else {
-      fails :unknown_group(index) and groups.has(index) and not is_group(index, group_count)
-    }
-  }
-
-  claim if succeeds { @group_count() == group_count and @groups() == groups }
-
-  // It never adds groups that would make over 2^24 tallies, which take about 1 GB to count again.
-  claim @group_count() <= (old self).group_count() or @group_count() * @statement_count() <= 1 << 24
-
-  if group_count < 1 { fail :too_few_groups(group_count) }
-  if groups.size != @participant_count() { fail :not_one_group_each }
-  for group in groups { check_group(group, group_count) }
-  if group_count > @max_groups() { fail :too_many_groups(group_count) }
-
-  @rosters.regroup(group_count, groups)
-  totals.recount(edit @board, edit @agenda, @matrix, @rosters)
-}
+// ---- Results ----
 
 // Counts every vote. The result is indexed by statement, and then by group.
 pub fn Consultation.tallies(self) -> List<List<Tally>> {
@@ -559,6 +576,8 @@ pub fn Consultation.findings(self, rules: Rules = Rules {}) -> Findings {
   }
 }
 
+// ---- Suggestions ----
+
 // Returns the visible statement where this participant's vote would help most, or none if they've
 // voted on them all. That's the featured statement, or else an opening one, or else a leading
 // division, or else the most useful of the rest.
@@ -623,83 +642,6 @@ pub fn Consultation.next_statement(
   StatementId(try choice)
 }
 
-// The first of the leading divisions that this row hasn't seen, unless it has a group.
-fn Consultation.leading_due(self, row: Size, rules: Rules) -> Size? {
-  proved require row < @participant_count()
-
-  claim if result is some(column) { @is_leading_due(column, row, rules) }
-  claim every due in 0..@statement_count() {
-    if @is_leading_due(due, row, rules) {
-      result is some(column) and not divisions.is_ahead(@board, rules, due, column)
-    }
-  }
-
-  if @rosters.group_of(row) is not none { return none }
-
-  // There are no divisions until people have groups, which saves looking.
-  if @rosters.nobody_has_a_group() {
-    prove every column in 0..@statement_count() {
-      divisions.sharpness_on(@board, column, rules) == 50
-    } by {
-      totals.no_group_has_votes(column, @board, @matrix, @rosters)
-      prove divisions.are_firmest(divisions.Sides {}, @board.opinions_on(column), rules)
-    }
-
-    return none
-  }
-
-  own = @matrix.row(row)
-  if rules != @agenda.rules {
-    return divisions.leading(@board, rules).first_where(column => own.is_unseen(column))
-  }
-
-  own.with_tiles((words, mask) => {
-    prove every column in 0..@statement_count() {
-      (tile.word_in(words, column) & mask == 0) == (@vote_at(row, column) is none)
-    }
-
-    @agenda.first_leading(words, mask)
-  })
-}
-
-// The most useful of the statements that are left for this row.
-inline fn Consultation.most_useful(self, row: Size, rules: Rules) -> Size? {
-  proved require row < @participant_count()
-
-  claim if result is some(column) {
-    @is_left_for(row, column) and @is_most_useful(column, row, rules)
-  } else {
-    every column in 0..@statement_count() { not @is_left_for(row, column) }
-  }
-
-  group = @rosters.group_of(row)
-  if @prepared_shortcut(row, group, rules) is some(column) { return column }
-
-  proof totals.nobody_counts_twice(@board, @matrix, @rosters)
-  own = @matrix.row(row)
-  routing.most_useful(@board, group, rules, column => own.is_unseen(column))
-}
-
-// The shortcut that `prepare_for` sets up. None only means that it can't say, as with other rules
-// or very many votes, so the full search then has to.
-fn Consultation.prepared_shortcut(self, row: Size, group: Int?, rules: Rules) -> Size? {
-  proved require row < @participant_count() and group == @groups()[row]
-
-  claim if result is some(column) {
-    @is_left_for(row, column) and @is_most_useful(column, row, rules)
-  }
-
-  if rules != @agenda.rules { return none }
-  @matrix.row(row).with_tiles((words, mask) => {
-    // The agenda only sees bits, so this says what they mean.
-    prove every column in 0..@statement_count() {
-      (tile.word_in(words, column) & mask == 0) == (@vote_at(row, column) is none)
-    }
-
-    @agenda.most_useful(group, words, mask)
-  })
-}
-
 // Returns a statement for each participant, in order, as for a round of reminders. It spreads
 // a group's members over the statements that need them, apart from those who get the featured one.
 pub fn Consultation.next_statements(self, rules: Rules = Rules {}) -> List<StatementId?> {
@@ -713,36 +655,4 @@ pub fn Consultation.next_statements(self, rules: Rules = Rules {}) -> List<State
 
   proof totals.nobody_counts_twice(@board, @matrix, @rosters)
   round.suggestions(@board, @matrix, @rosters, @featured_column, rules)
-}
-
-fn Consultation.row(self, participant: ParticipantId) -> Size {
-  row = Int(participant)
-  if not 0 <= row < @participant_count() { fail Problem.unknown_participant(participant) }
-  row
-}
-
-fn Consultation.column(self, statement: StatementId) -> Size {
-  column = Int(statement)
-  if not 0 <= column < @statement_count() { fail Problem.unknown_statement(statement) }
-  column
-}
-
-fn Consultation.columns_to_merge(self, duplicate: StatementId, kept: StatementId) -> (Size, Size) {
-  (from, into) = (@column(duplicate), @column(kept))
-  @check_unmerged(from)
-  @check_unmerged(into)
-  if from == into { fail Problem.merge_into_itself(kept) }
-  (from, into)
-}
-
-fn Consultation.check_unmerged(self, column: Size) {
-  proved require column < @statement_count()
-
-  if @board.statuses.all[column] is :merged(kept) {
-    fail Problem.already_merged(StatementId(column), kept)
-  }
-}
-
-fn check_group(group: Int?, group_count: Int) {
-  if group is some(index) and not 0 <= index < group_count { fail Problem.unknown_group(index) }
 }
