@@ -3,18 +3,15 @@
 // A vote sets its row's bit in the word's low half to agree, in its high half to disagree, and in
 // both to pass. With neither, the statement is unseen.
 
+import ./density
 import ./layout { Layout, column_limit, places_rise }
 import ./tile { Tile, blank, lanes, word_in }
 import ./votes { Vote }
 
 pub const block_rows = 16
 
-// A dense block takes room for unseen statements too, and anyone can post those. So to reach a new
-// page of columns, it needs as many words with a vote as there are tiles before that page.
-const page_tiles = 64
-const page_columns = page_tiles * lanes
-
-// A dense block ends with the last tile that has had a vote.
+// A dense block ends with the last tile that has had a vote. density.stet decides which form a
+// block has.
 pub type Block = dense(List<Tile>) | sparse(Sparse)
 
 // Only the words that have had a vote, in order. Most people see few of the statements, so this is
@@ -69,8 +66,7 @@ pub fn Block.word(self, column: Size) -> u32 {
   }
 }
 
-// Replaces the bits under a mask, and returns the word as it was. A busy block may be dense however
-// few votes it has.
+// Replaces the bits under a mask, and returns the word as it was.
 pub inline fn Block.replace(
   edit self,
   column: Size,
@@ -105,12 +101,10 @@ fn Block.replace_elsewhere(edit self, column: Size, mask: u32, bits: u32, is_bus
   claim result == (old self).word_at(column)
   claim @is_edit_of(old self, column, overwritten(result, mask, bits))
 
-  // Someone who has come back for a new statement is likely to go on, which is faster when dense.
-  is_dense = is_busy or @can_be_dense(column)
+  is_dense = density.is_dense_after_vote(self, column, is_busy)
   match self {
     :dense(tiles) if not is_dense => self = :sparse(Sparse.of(tiles))
-    :sparse(sparse) if is_dense and sparse.layout.position(column) is none =>
-      self = :dense(sparse.expanded())
+    :sparse(sparse) if is_dense => self = :dense(sparse.expanded())
     else => {}
   }
 
@@ -120,16 +114,6 @@ fn Block.replace_elsewhere(edit self, column: Size, mask: u32, bits: u32, is_bus
       replace_in_tiles(edit tiles, column, mask, bits)
     }
     :sparse(sparse) => sparse.replace(column, mask, bits)
-  }
-}
-
-// Whether the block has enough votes to be dense, if it also has to reach this column.
-simd fn Block.can_be_dense(self, column: Size) -> Bool {
-  page = column / page_columns
-  match self {
-    :dense(tiles) => page * page_tiles < tiles.size or page * page_tiles <= Layout.of(tiles).size
-    :sparse(sparse) =>
-      max(page, (sparse.layout.width() - 1) / page_columns) * page_tiles <= sparse.layout.size
   }
 }
 
@@ -193,20 +177,19 @@ pub spec fn Block.is_merge_of(self, former: Block, from: Int, into: Int) -> Bool
     }
 }
 
-// Gives a column a word, as cheaply as it can. A merge may reach every block, so making each one
-// dense, as a new vote does, would take many times the memory.
+// Gives a column a word for a merge, and takes no spare room.
 fn Block.make_room_for(edit self, column: Size) {
   proved require column < column_limit
 
   claim @is_edit_of(old self, column, (old self).word_at(column))
 
-  needed = column / lanes + 1
-  if self is :dense(tiles) and (needed > 2 * tiles.size or not @can_be_dense(column)) {
+  if self is :dense(tiles) and not density.is_dense_after_merge(self, column) {
     self = :sparse(Sparse.of(tiles))
   }
 
   match edit self {
     :dense(tiles) => {
+      needed = column / lanes + 1
       tiles.reserve_exact(max(needed - tiles.size, 0))
       tiles.grow_to(needed, blank)
     }
@@ -256,7 +239,7 @@ pub inline fn Block.with_tiles<R: Owned>(self, use: fn([Tile]) -> R) -> R {
   }
 }
 
-// Makes the block sparse, if that would save at least a third of its words.
+// Gives back what room it can, once the block is no longer busy.
 pub simd fn Block.compact(edit self) {
   claim every column: Size { @word_at(column) == (old self).word_at(column) }
   claim every columns: Size {
@@ -266,7 +249,7 @@ pub simd fn Block.compact(edit self) {
   :dense(tiles) = edit self else return
 
   layout = Layout.of(tiles)
-  if 3 * layout.size >= 2 * tiles.size * lanes {
+  if density.stays_dense_when_idle(tiles, layout.size) {
     tiles.shrink_to_fit()
     return
   }

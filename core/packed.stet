@@ -7,6 +7,7 @@ import masks
 import ./block { Block, block_rows, overwritten, vote_in }
 import ./tile { Tile, lanes, lanes_with, word_in }
 import ./counter { Counter, cast_by_group }
+import ./density
 import ./layout { column_limit }
 import ./rosters { Rosters }
 import ./votes { Tally, Vote, max_count }
@@ -14,9 +15,6 @@ import ./votes { Tally, Vote, max_count }
 const low_half: u32 = 1
 const high_half: u32 = 1 << block_rows
 const both_halves: u32 = low_half | high_half
-
-// The latest arrivals are likely to be voting still, so this many blocks are left dense.
-const busy_blocks = 8
 
 // The most rows that fit in a count, in whole blocks.
 pub const max_rows = max_count / block_rows * block_rows
@@ -66,7 +64,7 @@ pub fn Matrix.add_row(edit self) -> Size {
   }
 
   if @rows % block_rows == 0 {
-    if @blocks.size >= busy_blocks { @blocks[@blocks.size - busy_blocks].compact() }
+    if density.next_to_go_idle(@blocks.size) is some(number) { @blocks[number].compact() }
     @blocks.push(:dense([]))
   }
 
@@ -118,7 +116,7 @@ pub fn Matrix.set(edit self, row: Size, column: Size, vote: Vote) -> ignorable V
   }
 
   number = row / block_rows
-  is_busy = number >= @blocks.size - busy_blocks
+  is_busy = density.is_busy(number, @blocks.size)
   before = @blocks[number].replace(column, row_mask(row), encode(vote, row), is_busy)
   proof overwriting_a_row(before, row, vote)
   decode(before, row)

@@ -1,5 +1,6 @@
 import bytes
 import random
+import ./density { busy_blocks }
 import ./votes { Tally }
 
 // The plain version, with a list of votes for each row.
@@ -106,7 +107,7 @@ test "a row that leaves its group leaves no votes behind" {
     == List.filled_by(9, column => plain_count(grid, column))
 }
 
-test "a sparse block keeps its votes, takes changed ones, and is dense again after a new one" {
+test "a sparse block keeps its votes, and if it's busy, only a new word makes it dense" {
   columns = each(63, 64, 65, 200)
   var matrix = Matrix.new(), grid = List.filled(block_rows, List<Vote?>.filled(columns, none))
   for row in 0..block_rows {
