@@ -9,9 +9,9 @@ import ./opinion { Opinion, are_countable }
 import ./ranking { Rules }
 import ./rosters { is_group }
 import ./routing {
-  Priority, has_veto, is_preferred, is_veto, member_need, member_priority, newcomer_need,
-  newcomer_priority, rules_out,
+  Priority, is_preferred, member_need, member_priority, newcomer_need, newcomer_priority,
 }
+import ./ruled_out
 import ./tile { Tile, lanes, word_in }
 
 // A priority's order has a bit for the tier, above this many for the rank.
@@ -24,14 +24,15 @@ const large_rank = (1 << rank_bits) - 1
 // about that statement is kept current.
 const shelved = last_order
 
-// There's a veto for each opinion on the board. The last two lists have an item for each statement.
+// `ruled_out_by_group` has an item for each opinion on the board. The last two lists have an item
+// for each statement.
 pub type Agenda {
   pub readonly rules: Rules,
   by_sharpness: Keys = Keys.new(),   // This starts with the leading divisions.
   for_newcomers: Keys = Keys.new(),  // This is by priority, for people with no group.
   for_groups: List<Keys>,            // These are by priority, for each group's members.
-  vetoes: List<Bool> = [],
-  is_ruled_out: List<Bool> = [],
+  ruled_out_by_group: List<Bool> = [],
+  ruled_out_by_any: List<Bool> = [],
   sides: List<Sides> = [],
 }
 
@@ -66,27 +67,28 @@ spec fn Agenda.has_shape(self, statement_count: Int, group_count: Int) -> Bool {
     and @for_newcomers.statement_count == statement_count
     and @for_groups.size == group_count
     and (every keys in @for_groups { keys.statement_count == statement_count })
-    and @vetoes.size == statement_count * group_count
-    and @is_ruled_out.size == statement_count
+    and @ruled_out_by_group.size == statement_count * group_count
+    and @ruled_out_by_any.size == statement_count
     and @sides.size == statement_count
 }
 
 spec fn Agenda.is_current(self, statement: Int, opinions: [Opinion], voters: u32) -> Bool {
-  @has_vetoes(statement, opinions)
+  @knows_ruled_out_by_group(statement, opinions)
     and @serves_members(statement, opinions)
     and @serves_newcomers(statement, opinions, voters)
 }
 
-spec fn Agenda.has_vetoes(self, statement: Int, opinions: [Opinion]) -> Bool {
-  vetoes = run_of(@vetoes, statement, opinions.size)
-  vetoes.size == opinions.size
-    and every group, own in opinions { vetoes[group] == is_veto(own.tally, @rules) }
+spec fn Agenda.knows_ruled_out_by_group(self, statement: Int, opinions: [Opinion]) -> Bool {
+  kept = run_of(@ruled_out_by_group, statement, opinions.size)
+  kept.size == opinions.size
+    and every group, own in opinions { kept[group] == ruled_out.by_group_spec(own.tally, @rules) }
 }
 
 spec fn Agenda.serves_members(self, statement: Int, opinions: [Opinion]) -> Bool {
-  @is_ruled_out.get(statement) == has_veto(opinions, @rules) and every group in 0..opinions.size {
-    @order_in(group, statement) == order_for(member_need(opinions, group, @rules))
-  }
+  @ruled_out_by_any.get(statement) == ruled_out.by_any_spec(opinions, @rules)
+    and every group in 0..opinions.size {
+      @order_in(group, statement) == order_for(member_need(opinions, group, @rules))
+    }
 }
 
 spec fn Agenda.serves_newcomers(self, statement: Int, opinions: [Opinion], voters: u32) -> Bool {
@@ -128,8 +130,9 @@ spec fn Agenda.keeps_others(self, former: Agenda, statement: Int, group_count: I
 
 spec fn Agenda.agrees_on(self, statement: Int, former: Agenda, group_count: Int) -> Bool {
   @rules == former.rules
-    and run_of(@vetoes, statement, group_count) == run_of(former.vetoes, statement, group_count)
-    and @is_ruled_out.get(statement) == former.is_ruled_out.get(statement)
+    and run_of(@ruled_out_by_group, statement, group_count)
+      == run_of(former.ruled_out_by_group, statement, group_count)
+    and @ruled_out_by_any.get(statement) == former.ruled_out_by_any.get(statement)
     and @sides.get(statement) == former.sides.get(statement)
     and @by_sharpness.order_at(statement) == former.by_sharpness.order_at(statement)
     and @for_newcomers.order_at(statement) == former.for_newcomers.order_at(statement)
@@ -165,8 +168,8 @@ pub fn Agenda.add_statement(edit self, board: Board) {
   @by_sharpness.add_statement(statement)
   @for_newcomers.add_statement(statement)
   for edit keys in @for_groups { keys.add_statement(statement) }
-  @vetoes.grow_by(board.group_count, false)
-  @is_ruled_out.push(false)
+  @ruled_out_by_group.grow_by(board.group_count, false)
+  @ruled_out_by_any.push(false)
   @sides.push(Sides {})
   @work_out(statement, board)
   proof others_stay_current(self, old self, statement, board)
@@ -195,7 +198,7 @@ inline fn Agenda.work_out(edit self, statement: Size, board: Board) {
   }
 
   opinions = board.on(statement)
-  set_vetoes(edit @vetoes, @sides.size, statement, opinions, @rules)
+  set_ruled_out_by_group(edit @ruled_out_by_group, @sides.size, statement, opinions, @rules)
   @update_every_group(statement, opinions)
   @sides[statement] = firmest_sides(opinions, @rules)
   @by_sharpness.set(statement, sharpness_order(@sides[statement]))
@@ -213,23 +216,28 @@ fn Agenda.shelve(edit self, statement: Size, group_count: Size) {
   for group in 0..group_count { @for_groups[group].set(statement, shelved) }
 }
 
-inline fn set_vetoes(
-  edit vetoes: [Bool],
+inline fn set_ruled_out_by_group(
+  edit ruled_out_by_group: [Bool],
   _statement_count: Size,
   statement: Size,
   opinions: [Opinion],
   rules: Rules,
 ) {
-  proved require statement < _statement_count and vetoes.size == _statement_count * opinions.size
+  proved require statement < _statement_count
+    and ruled_out_by_group.size == _statement_count * opinions.size
 
-  claim run_of(vetoes, statement, opinions.size) == opinions.map(own => is_veto(own.tally, rules))
+  claim run_of(ruled_out_by_group, statement, opinions.size)
+    == opinions.map(own => ruled_out.by_group_spec(own.tally, rules))
   claim every other in 0.._statement_count {
     other == statement
-      or run_of(vetoes, other, opinions.size) == run_of(old vetoes, other, opinions.size)
+      or run_of(ruled_out_by_group, other, opinions.size)
+        == run_of(old ruled_out_by_group, other, opinions.size)
   }
 
   start = statement * opinions.size
-  for group, own in opinions { vetoes[start + group] = rules_out(own.tally, rules) }
+  for group, own in opinions {
+    ruled_out_by_group[start + group] = ruled_out.by_group(own.tally, rules)
+  }
 }
 
 // Call this whenever a group's opinion of a visible statement has changed.
@@ -268,7 +276,7 @@ pub inline fn Agenda.update_voters(edit self, statement: Size, _before: u32, boa
   @for_newcomers.set(statement, priority_order(newcomer_priority(board.voters[statement])))
 }
 
-// The other groups' priorities only change if this one's veto does.
+// The other groups' priorities only change if this one starts or stops ruling the statement out.
 inline fn Agenda.update_members(
   edit self,
   statement: Size,
@@ -279,19 +287,23 @@ inline fn Agenda.update_members(
   proved require statement < @sides.size
     and group < opinions.size
     and @has_shape(@sides.size, opinions.size)
-  proved require @has_vetoes(statement, opinions.with_item_at(group, _before))
+  proved require @knows_ruled_out_by_group(statement, opinions.with_item_at(group, _before))
   proved require @serves_members(statement, opinions.with_item_at(group, _before))
 
   claim @has_shape(@sides.size, opinions.size) and @keeps_others(old self, statement, opinions.size)
-  claim @has_vetoes(statement, opinions) and @serves_members(statement, opinions)
+  claim @knows_ruled_out_by_group(statement, opinions) and @serves_members(statement, opinions)
   claim @for_newcomers.order_at(statement) == (old @for_newcomers).order_at(statement)
 
   after = opinions[group]
-  vetoes = rules_out(after.tally, @rules)
-  proof board.editing_a_run(@vetoes, @sides.size, opinions.size, statement, group, vetoes)
-  if replace(edit @vetoes[statement * opinions.size + group], vetoes) == vetoes {
-    prove has_veto(opinions, @rules) == has_veto(opinions.with_item_at(group, _before), @rules)
-    priority = member_priority(after, @is_ruled_out[statement], @rules)
+  is_ruled_out_by_group = ruled_out.by_group(after.tally, @rules)
+  proof board.editing_a_run(
+    @ruled_out_by_group, @sides.size, opinions.size, statement, group, is_ruled_out_by_group,
+  )
+  at = statement * opinions.size + group
+  if replace(edit @ruled_out_by_group[at], is_ruled_out_by_group) == is_ruled_out_by_group {
+    prove ruled_out.by_any_spec(opinions, @rules)
+      == ruled_out.by_any_spec(opinions.with_item_at(group, _before), @rules)
+    priority = member_priority(after, @ruled_out_by_any[statement], @rules)
     @for_groups[group].set(statement, priority_order(priority))
   } else {
     @update_every_group(statement, opinions)
@@ -300,21 +312,22 @@ inline fn Agenda.update_members(
 
 fn Agenda.update_every_group(edit self, statement: Size, opinions: [Opinion]) {
   proved require statement < @sides.size and @has_shape(@sides.size, opinions.size)
-  proved require @has_vetoes(statement, opinions)
+  proved require @knows_ruled_out_by_group(statement, opinions)
 
   claim @has_shape(@sides.size, opinions.size) and @keeps_others(old self, statement, opinions.size)
   claim @serves_members(statement, opinions)
   claim @for_newcomers.order_at(statement) == (old @for_newcomers).order_at(statement)
 
-  is_ruled_out = @vetoes[statement * opinions.size..][..opinions.size].has(true)
-  prove is_ruled_out == has_veto(opinions, @rules)
-  @is_ruled_out[statement] = is_ruled_out
+  is_ruled_out_by_any = @ruled_out_by_group[statement * opinions.size..][..opinions.size].has(true)
+  prove is_ruled_out_by_any == ruled_out.by_any_spec(opinions, @rules)
+  @ruled_out_by_any[statement] = is_ruled_out_by_any
   for group, own in opinions {
     invariant every done in 0..group {
       @order_in(done, statement) == order_for(member_need(opinions, done, @rules))
     }
 
-    @for_groups[group].set(statement, priority_order(member_priority(own, is_ruled_out, @rules)))
+    priority = member_priority(own, is_ruled_out_by_any, @rules)
+    @for_groups[group].set(statement, priority_order(priority))
   }
 }
 

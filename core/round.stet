@@ -8,6 +8,7 @@ import ./packed { Matrix }
 import ./ranking { Rules }
 import ./rosters { Rosters, is_group }
 import ./routing { Queue }
+import ./ruled_out
 import ./statuses { Statuses, are_oldest_first }
 import ./votes { StatementId, max_count }
 
@@ -61,13 +62,13 @@ pub fn suggestions(
   rest = Queue.for_newcomers(board, leading)
   suggest(rest, board.statuses, matrix, rosters, featured, none, edit next, openers, leading)
 
-  is_ruled_out = routing.ruled_out(board, rules)
+  ruled_out_by_any = ruled_out.list_by_any(board, rules)
   for group in 0..board.group_count {
     invariant every row, own in rosters.groups() {
       if is_group(own, group) { is_fit(matrix, board.statuses, featured, row, next[row]) }
     }
 
-    queue = Queue.for_group(board, is_ruled_out, group, rules)
+    queue = Queue.for_group(board, ruled_out_by_any, group, rules)
     suggest(queue, board.statuses, matrix, rosters, featured, group, edit next)
   }
 

@@ -4,7 +4,7 @@ import ./board { Board }
 import ./opinion { Opinion, are_countable }
 import ./ranking { Rules, support }
 import ./rosters { is_group }
-import ./share { clears, is_surely_over }
+import ./ruled_out
 import ./statuses { Statuses }
 import ./votes { Tally, max_count }
 
@@ -30,22 +30,11 @@ pub spec fn member_need(opinions: [Opinion], group: Int, rules: Rules) -> (Int, 
 
   own = opinions.get(group) else return (0, 0)
   is_open = own.votes() < rules.min_votes
-    or own.support() < rules.min_support and not has_veto(opinions, rules)
+    or own.support() < rules.min_support and not ruled_out.by_any_spec(opinions, rules)
   (if is_open { 0 } else { 1 }, Int(own.votes()))
 }
 
 pub spec fn newcomer_need(voters: u32) -> (Int, Int) { (1, Int(voters)) }
-
-pub spec fn has_veto(opinions: [Opinion], rules: Rules) -> Bool {
-  any own in opinions { is_veto(own.tally, rules) }
-}
-
-// The group has enough votes, and surely too many of its members don't agree.
-pub spec fn is_veto(tally: Tally, rules: Rules) -> Bool {
-  opaque
-  tally.votes() >= rules.min_votes
-    and clears(tally.disagree + tally.pass, tally.votes(), 10_001 - rules.min_support.units)
-}
 
 // One statement is more useful than another, or as useful and no newer.
 pub spec fn is_preferred(board: Board, group: Int?, rules: Rules, one: Int, other: Int) -> Bool {
@@ -74,37 +63,29 @@ pub inline fn priority(board: Board, statement: Size, group: Int?, rules: Rules)
 
   own = group else return newcomer_priority(board.voters[statement])
   opinions = board.on(statement)
-  member_priority(opinions[own], is_vetoed(opinions, rules), rules)
+  member_priority(opinions[own], ruled_out.by_any(opinions, rules), rules)
 }
 
 pub fn newcomer_priority(voters: u32) -> Priority { Priority { tier: 1, rank: voters } }
 
 // A statement comes first if the findings are waiting on this group. Either it's short of votes, or
 // it hasn't shown enough support for a statement that could still become common ground.
-pub fn member_priority(own: Opinion, is_ruled_out: Bool, rules: Rules) -> Priority {
-  is_open =
-    (own.votes() < rules.min_votes) | ((own.support() < rules.min_support) & (not is_ruled_out))
+pub fn member_priority(own: Opinion, is_ruled_out_by_any: Bool, rules: Rules) -> Priority {
+  is_open = (own.votes() < rules.min_votes)
+    | ((own.support() < rules.min_support) & (not is_ruled_out_by_any))
   Priority { tier: Int(not is_open), rank: own.votes() }
 }
 
 // Whether a group is short of votes on a statement that will be settled however they fall.
-fn only_lacks_votes(own: Tally, is_ruled_out: Bool, rules: Rules) -> Bool {
+fn only_lacks_votes(own: Tally, is_ruled_out_by_any: Bool, rules: Rules) -> Bool {
   if not own.votes() < rules.min_votes <= max_count { return false }
 
   missing = u32(rules.min_votes - own.votes())
   at_best = Tally { ..own, agree: own.agree + missing }
   at_worst = Tally { ..own, disagree: own.disagree + missing }
-  is_ruled_out or rules_out(at_best, rules) or support(at_worst) >= rules.min_support
-}
-
-fn is_vetoed(opinions: [Opinion], rules: Rules) -> Bool {
-  opinions.any(each => rules_out(each.tally, rules))
-}
-
-// Whether even the high end of a group's interval falls short of the required support.
-pub fn rules_out(tally: Tally, rules: Rules) -> Bool {
-  votes = tally.votes()
-  (votes >= rules.min_votes) & is_surely_over(votes - tally.agree, votes, 100 - rules.min_support)
+  is_ruled_out_by_any
+    or ruled_out.by_group(at_best, rules)
+    or support(at_worst) >= rules.min_support
 }
 
 // Returns the most useful visible statement that's unseen, for any rules. A tie goes to the oldest.
@@ -178,24 +159,18 @@ pub spec fn Queue.has_ranks_up_to(self, limit: Int) -> Bool {
   every entry in @entries { entry.priority.rank <= limit }
 }
 
-// Whether each statement is ruled out. A round works this out once, for all of its groups.
-pub fn ruled_out(board: Board, rules: Rules) -> List<Bool> {
-  claim result.size == board.statement_count
-
-  List.filled_by(board.statement_count, index => is_vetoed(board.on(index), rules))
-}
-
-pub fn Queue.for_group(board: Board, is_ruled_out: [Bool], group: Size, rules: Rules) -> Queue {
+pub fn Queue.for_group(board: Board, ruled_out_by_any: [Bool], group: Size, rules: Rules) -> Queue {
   proved require group < board.group_count and board.is_countable()
-  proved require is_ruled_out.size == board.statement_count
+  proved require ruled_out_by_any.size == board.statement_count
 
   claim result.has_the_rest(board.statuses, []) and result.has_ranks_up_to(max_count)
 
   visible = board.statuses.visible
-  ranked = visible.map(index => member_priority(board.on(index)[group], is_ruled_out[index], rules))
+  ranked =
+    visible.map(index => member_priority(board.on(index)[group], ruled_out_by_any[index], rules))
   quotas = List<Int?>.filled_by(board.statement_count, index => {
     own = board.on(index)[group].tally
-    if only_lacks_votes(own, is_ruled_out[index], rules) { rules.min_votes } else { none }
+    if only_lacks_votes(own, ruled_out_by_any[index], rules) { rules.min_votes } else { none }
   })
 
   Queue.new(visible, ranked, quotas)
