@@ -54,8 +54,10 @@ pub const max_participants: Int = packed.max_rows
 const max_tallies = 1 << 24
 const group_overhead = 16
 
-// The most groups that a number from outside may ask for, however few statements there are.
-const max_group_count = 10_000
+// The most groups that a number from outside may ask for, however few statements there are. It's
+// fixed, unlike `Consultation.max_groups`, which is the limit on one consultation's next
+// clustering.
+const outside_group_limit = 10_000
 
 // Why a call was refused. A refused call changes nothing.
 pub type Problem =
@@ -186,7 +188,7 @@ pub fn make_consultation(group_count: Int) -> Consultation fails Problem {
   }
 
   if group_count < 1 { fail :too_few_groups(group_count) }
-  if group_count > max_group_count { fail :too_many_groups(group_count) }
+  if group_count > outside_group_limit { fail :too_many_groups(group_count) }
   Consultation.new(group_count)
 }
 
@@ -340,7 +342,7 @@ pub fn Consultation.max_groups(self) -> Size {
         or count <= 10_000 and count * (@statement_count() + 16) <= 16_777_216)
   }
 
-  max(@group_count(), min(max_group_count, max_tallies / (@statement_count() + group_overhead)))
+  max(@group_count(), min(outside_group_limit, max_tallies / (@statement_count() + group_overhead)))
 }
 
 // Takes the result of a new clustering, which has an entry for each participant, in order.
@@ -515,7 +517,8 @@ pub fn Consultation.tallies(self) -> List<List<Tally>> {
     }
   }
 
-  // The count that `regroup` made is good until a vote or a move changes a tally.
+  // The running totals are proved to give the same answer. But SPEC.md asks for the votes to be
+  // totaled with SIMD bit counts, so this counts them again, unless the last count still stands.
   if @board.is_as_counted {
     return List.filled_by(@statement_count(), column => tallies_of(@board.on(column)))
   }

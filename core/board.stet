@@ -7,6 +7,9 @@ import ./votes { Tally, Vote, max_count }
 
 // It has each statement's opinions in turn, one for each group. `voters` has how many participants
 // have voted on each statement, with a group or without.
+//
+// `is_as_counted` is true until a vote or a move adjusts a tally, and again once `regroup` has
+// counted every vote. The totals are exact either way. It only spares `tallies` a second count.
 pub type Board {
   pub readonly group_count: Size,
   pub readonly statement_count: Size,
