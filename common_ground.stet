@@ -517,6 +517,8 @@ pub fn Consultation.tallies(self) -> List<List<Tally>> {
     }
   }
 
+  proof totals.unseen_columns_count_nothing(@board, @matrix, @rosters)
+
   // The running totals are proved to give the same answer. But SPEC.md asks for the votes to be
   // totaled with SIMD bit counts, so this counts them again, unless the last count still stands.
   if @board.is_as_counted {

@@ -468,3 +468,14 @@ proof fn members_vote_once(column: Int, group: Int, rows: Int, matrix: Matrix, r
 spec fn members_below(rosters: Rosters, groups: Int, rows: Int) -> Int {
   range_list(0, rows).count(row => rosters.groups().get(row) is some(some(own)) and own < groups)
 }
+
+// A statement that nobody has a vote on, such as a merged one, has empty totals.
+pub proof fn unseen_columns_count_nothing(board: Board, matrix: Matrix, rosters: Rosters) {
+  require are_exact(board, matrix, rosters)
+
+  claim every column in 0..board.statement_count {
+    if every row in 0..matrix.rows { matrix.vote_at(row, column) is none } {
+      every own in board.opinions_on(column) { own.tally == Tally {} }
+    }
+  }
+}
