@@ -83,6 +83,12 @@ fn Pair.stop_featuring(edit self) {
   @slow.featured_id = none
 }
 
+// Enough later arrivals have the earlier votes compacted.
+fn Pair.maybe_add_late_arrivals(edit self) {
+  if not @rng.chance(0.3) { return }
+  for _ in 0..150 { _ = @add_participant(none) }
+}
+
 fn Pair.any_group(edit self, group_count: Size) -> Int? {
   if @rng.chance(0.15) { none } else { @rng.below(group_count) }
 }
@@ -149,9 +155,7 @@ test "calls in any order get the plain version's answers" (seed: u32, statements
     }
   }
 
-  // Enough later arrivals have the earlier votes compacted.
-  for _ in 0..if pair.rng.chance(0.3) { 150 } else { 0 } { _ = pair.add_participant(none) }
-
+  pair.maybe_add_late_arrivals()
   for _ in 0..40 {
     (who, group) = (pair.rng.below(pair.slow.groups.size), pair.any_group(pair.slow.group_count))
     match pair.rng.below(14) {
@@ -193,23 +197,33 @@ test "a consultation where hardly anyone has a group gets the plain version's an
   }
 }
 
-// The plain version remembers nothing of a statement's having been hidden, so nor may the package.
-test "a moderated consultation gets the plain version's answers" (seed: u32) {
-  set_time_limit(120s)
+// The first `voters` participants have cast their first votes. Without `has_groups`, none of them
+// has a group.
+type Scene { pair: Pair, rules: Rules, has_groups: Bool, voters: Size }
 
+fn under_way(seed: u32, cast_first_votes: fn(edit Pair, Int)) -> Scene {
   var pair = Pair.new(seed, 2, [1, 3, 6, 8, 20, 70][seed % 6])
   (rules, has_groups) = (pair.any_rules(), pair.rng.chance(0.7))
   if pair.rng.chance(0.7) { pair.fast.prepare_for(rules) }
   voters = 1 + pair.rng.below(50)
   for _ in 0..voters {
     who = pair.add_participant(if has_groups { pair.any_group(2) } else { none })
+    cast_first_votes(edit pair, who)
+  }
+
+  pair.maybe_add_late_arrivals()
+  Scene { pair, rules, has_groups, voters }
+}
+
+// The plain version remembers nothing of a statement's having been hidden, so nor may the package.
+test "a moderated consultation gets the plain version's answers" (seed: u32) {
+  set_time_limit(120s)
+
+  var Scene { pair, rules, has_groups, voters } = under_way(seed, (edit pair, who) => {
     for _ in 0..6 {
       pair.vote(who, pair.rng.below(1 + pair.rng.below(pair.slow.statement_count)))
     }
-  }
-
-  // Enough later arrivals have the earlier votes compacted.
-  for _ in 0..if pair.rng.chance(0.3) { 150 } else { 0 } { _ = pair.add_participant(none) }
+  })
 
   for _ in 0..60 {
     who = pair.rng.below(voters)
@@ -233,19 +247,11 @@ test "a moderated consultation gets the plain version's answers" (seed: u32) {
 test "a consultation with featured statements gets the plain version's answers" (seed: u32) {
   set_time_limit(120s)
 
-  var pair = Pair.new(seed, 2, [1, 3, 6, 8, 20, 70][seed % 6])
-  (rules, has_groups) = (pair.any_rules(), pair.rng.chance(0.7))
-  if pair.rng.chance(0.7) { pair.fast.prepare_for(rules) }
-  voters = 1 + pair.rng.below(50)
-  for _ in 0..voters {
-    who = pair.add_participant(if has_groups { pair.any_group(2) } else { none })
+  var Scene { pair, rules, has_groups, voters } = under_way(seed, (edit pair, who) => {
     for _ in 0..pair.rng.below(6) {
       pair.vote(who, pair.rng.below(min(6, pair.slow.statement_count)))
     }
-  }
-
-  // Enough later arrivals have the earlier votes compacted.
-  for _ in 0..if pair.rng.chance(0.3) { 150 } else { 0 } { _ = pair.add_participant(none) }
+  })
 
   for _ in 0..60 {
     who = pair.rng.below(voters)
