@@ -1,18 +1,10 @@
 import common_ground { Consultation, ParticipantId, Rules, StatementId, Vote }
-import ./samples { add_voter, shared_and_divided, show_newcomer, with_statements }
+import ./samples { add_voter, shared_and_divided, show_newcomer, spread, with_statements }
 
 // What each participant gets by asking for one statement.
 fn singly(consultation: Consultation) -> List<StatementId?> {
   List.filled_by(consultation.participant_count(), who => {
     consultation.next_statement(ParticipantId(who))
-  })
-}
-
-// How many people a round gives each statement to.
-fn spread(consultation: Consultation, rules: Rules = Rules {}) -> List<Int> {
-  round = consultation.next_statements(rules)
-  List.filled_by(consultation.statement_count(), which => {
-    round.count(next => next == StatementId(which))
   })
 }
 
@@ -103,11 +95,12 @@ test "the featured statement goes ahead of divisions and missing votes, and chan
 test "a round gives the featured statement to any number of people" {
   var consultation = with_statements(3)
   for _ in 0..6 { _ = consultation.add_participant(0) }
-  expect spread(consultation) == [2, 2, 2]
+  expect spread(consultation.next_statements(), 3) == [2, 2, 2]
   consultation.feature(1)
-  expect spread(consultation, each(Rules {}, Rules { min_votes: 1 })) == [0, 6, 0]
+  rules = each(Rules {}, Rules { min_votes: 1 })
+  expect spread(consultation.next_statements(rules), 3) == [0, 6, 0]
   consultation.stop_featuring()
-  expect spread(consultation) == [2, 2, 2]
+  expect spread(consultation.next_statements(), 3) == [2, 2, 2]
 }
 
 test "a round spreads those who have voted on the featured statement over the rest" {
@@ -119,7 +112,7 @@ test "a round spreads those who have voted on the featured statement over the re
   }
 
   consultation.feature(1)
-  expect spread(consultation, rules) == [3, 6, 3]
+  expect spread(consultation.next_statements(rules), 3) == [3, 6, 3]
 }
 
 test "a statement stays featured through additions, moves and clusterings" {

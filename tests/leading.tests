@@ -1,7 +1,7 @@
 // Only the leading divisions come first for people with no group.
 
 import common_ground { Consultation, ParticipantId, Rules, StatementId }
-import ./samples { add_voter, numbers, show_newcomer, with_statements }
+import ./samples { add_voter, numbers, show_newcomer, spread, with_statements }
 
 // Twenty join each group in turn. Group 0 agrees with the oldest statements, and group 1 disagrees.
 fn with_divisions(divisions: Size, statements: Size) -> Consultation {
@@ -26,8 +26,7 @@ fn three_divisions_in_five() -> Consultation {
 test "the divisions past the first ten wait their turn by fewest voters" {
   var consultation = with_divisions(40, 50)
   consultation.prepare_for(each(Rules {}, Rules { min_votes: 1 }))
-  expect show_newcomer(edit consultation, patience: 99)
-    == numbers(0, 10) + numbers(40, 50) + numbers(10, 40)
+  expect show_newcomer(edit consultation) == numbers(0, 10) + numbers(40, 50) + numbers(10, 40)
 }
 
 test "as many divisions lead as there are opening statements" {
@@ -59,7 +58,7 @@ test "a round spreads people over all but the leading divisions" {
   for _ in 0..2 { add_voter(edit consultation, []) }
   next = consultation.next_statements(rules)
   expect next[44..] == [1, 1]
-  expect next[40..44].count(each => each == 3) == 2 and next[40..44].count(each => each == 4) == 2
+  expect spread(next[40..44], 5) == [0, 0, 0, 2, 2]
 
   consultation.feature(0)
   expect consultation.next_statements(rules)[40..] == [0, 0, 0, 0, 0, 0]

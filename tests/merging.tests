@@ -1,13 +1,12 @@
 import common_ground { Consultation, Problem, Rules, StatementId, Tally }
-import ./samples { add_voter, show_newcomer, tally, with_statements }
+import ./samples { add_voter, show_newcomer, spread, tally, with_statements }
 
 test "a round spreads a group over just the visible statements" {
   var consultation = with_statements(4)
   for _ in 0..6 { _ = consultation.add_participant(0) }
   consultation.hide(0)
   consultation.merge(1, 3)
-  next = consultation.next_statements()
-  expect next.count(each => each == 2) == 3 and next.count(each => each == 3) == 3
+  expect spread(consultation.next_statements(), 4) == [0, 0, 3, 3]
 }
 
 test "everyone who voted on either has one vote, and the one on the kept statement wins" {

@@ -1,11 +1,11 @@
 // What people with no group are shown.
 
 import common_ground { Consultation, Rules, Tally }
-import ./samples { add_voter, numbers, show_newcomer, with_statements }
+import ./samples { add_voter, numbers, show_newcomer, spread, with_statements }
 
 test "every statement is shown before the first clustering" {
   var consultation = with_statements(200)
-  shown = List.filled_by(3_000, _ => show_newcomer(edit consultation))
+  shown = List.filled_by(3_000, _ => show_newcomer(edit consultation, patience: 20))
   expect shown[0] == numbers(0, 20)
   expect shown[1] == numbers(0, 10) + numbers(20, 30)
 
@@ -59,7 +59,7 @@ test "a round only spreads people who have seen the opening statements" {
   for _ in 0..3 { add_voter(edit consultation, []) }
   next = consultation.next_statements(Rules { opening_statements: 1 })
   expect next[8..] == [0, 0, 0]
-  expect next.count(each => each == 2) == 4 and next.count(each => each == 3) == 4
+  expect spread(next, 4) == [3, 0, 4, 4]
 }
 
 test "a pass makes a voter, and a changed vote makes only one" {

@@ -1,16 +1,11 @@
 import common_ground { Consultation, ParticipantId, StatementId, Tally }
-import ./samples { consultation_with, tally }
+import ./samples { consultation_with, show_in_turn, spread, tally }
 
 // The statements that a new participant is shown, if they pass on each one.
 fn order_shown(tallies: List<List<Tally>>, group: Int?) -> List<Int> {
-  var consultation = consultation_with(2, tallies), shown = List<Int>()
+  var consultation = consultation_with(2, tallies)
   participant = consultation.add_participant(group)
-  while consultation.next_statement(participant) is some(statement) {
-    shown.push(Int(statement))
-    consultation.vote(participant, statement, :pass)
-  }
-
-  shown
+  show_in_turn(edit consultation, participant, :pass)
 }
 
 test "each group is shown what it's short of votes on" {
@@ -57,8 +52,7 @@ test "a round of suggestions evens out a group's votes" {
   members = List.filled_by(30, _ => consultation.add_participant(1))
   for member in members[..6] { consultation.vote(member, statements[0], :agree) }
 
-  next = consultation.next_statements()
-  expect statements.map(statement => next.count(each => each == statement)) == [6, 12, 12]
+  expect spread(consultation.next_statements(), 3) == [6, 12, 12]
 }
 
 test "a round of suggestions serves each group by its own needs" {
@@ -85,9 +79,8 @@ test "a round sends a statement that's only short of votes no more than it needs
   }
 
   // Those 100 members have nothing else left, so they more than make up the 10 votes that it lacks.
-  latecomers = List.filled_by(50, _ => consultation.add_participant(0))
-  next = consultation.next_statements()
-  expect latecomers.count(member => next[Int(member)] == undecided) == 50
+  for _ in 0..50 { _ = consultation.add_participant(0) }
+  expect spread(consultation.next_statements()[200..], 2)[Int(undecided)] == 50
 }
 
 // The high end of 105 out of 198 is 59.994%.

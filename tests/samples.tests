@@ -58,19 +58,38 @@ pub fn add_voter(
   participant
 }
 
-// Adds someone with no group, who votes on up to `patience` statements as they're shown.
-pub fn show_newcomer(
+// The statements that a participant is shown, if they cast this vote on each. They go on until
+// none is left, or until they've seen `patience` of them, if that's given.
+pub fn show_in_turn(
   edit consultation: Consultation,
+  participant: ParticipantId,
+  vote: Vote,
   rules: Rules = Rules {},
-  patience: Size = 20,
+  patience: Size? = none,
 ) -> List<Int> {
-  participant = consultation.add_participant(none)
   var shown = List<Int>()
-  while shown.size < patience
+  while shown.size != patience
       and consultation.next_statement(participant, rules) is some(statement) {
     shown.push(Int(statement))
-    consultation.vote(participant, statement, :agree)
+    consultation.vote(participant, statement, vote)
   }
 
   shown
+}
+
+// The same for someone new, who has no group and agrees with everything.
+pub fn show_newcomer(
+  edit consultation: Consultation,
+  rules: Rules = Rules {},
+  patience: Size? = none,
+) -> List<Int> {
+  newcomer = consultation.add_participant(none)
+  show_in_turn(edit consultation, newcomer, :agree, rules, patience)
+}
+
+// How many people a round, or a part of one, gives each statement to.
+pub fn spread(round: [StatementId?], statement_count: Size) -> List<Int> {
+  var people = List.filled(statement_count, 0)
+  for next in round { people[Int(next else continue)] += 1 }
+  people
 }

@@ -1,6 +1,7 @@
 // Work that grew with the square of one of these sizes would run far past a test's time limit.
 
 import common_ground { Consultation, Rules, StatementId, Tally }
+import ./samples { spread }
 
 test "a round of suggestions copes with a group for each of Taiwan's villages" {
   var consultation = Consultation.new(7_700)
@@ -29,7 +30,7 @@ test "every call copes with very many groups, statements or participants" {
   expect consultation.findings().ranking[0].tallies[0] == unanimous
   for rules in [Rules {}, Rules { min_votes: 1 }] {
     expect consultation.next_statement(0, rules) == last
-    expect consultation.next_statements(rules).count(next => next == last) == participants
+    expect spread(consultation.next_statements(rules), statements)[Int(last)] == participants
   }
 }
 
@@ -47,7 +48,7 @@ test "suggestions before the first clustering cope with the same sizes" {
     expect consultation.next_statement(newcomer, rules) == last
   }
 
-  expect consultation.next_statements(rules).count(next => next == last) == participants
+  expect spread(consultation.next_statements(rules), statements)[Int(last)] == participants
 }
 
 test "hiding and merging cope with the same sizes" {
@@ -69,5 +70,5 @@ test "hiding and merging cope with the same sizes" {
   consultation.merge(StatementId(statements - 2), 1)
   expect consultation.findings().ranking.map(entry => entry.statement) == [1, last]
   expect consultation.next_statement(0) == last
-  expect consultation.next_statements().count(next => next == last) == participants
+  expect spread(consultation.next_statements(), statements)[Int(last)] == participants
 }
