@@ -2,7 +2,7 @@
 
 import common_ground { Consultation, ParticipantId, Percent, Rules, StatementId, Tally, Vote }
 import random
-import ./plain { will_be_settled }
+import ./plain_consultation { will_be_settled }
 
 const statement_count = 6
 

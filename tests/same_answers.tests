@@ -2,7 +2,7 @@
 
 import common_ground { Consultation, ParticipantId, Percent, Rules, StatementId, Vote }
 import random
-import ./plain { PlainConsultation }
+import ./plain_consultation { PlainConsultation }
 
 type Pair { fast: Consultation, slow: PlainConsultation, rng: random.Rng }
 

@@ -1,5 +1,6 @@
-// The package's first way of reaching each answer, kept to check the fast one. It counts every vote
-// for each question, remembers nothing, and only borrows the package's types.
+// A slow, plain model of the whole package, with its moderation, featuring, findings and
+// suggestions. It counts every vote for each question, remembers nothing, and only borrows the
+// package's types.
 
 import common_ground {
   Division, Findings, Percent, Rules, Standing, StatementId, Status, Tally, Vote,
