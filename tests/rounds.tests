@@ -1,4 +1,5 @@
-// Judges a round of suggestions by what README.md promises, in whatever order members are served.
+// Judges a round of suggestions by what README.md and NOTES.md promise, in whatever order members
+// are served.
 
 import common_ground { Consultation, ParticipantId, Percent, Rules, StatementId, Tally, Vote }
 import random
