@@ -53,8 +53,8 @@ pub proof fn preparation_changes_no_answer(
 
 // ---- Hiding loses nothing ----
 
-// The tallies only depend on the votes and the groups, and not on what's
-// hidden or ever was. What the findings say of a visible statement only depends on its tallies.
+// The tallies only depend on the votes and the groups, and not on what's hidden or ever was.
+// What the findings say of a visible statement only depends on its tallies.
 pub proof fn hiding_loses_nothing(one: Consultation, other: Consultation, rules: Rules) {
   require one.statement_count() == other.statement_count(), one.keeps_votes_of(other)
   require one.group_count() == other.group_count(), one.groups() == other.groups()
